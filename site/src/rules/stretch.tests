@@ -1,0 +1,34 @@
+import ./units { Hour }
+
+fn pulse(at: Int, volume: Volume) -> Hourly {
+  List.filled_by(hours, hour => if hour == at { volume } else { 0 })
+}
+
+test "an hour's water arrives as a triangle around the travel time" {
+  passage = Stretch { travel: 4, smoothing: 2 }.carry(pulse(1, 900), 0)
+  expect passage.arriving[..9] == [0, 0, 0, 100, 200, 300, 200, 100, 0]
+  expect passage.in_transit[..9] == [0, 0, 900, 900, 800, 600, 300, 100, 0]
+}
+
+test "with no smoothing, water is only delayed" (travel: Travel) {
+  expect Stretch { travel, smoothing: 0 }.carry(pulse(3, 77), 0).arriving == pulse(3 + travel, 77)
+}
+
+test "water that hasn't arrived when the week ends is still in transit" {
+  passage = Stretch { travel: 2, smoothing: 1 }.carry(pulse(hours - 2, 400), 0)
+  expect passage.arriving.sum() == 100
+  expect passage.in_transit[hours] == 300
+}
+
+test "a steady flow is unchanged from the first hour" (stretch: Stretch, volume: u32) {
+  steady = List<Volume>.filled(hours, volume)
+  expect stretch.carry(steady, volume).arriving == steady
+}
+
+test "each hour gets its part of the triangle" (stretch: Stretch, at: Hour, volume: u32) {
+  side = stretch.smoothing + 1
+  for hour, arrived in stretch.carry(pulse(at, volume), 0).arriving {
+    weight = max(0, side - (hour - at - stretch.travel).abs())
+    expect (F64(arrived) - F64(volume) * F64(weight) / F64(side * side)).abs() < 1.0
+  }
+}
