@@ -1,0 +1,37 @@
+// A reservoir stores what flows in, gives what it can of what's asked, and spills when it's full.
+import ./units { Hourly, Levels, Volume, hours }
+
+pub data Operation { stored: Levels, released: Hourly, spilled: Hourly }
+
+// Water that arrives during an hour can be released in that same hour.
+pub fn operate(capacity: Volume, at_start: Volume, inflow: Hourly, asked: Hourly) -> Operation {
+  require at_start <= capacity
+  claim result.stored[0] == at_start
+  claim every level in result.stored { 0 <= level <= capacity }
+  claim every hour in 0..hours {
+    result.released[hour] == min(asked[hour], result.stored[hour] + inflow[hour])
+  }
+
+  claim every hour in 0..hours {
+    result.spilled[hour] == 0 or result.stored[hour + 1] == capacity
+  }
+
+  claim every hour in 0..hours {
+    result.stored[hour + 1] + result.released[hour] + result.spilled[hour]
+      == result.stored[hour] + inflow[hour]
+  }
+
+  var level = at_start
+  var stored: List<Volume> = [level]
+  var released = List<Volume>(), spilled = List<Volume>()
+  for hour in 0..hours {
+    available = level + inflow[hour]
+    given = min(asked[hour], available)
+    level = min(available - given, capacity)
+    released.push(given)
+    spilled.push(available - given - level)
+    stored.push(level)
+  }
+
+  Operation { stored, released, spilled }
+}
