@@ -1,0 +1,46 @@
+// A plan is everything that the forecaster enters: a week, a river and its releases.
+import json { Json }
+import time
+import ./river { PlaceId, River }
+import ./units { Flow, Hour, Volume, hour_of, hours }
+
+// Each release is known by a letter.
+pub const max_releases = 26
+
+pub type ReleaseId = Int where 0 <= it < max_releases
+pub type Length = Int where 1 <= it <= hours, "Enter a whole number of hours from 1 to 168."
+pub type ReleaseFlow = Flow where it >= 1, "Enter a whole number from 1 to 9999."
+
+pub data Release is Json {
+  key id: ReleaseId,
+  dam: PlaceId,
+  start: Hour,
+  length: Length,
+  flow: ReleaseFlow,
+} where start + length <= hours
+
+pub fn Release.end(self) -> Int { @start + @length }
+
+pub fn Release.asks(self, hour: Int) -> Volume {
+  if @start <= hour < @end() { hour_of(@flow) } else { 0 }
+}
+
+pub fn Release.volume(self) -> Volume { hour_of(@flow) * @length }
+
+pub data Plan is Json { first_day: time.Date, river: River, releases: List<Release> }
+  where are_at_dams(releases, river), "must have each release once, at a dam"
+
+fn are_at_dams(releases: [Release], on: River) -> Bool {
+  releases.all(release => {
+    is_unique = releases.count(other => other.id == release.id) == 1
+    is_unique and on.places.any(place => place.id == release.dam and place.kind is :dam(_))
+  })
+}
+
+pub fn Plan.find(self, id: ReleaseId) -> Release? {
+  @releases.first_where(release => release.id == id)
+}
+
+pub fn Plan.releases_at(self, dam: PlaceId) -> List<Release> {
+  @releases.filter(release => release.dam == dam)
+}

@@ -1,0 +1,98 @@
+// A branching river is a list of places, each of which flows to one that's later in the list.
+import json { Json }
+import ./stretch { Stretch }
+import ./units { Flow, Hourly, Volume, hour_of, hours }
+
+pub const max_places = 12
+pub const hours_between_points = 6
+pub const inflow_points = hours / hours_between_points + 1
+
+pub type PlaceId = Int where 0 <= it < max_places
+pub type Name = Text where not it.is_blank() and it.char_count() <= 30, "Use 1 to 30 characters."
+pub type Percent = Int where 0 <= it <= 100, "Enter a whole number from 0 to 100."
+
+// Millions of cubic meters.
+pub type Capacity = Decimal(2) where 0.01 <= it <= 99999.00, "Enter a number from 0.01 to 99999."
+
+// The flow that's expected every six hours. The last point holds for the rest of the week.
+pub type Inflow = List<Flow> where 1 <= it.size <= inflow_points
+
+// `steady` is let out in every hour, besides any releases.
+pub data Dam is Json { capacity: Capacity, percent_full: Percent, steady: Flow }
+
+pub fn Dam.full_volume(self) -> Volume { @capacity.units * 10_000 }
+pub fn Dam.first_volume(self) -> Volume { @capacity.units * 100 * @percent_full }
+
+pub type Kind = dam(Dam) | town(threshold: Flow) | gauge
+pub Kind is Json
+
+// `inflow` joins the river here. `stretch` leads to the place that this one flows to.
+pub data Place is Json {
+  key id: PlaceId,
+  name: Name,
+  kind: Kind,
+  inflow: Inflow,
+  flows_to: PlaceId?,
+  stretch: Stretch,
+}
+
+// The inflow changes evenly between its points, and each hour gets the average over that hour.
+pub fn Place.hourly_inflow(self) -> Hourly {
+  List.filled_by(hours, hour => {
+    point = hour / hours_between_points
+    from = hour_of(@inflow_at(point))
+    to = hour_of(@inflow_at(point + 1))
+    from + (to - from) * (hour % hours_between_points * 2 + 1) / (hours_between_points * 2)
+  })
+}
+
+pub fn Place.inflow_at(self, point: Int) -> Flow { @inflow[min(point, @inflow.size - 1)] }
+
+// The last place is the last gauge, and all the others drain to it.
+pub data River is Json { places: List<Place> }
+  where places.size >= 1 and drains_to_last(places),
+    "must be one river, listed from its sources down"
+
+fn drains_to_last(places: [Place]) -> Bool {
+  for index, place in places {
+    later = places[index + 1..]
+    if later.any(other => other.id == place.id) { return false }
+    if later.is_empty() { return place.flows_to is none }
+    if not later.any(other => place.flows_to == other.id) { return false }
+  }
+
+  false
+}
+
+pub fn River.index_of(self, id: PlaceId) -> Size? { @places.find_where(place => place.id == id) }
+pub fn River.find(self, id: PlaceId) -> Place? { @places.first_where(place => place.id == id) }
+
+// The index of the next place down. Below the last gauge, that's one past the end of the list.
+pub fn River.below(self, index: Int) -> Int {
+  require 0 <= index < @places.size
+  claim index < result <= @places.size
+
+  for later in index + 1..@places.size {
+    if @places[index].flows_to == @places[later].id { return later }
+  }
+
+  @places.size
+}
+
+// The indexes of the places that water passes, from `index` down to the last gauge.
+pub fn River.course(self, index: Int) -> List<Int> {
+  if index == @places.size { [] } else { List.filled(1, index) + @course(@below(index)) }
+}
+
+// The stretch below a place. Water is gone as soon as it passes the last gauge.
+pub fn River.stretch_below(self, index: Int) -> Stretch {
+  if index == @places.size - 1 {
+    Stretch { travel: 0, smoothing: 0 }
+  } else {
+    @places[index].stretch
+  }
+}
+
+pub fn River.feeders(self, id: PlaceId) -> List<Place> {
+  @places.filter(place => place.flows_to == id)
+}
