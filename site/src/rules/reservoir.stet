@@ -3,22 +3,25 @@ import ./units { Hourly, Levels, Volume, hours }
 
 pub data Operation { stored: Levels, released: Hourly, spilled: Hourly }
 
+// It never releases water that it doesn't have, spills only when it's full, and loses nothing.
+pub spec fn is_lawful(operation: Operation, capacity: Int, inflow: Hourly) -> Bool {
+  every hour in 0..hours {
+    available = operation.stored[hour] + inflow[hour]
+    after = operation.stored[hour + 1]
+    operation.released[hour] <= available
+      and 0 <= after <= capacity
+      and (operation.spilled[hour] == 0 or after == capacity)
+      and after == available - operation.released[hour] - operation.spilled[hour]
+  }
+}
+
 // Water that arrives during an hour can be released in that same hour.
 pub fn operate(capacity: Volume, at_start: Volume, inflow: Hourly, asked: Hourly) -> Operation {
   require at_start <= capacity
   claim result.stored[0] == at_start
-  claim every level in result.stored { 0 <= level <= capacity }
+  claim is_lawful(result, capacity, inflow)
   claim every hour in 0..hours {
     result.released[hour] == min(asked[hour], result.stored[hour] + inflow[hour])
-  }
-
-  claim every hour in 0..hours {
-    result.spilled[hour] == 0 or result.stored[hour + 1] == capacity
-  }
-
-  claim every hour in 0..hours {
-    result.stored[hour + 1] + result.released[hour] + result.spilled[hour]
-      == result.stored[hour] + inflow[hour]
   }
 
   var level = at_start

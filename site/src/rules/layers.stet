@@ -1,0 +1,50 @@
+// The flow at a place is kept as layers, one for each source, so that it can always be said whose
+// water it is.
+import ./plan { ReleaseId }
+import ./stretch { Stretch }
+import ./units { Hour, Hourly, Levels, Volume, hours }
+
+pub type Source = inflow | steady | spill | release(ReleaseId)
+
+// `origin` is the index of the place that the water came from. `before` is what passed in each
+// hour before the week began.
+pub data Layer { source: Source, origin: Int, volumes: Hourly, before: Volume = 0 }
+
+pub fn Layer.at(self, hour: Int) -> Volume {
+  if hour < 0 { @before } else { @volumes[hour] }
+}
+
+pub spec fn total_at(layers: [Layer], hour: Hour) -> Int {
+  layers.sum(layer => layer.volumes[hour])
+}
+
+pub fn totals(layers: [Layer]) -> Hourly {
+  claim every hour in 0..hours { result[hour] == total_at(layers, hour) }
+
+  List.filled_by(hours, hour => layers.sum(layer => layer.volumes[hour]))
+}
+
+pub data Delivery { layers: List<Layer>, in_transit: Levels }
+
+// Sends each layer down a stretch by itself.
+pub fn deliver(entering: [Layer], along: Stretch) -> Delivery {
+  claim every hour in 0..hours {
+    result.in_transit[hour + 1] - result.in_transit[hour]
+      == total_at(entering, hour) - total_at(result.layers, hour)
+  }
+
+  var layers = List<Layer>()
+  var in_transit: Levels = List.filled(hours + 1, 0)
+  for index, layer in entering {
+    invariant every hour in 0..hours {
+      in_transit[hour + 1] - in_transit[hour]
+        == total_at(entering[..index], hour) - total_at(layers, hour)
+    }
+
+    passage = along.carry(layer.volumes, layer.before)
+    in_transit = List.filled_by(hours + 1, hour => in_transit[hour] + passage.in_transit[hour])
+    layers.push(Layer { ..layer, volumes: passage.arriving })
+  }
+
+  Delivery { layers, in_transit }
+}

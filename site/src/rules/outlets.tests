@@ -1,0 +1,29 @@
+import ./layers { Source }
+
+fn steady_layer(source: Source, flow: Int) -> Layer {
+  Layer { source, origin: 0, volumes: List.filled(hours, hour_of(flow)) }
+}
+
+// The first four hours of a source's outflow, in m³/s.
+fn flows(outflow: Outflow, source: Source) -> List<Int> {
+  layer = outflow.layers.first_where(it => it.source == source) else panic("no such layer")
+  layer.volumes[..4].map(volume => volume / 3600)
+}
+
+test "when water runs short, the steady outflow comes first, and then the older release" {
+  // This holds 250 m³/s for an hour.
+  dam = Dam { capacity: 0.90, percent_full: 100, steady: 10 }
+  older = Release { id: 4, dam: 1, start: 1, length: 3, flow: 100 }
+  newer = Release { id: 2, dam: 1, start: 0, length: 4, flow: 50 }
+  outflow = pass_dam(dam, 1, [older, newer], [steady_layer(:inflow, 4)])
+  expect flows(outflow, :steady) == [10, 10, 10, 4]
+  expect flows(outflow, :release(4)) == [0, 100, 32, 0]
+  expect flows(outflow, :release(2)) == [50, 50, 0, 0]
+}
+
+test "a release from upstream is held until the reservoir is full, and then goes on" {
+  dam = Dam { capacity: 0.90, percent_full: 40, steady: 0 }
+  outflow = pass_dam(dam, 1, [], [steady_layer(:inflow, 20), steady_layer(:release(0), 80)])
+  expect flows(outflow, :release(0)) == [0, 40, 80, 80]
+  expect flows(outflow, :spill) == [0, 10, 20, 20]
+}
