@@ -1,0 +1,70 @@
+// What happens at one place, and on the stretch below it, in each hour of the week.
+import ./layers { Delivery, Layer, deliver, total_at, totals }
+import ./outlets { Outflow, pass_dam }
+import ./plan { Plan }
+import ./reservoir { Operation, is_lawful }
+import ./river { Place }
+import ./units { Hour, Hourly, hours }
+
+// `inflow` joins the river here, and `arriving` is that and all that comes from upstream. `flow`
+// goes on downstream, and `layers` say whose water it is. A place with no dam stores nothing.
+pub type Station {
+  pub readonly place: Place,
+  pub readonly inflow: Hourly,
+  pub readonly arriving: Hourly,
+  pub readonly operation: Operation,
+  pub readonly flow: Hourly,
+  pub readonly layers: List<Layer>,
+  pub readonly delivery: Delivery,
+}
+  claim every hour in 0..hours { @flow[hour] == total_at(@layers, hour) }
+  claim every hour in 0..hours {
+    @flow[hour] == @operation.released[hour] + @operation.spilled[hour]
+  }
+  claim if @place.kind is :dam(dam) { is_lawful(@operation, dam.full_volume(), @arriving) }
+
+// The water in the reservoir and on the stretch below, once `elapsed` hours have gone by.
+pub spec fn Station.holds(self, elapsed: Int) -> Int {
+  require 0 <= elapsed <= hours
+
+  @operation.stored[elapsed] + @delivery.in_transit[elapsed]
+}
+
+// How much more water goes on to the next place in an hour than came from those upstream.
+pub spec fn Station.gives(self, hour: Hour) -> Int {
+  @inflow[hour] + @holds(hour) - @holds(hour + 1)
+}
+
+pub fn Station.new(of: Plan, index: Int, upstream: [Layer]) -> Station {
+  require 0 <= index < of.river.places.size
+  claim every hour in 0..hours {
+    total_at(result.delivery.layers, hour) == total_at(upstream, hour) + result.gives(hour)
+  }
+
+  place = of.river.places[index]
+  inflow = place.hourly_inflow()
+  var meeting: List<Layer> = upstream
+  meeting.push(Layer {
+    source: :inflow,
+    origin: index,
+    volumes: inflow,
+    before: units.hour_of(place.inflow[0]),
+  })
+
+  arriving = totals(meeting)
+  Outflow { layers: leaving, operation } = match place.kind {
+    :dam(dam) => pass_dam(dam, index, of.releases_at(place.id), meeting)
+    :town(_) | :gauge => Outflow { layers: meeting, operation: pass_all(arriving) }
+  }
+
+  delivery = deliver(leaving, of.river.stretch_below(index))
+  Station { place, inflow, arriving, operation, flow: totals(leaving), layers: leaving, delivery }
+}
+
+fn pass_all(arriving: Hourly) -> Operation {
+  Operation {
+    stored: List.filled(hours + 1, 0),
+    released: arriving,
+    spilled: List.filled(hours, 0),
+  }
+}
