@@ -1,0 +1,45 @@
+import ./fixtures { Seed, fork }
+import ./plan { Plan }
+
+fn left_dam(of: Plan, release: Int, index: Int, hour: Int) -> List<(Int, Volume)> {
+  run = Forecast(of)
+  share = shares(run.stations[index], hour).first_where(it => it.source == :release(release))
+    else panic("no such share")
+  departures(run, of.river, share, index, hour).by_hour()
+}
+
+test "a peak is divided among the releases and the inflow" {
+  found = shares(Forecast(fork()).stations[2], 30).filter(share => share.volume > 0)
+  expect found.map(it => (it.source, it.origin, it.reading))
+    == [(:release(0), 0, 750), (:release(1), 1, 600), (:inflow, 2, 100)]
+}
+
+test "each share left its dam about a travel time earlier" {
+  expect left_dam(fork(), 0, 2, 31) == [(10, 90_000), (11, 180_000), (12, 90_000)]
+  expect left_dam(fork(), 1, 2, 30) == [(24, 144_000), (25, 72_000)]
+}
+
+test "water is followed back through two stretches that both smooth it" {
+  var smoothed = fork()
+  smoothed.river.places[2].stretch.smoothing = 1
+
+  // The two triangles make weights of 1, 4, 6, 4 and 1, and the first is before the release.
+  expect left_dam(smoothed, 0, 3, 41) == [(10, 90_000), (11, 135_000), (12, 90_000), (13, 22_500)]
+}
+
+test "water is followed back over a full dam's spillway" {
+  var chain = fork()
+  chain.river.places[0].flows_to = 1
+  chain.river.places[1].kind = :dam(river.Dam { capacity: 1.00, percent_full: 100, steady: 0 })
+  chain.releases.truncate(1)
+  expect left_dam(chain, 0, 2, 37) == [(10, 90_000), (11, 135_000), (12, 90_000), (13, 22_500)]
+}
+
+test "a release's water left while that release was running" (seed: Seed, hour: Hour) {
+  grown = seed.plan()
+  for release in grown.releases {
+    for (left, _) in left_dam(grown, release.id, 4, hour) {
+      expect release.start <= left < release.end() and left <= hour
+    }
+  }
+}
