@@ -1,0 +1,28 @@
+// Stacks a station's layers for its chart, and chooses their colors.
+import ../rules/layers { Layer, Source, totals }
+import ./shapes { Band }
+
+const release_tints = 7
+
+// The number in a source's class, such as "tint-2". A release keeps its color all the way down.
+pub fn tint(source: Source) -> Int {
+  match source {
+    :inflow | :steady => 0
+    :release(id) => 1 + id % release_tints
+    :spill => 1 + release_tints
+  }
+}
+
+pub data Stratum { tint: Int, band: Band }
+
+// Inflows and steady outflows are one band at the bottom. Releases lie on that, and spills on top.
+pub fn strata(of: [Layer]) -> List<Stratum> {
+  var band = Band.on(totals([]), totals(of.filter(layer => tint(layer.source) == 0)))
+  var stack: List<Stratum> = [Stratum { tint: 0, band }]
+  for layer in of.filter(it => tint(it.source) != 0).sorted_by(it => it.source == :spill) {
+    band = Band.on(band.top, layer.volumes)
+    stack.push(Stratum { tint: tint(layer.source), band })
+  }
+
+  stack
+}

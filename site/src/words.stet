@@ -1,0 +1,45 @@
+// How figures and times are written on the page.
+import time
+import zone
+import ./rules/plan { ReleaseId }
+import ./rules/units { hours, tenths }
+
+pub fn reading(in_tenths: Int) -> Text { "{(in_tenths / 10).with_commas()}.{in_tenths % 10}" }
+
+// An hour's water, as a flow.
+pub fn flow(volume: Int) -> Text { "{reading(tenths(volume))} m³/s" }
+
+// This says 0% or 100% only when that's exactly so.
+pub fn percent(part: Int, whole: Int) -> Text {
+  if part == 0 { return "0%" }
+  if part == whole { return "100%" }
+  match (part * 200 + whole) / (whole * 2) {
+    0 => "<1%"
+    100 => ">99%"
+    rounded => "{rounded}%"
+  }
+}
+
+pub fn letter(id: ReleaseId) -> Text { "{Char(u8(65 + id))}" }
+
+fn formatted(pattern: Str, first_day: time.Date, elapsed: Int) -> Text {
+  zone.format(pattern, first_day.start_of_day() + 1h * elapsed)
+}
+
+pub fn day(first_day: time.Date, index: Int) -> Text {
+  formatted("%a %-d %b", first_day, index * 24)
+}
+
+// A weekday names just one day of the week, so a time outside it has to be told apart.
+pub fn clock(first_day: time.Date, elapsed: Int) -> Text {
+  if elapsed == hours { return formatted("%a 24:00", first_day, hours - 1) }
+  formatted(if elapsed < 0 { "%-d %b %H:00" } else { "%a %H:00" }, first_day, elapsed)
+}
+
+pub fn span(first_day: time.Date, start: Int, end: Int) -> Text {
+  if start.floor_div(24) == (end - 1).floor_div(24) {
+    "{clock(first_day, start)}–{((end - 1).floor_mod(24) + 1).zero_pad(2)}:00"
+  } else {
+    "{clock(first_day, start)} – {clock(first_day, end)}"
+  }
+}
