@@ -1,5 +1,5 @@
 // What happens at one place, and on the stretch below it, in each hour of the week.
-import ./layers { Delivery, Layer, deliver, total_at, totals }
+import ./layers { Delivery, Layer, Source, deliver, total_at, totals }
 import ./outlets { Outflow, pass_dam }
 import ./plan { Plan }
 import ./reservoir { Operation, is_lawful }
@@ -67,4 +67,8 @@ fn pass_all(arriving: Hourly) -> Operation {
     released: arriving,
     spilled: List.filled(hours, 0),
   }
+}
+
+pub fn Station.flow_from(self, source: Source) -> Hourly {
+  totals(@layers.filter(layer => layer.source == source))
 }

@@ -1,0 +1,33 @@
+// The blocks in a dam's chart. Those that overlap are stacked, in the order that they're served.
+import ../rules/plan { Release }
+import ../rules/river { Dam }
+import ../rules/station { Station }
+import ../rules/units { hour_of, hours }
+import ./shapes { Band }
+
+// `given` is the part of `asked` that the reservoir had water for.
+pub data Block { release: Release, asked: Band, given: Band, shortfall: Int }
+
+pub fn blocks_at(at: Station, dam: Dam, releases: [Release]) -> List<Block> {
+  var base = List<Int>.filled(hours, hour_of(dam.steady))
+  var stack = List<Block>()
+  for release in releases {
+    given = at.flow_from(:release(release.id))
+    asked = Band.on(base, List.filled_by(hours, hour => release.asks(hour)))
+    stack.push(Block {
+      release,
+      asked,
+      given: Band.on(base, given),
+      shortfall: release.volume() - given.sum(),
+    })
+
+    base = asked.top
+  }
+
+  stack
+}
+
+// The most that's asked for or that leaves in any hour, which the chart needs room for.
+pub fn highest(at: Station, stack: [Block]) -> Int {
+  max(at.flow.max() else 0, stack.flat_map(block => block.asked.top).max() else 0)
+}

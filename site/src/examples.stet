@@ -1,0 +1,47 @@
+// Made-up rivers to start from.
+import time
+import ./rules/plan { Plan, Release }
+import ./rules/river { Dam, Inflow, Kind, Place, PlaceId, River }
+import ./rules/stretch { Stretch }
+
+fn place(id: PlaceId, name: Str, kind: Kind, inflow: Inflow) -> Place {
+  Place { id, name, kind, inflow, flows_to: none, stretch: Stretch { travel: 8, smoothing: 3 } }
+}
+
+fn joined(from: Place, to: PlaceId, travel: Int, smoothing: Int) -> Place {
+  Place { ..from, flows_to: to, stretch: Stretch { travel, smoothing } }
+}
+
+// Both dams make room for a storm. Either release is harmless alone, but they meet at Kingsbridge.
+pub fn two_dams(first_day: time.Date) -> Plan {
+  alder = place(0, "Alder Dam", :dam(Dam { capacity: 32.00, percent_full: 90, steady: 14 }), [
+    16, 16, 16, 15, 15, 15, 15, 16, 16, 16, 17, 18, 20, 34, 78, 128, 140, 112, 76, 50, 34, 25, 20,
+    17,
+  ])
+  millbrook = place(1, "Millbrook", :town(260), [
+    8, 8, 8, 8, 8, 8, 8, 8, 8, 8, 8, 8, 9, 16, 30, 36, 27, 18, 12, 9,
+  ])
+  heron = place(2, "Heron Dam", :dam(Dam { capacity: 18.00, percent_full: 86, steady: 9 }), [
+    10, 10, 10, 10, 10, 10, 10, 10, 10, 10, 10, 11, 12, 14, 30, 72, 104, 92, 60, 38, 24, 16, 12,
+  ])
+  kingsbridge = place(3, "Kingsbridge", :town(320), [
+    12, 12, 12, 12, 12, 12, 12, 12, 12, 12, 12, 12, 12, 14, 24, 44, 52, 40, 26, 18, 14,
+  ])
+  saltmarsh = place(4, "Saltmarsh", :town(420), [6])
+  Plan {
+    first_day,
+    river: River {
+      places: [
+        joined(alder, millbrook.id, 9, 3),
+        joined(millbrook, kingsbridge.id, 17, 6),
+        joined(heron, kingsbridge.id, 8, 5),
+        joined(kingsbridge, saltmarsh.id, 16, 10),
+        saltmarsh,
+      ],
+    },
+    releases: [
+      Release { id: 0, dam: alder.id, start: 20, length: 18, flow: 190 },
+      Release { id: 1, dam: heron.id, start: 42, length: 14, flow: 170 },
+    ],
+  }
+}

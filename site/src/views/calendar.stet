@@ -1,0 +1,58 @@
+// The week runs across, and the river runs down, with a lane for each place.
+import ../rules/river { Kind }
+import ../rules/station { Station }
+import ../rules/units { days }
+import ../session
+import ../words
+import ./dam_chart { DamChart }
+import ./flow_chart { FlowChart }
+import ./parts { KindIcon }
+
+table lane_height(kind: Kind) -> Int {
+  :dam(_)  => 150
+  :town(_) => 116
+  :gauge   => 92
+}
+
+pub view Calendar() {
+  <section class="calendar" aria-label="Calendar">
+    <div class="week">
+      <div class="days">
+        <div class="corner"></div>
+        for index in 0..days {
+          <div class="day">
+            <b>{words.day(session.plan.first_day, index)}</b>
+            <span aria-hidden="true"><i>"06"</i><i>"12"</i><i>"18"</i></span>
+          </div>
+        }
+      </div>
+      <div class="lanes">
+        for at in session.outcome.stations key at.place.id { <Lane at={at}/> }
+      </div>
+    </div>
+  </section>
+}
+
+view Lane(at: Station) {
+  <div
+    class="lane"
+    id="lane-{at.place.id}"
+    role="group"
+    aria-label={at.place.name}
+    style.height="{lane_height(at.place.kind)}px"
+  >
+    <div class="lane-head">
+      <b class="place-name"><KindIcon kind={at.place.kind}/><span>{at.place.name}</span></b>
+      if at.place.flows_to is some(id) and session.plan.river.find(id) is some(next) {
+        <small class="onward">"↓ {at.place.stretch.travel} h to {next.name}"</small>
+      }
+    </div>
+    <div class="charts">
+      match at.place.kind {
+        :dam(dam) => <DamChart at={at} dam={dam}/>
+        :town(threshold) => <FlowChart at={at} threshold={threshold}/>
+        :gauge => <FlowChart at={at} threshold={none}/>
+      }
+    </div>
+  </div>
+}

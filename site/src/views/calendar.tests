@@ -1,0 +1,40 @@
+import test_tabs { css }
+import ../pages { open_with, points }
+import ../rules/fixtures { fork }
+
+with test_tabs
+
+test "a release is a block whose height is its flow, and the level falls under it" {
+  tab = open_with(fork())
+  expect tab.texts(css(".day b"))[..2] == ["Mon 1 Mar", "Tue 2 Mar"]
+  expect tab.texts(css("#lane-0 .gates .axis")) == ["150 m³/s"]
+  expect points(tab, "#release-0 .given") == "10.0,33.3 14.0,33.3 14.0,100.0 10.0,100.0"
+  expect points(tab, "#lane-0 .level polyline")
+    == "0.0,50.0 10.0,50.0 11.0,53.6 12.0,57.2 13.0,60.8 14.0,64.4 168.0,64.4"
+}
+
+test "a town's chart stacks the releases on its own inflow" {
+  tab = open_with(fork())
+  expect tab.texts(css("#lane-2 .axis")) == ["250 m³/s"]
+  total = "28.5,96.0 29.5,78.0 30.5,42.0 31.5,24.0 32.5,24.0 33.5,42.0 34.5,78.0 35.5,96.0"
+  expect points(tab, "#lane-2 .total") == "0.0,96.0 {total} 168.0,96.0"
+  expect points(tab, "#lane-2 .band.tint-1").contains("29.5,86.0 30.5,66.0 31.5,56.0 32.5,56.0")
+  expect points(tab, "#lane-2 .band.tint-2").contains(total)
+}
+
+test "a block is left hollow where its reservoir has run dry" {
+  var small = fork()
+  small.river.places[0].kind = :dam(river.Dam { capacity: 1.44, percent_full: 50, steady: 0 })
+  tab = open_with(small)
+  expect points(tab, "#release-0 .asked") == "10.0,33.3 14.0,33.3 14.0,100.0 10.0,100.0"
+  expect points(tab, "#release-0 .given") == "10.0,33.3 12.0,33.3 12.0,100.0 10.0,100.0"
+}
+
+test "blocks that overlap are stacked" {
+  var crowded = fork()
+  crowded.releases[1].dam = 0
+  crowded.releases[1].start = 12
+  tab = open_with(crowded)
+  expect points(tab, "#release-1 .asked")
+    == "12.0,28.0 14.0,28.0 14.0,68.0 16.0,68.0 16.0,100.0 14.0,100.0 14.0,60.0 12.0,60.0"
+}

@@ -1,0 +1,112 @@
+.calendar { --head: 172px; overflow: clip; isolation: isolate }
+
+.days {
+  position: sticky;
+  top: 0;
+  z-index: 6;
+  display: grid;
+  grid-template-columns: var(--head) repeat(7, minmax(0, 1fr));
+  background: var(--sheet);
+  box-shadow: 0 1px var(--rule);
+}
+
+.day {
+  padding-top: 6px;
+  box-shadow: inset 1px 0 var(--rule);
+  text-align: center;
+
+  b { font-size: 13px; font-weight: 600 }
+  span { display: flex; padding: 0 12.5% 2px; font-size: 10px; color: var(--muted-foreground) }
+  i { flex: 1; font-style: normal }
+}
+
+.lanes { position: relative }
+
+.lane {
+  display: grid;
+  grid-template-columns: var(--head) minmax(0, 1fr);
+  border-bottom: 1px solid var(--rule);
+  background: var(--sheet);
+
+  &:has(.gates) { background: var(--dam-lane) }
+}
+
+.lane-head {
+  display: flex;
+  flex-direction: column;
+  align-items: start;
+  gap: 2px;
+  padding: 8px 10px 6px 12px;
+  background: inherit;
+
+  > * { max-width: 100% }
+  small { font-size: 12px; color: var(--muted-foreground) }
+  .onward { margin-top: auto }
+  .onward, .place-name span { overflow: hidden; text-overflow: ellipsis; white-space: nowrap }
+}
+
+.place-name { display: flex; align-items: center; gap: 6px; font-weight: 650; color: var(--ink) }
+.charts { display: flex; flex-direction: column; user-select: none }
+
+.plot {
+  position: relative;
+  flex: 1;
+  background:
+    linear-gradient(to right, var(--rule) 1px, transparent 0) 0 0 / calc(100% / 7) 100%,
+    linear-gradient(to right, var(--faint-rule) 1px, transparent 0) 0 0 / calc(100% / 28) 100%;
+
+  > * { position: absolute }
+  > svg { inset: 0; width: 100%; height: 100% }
+  polyline, polygon { vector-effect: non-scaling-stroke; stroke-linejoin: round }
+  polyline { fill: none; pointer-events: none }
+}
+
+.axis { top: 1px; left: 5px; font-size: 10px; color: var(--muted-foreground); pointer-events: none }
+.band { fill: var(--tint) }
+.total { stroke: var(--ink); stroke-width: 1.4 }
+.arriving { stroke: var(--water); stroke-width: 1.4; stroke-dasharray: 2 3 }
+
+.threshold {
+  inset-inline: 0;
+  border-top: 1px dashed var(--flood);
+  pointer-events: none;
+
+  span { position: absolute; right: 6px; bottom: 0; font-size: 10px; color: var(--flood) }
+}
+
+.spell {
+  inset-block: 0;
+  border-top: 3px solid var(--flood);
+  background: color-mix(in srgb, var(--flood) 16%, transparent);
+}
+
+.level {
+  flex: 0 0 40px;
+  border-top: 1px solid var(--rule);
+
+  > svg { overflow: visible }
+  polygon { fill: var(--water); opacity: 0.22 }
+  polyline { stroke: var(--water); stroke-width: 1.5 }
+  .axis { top: auto; bottom: 1px }
+}
+
+.block {
+  .given { fill: var(--tint) }
+  .asked { fill: var(--tint); fill-opacity: 0.2; stroke: color-mix(in srgb, var(--tint) 70%, black) }
+}
+
+.block-label {
+  container-type: inline-size;
+  display: grid;
+  place-content: center;
+  text-align: center;
+  line-height: 1.2;
+  color: #1c1a22;
+  pointer-events: none;
+
+  span { font-size: 11px; white-space: nowrap }
+}
+
+@container (width < 54px) {
+  .block-label span { display: none }
+}
