@@ -44,3 +44,31 @@ pub fn Plan.find(self, id: ReleaseId) -> Release? {
 pub fn Plan.releases_at(self, dam: PlaceId) -> List<Release> {
   @releases.filter(release => release.dam == dam)
 }
+
+pub fn Plan.free_id(self) -> ReleaseId? {
+  claim if result is some(id) {
+    every release in @releases { release.id != id }
+  }
+
+  for id in 0..max_releases {
+    if @releases.all(release => release.id != id) { return id }
+  }
+
+  none
+}
+
+// A release that's changed keeps its turn at the dam, and a new one goes last.
+pub fn Plan.with_release(self, release: Release) -> Plan {
+  var releases = @releases
+  if releases.find_where(other => other.id == release.id) is some(index) {
+    releases[index] = release
+  } else {
+    releases.push(release)
+  }
+
+  Plan { ..self, releases }
+}
+
+pub fn Plan.without_release(self, id: ReleaseId) -> Plan {
+  Plan { ..self, releases: @releases.filter(release => release.id != id) }
+}
