@@ -1,5 +1,6 @@
 @import "stet/look";
 @import "./styles/calendar.css";
+@import "./styles/blocks.css";
 
 @palette { color: #14688c }
 
@@ -48,6 +49,8 @@ html, body { background: var(--page) }
 
   h1 { display: flex; align-items: center; gap: 8px; margin: 0; font-size: 18px; color: var(--ink) }
 }
+
+.tools { display: flex; align-items: center; gap: 4px; margin-left: auto }
 
 main { display: grid; grid-template-columns: minmax(0, 1fr); gap: 14px }
 

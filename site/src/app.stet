@@ -1,13 +1,24 @@
-import icons { Icon }
+import widgets/shortcuts
+import widgets/toasts
+import widgets/tooltips
+import ./commands
 import ./views/calendar { Calendar }
+import ./views/toolbar { Toolbar }
 
 view Page() {
-  <div class="app">
-    <header class="top">
-      <h1><Icon name={icons.dam}/>"Reservoir Releases Downstream"</h1>
-    </header>
+  var listener = shortcuts.Listener()
+
+  <div
+    class="app"
+    on.keydown={
+      if @listener.press(event, commands.anywhere) is some(action) { commands.run(action) }
+    }
+  >
+    <Toolbar/>
     <main>
       <Calendar/>
     </main>
+    <toasts.ToastList/>
+    <tooltips.Tooltips/>
   </div>
 }

@@ -14,3 +14,14 @@ pub fn open_with(opened: Plan) -> BrowserTab {
 pub fn points(tab: BrowserTab, selector: Str) -> Text {
   tab.attribute(css(selector), "points") else panic("that isn't an outline")
 }
+
+// Points into a dam's chart, at a time and a height in percent.
+pub fn point_in_dam(tab: BrowserTab, dam: Int, time: F64, height: F64) {
+  chart = css("#lane-{dam} .gates")
+  box = tab.bounding_box(chart)
+  tab.point_at(chart, box.width * time / 168.0, box.height * (100.0 - height) / 100.0)
+}
+
+pub fn described(tab: BrowserTab, release: Int) -> Text {
+  tab.attribute(css("#release-{release}"), "aria-label") else panic("a block has a label")
+}

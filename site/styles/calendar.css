@@ -89,24 +89,3 @@
   polyline { stroke: var(--water); stroke-width: 1.5 }
   .axis { top: auto; bottom: 1px }
 }
-
-.block {
-  .given { fill: var(--tint) }
-  .asked { fill: var(--tint); fill-opacity: 0.2; stroke: color-mix(in srgb, var(--tint) 70%, black) }
-}
-
-.block-label {
-  container-type: inline-size;
-  display: grid;
-  place-content: center;
-  text-align: center;
-  line-height: 1.2;
-  color: #1c1a22;
-  pointer-events: none;
-
-  span { font-size: 11px; white-space: nowrap }
-}
-
-@container (width < 54px) {
-  .block-label span { display: none }
-}

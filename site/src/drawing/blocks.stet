@@ -1,8 +1,8 @@
 // The blocks in a dam's chart. Those that overlap are stacked, in the order that they're served.
 import ../rules/plan { Release }
-import ../rules/river { Dam }
+import ../rules/river { Dam, PlaceId, River }
 import ../rules/station { Station }
-import ../rules/units { hour_of, hours }
+import ../rules/units { Flow, hour_of, hours }
 import ./shapes { Band }
 
 // `given` is the part of `asked` that the reservoir had water for.
@@ -30,4 +30,13 @@ pub fn blocks_at(at: Station, dam: Dam, releases: [Release]) -> List<Block> {
 // The most that's asked for or that leaves in any hour, which the chart needs room for.
 pub fn highest(at: Station, stack: [Block]) -> Int {
   max(at.flow.max() else 0, stack.flat_map(block => block.asked.top).max() else 0)
+}
+
+// A guess at the size of a dam's releases, which is half the threshold of the first town below it.
+pub fn likely_flow(on: River, dam: PlaceId) -> Flow {
+  for index in on.course(on.index_of(dam) else on.places.size) {
+    if on.places[index].kind is :town(threshold) { return max(1, threshold / 2) }
+  }
+
+  50
 }

@@ -1,34 +1,87 @@
 // A release in its dam's chart. The outline is what's asked for, and the fill is what it gets.
+import widgets/shortcuts
+import ../commands
 import ../drawing/blocks { Block }
 import ../drawing/shapes { Scale, across }
 import ../drawing/stacks { tint }
+import ../rules/reshaping { Grip }
+import ../selecting
+import ../session
 import ../words
 
-pub view BlockShape(block: Block, scale: Scale) {
-  <g class="block tint-{tint(:release(block.release.id))}" id="release-{block.release.id}">
+pub view BlockShape(block: Block, scale: Scale, on.grab: Grip) {
+  var listener = shortcuts.Listener()
+
+  release = block.release
+  when = words.span(session.shown.first_day, release.start, release.end())
+
+  <g
+    class="block tint-{tint(:release(release.id))}"
+    id="release-{release.id}"
+    role="button"
+    tabindex="0"
+    aria-label="Release {words.letter(release.id)}, {release.flow} m³/s, {when}"
+    aria-pressed={selecting.selection == :release(release.id)}
+    on.pointerdown={on.grab(:body)}
+    on.focus={selecting.select_release(release.id)}
+    on.keydown={
+      if @listener.press(event, commands.on_a_block) is some(how) { commands.nudge(release, how) }
+
+      // This is the key that a Mac labels "delete".
+      if event.key == "Backspace" { commands.run(:delete) }
+    }
+  >
     <polygon class="given" points={scale.outline(:steps, block.given)}/>
     <polygon class="asked" points={scale.outline(:steps, block.asked)}/>
   </g>
 }
 
-// Text would be stretched in the chart's SVG, so this lies over it.
-pub view BlockLabel(block: Block, scale: Scale) {
+// The label and the handles would be stretched in the chart's SVG, so they lie over it.
+pub view BlockFrame(block: Block, scale: Scale, on.grab: Grip) {
   release = block.release
   middle = release.start + release.length / 2
 
   <div
-    class="block-label"
+    class="block-frame"
+    class.selected={selecting.selection == :release(release.id)}
+    class.short={block.shortfall > 0}
     aria-hidden="true"
     style.left="{across(release.start)}%"
     style.width="{across(release.length)}%"
-    style.top="{scale.y(block.asked.top[middle])}%"
-    style.bottom="{100.0 - scale.y(block.asked.base[middle])}%"
   >
-    <b>{words.letter(release.id)}</b>
-    if release.flow * 3 >= scale.top_flow() {
-      <span>
-        if block.shortfall > 0 { "runs dry" } else { "{release.flow.with_commas()} m³/s" }
-      </span>
-    }
+    <Upright block={block} scale={scale} hour={middle} class="block-label">
+      <b>{words.letter(release.id)}</b>
+      if release.flow * 3 >= scale.top_flow() {
+        <span>
+          if block.shortfall > 0 { "runs dry" } else { "{release.flow.with_commas()} m³/s" }
+        </span>
+      }
+      <div class="handle upper" on.pointerdown={on.grab(:top)}></div>
+    </Upright>
+    <Upright
+      block={block}
+      scale={scale}
+      hour={release.start}
+      class="handle left"
+      on.pointerdown={on.grab(:start)}
+    />
+    <Upright
+      block={block}
+      scale={scale}
+      hour={release.end() - 1}
+      class="handle right"
+      on.pointerdown={on.grab(:end)}
+    />
+  </div>
+}
+
+// A box that's level with the block in one of its hours.
+view Upright(block: Block, scale: Scale, hour: Int, children: view(), ...div) {
+  <div
+    style.top="{scale.y(block.asked.top[hour])}%"
+    style.bottom="{100.0 - scale.y(block.asked.base[hour])}%"
+    ...
+  >
+    children()
   </div>
 }

@@ -21,7 +21,7 @@ pub view Calendar() {
         <div class="corner"></div>
         for index in 0..days {
           <div class="day">
-            <b>{words.day(session.plan.first_day, index)}</b>
+            <b>{words.day(session.shown.first_day, index)}</b>
             <span aria-hidden="true"><i>"06"</i><i>"12"</i><i>"18"</i></span>
           </div>
         }
@@ -43,7 +43,7 @@ view Lane(at: Station) {
   >
     <div class="lane-head">
       <b class="place-name"><KindIcon kind={at.place.kind}/><span>{at.place.name}</span></b>
-      if at.place.flows_to is some(id) and session.plan.river.find(id) is some(next) {
+      if at.place.flows_to is some(id) and session.shown.river.find(id) is some(next) {
         <small class="onward">"↓ {at.place.stretch.travel} h to {next.name}"</small>
       }
     </div>

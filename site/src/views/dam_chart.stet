@@ -1,27 +1,65 @@
 // What leaves a dam, with a block for each release, and under that the reservoir's level.
+import ../dragging { Chart }
 import ../drawing/blocks { blocks_at }
 import ../drawing/shapes { Band, Scale, flow_scale }
 import ../drawing/stacks { tint }
+import ../rules/plan { Release }
+import ../rules/reshaping { Grip }
 import ../rules/river { Dam }
 import ../rules/station { Station }
-import ../rules/units { hours }
+import ../rules/units { hour_of, hours }
 import ../session
-import ./block { BlockLabel, BlockShape }
+import ./block { BlockFrame, BlockShape }
 
 pub view DamChart(at: Station, dam: Dam) {
-  live stack = blocks_at(at, dam, session.plan.releases_at(at.place.id))
-  live scale = flow_scale(blocks.highest(at, @stack))
+  // A block says what was pressed, and then the press bubbles to the chart, which knows where.
+  var pressed: (Release, Grip)? = none
+
+  live stack = blocks_at(at, dam, session.shown.releases_at(at.place.id))
+  live room = hour_of(blocks.likely_flow(session.shown.river, at.place.id))
+  live fitted = flow_scale(max(blocks.highest(at, @stack), @room))
+
+  // The chart may grow during a drag, but doesn't shrink from under the pointer.
+  live scale = if dragging.hold is some(held) and held.chart.dam == at.place.id {
+    Scale { top: max(held.chart.scale.top, @fitted.top) }
+  } else {
+    @fitted
+  }
+
   live spill = Band.on(at.operation.released, at.operation.spilled)
 
-  <div class="plot gates">
+  fn press(event: PointerEvent) {
+    chart = Chart { dam: at.place.id, scale: @scale, steady: dam.steady }
+    if @pressed.take() is some((release, grip)) {
+      dragging.grab(chart, release, grip, event)
+    } else {
+      dragging.draw(chart, event)
+    }
+  }
+
+  <div
+    class="plot gates"
+    on.pointerdown={press(event)}
+    on.pointermove={dragging.move(event)}
+    on.pointerup={dragging.let_go(event)}
+    on.pointercancel={dragging.cancel()}
+    on.mousedown={if dragging.hold?.grip != :corner { event.prevent_default() }}
+  >
     <svg viewBox="0 0 {hours} 100" preserveAspectRatio="none">
       <polygon class="band tint-0" points={@scale.area(:steps, at.flow_from(:steady))}/>
       <polygon class="band spill tint-{tint(:spill)}" points={@scale.outline(:steps, @spill)}/>
+      for it in @stack key it.release.id {
+        <BlockShape block={it} scale={@scale} on.grab={@pressed = (it.release, value)}/>
+      }
       <polyline class="arriving" points={@scale.line(:curve, at.arriving)}/>
-      for it in @stack key it.release.id { <BlockShape block={it} scale={@scale}/> }
     </svg>
     <span class="axis">"{@scale.top_flow().with_commas()} m³/s"</span>
-    for it in @stack key it.release.id { <BlockLabel block={it} scale={@scale}/> }
+    if @stack.is_empty() {
+      <span class="invitation">"Drag here to draw a release"</span>
+    }
+    for it in @stack key it.release.id {
+      <BlockFrame block={it} scale={@scale} on.grab={@pressed = (it.release, value)}/>
+    }
   </div>
   <Level at={at} dam={dam}/>
 }

@@ -1,0 +1,82 @@
+import json
+import test_tabs { BrowserTab, css }
+import ./pages { described, open_with, point_in_dam, points }
+import ./rules/fixtures { fork }
+
+with test_tabs
+
+const untouched = "Release A, 100 m³/s, Mon 10:00–14:00"
+
+// North's chart goes up to 150 m³/s, so release A is two thirds of its height.
+fn hold_and_move(tab: BrowserTab, from: (F64, F64), to: (F64, F64)) {
+  point_in_dam(tab, 0, from.0, from.1)
+  tab.pointer_down()
+  point_in_dam(tab, 0, (from.0 + to.0) / 2.0, to.1)
+  point_in_dam(tab, 0, to.0, to.1)
+}
+
+test "the town redraws while a block slides, and the whole slide is one step to undo" {
+  tab = open_with(fork())
+  hold_and_move(tab, (12.0, 30.0), (42.0, 30.0))
+  expect points(tab, "#lane-2 .band.tint-1").starts_with("58.0,")
+  tab.pointer_up()
+  expect described(tab, 0) == "Release A, 100 m³/s, Tue 16:00–20:00"
+  tab.click("Undo")
+  expect described(tab, 0) == untouched and tab.is_disabled("Undo")
+  tab.click("Redo")
+  tab.reload()
+  expect described(tab, 0) == "Release A, 100 m³/s, Tue 16:00–20:00"
+}
+
+test "each edge of a block stretches it, and leaves it ready for the keys" {
+  tab = open_with(fork())
+  for (from, to) in [
+    ((14.3, 30.0), (20.3, 30.0)), ((9.7, 30.0), (5.7, 30.0)), ((12.0, 67.0), (12.0, 40.0)),
+  ] {
+    hold_and_move(tab, from, to)
+    tab.pointer_up()
+  }
+
+  expect described(tab, 0) == "Release A, 60 m³/s, Mon 06:00–20:00"
+  for key in ["right", "right", "shift+left", "up"] { tab.press(key) }
+  expect described(tab, 0) == "Release A, 65 m³/s, Mon 08:00–21:00"
+  tab.press("delete")
+  expect tab.count(css(".block")) == 1
+}
+
+test "a drag on an empty part draws a release, and a click doesn't" {
+  tab = open_with(fork())
+  hold_and_move(tab, (48.0, 80.0), (48.0, 80.0))
+  tab.pointer_up()
+  expect tab.count(css(".block")) == 2 and tab.is_disabled("Undo")
+  hold_and_move(tab, (48.0, 80.0), (60.0, 10.0))
+  tab.pointer_up()
+  expect described(tab, 2) == "Release C, 120 m³/s, Wed 00:00–12:00"
+}
+
+test "Escape puts a dragged block back" {
+  tab = open_with(fork())
+  hold_and_move(tab, (12.0, 30.0), (42.0, 30.0))
+  tab.press("escape")
+  point_in_dam(tab, 0, 60.0, 30.0)
+  tab.pointer_up()
+  expect described(tab, 0) == untouched and tab.is_disabled("Undo")
+}
+
+test "an interrupted touch puts a block back" {
+  tab = open_with(fork())
+  tab.finger_down(css("#lane-0 .gates svg"), 12.0, 70.0)
+  tab.finger_move(css("#lane-0 .gates svg"), 42.0, 70.0)
+  expect described(tab, 0) == "Release A, 100 m³/s, Tue 16:00–20:00"
+  tab.cancel_touch()
+  expect described(tab, 0) == untouched
+}
+
+test "another tab's change ends a drag, and can't be undone from here" {
+  tab = open_with(fork())
+  tab.press_in(css("#release-1"), "right")
+  hold_and_move(tab, (12.0, 30.0), (42.0, 30.0))
+  tab.store(:local, "plan", json.encode(fork().without_release(0)))
+  tab.pointer_up()
+  expect tab.count(css(".block")) == 1 and tab.is_disabled("Undo")
+}

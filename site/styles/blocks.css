@@ -1,0 +1,58 @@
+.gates { cursor: crosshair; touch-action: none }
+
+.invitation {
+  inset: 0;
+  display: grid;
+  place-content: center;
+  color: var(--muted-foreground);
+  pointer-events: none;
+}
+
+.block {
+  cursor: grab;
+  outline: none;
+
+  .given { fill: var(--tint) }
+  .asked { fill: var(--tint); fill-opacity: 0.2; stroke: color-mix(in srgb, var(--tint) 70%, black) }
+  &:is([aria-pressed="true"], :focus-visible) .asked { stroke: var(--ink); stroke-width: 2 }
+}
+
+.block-frame {
+  inset-block: 0;
+  pointer-events: none;
+
+  &.selected { z-index: 2 }
+  &:is(.selected, :hover) .handle::after { content: "" }
+  &.short .block-label { color: var(--foreground) }
+}
+
+.block-label {
+  position: absolute;
+  inset-inline: 0;
+  container-type: inline-size;
+  display: grid;
+  place-content: center;
+  text-align: center;
+  line-height: 1.2;
+  color: #1c1a22;
+
+  span { font-size: 11px; white-space: nowrap }
+}
+
+@container (width < 54px) {
+  .block-label span { display: none }
+}
+
+/* The handles lie mostly outside the block, so that a small one can still be slid. */
+.handle {
+  position: absolute;
+  pointer-events: auto;
+
+  &::after { position: absolute; border: 1.5px solid var(--ink); border-radius: 3px; background: var(--sheet) }
+  &.left, &.right { width: 9px; min-height: 8px; cursor: ew-resize }
+  &:is(.left, .right)::after { top: calc(50% - 8px); width: 6px; height: 16px }
+  &.left { left: -8px; &::after { right: -2px } }
+  &.right { right: -8px; &::after { left: -2px } }
+  &.upper { inset: -8px 0 auto; height: 9px; cursor: ns-resize }
+  &.upper::after { left: calc(50% - 8px); bottom: -2px; width: 16px; height: 6px }
+}
