@@ -1,6 +1,7 @@
 @import "stet/look";
 @import "./styles/calendar.css";
 @import "./styles/blocks.css";
+@import "./styles/panels.css";
 
 @palette { color: #14688c }
 

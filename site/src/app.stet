@@ -2,8 +2,10 @@ import widgets/shortcuts
 import widgets/toasts
 import widgets/tooltips
 import ./commands
+import ./views/account { WaterAccount }
 import ./views/calendar { Calendar }
 import ./views/toolbar { Toolbar }
+import ./views/warnings { Warnings }
 
 view Page() {
   var listener = shortcuts.Listener()
@@ -17,6 +19,7 @@ view Page() {
     <Toolbar/>
     <main>
       <Calendar/>
+      <div class="summaries"><Warnings/><WaterAccount/></div>
     </main>
     <toasts.ToastList/>
     <tooltips.Tooltips/>

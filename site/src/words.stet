@@ -7,7 +7,9 @@ import ./rules/units { hours, tenths }
 pub fn reading(in_tenths: Int) -> Text { "{(in_tenths / 10).with_commas()}.{in_tenths % 10}" }
 
 // An hour's water, as a flow.
-pub fn flow(volume: Int) -> Text { "{reading(tenths(volume))} m³/s" }
+pub fn flow(in_an_hour: Int) -> Text { "{reading(tenths(in_an_hour))} m³/s" }
+
+pub fn volume(cubic_meters: Int) -> Text { "{cubic_meters.with_commas()} m³" }
 
 // This says 0% or 100% only when that's exactly so.
 pub fn percent(part: Int, whole: Int) -> Text {

@@ -20,7 +20,10 @@
   i { flex: 1; font-style: normal }
 }
 
+.corner { align-content: center; padding-left: 12px; font-size: 13px; font-weight: 600; background: inherit }
 .lanes { position: relative }
+.overlay { position: absolute; inset: 0 0 0 var(--head); overflow: hidden; pointer-events: none }
+.hour-line { position: absolute; inset-block: 0; border-left: 1px solid var(--ink); opacity: 0.4 }
 
 .lane {
   display: grid;
@@ -46,6 +49,13 @@
 }
 
 .place-name { display: flex; align-items: center; gap: 6px; font-weight: 650; color: var(--ink) }
+.reading { font-size: 17px; &.above { color: var(--flood); font-weight: 650 } }
+
+/* These marks are the key to a dam's chart. */
+:is(.inflow-reading, .level-reading)::before { content: ""; display: inline-block; width: 14px; margin-right: 6px; vertical-align: middle }
+.inflow-reading::before { border-top: 2px dotted var(--water) }
+.level-reading::before { height: 8px; border-top: 2px solid var(--water); background: color-mix(in srgb, var(--water) 22%, transparent) }
+
 .charts { display: flex; flex-direction: column; user-select: none }
 
 .plot {

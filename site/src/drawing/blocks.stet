@@ -18,7 +18,7 @@ pub fn blocks_at(at: Station, dam: Dam, releases: [Release]) -> List<Block> {
       release,
       asked,
       given: Band.on(base, given),
-      shortfall: release.volume() - given.sum(),
+      shortfall: at.shortfall(release),
     })
 
     base = asked.top

@@ -1,10 +1,11 @@
 // What happens at one place, and on the stretch below it, in each hour of the week.
 import ./layers { Delivery, Layer, Source, deliver, total_at, totals }
 import ./outlets { Outflow, pass_dam }
-import ./plan { Plan }
+import ./plan { Plan, Release }
 import ./reservoir { Operation, is_lawful }
 import ./river { Place }
-import ./units { Hour, Hourly, hours }
+import ./units { Hour, Hourly, hour_of, hours, tenths }
+import ./warning { Spell, lists, spells_above }
 
 // `inflow` joins the river here, and `arriving` is that and all that comes from upstream. `flow`
 // goes on downstream, and `layers` say whose water it is. A place with no dam stores nothing.
@@ -48,7 +49,7 @@ pub fn Station.new(of: Plan, index: Int, upstream: [Layer]) -> Station {
     source: :inflow,
     origin: index,
     volumes: inflow,
-    before: units.hour_of(place.inflow[0]),
+    before: hour_of(place.inflow[0]),
   })
 
   arriving = totals(meeting)
@@ -71,4 +72,21 @@ fn pass_all(arriving: Hourly) -> Operation {
 
 pub fn Station.flow_from(self, source: Source) -> Hourly {
   totals(@layers.filter(layer => layer.source == source))
+}
+
+// Only a town has a threshold, so no other place is ever warned.
+pub fn Station.warning(self) -> List<Spell> {
+  claim every hour in 0..hours {
+    lists(result, hour)
+      == (@place.kind is :town(threshold) and tenths(@flow[hour]) > threshold * 10)
+  }
+
+  if @place.kind is :town(threshold) { spells_above(@flow, threshold) } else { [] }
+}
+
+pub fn Station.hours_above(self) -> Int { @warning().sum(spell => spell.end - spell.start) }
+
+// How much of a release its dam had no water for.
+pub fn Station.shortfall(self, release: Release) -> Int {
+  release.volume() - @flow_from(:release(release.id)).sum()
 }

@@ -5,7 +5,7 @@ import ./units { Flow, Hour, Hourly, hours, tenths }
 // The hours from `start` up to, but not including, `end`.
 pub data Spell { key start: Hour, end: Int } where start < end <= hours
 
-spec fn lists(spells: [Spell], hour: Int) -> Bool {
+pub spec fn lists(spells: [Spell], hour: Int) -> Bool {
   any spell in spells { spell.start <= hour < spell.end }
 }
 

@@ -1,4 +1,6 @@
 // The week runs across, and the river runs down, with a lane for each place.
+import ../drawing/shapes { middle_of }
+import ../moment
 import ../rules/river { Kind }
 import ../rules/station { Station }
 import ../rules/units { days }
@@ -6,7 +8,7 @@ import ../session
 import ../words
 import ./dam_chart { DamChart }
 import ./flow_chart { FlowChart }
-import ./parts { KindIcon }
+import ./lane_head { LaneHead }
 
 table lane_height(kind: Kind) -> Int {
   :dam(_)  => 150
@@ -18,7 +20,9 @@ pub view Calendar() {
   <section class="calendar" aria-label="Calendar">
     <div class="week">
       <div class="days">
-        <div class="corner"></div>
+        <div class="corner">
+          {words.span(session.shown.first_day, moment.hour, moment.hour + 1)}
+        </div>
         for index in 0..days {
           <div class="day">
             <b>{words.day(session.shown.first_day, index)}</b>
@@ -28,6 +32,9 @@ pub view Calendar() {
       </div>
       <div class="lanes">
         for at in session.outcome.stations key at.place.id { <Lane at={at}/> }
+        <div class="overlay" aria-hidden="true">
+          <div class="hour-line" style.left="{middle_of(moment.hour)}%"></div>
+        </div>
       </div>
     </div>
   </section>
@@ -41,13 +48,12 @@ view Lane(at: Station) {
     aria-label={at.place.name}
     style.height="{lane_height(at.place.kind)}px"
   >
-    <div class="lane-head">
-      <b class="place-name"><KindIcon kind={at.place.kind}/><span>{at.place.name}</span></b>
-      if at.place.flows_to is some(id) and session.shown.river.find(id) is some(next) {
-        <small class="onward">"↓ {at.place.stretch.travel} h to {next.name}"</small>
-      }
-    </div>
-    <div class="charts">
+    <LaneHead at={at}/>
+    <div
+      class="charts"
+      on.pointermove={moment.hover(event)}
+      on.pointerleave={moment.stop_hovering()}
+    >
       match at.place.kind {
         :dam(dam) => <DamChart at={at} dam={dam}/>
         :town(threshold) => <FlowChart at={at} threshold={threshold}/>

@@ -1,9 +1,11 @@
 import icons { Icon }
 import ../session
+import ./warnings { Verdict }
 
 pub view Toolbar() {
   <header class="top">
     <h1><Icon name={icons.dam}/>"Reservoir Releases Downstream"</h1>
+    <Verdict/>
     <div class="tools">
       <button
         class="ghost icon"

@@ -1,0 +1,30 @@
+// A place's name, and its readings in the current hour.
+import ../moment
+import ../rules/station { Station }
+import ../session
+import ../words
+import ./parts { KindIcon }
+
+pub view LaneHead(at: Station) {
+  live spells = at.warning()
+  live is_above = @spells.any(spell => spell.start <= moment.hour < spell.end)
+
+  <div class="lane-head">
+    <b class="place-name"><KindIcon kind={at.place.kind}/><span>{at.place.name}</span></b>
+    <span class="reading" class.above={@is_above}>{words.flow(at.flow[moment.hour])}</span>
+    if at.place.kind is :dam(dam) {
+      <small class="inflow-reading">"Inflow {words.flow(at.arriving[moment.hour])}"</small>
+      <small class="level-reading">
+        "{words.percent(at.operation.stored[moment.hour + 1], dam.full_volume())} full"
+        if at.operation.spilled[moment.hour] > 0 { ", spilling" }
+      </small>
+    }
+    <small class="onward">
+      if at.place.flows_to is some(id) and session.shown.river.find(id) is some(next) {
+        "↓ {at.place.stretch.travel} h to {next.name}"
+      } else {
+        "The last gauge"
+      }
+    </small>
+  </div>
+}

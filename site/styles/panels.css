@@ -1,0 +1,62 @@
+.panel {
+  display: grid;
+  grid-template-columns: minmax(0, 1fr);
+  align-content: start;
+  gap: 10px;
+  padding: 12px 14px;
+
+  h2 { margin: 0; font-size: 15px; color: var(--ink); overflow-wrap: anywhere }
+  p, dl, dd, ul { margin: 0 }
+  p.muted { font-size: 12px }
+}
+
+.summaries { display: grid; grid-template-columns: repeat(auto-fit, minmax(min(380px, 100%), 1fr)); gap: 14px }
+
+.verdict {
+  display: flex;
+  flex: 1 1 250px;
+  align-items: center;
+  gap: 6px;
+  min-width: 0;
+  margin: 0;
+  font-weight: 600;
+  color: var(--safe);
+
+  &.flooded { color: var(--flood) }
+  span { overflow: hidden; text-overflow: ellipsis; white-space: nowrap }
+}
+
+.warnings {
+  dl { display: grid; grid-template-columns: fit-content(40%) 1fr; align-items: baseline; gap: 6px 14px }
+  dt { font-weight: 600; color: var(--foreground); overflow-wrap: anywhere }
+  dd { display: flex; flex-wrap: wrap; gap: 4px }
+}
+
+.flood-hours {
+  padding: 1px 8px;
+  border-radius: 6px;
+  font-weight: 600;
+  color: var(--flood);
+  background: color-mix(in srgb, var(--flood) 10%, transparent);
+}
+
+.split-bar {
+  display: flex;
+  height: 12px;
+  overflow: hidden;
+  border-radius: 4px;
+
+  i { background: var(--tint) }
+}
+
+.swatch { display: inline-block; width: 10px; height: 10px; margin-right: 6px; border-radius: 3px; background: var(--tint) }
+
+.account {
+  .stored { --tint: light-dark(#1f5f86, #3f86b3) }
+  .moving { --tint: #6cc7dc }
+  .gone { --tint: light-dark(#b6c0c4, #5b6a72) }
+  dl { display: grid; grid-template-columns: repeat(auto-fit, minmax(122px, 1fr)); gap: 6px }
+  dl > div { display: block }
+  dt { font-size: 12px }
+  dd { font-weight: 600 }
+}
