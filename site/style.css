@@ -55,4 +55,14 @@ html, body { background: var(--page) }
 
 main { display: grid; grid-template-columns: minmax(0, 1fr); gap: 14px }
 
+aside {
+  position: sticky;
+  top: 8px;
+  display: grid;
+  grid-template-columns: minmax(0, 1fr);
+  gap: 14px;
+  max-height: calc(100dvh - 16px);
+  overflow-y: auto;
+}
+
 .calendar, .panel { background: var(--sheet); border: 1px solid var(--rule); border-radius: 10px }

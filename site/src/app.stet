@@ -4,6 +4,7 @@ import widgets/tooltips
 import ./commands
 import ./views/account { WaterAccount }
 import ./views/calendar { Calendar }
+import ./views/sidebar { Sidebar }
 import ./views/toolbar { Toolbar }
 import ./views/warnings { Warnings }
 
@@ -21,6 +22,7 @@ view Page() {
       <Calendar/>
       <div class="summaries"><Warnings/><WaterAccount/></div>
     </main>
+    <Sidebar/>
     <toasts.ToastList/>
     <tooltips.Tooltips/>
   </div>

@@ -1,12 +1,28 @@
 // What the forecaster is looking at.
+import ./moment
+import ./rules/breakdown { Breakdown, break_down }
 import ./rules/plan { Release, ReleaseId }
+import ./rules/river { PlaceId }
+import ./rules/units { Hour }
+import ./rules/warning { crest }
 import ./session
 
-pub type Selection = nothing | release(ReleaseId)
+// A `flow` is that of a town or a gauge, in the hour that's chosen.
+pub type Selection = nothing | release(ReleaseId) | flow(PlaceId)
 
 pub var selection = Selection.nothing
 
+// These are none once what was selected has been removed.
 pub live release: Release? = if @selection is :release(id) { session.shown.find(id) } else { none }
+
+pub live peak: Breakdown? = if @selection is :flow(id)
+    and session.shown.river.index_of(id) is some(index) {
+  break_down(session.outcome, session.shown.river, index, moment.chosen)
+} else {
+  none
+}
+
+task open_on_a_flood { select_first_flood() }
 
 pub fn clear() { @selection = :nothing }
 
@@ -14,4 +30,14 @@ pub fn clear() { @selection = :nothing }
 pub fn select_release(id: ReleaseId) {
   @selection = :release(id)
   Window.focus("release-{id}")
+}
+
+pub fn select_flow(id: PlaceId, hour: Hour) {
+  @selection = :flow(id)
+  moment.choose(hour)
+}
+
+pub fn select_first_flood() {
+  at = session.outcome.stations.first_where(it => it.hours_above() > 0) else return clear()
+  select_flow(at.place.id, crest(at.flow))
 }

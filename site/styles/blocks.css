@@ -1,5 +1,8 @@
 .gates { cursor: crosshair; touch-action: none }
 
+/* A ribbon from another dam passes behind the blocks. */
+.gates > * { z-index: 1 }
+
 .invitation {
   inset: 0;
   display: grid;

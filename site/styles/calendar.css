@@ -23,7 +23,7 @@
 .corner { align-content: center; padding-left: 12px; font-size: 13px; font-weight: 600; background: inherit }
 .lanes { position: relative }
 .overlay { position: absolute; inset: 0 0 0 var(--head); overflow: hidden; pointer-events: none }
-.hour-line { position: absolute; inset-block: 0; border-left: 1px solid var(--ink); opacity: 0.4 }
+.hour-line { position: absolute; z-index: 1; inset-block: 0; border-left: 1px solid var(--ink); opacity: 0.4 }
 
 .lane {
   display: grid;
@@ -90,8 +90,36 @@
   background: color-mix(in srgb, var(--flood) 16%, transparent);
 }
 
+.flows { cursor: pointer }
+
+.peak {
+  z-index: 2;
+  width: 22px;
+  height: 22px;
+  min-width: 0;
+  min-height: 0;
+  padding: 0;
+  border-radius: 50%;
+  background: none;
+  translate: -50% -50%;
+
+  &::before { content: ""; position: absolute; inset: 6px; border: 2px solid var(--ink); border-radius: 50%; background: var(--sheet) }
+  &:hover::before { inset: 4px }
+  &[aria-pressed="true"]::before { background: var(--ink); box-shadow: 0 0 0 2px var(--sheet) }
+  span { position: absolute; bottom: 17px; left: 50%; padding: 0 3px; border-radius: 4px; font-size: 11px; font-weight: 650; line-height: 13px; white-space: nowrap; color: var(--ink); background: color-mix(in srgb, var(--sheet) 85%, transparent) }
+}
+
+.ribbons {
+  width: 100%;
+  height: 100%;
+
+  path, line { vector-effect: non-scaling-stroke }
+  path { fill: var(--tint); fill-opacity: 0.18; stroke: color-mix(in srgb, var(--tint) 75%, var(--ink)); stroke-opacity: 0.7 }
+  line { stroke: color-mix(in srgb, var(--tint) 55%, var(--ink)); stroke-width: 4 }
+}
+
 .level {
-  flex: 0 0 40px;
+  flex: none;
   border-top: 1px solid var(--rule);
 
   > svg { overflow: visible }

@@ -60,3 +60,44 @@
   dt { font-size: 12px }
   dd { font-weight: 600 }
 }
+
+.inspector > header { display: flex; align-items: center; justify-content: space-between; margin: -4px -6px -4px 0 }
+
+.headline {
+  display: flex;
+  flex-wrap: wrap;
+  align-items: baseline;
+  gap: 0 10px;
+
+  b { font-size: 24px; line-height: 1.1 }
+  .above { color: var(--flood); font-weight: 600 }
+}
+
+.shares { display: grid; gap: 3px; padding: 0; list-style: none; font-size: 12px }
+
+.share {
+  display: grid;
+  grid-template-columns: 1fr auto 40px;
+  gap: 6px;
+
+  .muted { text-align: right; font-weight: 400 }
+}
+
+.traced {
+  margin: 0 -6px 4px;
+  padding: 6px;
+  border-radius: 8px;
+  background: color-mix(in srgb, var(--tint) 14%, transparent);
+
+  .share { font-size: 14px; font-weight: 650 }
+}
+
+.departures {
+  display: grid;
+  grid-template-columns: 1fr 64px;
+  align-items: center;
+  gap: 6px;
+  padding-left: 16px;
+
+  svg { width: 100%; height: 28px; fill: var(--tint) }
+}

@@ -13,15 +13,16 @@ pub fn tint(source: Source) -> Int {
   }
 }
 
-pub data Stratum { tint: Int, band: Band }
+// `whose` is a layer's source and origin, or none for the band at the bottom.
+pub data Stratum { whose: (Source, Int)?, tint: Int, band: Band }
 
 // Inflows and steady outflows are one band at the bottom. Releases lie on that, and spills on top.
 pub fn strata(of: [Layer]) -> List<Stratum> {
   var band = Band.on(totals([]), totals(of.filter(layer => tint(layer.source) == 0)))
-  var stack: List<Stratum> = [Stratum { tint: 0, band }]
+  var stack: List<Stratum> = [Stratum { whose: none, tint: 0, band }]
   for layer in of.filter(it => tint(it.source) != 0).sorted_by(it => it.source == :spill) {
     band = Band.on(band.top, layer.volumes)
-    stack.push(Stratum { tint: tint(layer.source), band })
+    stack.push(Stratum { whose: (layer.source, layer.origin), tint: tint(layer.source), band })
   }
 
   stack

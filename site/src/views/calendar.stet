@@ -1,20 +1,16 @@
 // The week runs across, and the river runs down, with a lane for each place.
+import ../drawing/lanes { lane_height }
 import ../drawing/shapes { middle_of }
 import ../moment
-import ../rules/river { Kind }
 import ../rules/station { Station }
 import ../rules/units { days }
+import ../selecting
 import ../session
 import ../words
 import ./dam_chart { DamChart }
 import ./flow_chart { FlowChart }
 import ./lane_head { LaneHead }
-
-table lane_height(kind: Kind) -> Int {
-  :dam(_)  => 150
-  :town(_) => 116
-  :gauge   => 92
-}
+import ./ribbons { Ribbons }
 
 pub view Calendar() {
   <section class="calendar" aria-label="Calendar">
@@ -33,6 +29,9 @@ pub view Calendar() {
       <div class="lanes">
         for at in session.outcome.stations key at.place.id { <Lane at={at}/> }
         <div class="overlay" aria-hidden="true">
+          if selecting.peak is some(peak) {
+            <Ribbons stations={session.outcome.stations} peak={peak}/>
+          }
           <div class="hour-line" style.left="{middle_of(moment.hour)}%"></div>
         </div>
       </div>

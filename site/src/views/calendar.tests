@@ -1,6 +1,7 @@
 import test_tabs { css }
 import ../pages { open_with, points }
 import ../rules/fixtures { fork }
+import ../rules/river
 
 with test_tabs
 

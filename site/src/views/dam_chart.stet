@@ -1,6 +1,7 @@
 // What leaves a dam, with a block for each release, and under that the reservoir's level.
 import ../dragging { Chart }
 import ../drawing/blocks { blocks_at }
+import ../drawing/lanes { level_height }
 import ../drawing/shapes { Band, Scale, flow_scale }
 import ../drawing/stacks { tint }
 import ../rules/plan { Release }
@@ -67,7 +68,7 @@ pub view DamChart(at: Station, dam: Dam) {
 view Level(at: Station, dam: Dam) {
   live scale = Scale { top: dam.full_volume() }
 
-  <div class="plot level">
+  <div class="plot level" style.height="{level_height}px">
     <svg viewBox="0 0 {hours} 100" preserveAspectRatio="none" aria-hidden="true">
       <polygon points={@scale.area(:levels, at.operation.stored)}/>
       <polyline points={@scale.line(:levels, at.operation.stored)}/>

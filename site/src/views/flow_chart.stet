@@ -1,14 +1,37 @@
 // The flow at a town or a gauge, stacked by whose water it is.
-import ../drawing/shapes { across, flow_scale }
+import ../drawing/lanes { chart_scale }
+import ../drawing/shapes { Scale, across, middle_of }
 import ../drawing/stacks { strata }
+import ../moment
 import ../rules/station { Station }
-import ../rules/units { Flow, hour_of, hours }
-import ../rules/warning { spells_above }
+import ../rules/units { Flow, Hour, hour_of, hours, tenths }
+import ../rules/warning { peaks, spells_above }
+import ../selecting
+import ../session
+import ../words
 
 pub view FlowChart(at: Station, threshold: Flow?) {
-  live scale = flow_scale(max(at.flow.max() else 0, hour_of(threshold else 0)))
+  var is_pressed = false
+  live scale = chart_scale(at)
 
-  <div class="plot flows">
+  fn follow(event: PointerEvent) {
+    if @is_pressed { selecting.select_flow(at.place.id, moment.under(event)) }
+  }
+
+  // A finger may be starting to scroll, so it selects an hour only as it's lifted.
+  <div
+    class="plot flows"
+    on.pointerdown={
+      @is_pressed = event.button == 0
+      if not event.touch { follow(event) }
+    }
+    on.pointermove={if not event.touch { follow(event) }}
+    on.pointerup={
+      follow(event)
+      @is_pressed = false
+    }
+    on.pointercancel={@is_pressed = false}
+  >
     if threshold is some(limit) {
       for spell in spells_above(at.flow, limit) {
         <div
@@ -30,5 +53,23 @@ pub view FlowChart(at: Station, threshold: Flow?) {
         <span>"Threshold {limit.with_commas()}"</span>
       </div>
     }
+    for hour in peaks(at.flow) { <PeakMarker at={at} hour={hour} scale={@scale}/> }
   </div>
+}
+
+view PeakMarker(at: Station, hour: Hour, scale: Scale) {
+  <button
+    class="plain peak"
+    aria-label="Peak of {words.flow(at.flow[hour])} at {at.place.name}, {words.clock(session.shown.first_day, hour)}"
+    aria-pressed={selecting.selection == :flow(at.place.id) and moment.chosen == hour}
+    style.left="{middle_of(hour)}%"
+    style.top="{scale.y(at.flow[hour])}%"
+    on.pointerdown={event.stop_propagation()}
+    on.click={selecting.select_flow(at.place.id, hour)}
+  >
+    // Near either end of the week, the label leans inward.
+    <span style.translate="{if hour < 4 { 0 } else if hour >= hours - 4 { -100 } else { -50 }}%">
+      {words.reading(tenths(at.flow[hour]))}
+    </span>
+  </button>
 }

@@ -2,7 +2,7 @@
 import icons { Icon }
 import ../rules/station { Station }
 import ../rules/warning { crest }
-import ../moment
+import ../selecting
 import ../session
 import ../words
 
@@ -54,7 +54,10 @@ view TownWarning(at: Station, threshold: Int) {
       <span class="muted">"Never above {threshold.with_commas()} m³/s"</span>
     }
     for spell in @spells {
-      <button class="plain flood-hours" on.click={moment.choose(crest(at.flow, within: spell))}>
+      <button
+        class="plain flood-hours"
+        on.click={selecting.select_flow(at.place.id, crest(at.flow, within: spell))}
+      >
         "{words.span(session.shown.first_day, spell.start, spell.end)} ({spell.end - spell.start} h)"
       </button>
     }

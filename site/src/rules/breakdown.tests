@@ -1,0 +1,16 @@
+import ./fixtures { Seed }
+import ./units { tenths }
+
+test "the figures that are shown add up, and no water left after it arrived" (
+  seed: Seed,
+  hour: Hour,
+) {
+  grown = seed.plan()
+  run = Forecast(grown)
+  for index, at in run.stations {
+    parts = break_down(run, grown.river, index, hour)
+    shown = parts.traced.sum(it => it.share.reading) + parts.background.sum(it => it.reading)
+    expect shown == tenths(at.flow[hour])
+    expect parts.traced.all(it => it.volumes.sum() == it.share.volume and it.end <= hour + 1)
+  }
+}

@@ -1,0 +1,48 @@
+import test_tabs { css, open_tab }
+import ../pages { open_with }
+import ../rules/fixtures { fork }
+
+with test_tabs
+
+test "a peak shows how much came from each release, and when it left" {
+  tab = open_with(fork())
+  tab.click("Peak of 190.0 m³/s at Mouth, Tue 17:00")
+  expect tab.texts(css(".inspector h2")) == ["Mouth, Tue 17:00–18:00"]
+  expect tab.texts(css(".share > span")).join(" | ")
+    == "Release A | 100.0 | 53% | Release B | 80.0 | 42% | Inflow at Ford | 10.0 | 5%"
+  expect tab.texts(css(".departures p")) == [
+    "Left North Mon 10:00–13:00", "Heaviest at Mon 11:00, 30 h earlier",
+    "Left South Tue 00:00–03:00", "Heaviest at Tue 01:00, 16 h earlier",
+  ]
+  heights =
+    [1, 2, 3].map(n => tab.attribute(css(".traced.tint-1 rect:nth-of-type({n})"), "height") else "")
+  expect heights == ["50", "100", "50"]
+}
+
+test "a ribbon runs from the hours that the water left to its band in the peak" {
+  tab = open_with(fork())
+
+  // Release A's band is centered on 60 of Ford's 250 m³/s, which is 88 pixels into the third lane.
+  expect tab.attribute(css(".ribbons .tint-1 path"), "d")
+    == "M10,110 C10,249 31.5,249 31.5,388 C31.5,249 13,249 13,110Z"
+  tab.click("Close")
+  expect tab.count(css(".ribbons")) == 0
+  tab.click("Tue 07:00–09:00 (2 h)")
+  expect tab.texts(css(".headline > *")) == ["190.0 m³/s", "40.0 above the threshold"]
+}
+
+test "any hour can be traced, by pressing or dragging on a town's chart" {
+  tab = open_with(fork())
+  tab.point_at(css("#lane-2 .flows svg"), 100.5, 50.0)
+  tab.pointer_down()
+  expect tab.is_visible("No release or spill is passing in this hour.")
+  tab.point_at(css("#lane-2 .flows svg"), 34.5, 50.0)
+  tab.pointer_up()
+  tab.point_at(css("#lane-2 .flows svg"), 70.5, 50.0)
+  expect tab.texts(css(".headline > *")) == ["55.0 m³/s", "95.0 below the threshold"]
+  expect tab.is_visible("Left North Mon 13:00–14:00")
+}
+
+test "the example opens on its flood" {
+  expect open_tab("/").texts(css(".inspector h2"))[0].starts_with("Kingsbridge")
+}
