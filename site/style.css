@@ -29,6 +29,8 @@
 .tint-7 { --tint: #cb9d7b }
 .tint-8 { --tint: light-dark(#51667d, #93a3b8) }
 
+.above { color: var(--flood); font-weight: 600 }
+
 html, body { background: var(--page) }
 
 .app {

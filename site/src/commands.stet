@@ -1,8 +1,11 @@
 // The keyboard's shortcuts.
 import widgets/shortcuts { Command }
 import ./dragging
+import ./drawing/blocks { likely_flow }
+import ./moment
 import ./rules/plan { Release }
 import ./rules/reshaping { slid, with_end, with_flow }
+import ./rules/river { PlaceId }
 import ./selecting
 import ./session
 
@@ -45,3 +48,11 @@ pub fn nudge(release: Release, how: Nudge) {
 }
 
 pub fn put(release: Release) { session.change(session.shown.with_release(release)) }
+
+// Adds twelve hours of a modest flow, from the hour that's chosen.
+pub fn add_release(dam: PlaceId) {
+  id = dragging.next_id() else return
+  flow = likely_flow(session.shown.river, dam)
+  put(slid(Release { id, dam, start: 0, length: 12, flow }, moment.chosen))
+  selecting.select_release(id)
+}

@@ -49,13 +49,14 @@
 }
 
 .place-name { display: flex; align-items: center; gap: 6px; font-weight: 650; color: var(--ink) }
-.reading { font-size: 17px; &.above { color: var(--flood); font-weight: 650 } }
+.reading { font-size: 17px }
 
 /* These marks are the key to a dam's chart. */
 :is(.inflow-reading, .level-reading)::before { content: ""; display: inline-block; width: 14px; margin-right: 6px; vertical-align: middle }
 .inflow-reading::before { border-top: 2px dotted var(--water) }
 .level-reading::before { height: 8px; border-top: 2px solid var(--water); background: color-mix(in srgb, var(--water) 22%, transparent) }
 
+.add-release { display: flex; align-items: center; gap: 6px; min-height: 0; padding: 0; font-size: 12px; color: var(--primary-text) }
 .charts { display: flex; flex-direction: column; user-select: none }
 
 .plot {

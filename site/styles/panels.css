@@ -70,7 +70,6 @@
   gap: 0 10px;
 
   b { font-size: 24px; line-height: 1.1 }
-  .above { color: var(--flood); font-weight: 600 }
 }
 
 .shares { display: grid; gap: 3px; padding: 0; list-style: none; font-size: 12px }
@@ -100,4 +99,14 @@
   padding-left: 16px;
 
   svg { width: 100%; height: 28px; fill: var(--tint) }
+}
+
+.fields { display: grid; grid-auto-flow: column; grid-auto-columns: minmax(0, 1fr); align-items: end; gap: 8px }
+.release-fields { grid-template-columns: minmax(0, 1.6fr) }
+.buttons { display: flex; flex-wrap: wrap; gap: 6px }
+
+.inspector {
+  label { gap: 2px; margin: 0; font-size: 12px; color: var(--muted-foreground) }
+  input, select, textarea { width: 100%; min-width: 0; font-size: 14px; color: var(--foreground) }
+  :invalid { border-color: var(--flood) }
 }

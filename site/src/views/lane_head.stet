@@ -1,4 +1,6 @@
 // A place's name, and its readings in the current hour.
+import icons { Icon }
+import ../commands
 import ../moment
 import ../rules/station { Station }
 import ../session
@@ -18,6 +20,13 @@ pub view LaneHead(at: Station) {
         "{words.percent(at.operation.stored[moment.hour + 1], dam.full_volume())} full"
         if at.operation.spilled[moment.hour] > 0 { ", spilling" }
       </small>
+      <button
+        class="plain add-release"
+        aria-label="Add a release at {at.place.name}"
+        on.click={commands.add_release(at.place.id)}
+      >
+        <Icon name={icons.plus}/>"Add a release"
+      </button>
     }
     <small class="onward">
       if at.place.flows_to is some(id) and session.shown.river.find(id) is some(next) {
