@@ -59,3 +59,20 @@
   &.upper { inset: -8px 0 auto; height: 9px; cursor: ns-resize }
   &.upper::after { left: calc(50% - 8px); bottom: -2px; width: 16px; height: 6px }
 }
+
+.start-safe { --tint: #35a86c }
+.start-floods { --tint: light-dark(#f3b4b4, #8a3a3f) }
+.start-runs_dry { --tint: light-dark(#70675a, #cfc6b6) }
+.start-too_late { --tint: light-dark(#d5d9db, #46525a) }
+.plot > .starts { height: 7px; overflow: hidden; shape-rendering: crispEdges; rect { fill: var(--tint) } }
+
+.advice {
+  display: grid;
+  justify-items: start;
+  gap: 8px;
+  padding: 10px;
+  border-radius: 8px;
+  background: var(--page);
+
+  span { margin-right: 6px; white-space: nowrap }
+}

@@ -1,4 +1,4 @@
-import ./fixtures { Seed }
+import ./fixtures { Seed, largest }
 import ./units { tenths }
 
 test "the figures that are shown add up, and no water left after it arrived" (
@@ -13,4 +13,10 @@ test "the figures that are shown add up, and no water left after it arrived" (
     expect shown == tenths(at.flow[hour])
     expect parts.traced.all(it => it.volumes.sum() == it.share.volume and it.end <= hour + 1)
   }
+}
+
+test "the largest plan can be forecast and traced" {
+  run = Forecast(largest())
+  expect break_down(run, largest().river, 3, 100).traced.size == 26
+  expect break_down(run, largest().river, 11, 0).traced[0].share.source == :spill
 }

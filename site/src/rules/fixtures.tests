@@ -88,3 +88,27 @@ fn PlaceSeed.grow(self, id: Int, places_below: Int) -> Place {
     stretch: @stretch,
   }
 }
+
+// The most work that a plan can be: every place, release and stretch is at its limit.
+pub fn largest() -> Plan {
+  places = List.filled_by(12, id => {
+    kind: Kind = if id % 4 == 0 {
+      :dam(Dam { capacity: if id == 0 { 99999.00 } else { 0.01 }, percent_full: 100, steady: 9999 })
+    } else {
+      :town(9999)
+    }
+
+    place(
+      id,
+      "Place {id}",
+      kind,
+      to: if id < 11 { id + 1 } else { none },
+      travel: 24,
+      smoothing: 24,
+      inflow: 9999,
+    )
+  })
+
+  releases = List.filled_by(26, id => Release { id, dam: 0, start: id, length: 140, flow: 9999 })
+  Plan { first_day: monday, river: River { places }, releases }
+}

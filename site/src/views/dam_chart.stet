@@ -9,8 +9,10 @@ import ../rules/reshaping { Grip }
 import ../rules/river { Dam }
 import ../rules/station { Station }
 import ../rules/units { hour_of, hours }
+import ../selecting
 import ../session
 import ./block { BlockFrame, BlockShape }
+import ./safe_starts { StartsStrip }
 
 pub view DamChart(at: Station, dam: Dam) {
   // A block says what was pressed, and then the press bubbles to the chart, which knows where.
@@ -74,5 +76,6 @@ view Level(at: Station, dam: Dam) {
       <polyline points={@scale.line(:levels, at.operation.stored)}/>
     </svg>
     <span class="axis">"Reservoir"</span>
+    if selecting.release?.dam == at.place.id { <StartsStrip/> }
   </div>
 }

@@ -7,6 +7,7 @@ import ../rules/units { hours }
 import ../session
 import ../words
 import ./parts { Inspector }
+import ./safe_starts { StartAdvice }
 
 pub view ReleasePanel(release: Release) {
   at = session.outcome.stations.first_where(it => it.place.id == release.dam) else return
@@ -42,6 +43,7 @@ pub view ReleasePanel(release: Release) {
         <b class="above">" The reservoir runs dry, {words.volume(missing)} short."</b>
       }
     </p>
+    <StartAdvice release={release}/>
     <div class="buttons">
       <button class="small" on.click={commands.run(:delete)}>
         <Icon name={icons.trash_2}/>"Delete"

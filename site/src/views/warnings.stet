@@ -1,5 +1,6 @@
 // The hours that each town is above its threshold, and any trouble at the dams.
 import icons { Icon }
+import ../rules/outlook { town_not_passed }
 import ../rules/station { Station }
 import ../rules/warning { crest }
 import ../selecting
@@ -20,7 +21,7 @@ pub view Verdict() {
     }
     <span>
       match @flooded {
-        [] => "No town goes above its threshold"
+        [] => "No town floods this week"
         [(name, count)] => "{name} floods for {count.with_noun("hour", "hours")}"
         else => "{@flooded.size} towns flood"
       }
@@ -90,6 +91,12 @@ fn dam_notices(at: Station) -> List<Text> {
     missing = at.shortfall(release)
     if missing > 0 {
       notices.push("Release {words.letter(release.id)} is {words.volume(missing)} short.")
+    }
+
+    if town_not_passed(session.shown.river, release) is some(town) {
+      notices.push(
+        "Release {words.letter(release.id)} may still be on its way to {town.name} as the week ends."
+      )
     }
   }
 

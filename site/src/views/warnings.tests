@@ -9,7 +9,7 @@ test "a warning lists the hours above the threshold, and not those that only rea
   (threshold, listed, verdict) = each(
     (144, "Tue 06:00–10:00 (4 h)", "Ford floods for 4 hours"),
     (145, "Tue 07:00–09:00 (2 h)", "Ford floods for 2 hours"),
-    (190, "Never above 190 m³/s", "No town goes above its threshold"),
+    (190, "Never above 190 m³/s", "No town floods this week"),
   )
   var changed = fork()
   changed.river.places[2].kind = :town(threshold)
