@@ -2,8 +2,13 @@
 import json { Json }
 import ./units { Hourly, Levels, Volume, hours }
 
-pub type Travel = Int where 0 <= it <= 72, "Enter a whole number of hours from 0 to 72."
-pub type Smoothing = Int where 0 <= it <= 24, "Enter a whole number of hours from 0 to 24."
+pub const max_travel = 72
+pub const max_smoothing = 24
+
+pub type Travel = Int where 0 <= it <= max_travel, "Enter a whole number of hours from 0 to 72."
+
+pub type Smoothing = Int
+  where 0 <= it <= max_smoothing, "Enter a whole number of hours from 0 to 24."
 
 // An hour's water arrives as a triangle, which is highest `travel` hours later and reaches
 // `smoothing` hours to each side. The limit keeps any of it from arriving before it left.

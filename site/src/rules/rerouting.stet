@@ -1,0 +1,102 @@
+// Changes to the river itself. Each returns none if it wouldn't leave one river with one mouth.
+import ./plan { Plan }
+import ./river { Dam, Kind, Place, PlaceId, River, max_places }
+import ./stretch { Stretch, max_smoothing, max_travel }
+
+pub type Addition = dam | town | gauge
+
+// A new place starts a branch above another, or goes on the stretch below it.
+pub type Side = above | below
+
+table first_settings(addition: Addition) -> Kind {
+  :dam   => :dam(Dam { capacity: 20.00, percent_full: 80, steady: 5 })
+  :town  => :town(300)
+  :gauge => :gauge
+}
+
+// A place can flow to any other that isn't upstream of it.
+pub fn destinations(on: River, id: PlaceId) -> List<Place> {
+  var found = List<Place>()
+  for index, place in on.places {
+    if on.course(index).all(passed => on.places[passed].id != id) { found.push(place) }
+  }
+
+  found
+}
+
+pub fn with_place(of: Plan, changed: Place) -> Plan? {
+  rebuilt(of, of.river.places.map(place => if place.id == changed.id { changed } else { place }))
+}
+
+// This also returns the new place's id. A stretch that it divides keeps its total travel time.
+pub fn with_new_place(
+  of: Plan,
+  addition: Addition,
+  side: Side,
+  beside: PlaceId,
+) -> (Plan, PlaceId)? {
+  id = try List.filled_by(max_places, n => n).first_where(n => of.river.find(n) is none)
+  var added = Place {
+    id,
+    name: "New {addition.name} {id + 1}",
+    kind: first_settings(addition),
+    inflow: [if side == :above { 5 } else { 0 }],
+    flows_to: beside,
+    stretch: Stretch { travel: 8, smoothing: 3 },
+  }
+
+  index = try of.river.index_of(beside)
+  var places = of.river.places
+  if side == :below {
+    edit upper = places[index]
+    if upper.flows_to is not none { (upper.stretch, added.stretch) = halves(upper.stretch) }
+    (upper.flows_to, added.flows_to) = (id, upper.flows_to)
+  }
+
+  // It goes next to its neighbor, so that the branches keep their order.
+  places.insert(index, added)
+  (try rebuilt(of, places), id)
+}
+
+// Whatever flowed to the place now flows past it. A dam takes its releases with it.
+pub fn without_place(of: Plan, id: PlaceId) -> Plan? {
+  removed = try of.river.find(id)
+  var places = of.river.places.filter(place => place.id != id)
+  for edit place in places {
+    if place.flows_to != id { continue }
+    place.flows_to = removed.flows_to
+    if removed.flows_to is not none { place.stretch = joined(place.stretch, removed.stretch) }
+  }
+
+  rebuilt(of, places)
+}
+
+fn halves(whole: Stretch) -> (Stretch, Stretch) {
+  upper = Stretch { travel: whole.travel / 2, smoothing: whole.smoothing / 2 }
+  (
+    upper,
+    Stretch { travel: whole.travel - upper.travel, smoothing: whole.smoothing - upper.smoothing },
+  )
+}
+
+fn joined(upper: Stretch, lower: Stretch) -> Stretch {
+  Stretch {
+    travel: min(upper.travel + lower.travel, max_travel),
+    smoothing: min(upper.smoothing + lower.smoothing, max_smoothing),
+  }
+}
+
+fn rebuilt(of: Plan, places: [Place]) -> Plan? {
+  ordered = basin(places, try places.first_where(place => place.flows_to is none))
+  if ordered.size != places.size { return none }
+  releases = of.releases.filter(release => places.any(place => place.id == release.dam))
+  Plan { ..of, river: River { places: ordered }, releases }
+}
+
+// Everything that drains to `mouth`, a whole branch at a time, and then `mouth` itself.
+fn basin(places: [Place], mouth: Place) -> List<Place> {
+  var found =
+    places.filter(place => place.flows_to == mouth.id).flat_map(feeder => basin(places, feeder))
+  found.push(mouth)
+  found
+}

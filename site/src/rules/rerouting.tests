@@ -1,0 +1,64 @@
+import ./fixtures { fork }
+
+fn sketch(of: Plan?) -> Text {
+  places = (of else return "refused").river.places
+  places
+    .map(place => {
+      next = places.first_where(it => place.flows_to == it.id) else return "{place.name}"
+      "{place.name} {place.stretch.travel}h {next.name}"
+    })
+    .join(", ")
+}
+
+test "a new branch is listed with the others above its place" {
+  expect sketch(with_new_place(fork(), :gauge, :above, 0)?.0)
+    == "New gauge 5 8h North, North 20h Ford, South 6h Ford, Ford 10h Mouth, Mouth"
+}
+
+test "a place divides its stretch, and removing it joins that again" {
+  (divided, id) = with_new_place(fork(), :town, :below, 0) else panic("refused")
+  expect sketch(divided).starts_with("North 10h New town 5, New town 5 10h Ford")
+  expect without_place(divided, id) == fork()
+}
+
+test "a dam takes its releases with it" {
+  expect without_place(fork(), 0)?.releases == [fork().releases[1]]
+}
+
+test "the river can't be given a loop or a second mouth" {
+  expect destinations(fork().river, 2).map(place => place.id) == [3]
+  expect with_place(fork(), Place { ..fork().river.places[2], flows_to: 0 }) is none
+  shorter = without_place(fork(), 3) else panic("refused")
+  expect sketch(shorter) == "North 20h Ford, South 6h Ford, Ford"
+  expect without_place(shorter, 2) is none
+}
+
+type Step = add(Addition, Side) | remove | reroute(u8)
+
+test "a change is refused only for a reason that the page gives" (steps: List<(Step, u8)>) {
+  var current = fork()
+  for (step, pick) in steps {
+    place = copy current.river.places[pick % current.river.places.size]
+    match step {
+      :add(addition, side) => {
+        added = with_new_place(current, addition, side, place.id)
+        expect (added is none) == (current.river.places.size == max_places)
+        current = added?.0 else continue
+      }
+      :remove => {
+        smaller = without_place(current, place.id)
+        expect (smaller is none)
+          == (place.flows_to is none and current.river.feeders(place.id).size != 1)
+        current = smaller else continue
+      }
+      :reroute(choice) => {
+        choices = destinations(current.river, place.id)
+        if choices.is_empty() { continue }
+        current = with_place(current, Place {
+          ..place,
+          flows_to: choices[choice % choices.size].id,
+        }) else panic("refused")
+      }
+    }
+  }
+}
