@@ -25,3 +25,8 @@ pub fn point_in_dam(tab: BrowserTab, dam: Int, time: F64, height: F64) {
 pub fn described(tab: BrowserTab, release: Int) -> Text {
   tab.attribute(css("#release-{release}"), "aria-label") else panic("a block has a label")
 }
+
+pub fn enter(tab: BrowserTab, field: Str, text: Str) {
+  tab.type(field, text)
+  tab.press("tab")
+}

@@ -2,18 +2,20 @@
 import ./moment
 import ./rules/breakdown { Breakdown, break_down }
 import ./rules/plan { Release, ReleaseId }
-import ./rules/river { PlaceId }
+import ./rules/river { Place, PlaceId }
 import ./rules/units { Hour }
 import ./rules/warning { crest }
 import ./session
 
 // A `flow` is that of a town or a gauge, in the hour that's chosen.
-pub type Selection = nothing | release(ReleaseId) | flow(PlaceId)
+pub type Selection = nothing | release(ReleaseId) | place(PlaceId) | flow(PlaceId)
 
 pub var selection = Selection.nothing
 
 // These are none once what was selected has been removed.
 pub live release: Release? = if @selection is :release(id) { session.shown.find(id) } else { none }
+
+pub live place: Place? = if @selection is :place(id) { session.shown.river.find(id) } else { none }
 
 pub live peak: Breakdown? = if @selection is :flow(id)
     and session.shown.river.index_of(id) is some(index) {
@@ -31,6 +33,8 @@ pub fn select_release(id: ReleaseId) {
   @selection = :release(id)
   Window.focus("release-{id}")
 }
+
+pub fn select_place(id: PlaceId) { @selection = :place(id) }
 
 pub fn select_flow(id: PlaceId, hour: Hour) {
   @selection = :flow(id)

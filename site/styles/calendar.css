@@ -48,7 +48,20 @@
   .onward, .place-name span { overflow: hidden; text-overflow: ellipsis; white-space: nowrap }
 }
 
-.place-name { display: flex; align-items: center; gap: 6px; font-weight: 650; color: var(--ink) }
+.place-name {
+  display: flex;
+  align-items: center;
+  gap: 6px;
+  min-height: 0;
+  padding: 0;
+  font-weight: 650;
+  color: var(--ink);
+
+  svg:last-child { width: 11px; opacity: 0.5 }
+  &:hover span { text-decoration: underline }
+}
+
+.lane-head:has([aria-pressed="true"]) { box-shadow: inset 3px 0 var(--primary) }
 .reading { font-size: 17px }
 
 /* These marks are the key to a dam's chart. */

@@ -102,7 +102,7 @@
 }
 
 .fields { display: grid; grid-auto-flow: column; grid-auto-columns: minmax(0, 1fr); align-items: end; gap: 8px }
-.release-fields { grid-template-columns: minmax(0, 1.6fr) }
+.wide-first { grid-template-columns: minmax(0, 1.6fr) }
 .buttons { display: flex; flex-wrap: wrap; gap: 6px }
 
 .inspector {

@@ -3,6 +3,7 @@ import icons { Icon }
 import ../commands
 import ../moment
 import ../rules/station { Station }
+import ../selecting
 import ../session
 import ../words
 import ./parts { KindIcon }
@@ -12,7 +13,14 @@ pub view LaneHead(at: Station) {
   live is_above = @spells.any(spell => spell.start <= moment.hour < spell.end)
 
   <div class="lane-head">
-    <b class="place-name"><KindIcon kind={at.place.kind}/><span>{at.place.name}</span></b>
+    <button
+      class="plain place-name"
+      aria-label="Edit {at.place.name}"
+      aria-pressed={selecting.selection == :place(at.place.id)}
+      on.click={selecting.select_place(at.place.id)}
+    >
+      <KindIcon kind={at.place.kind}/><span>{at.place.name}</span><Icon name={icons.pencil}/>
+    </button>
     <span class="reading" class.above={@is_above}>{words.flow(at.flow[moment.hour])}</span>
     if at.place.kind is :dam(dam) {
       <small class="inflow-reading">"Inflow {words.flow(at.arriving[moment.hour])}"</small>

@@ -15,7 +15,7 @@ pub view ReleasePanel(release: Release) {
   missing = at.shortfall(release)
 
   <Inspector title="Release {words.letter(release.id)} from {at.place.name}">
-    <div class="fields release-fields">
+    <div class="fields wide-first">
       <label>
         "Starts"
         <select value={release.start} on.change={put(slid(release, value - release.start))}>

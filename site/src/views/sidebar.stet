@@ -1,10 +1,12 @@
 import ../selecting
 import ./peak_panel { PeakPanel }
+import ./place_panel { PlacePanel }
 import ./release_panel { ReleasePanel }
 
 pub view Sidebar() {
   <aside>
     if selecting.peak is some(peak) { <PeakPanel peak={peak}/> }
     if selecting.release is some(release) { <ReleasePanel key={release.id} release={release}/> }
+    if selecting.place is some(place) { <PlacePanel key={place.id} place={place}/> }
   </aside>
 }

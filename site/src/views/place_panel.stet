@@ -1,0 +1,152 @@
+// A place's settings, the stretch below it, and the buttons that grow and prune the river.
+import icons { Icon }
+import unicode
+import widgets/menus
+import widgets/toasts
+import ../rules/rerouting {
+  Addition, Side, destinations, with_new_place, with_place, without_place,
+}
+import ../rules/river { Dam, Kind, Name, Place, max_places }
+import ../rules/stretch { Smoothing, Stretch, Travel }
+import ../selecting
+import ../session
+import ./parts { Inspector }
+
+fn save(place: Place) {
+  session.change(with_place(session.shown, place) else panic("no loop is offered"))
+}
+
+pub view PlacePanel(place: Place) {
+  fn rename(typed: Str) {
+    if Name.of(unicode.trim(typed)) is some(name) { save(Place { ..place, name }) }
+  }
+
+  <Inspector title={place.name}>
+    <label>"Name" <input id="place-name" value={place.name} on.change={rename(value)}/></label>
+    <KindFields kind={place.kind} on.change={save(Place { ..place, kind: value })}/>
+    if place.flows_to is some(next) { <StretchFields place={place} next={next}/> }
+    <div class="buttons">
+      <AddMenu place={place} side={:above} title="Branch above"/>
+      <AddMenu place={place} side={:below} title="Add below"/>
+      <RemoveButton place={place}/>
+    </div>
+  </Inspector>
+}
+
+view KindFields(kind: Kind, on.change: Kind) {
+  match kind {
+    :dam(dam) => <div class="fields">
+      <label>
+        "Capacity, million m³"
+        <input
+          inputmode="decimal"
+          value={dam.capacity}
+          on.change={on.change(:dam(Dam { ..dam, capacity: value }))}
+        />
+      </label>
+      <label>
+        "Percent full at the start"
+        <input
+          inputmode="numeric"
+          value={dam.percent_full}
+          on.change={on.change(:dam(Dam { ..dam, percent_full: value }))}
+        />
+      </label>
+      <label>
+        "Steady outflow, m³/s"
+        <input
+          inputmode="numeric"
+          value={dam.steady}
+          on.change={on.change(:dam(Dam { ..dam, steady: value }))}
+        />
+      </label>
+    </div>
+    :town(threshold) => <label>
+      "Flood threshold, m³/s"
+      <input inputmode="numeric" value={threshold} on.change={on.change(:town(value))}/>
+    </label>
+    :gauge => {}
+  }
+}
+
+view StretchFields(place: Place, next: Int) {
+  fn set_stretch(travel: Travel, smoothing: Smoothing) {
+    if smoothing > travel {
+      toasts.show("Smoothing can't be more than the travel time, so it's now {travel} h.")
+    }
+
+    save(Place { ..place, stretch: Stretch { travel, smoothing: min(smoothing, travel) } })
+  }
+
+  along = place.stretch
+
+  <div class="fields wide-first">
+    <label>
+      "Flows to"
+      <select value={next} on.change={save(Place { ..place, flows_to: value })}>
+        for choice in destinations(session.shown.river, place.id) {
+          <option value="{choice.id}">{choice.name}</option>
+        }
+      </select>
+    </label>
+    <label>
+      "Travel, h"
+      <input
+        inputmode="numeric"
+        value={along.travel}
+        on.change={set_stretch(value, along.smoothing)}
+      />
+    </label>
+    <label>
+      "Smoothing, h"
+      <input
+        inputmode="numeric"
+        value={along.smoothing}
+        on.change={set_stretch(along.travel, value)}
+      />
+    </label>
+  </div>
+  <p class="muted">
+    if along.smoothing == 0 {
+      "Water takes just {along.travel.with_noun("hour", "hours")} to get there."
+    } else {
+      "Water takes from {along.soonest()} to {along.latest()} hours to get there."
+    }
+  </p>
+}
+
+view AddMenu(place: Place, side: Side, title: Str) {
+  fn add(addition: Addition) {
+    (grown, id) = with_new_place(session.shown, addition, side, place.id)
+      else return toasts.show("A river can have up to {max_places} places.")
+    session.change(grown)
+    selecting.select_place(id)
+    Window.focus("place-name")
+  }
+
+  <menus.Menu class="small">
+    view label() { <Icon name={icons.plus}/>{title} }
+    for addition in Addition.all {
+      <menus.MenuItem on.click={add(addition)}>"A {addition.name}"</menus.MenuItem>
+    }
+  </menus.Menu>
+}
+
+view RemoveButton(place: Place) {
+  fn remove() {
+    smaller = without_place(session.shown, place.id) else return toasts.show(
+      "The river has to end at one place, so {place.name} can't be removed."
+    )
+    selecting.clear()
+    session.change(smaller)
+  }
+
+  <button
+    class="small icon"
+    aria-label="Remove {place.name}"
+    data-tip="Remove this place"
+    on.click={remove()}
+  >
+    <Icon name={icons.trash_2}/>
+  </button>
+}
