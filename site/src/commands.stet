@@ -8,6 +8,7 @@ import ./rules/reshaping { slid, with_end, with_flow }
 import ./rules/river { PlaceId }
 import ./selecting
 import ./session
+import ./sketching
 
 pub type Action = undo | redo | delete | escape
 pub type Nudge = slide(Int) | stretch(Int) | raise(Int)
@@ -35,7 +36,13 @@ pub fn run(action: Action) {
     :delete => if selecting.release is some(release) {
       session.change(session.shown.without_release(release.id))
     }
-    :escape => if dragging.hold is none { selecting.clear() } else { dragging.cancel() }
+    :escape => if dragging.hold is not none {
+      dragging.cancel()
+    } else if sketching.stroke is not none {
+      sketching.cancel()
+    } else {
+      selecting.clear()
+    }
   }
 }
 

@@ -7,15 +7,19 @@ import ./dragging
 import ./examples
 import ./rules/forecast { Forecast }
 import ./rules/plan { Plan }
+import ./rules/rerouting { with_place }
+import ./sketching
 
 pub var today = locale.local_date(Clock.now()) else time.date(Clock.now())
 pub var history = undo.History<Plan>.new(max_steps: 200)
 
 live saved = storage.slot("plan", examples.two_dams(@today), on.outside_change: forget_changes())
 
-// A block that's being dragged is in the plan that's shown, but isn't saved until it's let go.
+// A drag or a sketch is in the plan that's shown, but isn't saved until the pointer is lifted.
 pub live shown = if dragging.draft is some(release) {
   @saved.value.with_release(release)
+} else if sketching.stroke is some(stroke) {
+  with_place(@saved.value, stroke.place) else panic("a sketch doesn't reroute the river")
 } else {
   @saved.value
 }
@@ -23,26 +27,31 @@ pub live shown = if dragging.draft is some(release) {
 pub live outcome = Forecast(@shown)
 
 pub fn change(to: Plan) {
-  dragging.cancel()
+  cancel_gestures()
   if to == @saved.value { return }
   @history.record(@saved.value)
   @saved.set(to)
 }
 
 pub fn go_back() {
-  dragging.cancel()
+  cancel_gestures()
   var restored = copy @saved.value
   if @history.undo(edit restored) { @saved.set(restored) }
 }
 
 pub fn go_forward() {
-  dragging.cancel()
+  cancel_gestures()
   var restored = copy @saved.value
   if @history.redo(edit restored) { @saved.set(restored) }
 }
 
 // Another tab has changed the plan, and Undo mustn't erase its work.
 fn forget_changes() {
-  dragging.cancel()
+  cancel_gestures()
   @history.clear()
+}
+
+fn cancel_gestures() {
+  dragging.cancel()
+  sketching.cancel()
 }

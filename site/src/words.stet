@@ -32,6 +32,8 @@ pub fn day(first_day: time.Date, index: Int) -> Text {
   formatted("%a %-d %b", first_day, index * 24)
 }
 
+pub fn weekday(first_day: time.Date, index: Int) -> Text { formatted("%a", first_day, index * 24) }
+
 // A weekday names just one day of the week, so a time outside it has to be told apart.
 pub fn clock(first_day: time.Date, elapsed: Int) -> Text {
   if elapsed == hours { return formatted("%a 24:00", first_day, hours - 1) }

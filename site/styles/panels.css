@@ -110,3 +110,7 @@
   input, select, textarea { width: 100%; min-width: 0; font-size: 14px; color: var(--foreground) }
   :invalid { border-color: var(--flood) }
 }
+
+.sketch { height: 96px; margin-top: 4px; outline: 1px solid var(--rule); cursor: crosshair; touch-action: none; user-select: none }
+.weekdays { display: flex; font-size: 10px; text-align: center; color: var(--muted-foreground); span { flex: 1 } }
+#inflow-figures { min-height: 0 }

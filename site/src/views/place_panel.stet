@@ -10,6 +10,7 @@ import ../rules/river { Dam, Kind, Name, Place, max_places }
 import ../rules/stretch { Smoothing, Stretch, Travel }
 import ../selecting
 import ../session
+import ./inflow_editor { InflowEditor }
 import ./parts { Inspector }
 
 fn save(place: Place) {
@@ -25,6 +26,7 @@ pub view PlacePanel(place: Place) {
     <label>"Name" <input id="place-name" value={place.name} on.change={rename(value)}/></label>
     <KindFields kind={place.kind} on.change={save(Place { ..place, kind: value })}/>
     if place.flows_to is some(next) { <StretchFields place={place} next={next}/> }
+    <InflowEditor place={place} on.change={save(Place { ..place, inflow: value })}/>
     <div class="buttons">
       <AddMenu place={place} side={:above} title="Branch above"/>
       <AddMenu place={place} side={:below} title="Add below"/>

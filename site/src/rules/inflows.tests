@@ -1,0 +1,15 @@
+import ./fixtures { place }
+
+expect read_inflow("12, 14.6\n30\t0;7") == [12, 15, 30, 0, 7]
+expect read_inflow("  ") == [0]
+expect read_inflow("5 1,200") fails Misread.grouped("1,200")
+expect read_inflow("5 -1") fails Misread.not_a_flow("-1")
+expect read_inflow("NaN") fails Misread.not_a_flow("NaN")
+expect read_inflow("1 ".repeat(30)) fails Misread.too_many(30)
+
+test "a stroke fills in the points that it skipped, in either direction" {
+  spring = place(0, "Spring", :gauge, inflow: 5)
+  (left, right) = (Mark { point: 1, flow: 10 }, Mark { point: 4, flow: 40 })
+  expect stroked(stroked(spring, left, left), left, right).inflow == [5, 10, 20, 30, 40, 5]
+  expect stroked(stroked(spring, right, right), right, left).inflow == [5, 10, 20, 30, 40, 5]
+}

@@ -1,0 +1,81 @@
+// The inflow that's expected at a place, to sketch or to type.
+import ../drawing/shapes { flow_scale }
+import ../rules/inflows { Misread, read_inflow }
+import ../rules/river { Inflow, Place, inflow_points }
+import ../rules/units { days, hour_of, hours, max_flow }
+import ../session
+import ../sketching
+import ../words
+
+pub view InflowEditor(place: Place, on.change: Inflow) {
+  live hourly = place.hourly_inflow()
+  live scale =
+    sketching.stroke?.scale else flow_scale(max(hour_of(80), (@hourly.max() else 0) * 5 / 4))
+  live figures = place.inflow.map(flow => "{flow}").join(" ")
+
+  <div class="inflow">
+    <p class="muted">"Expected inflow. Drag across the chart to sketch it."</p>
+    <div
+      class="plot sketch"
+      on.pointerdown={sketching.begin(place, @scale, event)}
+      on.pointermove={sketching.move(event)}
+      on.pointerup={sketching.finish(event)}
+      on.pointercancel={sketching.cancel()}
+    >
+      <svg viewBox="0 0 {hours} 100" preserveAspectRatio="none" aria-hidden="true">
+        <polygon class="band tint-0" points={@scale.area(:curve, @hourly)}/>
+        <polyline class="total" points={@scale.line(:curve, @hourly)}/>
+      </svg>
+      <span class="axis">"{@scale.top_flow().with_commas()} m³/s"</span>
+    </div>
+    <div class="weekdays" aria-hidden="true">
+      for index in 0..days {
+        <span>{words.weekday(session.shown.first_day, index)}</span>
+      }
+    </div>
+  </div>
+  <Figures figures={@figures} on.change={on.change(value)}/>
+}
+
+// A list with a mistake in it stays in the field, so that it needn't all be typed again.
+view Figures(figures: Str, on.change: Inflow) {
+  var typed = ""
+  var problem: Text? = none
+
+  task follow_the_plan {
+    restart on figures
+
+    (@typed, @problem) = (figures, none)
+  }
+
+  fn submit() {
+    inflow = read_inflow(@typed) catch misread {
+      @problem = explain(misread)
+      return
+    }
+
+    @problem = none
+    on.change(inflow)
+  }
+
+  <label>
+    "In m³/s, every 6 hours. The last figure holds."
+    <textarea
+      id="inflow-figures"
+      aria-invalid={@problem is not none}
+      value={edit @typed}
+      on.change={submit()}
+      on.keydown.enter.prevent={submit()}
+    ></textarea>
+  </label>
+  if @problem is some(problem) { <p class="above" role="alert">{problem}</p> }
+}
+
+fn explain(misread: Misread) -> Text {
+  match misread {
+    :not_a_flow(word) => "“{word.first_bytes(20)}” isn't a flow from 0 to {max_flow}."
+    :grouped(word) =>
+      "“{word.first_bytes(20)}” is unclear. Put spaces between figures, and no commas in them."
+    :too_many(count) => "That's {count} figures, and a week has room for {inflow_points}."
+  }
+}

@@ -1,0 +1,44 @@
+import test_tabs { css, role }
+import ../pages { enter, open_with }
+import ../rules/fixtures { fork }
+
+with test_tabs
+
+const figures = "In m³/s, every 6 hours. The last figure holds."
+
+test "a typed storm floods the town, and a mistake is explained and kept" {
+  tab = open_with(fork())
+  tab.click("Edit Ford")
+  enter(tab, figures, "0 24O 0")
+  expect tab.texts(role(:alert)) == ["“24O” isn't a flow from 0 to 9999."]
+  expect tab.value(figures) == "0 24O 0" and tab.is_disabled("Undo")
+
+  // The hours average 20, 60, 100, 140, 180 and 220 m³/s, and then fall in the same way.
+  enter(tab, figures, "0 240 0")
+  expect tab.count(role(:alert)) == 0
+  expect tab.texts(css(".flood-hours")) == ["Mon 04:00–08:00 (4 h)", "Tue 07:00–09:00 (2 h)"]
+}
+
+test "a sketch is one step, and keeps a figure that was being typed" {
+  tab = open_with(fork())
+  tab.click("Edit Ford")
+  tab.type("Flood threshold, m³/s", "400")
+  tab.point_at(css(".sketch svg"), 6.0, 80.0)
+  tab.pointer_down()
+  tab.point_at(css(".sketch svg"), 24.0, 20.0)
+  tab.pointer_up()
+  expect tab.value(figures) == "10 20 40 60 80 10" and tab.value("Flood threshold, m³/s") == "400"
+  tab.click("Undo")
+  expect tab.value(figures) == "10"
+}
+
+test "Escape drops a sketch" {
+  tab = open_with(fork())
+  tab.click("Edit Ford")
+  tab.point_at(css(".sketch svg"), 30.0, 50.0)
+  tab.pointer_down()
+  expect tab.is_visible("Ford floods for 4 hours")
+  tab.press("escape")
+  tab.pointer_up()
+  expect tab.is_visible("Ford floods for 2 hours") and tab.is_disabled("Undo")
+}
