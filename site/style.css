@@ -2,6 +2,7 @@
 @import "./styles/calendar.css";
 @import "./styles/blocks.css";
 @import "./styles/panels.css";
+@import "./styles/map.css";
 
 @palette { color: #14688c }
 

@@ -2,11 +2,29 @@
 import ./rules/units { Hour, hours }
 
 pub var chosen: Hour = 0
+pub var is_playing = false
 var hovered: Hour? = none
 
-pub live hour: Hour = @hovered else @chosen
+pub live hour: Hour = if @is_playing { @chosen } else { @hovered else @chosen }
+
+task play {
+  run while @is_playing
+
+  while @chosen < hours - 1 {
+    await sleep(80ms)
+    @chosen = min(@chosen + 1, hours - 1)
+  }
+
+  @is_playing = false
+}
+
+pub fn play_or_pause() {
+  @is_playing = not @is_playing
+  if @is_playing and @chosen == hours - 1 { @chosen = 0 }
+}
 
 pub fn choose(picked: Hour) {
+  @is_playing = false
   @chosen = picked
   @hovered = none
 }

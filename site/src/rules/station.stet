@@ -90,3 +90,7 @@ pub fn Station.hours_above(self) -> Int { @warning().sum(spell => spell.end - sp
 pub fn Station.shortfall(self, release: Release) -> Int {
   release.volume() - @flow_from(:release(release.id)).sum()
 }
+
+pub fn Station.is_above(self, hour: Hour) -> Bool {
+  @warning().any(spell => spell.start <= hour < spell.end)
+}

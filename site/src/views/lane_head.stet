@@ -9,9 +9,6 @@ import ../words
 import ./parts { KindIcon }
 
 pub view LaneHead(at: Station) {
-  live spells = at.warning()
-  live is_above = @spells.any(spell => spell.start <= moment.hour < spell.end)
-
   <div class="lane-head">
     <button
       class="plain place-name"
@@ -21,7 +18,9 @@ pub view LaneHead(at: Station) {
     >
       <KindIcon kind={at.place.kind}/><span>{at.place.name}</span><Icon name={icons.pencil}/>
     </button>
-    <span class="reading" class.above={@is_above}>{words.flow(at.flow[moment.hour])}</span>
+    <span class="reading" class.above={at.is_above(moment.hour)}>
+      {words.flow(at.flow[moment.hour])}
+    </span>
     if at.place.kind is :dam(dam) {
       <small class="inflow-reading">"Inflow {words.flow(at.arriving[moment.hour])}"</small>
       <small class="level-reading">

@@ -1,0 +1,35 @@
+import test_tabs { BrowserTab, css, wait }
+import ../pages { open_with }
+import ../rules/fixtures { fork }
+
+with test_tabs
+
+// The stretches that have some of a release in them.
+fn carrying(tab: BrowserTab, tint: Int) -> List<Int> {
+  [0, 1, 2].filter(id => tab.count(css("#stretch-{id} .tint-{tint}")) > 0)
+}
+
+test "the map follows each release down to the town and past it" {
+  tab = open_with(fork())
+  tab.type("Hour", "20")
+  expect carrying(tab, 1) == [0] and carrying(tab, 2).is_empty()
+  expect tab.count(css(".lake[height='7.8']")) == 1 and tab.count(css(".landmark.flooded")) == 0
+  tab.type("Hour", "32")
+  expect tab.texts(css(".landmark.flooded")) == ["Ford"]
+  expect tab.texts(css(".reading.above")) == ["190.0 m³/s"]
+  tab.type("Hour", "37")
+  expect carrying(tab, 1) == [2] and carrying(tab, 2) == [2]
+}
+
+test "playing stops at the end of the week, and then starts over" {
+  tab = open_with(fork())
+  tab.type("Hour", "163")
+  tab.click("Play the week")
+  wait(1s)
+  expect tab.texts(css(".player b")) == ["Sun 23:00"]
+  tab.click("Play the week")
+  wait(250ms)
+  tab.click("Pause")
+  wait(1s)
+  expect tab.texts(css(".player b")) == ["Mon 03:00"]
+}
