@@ -54,7 +54,14 @@ html, body { background: var(--page) }
   h1 { display: flex; align-items: center; gap: 8px; margin: 0; font-size: 18px; color: var(--ink) }
 }
 
-.tools { display: flex; align-items: center; gap: 4px; margin-left: auto }
+.tools {
+  display: flex;
+  flex-wrap: wrap;
+  align-items: center;
+  gap: 4px 2px;
+
+  label { display: flex; align-items: center; gap: 6px; margin-right: 8px; white-space: nowrap; color: var(--muted-foreground) }
+}
 
 main { display: grid; grid-template-columns: minmax(0, 1fr); gap: 14px }
 

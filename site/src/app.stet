@@ -2,6 +2,7 @@ import widgets/shortcuts
 import widgets/toasts
 import widgets/tooltips
 import ./commands
+import ./session
 import ./views/account { WaterAccount }
 import ./views/calendar { Calendar }
 import ./views/sidebar { Sidebar }
@@ -19,6 +20,11 @@ view Page() {
   >
     <Toolbar/>
     <main>
+      if session.is_unreadable {
+        <p class="alert warning">
+          "The plan that this browser kept couldn't be read, so this is the example."
+        </p>
+      }
       <Calendar/>
       <div class="summaries"><Warnings/><WaterAccount/></div>
     </main>

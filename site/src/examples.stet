@@ -45,3 +45,34 @@ pub fn two_dams(first_day: time.Date) -> Plan {
     ],
   }
 }
+
+// The upper dam's release overfills the small one below it, which spills it on to the towns.
+pub fn chain_of_dams(first_day: time.Date) -> Plan {
+  tarn = place(0, "High Tarn", :dam(Dam { capacity: 60.00, percent_full: 82, steady: 10 }), [22])
+  weir = place(1, "Cold Weir", :dam(Dam { capacity: 9.00, percent_full: 55, steady: 14 }), [4])
+  beck = place(2, "Otter Beck", :gauge, [6, 6, 6, 6, 6, 6, 8, 20, 58, 96, 84, 52, 28, 14, 8])
+  stanford = place(3, "Stanford", :town(240), [5])
+  eelport = place(4, "Eelport", :town(300), [8])
+  Plan {
+    first_day,
+    river: River {
+      places: [
+        joined(tarn, weir.id, 10, 4),
+        joined(weir, stanford.id, 12, 6),
+        joined(beck, stanford.id, 5, 2),
+        joined(stanford, eelport.id, 18, 12),
+        eelport,
+      ],
+    },
+    releases: [
+      Release { id: 0, dam: tarn.id, start: 14, length: 30, flow: 160 },
+      Release { id: 1, dam: weir.id, start: 84, length: 26, flow: 120 },
+    ],
+  }
+}
+
+pub fn blank(first_day: time.Date) -> Plan {
+  dam = place(0, "Dam", :dam(Dam { capacity: 20.00, percent_full: 80, steady: 5 }), [5])
+  town = place(1, "Town", :town(300), [0])
+  Plan { first_day, river: River { places: [joined(dam, town.id, 8, 3), town] }, releases: [] }
+}

@@ -25,6 +25,7 @@ pub live shown = if dragging.draft is some(release) {
 }
 
 pub live outcome = Forecast(@shown)
+pub live is_unreadable = @saved.is_unreadable
 
 pub fn change(to: Plan) {
   cancel_gestures()

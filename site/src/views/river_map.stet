@@ -80,6 +80,7 @@ view Landmark(at: Station, spot: Spot) {
 
   <g
     class="landmark"
+    role="presentation"
     class.flooded={at.is_above(moment.hour)}
     transform="translate({spot.x} {spot.y})"
     on.click={selecting.select_place(at.place.id)}

@@ -1,4 +1,9 @@
 import icons { Icon }
+import uploads
+import widgets/menus
+import ../examples
+import ../plan_files
+import ../rules/plan { Plan }
 import ../session
 import ./warnings { Verdict }
 
@@ -7,6 +12,15 @@ pub view Toolbar() {
     <h1><Icon name={icons.dam}/>"Reservoir Releases Downstream"</h1>
     <Verdict/>
     <div class="tools">
+      <label>
+        "Week of"
+        <input
+          type="date"
+          value={session.shown.first_day}
+          on.change={session.change(Plan { ..session.shown, first_day: value })}
+        />
+      </label>
+      <FileMenus/>
       <button
         class="ghost icon"
         aria-label="Undo"
@@ -27,4 +41,31 @@ pub view Toolbar() {
       </button>
     </div>
   </header>
+}
+
+view FileMenus() {
+  <menus.Menu class="ghost">
+    view label() { "New" }
+    <menus.MenuItem on.click={plan_files.open(examples.blank(session.today))}>
+      "A river of your own"
+    </menus.MenuItem>
+    <menus.MenuItem on.click={plan_files.open(examples.two_dams(session.today))}>
+      "Two releases that meet"
+    </menus.MenuItem>
+    <menus.MenuItem on.click={plan_files.open(examples.chain_of_dams(session.today))}>
+      "A chain of dams"
+    </menus.MenuItem>
+  </menus.Menu>
+  <uploads.FileButton
+    class="ghost"
+    accept=".json"
+    multiple={false}
+    on.files={for file in value { plan_files.open_file(file) }}
+  >
+    "Open"
+  </uploads.FileButton>
+  <menus.Menu class="ghost">
+    view label() { "Save" }
+    <menus.MenuItem on.click={plan_files.save()}>"The plan, to open later"</menus.MenuItem>
+  </menus.Menu>
 }

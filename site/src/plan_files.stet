@@ -1,0 +1,30 @@
+// Opens and saves plans. Opening one is a change like any other, so Undo brings the last one back.
+import browser
+import json
+import widgets/toasts
+import ./rules/plan { Plan }
+import ./selecting
+import ./session
+
+pub fn open(opened: Plan) {
+  if opened != session.shown {
+    toasts.show("Opened. Undo brings back the plan that you had.")
+  }
+
+  session.change(opened)
+  selecting.select_first_flood()
+}
+
+pub action open_file(file: File) {
+  queue if running
+
+  text = await Files.read_text(file)
+  match json.try_decode<Plan>(text else "") {
+    some(opened) => open(opened)
+    none => toasts.show("That file isn't a plan from this page.", kind: :error)
+  }
+}
+
+pub fn save() {
+  Files.download(File([json.encode(session.shown)], "releases-{session.shown.first_day}.json"))
+}

@@ -1,0 +1,45 @@
+import test_tabs { css, open_tab }
+import ./pages { enter, open_with }
+import ./rules/fixtures { fork }
+
+with test_tabs
+
+test "an example replaces the plan, until that's undone" {
+  tab = open_with(fork())
+  tab.click("New")
+  tab.click("A chain of dams")
+  expect tab.texts(css(".verdict"))[0].starts_with("Stanford floods")
+  tab.click("New")
+  tab.click("A river of your own")
+  expect tab.is_visible("Drag here to draw a release")
+  for _ in 0..2 { tab.click("Undo") }
+  expect tab.is_visible("Ford floods for 2 hours")
+}
+
+test "a saved plan opens again, and another file changes nothing" {
+  tab = open_with(fork())
+  tab.click("Save")
+  tab.click("The plan, to open later")
+  other = open_tab("/", browser: "laptop")
+  other.add_file("notes.json", "application/json", `{"river": 3}`.bytes)
+  other.type(css("input[type=file]"), "notes.json")
+  expect other.is_visible("That file isn't a plan from this page.") and other.is_disabled("Undo")
+  other.add_file("plan.json", "application/json", tab.downloads()[0].body)
+  other.type(css("input[type=file]"), "plan.json")
+  expect other.is_visible("Ford floods for 2 hours")
+}
+
+test "the week can begin on any day, and a blank date changes nothing" {
+  tab = open_with(fork())
+  enter(tab, "Week of", "2027-12-31")
+  enter(tab, "Week of", "")
+  expect tab.texts(css(".day b"))[..2] == ["Fri 31 Dec", "Sat 1 Jan"]
+  expect tab.texts(css(".flood-hours")) == ["Sat 07:00–09:00 (2 h)"]
+}
+
+test "a damaged plan in the browser is reported" {
+  tab = open_tab("/")
+  tab.store(:local, "plan", "[")
+  tab.reload()
+  expect tab.is_visible("The plan that this browser kept couldn't be read, so this is the example.")
+}
