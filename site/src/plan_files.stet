@@ -5,6 +5,7 @@ import widgets/toasts
 import ./rules/plan { Plan }
 import ./selecting
 import ./session
+import ./spreadsheet { hourly_csv }
 
 pub fn open(opened: Plan) {
   if opened != session.shown {
@@ -27,4 +28,9 @@ pub action open_file(file: File) {
 
 pub fn save() {
   Files.download(File([json.encode(session.shown)], "releases-{session.shown.first_day}.json"))
+}
+
+pub fn save_figures() {
+  first_day = session.shown.first_day
+  Files.download(File([hourly_csv(first_day, session.outcome)], "forecast-{first_day}.csv"))
 }

@@ -43,3 +43,12 @@ test "a damaged plan in the browser is reported" {
   tab.reload()
   expect tab.is_visible("The plan that this browser kept couldn't be read, so this is the example.")
 }
+
+test "the spreadsheet has each hour's flows, levels and warnings" {
+  tab = open_with(fork())
+  tab.click("Save")
+  tab.click("Every hour's figures, as CSV")
+  rows = tab.downloads()[0].body.utf8_lossy().lines().map(line => "{line}")
+  expect rows.size == 169 and rows[0].contains("Ford flow (m3/s),Ford warning,Mouth flow (m3/s)")
+  expect rows[32] == "2027-03-02 07:00,0.0,3560000,0.0,3848000,190.0,yes,10.0,2952000,1152000"
+}

@@ -67,5 +67,8 @@ view FileMenus() {
   <menus.Menu class="ghost">
     view label() { "Save" }
     <menus.MenuItem on.click={plan_files.save()}>"The plan, to open later"</menus.MenuItem>
+    <menus.MenuItem on.click={plan_files.save_figures()}>
+      "Every hour's figures, as CSV"
+    </menus.MenuItem>
   </menus.Menu>
 }
