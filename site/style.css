@@ -54,6 +54,8 @@ html, body { background: var(--page) }
   h1 { display: flex; align-items: center; gap: 8px; margin: 0; font-size: 18px; color: var(--ink) }
 }
 
+.tagline { flex-basis: 100%; max-width: none; margin: -6px 0 0; font-size: 13px; color: var(--muted-foreground) }
+
 .tools {
   display: flex;
   flex-wrap: wrap;

@@ -7,3 +7,12 @@ test "the page opens on the example river" {
   expect tab.texts(css(".place-name"))
     == ["Alder Dam", "Millbrook", "Heron Dam", "Kingsbridge", "Saltmarsh"]
 }
+
+test "the guide shows once nothing is selected, and the help lists the keys" {
+  tab = open_tab("/")
+  expect not tab.is_visible("Plan the week's releases")
+  tab.press("escape")
+  expect tab.is_visible("Plan the week's releases")
+  tab.click("Help")
+  expect tab.is_visible("Start an hour earlier")
+}

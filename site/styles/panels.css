@@ -114,3 +114,9 @@
 .sketch { height: 96px; margin-top: 4px; outline: 1px solid var(--rule); cursor: crosshair; touch-action: none; user-select: none }
 .weekdays { display: flex; font-size: 10px; text-align: center; color: var(--muted-foreground); span { flex: 1 } }
 #inflow-figures { min-height: 0 }
+
+.help {
+  width: min(36rem, 100% - 2rem);
+
+  header { display: flex; align-items: center; justify-content: space-between }
+}

@@ -5,6 +5,7 @@ import ../examples
 import ../plan_files
 import ../rules/plan { Plan }
 import ../session
+import ./help { HelpButton }
 import ./warnings { Verdict }
 
 pub view Toolbar() {
@@ -39,7 +40,14 @@ pub view Toolbar() {
       >
         <Icon name={icons.redo_2}/>
       </button>
+      <HelpButton/>
     </div>
+    <p class="tagline">
+      "Slide or stretch a block, and watch its water arrive at the towns below. "
+      <span class="wide-only">
+        "Select a peak to trace it back, or a name to change the river."
+      </span>
+    </p>
   </header>
 }
 
