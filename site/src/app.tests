@@ -16,3 +16,11 @@ test "the guide shows once nothing is selected, and the help lists the keys" {
   tab.click("Help")
   expect tab.is_visible("Start an hour earlier")
 }
+
+test "the page fits a phone" {
+  tab = open_tab("/")
+  tab.resize(390, 800)
+  tab.click("Edit Alder Dam")
+  expect not tab.overflows_horizontally(css("html"))
+  expect not tab.overflows_horizontally(css(".inspector"))
+}

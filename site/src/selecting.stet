@@ -24,7 +24,12 @@ pub live peak: Breakdown? = if @selection is :flow(id)
   none
 }
 
-task open_on_a_flood { select_first_flood() }
+task open_on_a_flood {
+  select_first_flood()
+
+  // On a phone, the panel would cover the calendar before it has been seen.
+  if Window.size().0 < 760 { clear() }
+}
 
 pub fn clear() { @selection = :nothing }
 
