@@ -87,6 +87,9 @@
 
 .axis { top: 1px; left: 5px; font-size: 10px; color: var(--muted-foreground); pointer-events: none }
 .band { fill: var(--tint) }
+.spilled { opacity: 0.55 }
+.spill { fill: none; stroke: var(--ink); stroke-opacity: 0.7 }
+.spill-label { translate: -50% -100%; font-size: 11px; font-weight: 650; line-height: 14px; color: var(--ink); pointer-events: none }
 .total { stroke: var(--ink); stroke-width: 1.4 }
 .arriving { stroke: var(--water); stroke-width: 1.4; stroke-dasharray: 2 3 }
 

@@ -27,7 +27,7 @@ pub view Calendar() {
         }
       </div>
       <div class="lanes">
-        for at in session.outcome.stations key at.place.id { <Lane at={at}/> }
+        for index, at in session.outcome.stations key at.place.id { <Lane at={at} index={index}/> }
         <div class="overlay" aria-hidden="true">
           if selecting.peak is some(peak) {
             <Ribbons stations={session.outcome.stations} peak={peak}/>
@@ -39,7 +39,7 @@ pub view Calendar() {
   </section>
 }
 
-view Lane(at: Station) {
+view Lane(at: Station, index: Int) {
   <div
     class="lane"
     id="lane-{at.place.id}"
@@ -54,7 +54,7 @@ view Lane(at: Station) {
       on.pointerleave={moment.stop_hovering()}
     >
       match at.place.kind {
-        :dam(dam) => <DamChart at={at} dam={dam}/>
+        :dam(dam) => <DamChart at={at} index={index} dam={dam}/>
         :town(threshold) => <FlowChart at={at} threshold={threshold}/>
         :gauge => <FlowChart at={at} threshold={none}/>
       }

@@ -39,3 +39,17 @@ test "blocks that overlap are stacked" {
   expect points(tab, "#release-1 .asked")
     == "12.0,28.0 14.0,28.0 14.0,68.0 16.0,68.0 16.0,100.0 14.0,100.0 14.0,60.0 12.0,60.0"
 }
+
+test "a release that goes over a full dam's spillway keeps its color" {
+  var chain = fork()
+  chain.river.places[0].flows_to = 1
+  chain.river.places[0].stretch.smoothing = 0
+  chain.river.places[1].kind = :dam(river.Dam { capacity: 1.00, percent_full: 100, steady: 0 })
+  chain.river.places[1].inflow = [20]
+  chain.releases.truncate(1)
+  tab = open_with(chain)
+  expect points(tab, "#lane-1 .spilled.tint-1") == "30.0,33.3 34.0,33.3 34.0,100.0 30.0,100.0"
+  expect points(tab, "#lane-1 .spill").starts_with("0.0,86.7 30.0,86.7 30.0,20.0 34.0,20.0")
+  expect tab.texts(css(".level-reading")) == ["50% full", "100% full, spilling"]
+  expect tab.texts(css(".inflow-reading")) == ["Inflow 0.0 m³/s", "Inflow 20.0 m³/s"]
+}

@@ -2,19 +2,20 @@
 import ../dragging { Chart }
 import ../drawing/blocks { blocks_at }
 import ../drawing/lanes { level_height }
-import ../drawing/shapes { Band, Scale, flow_scale }
-import ../drawing/stacks { tint }
+import ../drawing/shapes { Band, Scale, flow_scale, middle_of }
+import ../drawing/stacks { spill_strata }
 import ../rules/plan { Release }
 import ../rules/reshaping { Grip }
 import ../rules/river { Dam }
 import ../rules/station { Station }
 import ../rules/units { hour_of, hours }
+import ../rules/warning { crest }
 import ../selecting
 import ../session
 import ./block { BlockFrame, BlockShape }
 import ./safe_starts { StartsStrip }
 
-pub view DamChart(at: Station, dam: Dam) {
+pub view DamChart(at: Station, index: Int, dam: Dam) {
   // A block says what was pressed, and then the press bubbles to the chart, which knows where.
   var pressed: (Release, Grip)? = none
 
@@ -50,13 +51,29 @@ pub view DamChart(at: Station, dam: Dam) {
   >
     <svg viewBox="0 0 {hours} 100" preserveAspectRatio="none">
       <polygon class="band tint-0" points={@scale.area(:steps, at.flow_from(:steady))}/>
-      <polygon class="band spill tint-{tint(:spill)}" points={@scale.outline(:steps, @spill)}/>
+      for position, stratum in spill_strata(at, index) key position {
+        <polygon
+          class="band spilled tint-{stratum.tint}"
+          points={@scale.outline(:steps, stratum.band)}
+        />
+      }
+      <polygon class="spill" points={@scale.outline(:steps, @spill)}/>
       for it in @stack key it.release.id {
         <BlockShape block={it} scale={@scale} on.grab={@pressed = (it.release, value)}/>
       }
       <polyline class="arriving" points={@scale.line(:curve, at.arriving)}/>
     </svg>
     <span class="axis">"{@scale.top_flow().with_commas()} m³/s"</span>
+    if at.operation.spilled.sum() > 0 {
+      hour = crest(at.operation.spilled)
+      <span
+        class="spill-label"
+        style.left="{middle_of(hour).clamp(8.0, 98.0)}%"
+        style.top="{@scale.y(at.flow[hour])}%"
+      >
+        "Spill"
+      </span>
+    }
     if @stack.is_empty() {
       <span class="invitation">"Drag here to draw a release"</span>
     }
