@@ -24,3 +24,18 @@ test "the page fits a phone" {
   expect not tab.overflows_horizontally(css("html"))
   expect not tab.overflows_horizontally(css(".inspector"))
 }
+
+test "the keys reach a selection's fields without passing the other blocks" {
+  (opener, field) = each((css("#release-0"), "Starts"), (css("#lane-0 .place-name"), "Name"))
+  tab = open_tab("/")
+  tab.press_in(opener, "enter")
+  for _ in 0..2 { tab.press("tab") }
+  expect tab.is_focused(field)
+}
+
+test "the page survives being used at random" {
+  set_time_limit(120s)
+  tab = open_tab("/")
+  tab.run_random_steps(80)
+  expect tab.count(css(".lane")) > 0
+}

@@ -39,7 +39,11 @@ pub fn select_release(id: ReleaseId) {
   Window.focus("release-{id}")
 }
 
-pub fn select_place(id: PlaceId) { @selection = :place(id) }
+// The panel takes the focus, since tabbing to it would select each block on the way.
+pub fn select_place(id: PlaceId) {
+  @selection = :place(id)
+  Window.focus("inspector")
+}
 
 pub fn select_flow(id: PlaceId, hour: Hour) {
   @selection = :flow(id)

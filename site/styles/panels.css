@@ -106,6 +106,8 @@
 .buttons { display: flex; flex-wrap: wrap; gap: 6px }
 
 .inspector {
+  outline-offset: -2px;
+
   label { gap: 2px; margin: 0; font-size: 12px; color: var(--muted-foreground) }
   input, select, textarea { width: 100%; min-width: 0; font-size: 14px; color: var(--foreground) }
   :invalid { border-color: var(--flood) }

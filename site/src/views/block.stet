@@ -29,6 +29,10 @@ pub view BlockShape(block: Block, scale: Scale, on.grab: Grip) {
 
       // This is the key that a Mac labels "delete".
       if event.key == "Backspace" { commands.run(:delete) }
+      if event.key == "Enter" {
+        selecting.select_release(release.id)
+        Window.focus("inspector")
+      }
     }
   >
     <polygon class="given" points={scale.outline(:steps, block.given)}/>

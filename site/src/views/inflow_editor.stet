@@ -11,7 +11,7 @@ pub view InflowEditor(place: Place, on.change: Inflow) {
   live hourly = place.hourly_inflow()
   live scale =
     sketching.stroke?.scale else flow_scale(max(hour_of(80), (@hourly.max() else 0) * 5 / 4))
-  live figures = place.inflow.map(flow => "{flow}").join(" ")
+  live figures = written(place.inflow)
 
   <div class="inflow">
     <p class="muted">"Expected inflow. Drag across the chart to sketch it."</p>
@@ -54,7 +54,7 @@ view Figures(figures: Str, on.change: Inflow) {
       return
     }
 
-    @problem = none
+    (@typed, @problem) = (written(inflow), none)
     on.change(inflow)
   }
 
@@ -70,6 +70,8 @@ view Figures(figures: Str, on.change: Inflow) {
   </label>
   if @problem is some(problem) { <p class="above" role="alert">{problem}</p> }
 }
+
+fn written(inflow: Inflow) -> Text { inflow.map(flow => "{flow}").join(" ") }
 
 fn explain(misread: Misread) -> Text {
   match misread {

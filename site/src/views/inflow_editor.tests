@@ -42,3 +42,10 @@ test "Escape drops a sketch" {
   tab.pointer_up()
   expect tab.is_visible("Ford floods for 2 hours") and tab.is_disabled("Undo")
 }
+
+test "the field shows the figures as they were taken, even if the plan didn't change" {
+  tab = open_with(fork())
+  tab.click("Edit Ford")
+  enter(tab, figures, "10.2")
+  expect tab.value(figures) == "10"
+}

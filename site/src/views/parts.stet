@@ -13,7 +13,7 @@ pub view KindIcon(kind: Kind) {
 
 // The panel about whatever is selected.
 pub view Inspector(title: Str, children: view()) {
-  <section class="panel inspector" aria-label="Selection">
+  <section class="panel inspector" id="inspector" tabindex="-1" aria-label="Selection">
     <header>
       <h2>{title}</h2>
       <button class="ghost icon small" aria-label="Close" on.click={selecting.clear()}>
