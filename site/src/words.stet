@@ -22,6 +22,16 @@ pub fn percent(part: Int, whole: Int) -> Text {
   }
 }
 
+pub fn shortened(name: Str, most: Int) -> Text {
+  if name.char_count() <= most { return name }
+  var kept = ""
+  for character in name.chars {
+    if kept.char_count() < most - 1 { kept.push_char(character) }
+  }
+
+  "{kept.trim()}…"
+}
+
 pub fn letter(id: ReleaseId) -> Text { "{Char(u8(65 + id))}" }
 
 fn formatted(pattern: Str, first_day: time.Date, elapsed: Int) -> Text {

@@ -9,3 +9,4 @@ expect span(monday, 23, 24) == "Mon 23:00–24:00"
 expect span(monday, 23, 25) == "Mon 23:00 – Tue 01:00"
 expect span(monday, 0, 168) == "Mon 00:00 – Sun 24:00"
 expect span(monday, -2, 1) == "28 Feb 22:00 – Mon 01:00"
+expect shortened("Écluse", 6) == "Écluse" and shortened("Écluse", 5) == "Éclu…"

@@ -64,7 +64,7 @@
 .start-floods { --tint: light-dark(#f3b4b4, #8a3a3f) }
 .start-runs_dry { --tint: light-dark(#70675a, #cfc6b6) }
 .start-too_late { --tint: light-dark(#d5d9db, #46525a) }
-.plot > .starts { height: 7px; overflow: hidden; shape-rendering: crispEdges; rect { fill: var(--tint) } }
+.plot > .starts { height: 7px; overflow: hidden; shape-rendering: crispEdges; rect { fill: var(--tint) } line { stroke: var(--ink); stroke-width: 3; vector-effect: non-scaling-stroke } }
 
 .advice {
   display: grid;

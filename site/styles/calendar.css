@@ -137,9 +137,9 @@
 
 .level {
   flex: none;
-  border-top: 1px solid var(--rule);
 
-  > svg { overflow: visible }
+  /* The gap above the level is for the strip of safe starts. */
+  > svg:not(.starts) { top: 7px; height: calc(100% - 7px); overflow: visible; box-shadow: 0 -1px var(--rule) }
   polygon { fill: var(--water); opacity: 0.22 }
   polyline { stroke: var(--water); stroke-width: 1.5 }
   .axis { top: auto; bottom: 1px }

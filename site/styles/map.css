@@ -4,7 +4,7 @@
   padding-block: 10px 8px;
   background: var(--land);
 
-  > svg { width: 100%; max-width: 420px; margin-inline: auto }
+  > svg { width: 100%; max-width: 420px; margin-inline: auto; overflow: visible }
   .tint-0 { --tint: light-dark(#8dbbd6, #4b7c99) }
 }
 

@@ -4,12 +4,14 @@ import ../rules/units { hours }
 import ./stacks { Stratum }
 
 pub const width = 320
-const row_height = 40
 const samples = 28
 
 pub data Spot { x: F64, y: F64 }
 
-pub fn height(of: River) -> Int { of.places.size * row_height }
+// A long river's rows are closer, to leave room for the panel under the map.
+fn row_height(of: River) -> Int { (240 / of.places.size).clamp(30, 70) }
+
+pub fn height(of: River) -> Int { of.places.size * row_height(of) }
 
 // The sources are spread across the map, and every other place lies between those that feed it.
 pub fn layout(of: River) -> List<Spot> {
@@ -24,7 +26,7 @@ pub fn layout(of: River) -> List<Spot> {
       (above[0] + above[above.size - 1]) / 2.0
     }
 
-    spots.push(Spot { x, y: F64(index * row_height + row_height / 2) })
+    spots.push(Spot { x, y: (F64(index) + 0.5) * F64(row_height(of)) })
   }
 
   spots

@@ -93,6 +93,8 @@ view Level(at: Station, dam: Dam) {
       <polyline points={@scale.line(:levels, at.operation.stored)}/>
     </svg>
     <span class="axis">"Reservoir"</span>
-    if selecting.release?.dam == at.place.id { <StartsStrip/> }
+    if selecting.release is some(release) and release.dam == at.place.id {
+      <StartsStrip start_now={release.start}/>
+    }
   </div>
 }

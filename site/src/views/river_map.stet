@@ -77,6 +77,8 @@ view Landmark(at: Station, spot: Spot) {
   // A name goes on the side away from the other branches, unless the map's edge is too near.
   is_near_edge = min(spot.x, F64(atlas.width) - spot.x) < 90.0
   faces_left = is_on_left != is_near_edge
+  room = (if faces_left { spot.x } else { F64(atlas.width) - spot.x }) - 10.0
+  name = words.shortened(at.place.name, (room / 7.0).to_int_clamped(2, 30))
 
   <g
     class="landmark"
@@ -99,8 +101,8 @@ view Landmark(at: Station, spot: Spot) {
       }
       :gauge => <circle r="7"/>
     }
-    <text x={if faces_left { -22 } else { 22 }} y="3" class.faces-left={faces_left}>
-      {at.place.name}
+    <text x={if faces_left { -22 } else { 22 }} y="8" class.faces-left={faces_left}>
+      {name}
     </text>
   </g>
 }

@@ -7,13 +7,14 @@ import ../scouting
 import ../session
 import ../words
 
-pub view StartsStrip() {
+pub view StartsStrip(start_now: Int) {
   by_start = scouting.by_start else return
 
   <svg class="starts" viewBox="0 0 {hours} 1" preserveAspectRatio="none" aria-hidden="true">
     for start, outcome in by_start key start {
       <rect class="start-{outcome.name}" x={F64(start) - 0.5} width="1" height="1"/>
     }
+    <line x1={start_now} x2={start_now} y2="1"/>
   </svg>
 }
 
@@ -33,7 +34,7 @@ pub view StartAdvice(release: Release) {
         }
       }
       <p class="muted">
-        "The strip under the block shows each start: "
+        "The strip under the block rates each start."<br/>
         <span><i class="swatch start-safe"></i>"safe"</span>" "
         <span><i class="swatch start-floods"></i>"a town floods"</span>" "
         <span><i class="swatch start-runs_dry"></i>"a release runs dry"</span>" "
