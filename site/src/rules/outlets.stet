@@ -51,6 +51,11 @@ fn requests(dam: Dam, origin: Int, releases: [Release], before: Volume) -> List<
 fn serve_in_turn(asked: [Layer], released: Hourly) -> List<Layer> {
   proved require every hour in 0..hours { released[hour] <= total_at(asked, hour) }
   claim every hour in 0..hours { total_at(result, hour) == released[hour] }
+  claim result.size == asked.size
+  claim every index, request in asked {
+    result[index].source == request.source
+      and every hour in 0..hours { result[index].volumes[hour] <= request.volumes[hour] }
+  }
 
   var served = List<Layer>()
   var left: Hourly = released

@@ -23,6 +23,10 @@ pub type Station {
     @flow[hour] == @operation.released[hour] + @operation.spilled[hour]
   }
   claim if @place.kind is :dam(dam) { is_lawful(@operation, dam.full_volume(), @arriving) }
+  claim if @place.kind is :dam(dam) { @operation.stored[0] == dam.first_volume() }
+  claim if @place.kind is not :dam(_) {
+    every hour in 0..hours { @flow[hour] == @arriving[hour] }
+  }
 
 // The water in the reservoir and on the stretch below, once `elapsed` hours have gone by.
 pub spec fn Station.holds(self, elapsed: Int) -> Int {
@@ -38,6 +42,11 @@ pub spec fn Station.gives(self, hour: Hour) -> Int {
 
 pub fn Station.new(of: Plan, index: Int, upstream: [Layer]) -> Station {
   require 0 <= index < of.river.places.size
+  claim result.place == of.river.places[index]
+  claim every hour in 0..hours {
+    result.arriving[hour] == total_at(upstream, hour) + result.inflow[hour]
+  }
+
   claim every hour in 0..hours {
     total_at(result.delivery.layers, hour) == total_at(upstream, hour) + result.gives(hour)
   }

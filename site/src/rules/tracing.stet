@@ -11,6 +11,14 @@ pub data Share { source: Source, origin: Int, volume: Volume, reading: Int }
 
 // Rounding the running total, and not each share, makes the figures on the page add up.
 pub fn shares(at: Station, hour: Hour) -> List<Share> {
+  claim result.size == at.layers.size
+  claim every index, layer in at.layers {
+    share = result[index]
+    share.source == layer.source
+      and share.origin == layer.origin
+      and share.volume == layer.volumes[hour]
+  }
+
   claim result.sum(share => share.volume) == at.flow[hour]
   claim result.sum(share => share.reading) == tenths(at.flow[hour])
   claim every share in result { -360 < share.reading * 360 - share.volume < 360 }
