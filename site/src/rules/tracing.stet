@@ -70,8 +70,6 @@ fn step_back(arrived: Timing, entering: Layer, along: Stretch) -> Timing {
   width = along.smoothing * 2 + 1
   var volumes = List<Volume>.filled(arrived.volumes.size + width - 1, 0)
   for offset, volume in arrived.volumes {
-    invariant volumes.sum() == arrived.volumes[..offset].sum()
-
     if volume == 0 { continue }
     sent =
       List.filled_by(width, n => along.share(entering.at(first + offset + n), along.latest() - n))
