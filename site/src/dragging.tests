@@ -2,6 +2,7 @@ import json
 import test_tabs { BrowserTab, css }
 import ./pages { described, open_with, point_in_dam, points }
 import ./rules/fixtures { fork }
+import ./rules/river { Dam }
 
 with test_tabs
 
@@ -79,4 +80,13 @@ test "another tab's change ends a drag, and can't be undone from here" {
   tab.store(:local, "plan", json.encode(fork().without_release(0)))
   tab.pointer_up()
   expect tab.count(css(".block")) == 1 and tab.is_disabled("Undo")
+}
+
+test "a new block stands on the steady outflow, and reaches the pointer" {
+  var flowing = fork()
+  flowing.river.places[0].kind = :dam(Dam { capacity: 90.00, percent_full: 50, steady: 20 })
+  tab = open_with(flowing)
+  hold_and_move(tab, (48.0, 20.0), (60.0, 80.0))
+  tab.pointer_up()
+  expect described(tab, 2) == "Release C, 100 m³/s, Wed 00:00–12:00"
 }

@@ -15,3 +15,11 @@ test "the readings and the account follow the pointer" {
   expect tab.texts(css(".account p"))
     == ["That makes 10,828,000 m³: the 10,360,000 that the week began with, and 468,000 of inflow."]
 }
+
+test "the bar is divided as the account is" {
+  tab = open_with(fork())
+  tab.type("Hour", "167")
+  expect [".stored", ".moving", ".gone"].map(
+    part => tab.attribute(css(".split-bar {part}"), "style") else ""
+  ) == ["width: 45.15%;", "width: 2.19%;", "width: 52.66%;"]
+}

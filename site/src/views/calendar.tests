@@ -52,4 +52,19 @@ test "a release that goes over a full dam's spillway keeps its color" {
   expect points(tab, "#lane-1 .spill").starts_with("0.0,86.7 30.0,86.7 30.0,20.0 34.0,20.0")
   expect tab.texts(css(".level-reading")) == ["50% full", "100% full, spilling"]
   expect tab.texts(css(".inflow-reading")) == ["Inflow 0.0 m³/s", "Inflow 20.0 m³/s"]
+  tab.type("Hour", "30")
+  expect tab.texts(css("#lane-1 .inflow-reading")) == ["Inflow 120.0 m³/s"]
+  expect points(tab, "#lane-1 .arriving").contains("29.5,86.7 30.5,20.0 33.5,20.0 34.5,86.7")
+}
+
+test "the threshold and the peak's marker are on the chart's own scale" {
+  tab = open_with(fork())
+  chart = tab.bounding_box(css("#lane-2 .flows"))
+  line = tab.bounding_box(css("#lane-2 .threshold"))
+  marker = tab.bounding_box(css("#lane-2 .peak"))
+  flows = [line.y, marker.y + marker.height / 2.0].map(
+    y => (250.0 - (y - chart.y) * 250.0 / chart.height).round()
+  )
+  expect flows == [150.0, 190.0]
+  expect ((marker.x + marker.width / 2.0 - chart.x) * 168.0 / chart.width).round_to(1) == 31.5
 }

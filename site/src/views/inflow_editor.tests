@@ -1,5 +1,5 @@
 import test_tabs { css, role }
-import ../pages { enter, open_with }
+import ../pages { enter, open_with, points }
 import ../rules/fixtures { fork }
 
 with test_tabs
@@ -16,6 +16,8 @@ test "a typed storm floods the town, and a mistake is explained and kept" {
   // The hours average 20, 60, 100, 140, 180 and 220 m³/s, and then fall in the same way.
   enter(tab, figures, "0 240 0")
   expect tab.count(role(:alert)) == 0
+  expect tab.texts(css(".sketch .axis")) == ["400 m³/s"]
+  expect points(tab, ".sketch .total").starts_with("0.0,95.0 0.5,95.0 1.5,85.0 2.5,75.0")
   expect tab.texts(css(".flood-hours")) == ["Mon 04:00–08:00 (4 h)", "Tue 07:00–09:00 (2 h)"]
 }
 

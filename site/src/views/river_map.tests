@@ -1,5 +1,5 @@
 import test_tabs { BrowserTab, css, wait }
-import ../pages { open_with }
+import ../pages { open_with, points }
 import ../rules/fixtures { fork }
 
 with test_tabs
@@ -32,4 +32,13 @@ test "playing stops at the end of the week, and then starts over" {
   tab.click("Pause")
   wait(1s)
   expect tab.texts(css(".player b")) == ["Mon 03:00"]
+}
+
+// North is at x = 106.7. Ford's 190 m³/s would be 26 wide, so 100 m³/s reaches 9.4 to each side.
+test "a release swells the top of its stretch first" {
+  tab = open_with(fork())
+  tab.type("Hour", "12")
+  expect points(tab, "#stretch-0 .tint-1").starts_with("97.2,30.0")
+  tab.type("Hour", "31")
+  expect points(tab, "#stretch-0 .tint-1").starts_with("106.7,30.0")
 }
