@@ -16,7 +16,13 @@
   outline: none;
 
   .given { fill: var(--tint) }
-  .asked { fill: var(--tint); fill-opacity: 0.2; stroke: color-mix(in srgb, var(--tint) 70%, black) }
+
+  .asked {
+    fill: var(--tint);
+    fill-opacity: 0.2;
+    stroke: color-mix(in srgb, var(--tint) 70%, black);
+  }
+
   &:is([aria-pressed="true"], :focus-visible) .asked { stroke: var(--ink); stroke-width: 2 }
 }
 
@@ -51,7 +57,13 @@
   position: absolute;
   pointer-events: auto;
 
-  &::after { position: absolute; border: 1.5px solid var(--ink); border-radius: 3px; background: var(--sheet) }
+  &::after {
+    position: absolute;
+    border: 1.5px solid var(--ink);
+    border-radius: 3px;
+    background: var(--sheet);
+  }
+
   &.left, &.right { width: 9px; min-height: 8px; cursor: ew-resize }
   &:is(.left, .right)::after { top: calc(50% - 8px); width: 6px; height: 16px }
   &.left { left: -8px; &::after { right: -2px } }
@@ -64,7 +76,9 @@
 .start-floods { --tint: light-dark(#f3b4b4, #8a3a3f) }
 .start-runs_dry { --tint: light-dark(#70675a, #cfc6b6) }
 .start-too_late { --tint: light-dark(#d5d9db, #46525a) }
-.plot > .starts { height: 7px; overflow: hidden; shape-rendering: crispEdges; rect { fill: var(--tint) } line { stroke: var(--ink); stroke-width: 3; vector-effect: non-scaling-stroke } }
+.plot > .starts { height: 7px; overflow: hidden; shape-rendering: crispEdges }
+.starts rect { fill: var(--tint) }
+.starts line { stroke: var(--ink); stroke-width: 3; vector-effect: non-scaling-stroke }
 
 .advice {
   display: grid;

@@ -20,10 +20,24 @@
   i { flex: 1; font-style: normal }
 }
 
-.corner { align-content: center; padding-left: 12px; font-size: 13px; font-weight: 600; background: inherit }
+.corner {
+  align-content: center;
+  padding-left: 12px;
+  font-size: 13px;
+  font-weight: 600;
+  background: inherit;
+}
+
 .lanes { position: relative }
 .overlay { position: absolute; inset: 0 0 0 var(--head); overflow: hidden; pointer-events: none }
-.hour-line { position: absolute; z-index: 1; inset-block: 0; border-left: 1px solid var(--ink); opacity: 0.4 }
+
+.hour-line {
+  position: absolute;
+  z-index: 1;
+  inset-block: 0;
+  border-left: 1px solid var(--ink);
+  opacity: 0.4;
+}
 
 .lane {
   display: grid;
@@ -65,11 +79,32 @@
 .reading { font-size: 17px }
 
 /* These marks are the key to a dam's chart. */
-:is(.inflow-reading, .level-reading)::before { content: ""; display: inline-block; width: 14px; margin-right: 6px; vertical-align: middle }
-.inflow-reading::before { border-top: 2px dotted var(--water) }
-.level-reading::before { height: 8px; border-top: 2px solid var(--water); background: color-mix(in srgb, var(--water) 22%, transparent) }
+:is(.inflow-reading, .level-reading)::before {
+  content: "";
+  display: inline-block;
+  width: 14px;
+  margin-right: 6px;
+  vertical-align: middle;
+}
 
-.add-release { display: flex; align-items: center; gap: 6px; min-height: 0; padding: 0; font-size: 12px; color: var(--primary-text) }
+.inflow-reading::before { border-top: 2px dotted var(--water) }
+
+.level-reading::before {
+  height: 8px;
+  border-top: 2px solid var(--water);
+  background: color-mix(in srgb, var(--water) 22%, transparent);
+}
+
+.add-release {
+  display: flex;
+  align-items: center;
+  gap: 6px;
+  min-height: 0;
+  padding: 0;
+  font-size: 12px;
+  color: var(--primary-text);
+}
+
 .charts { display: flex; flex-direction: column; user-select: none }
 
 .plot {
@@ -89,7 +124,16 @@
 .band { fill: var(--tint) }
 .spilled { opacity: 0.55 }
 .spill { fill: none; stroke: var(--ink); stroke-opacity: 0.7 }
-.spill-label { translate: -50% -100%; font-size: 11px; font-weight: 650; line-height: 14px; color: var(--ink); pointer-events: none }
+
+.spill-label {
+  translate: -50% -100%;
+  font-size: 11px;
+  font-weight: 650;
+  line-height: 14px;
+  color: var(--ink);
+  pointer-events: none;
+}
+
 .total { stroke: var(--ink); stroke-width: 1.4 }
 .arriving { stroke: var(--water); stroke-width: 1.4; stroke-dasharray: 2 3 }
 
@@ -120,10 +164,31 @@
   background: none;
   translate: -50% -50%;
 
-  &::before { content: ""; position: absolute; inset: 6px; border: 2px solid var(--ink); border-radius: 50%; background: var(--sheet) }
+  &::before {
+    content: "";
+    position: absolute;
+    inset: 6px;
+    border: 2px solid var(--ink);
+    border-radius: 50%;
+    background: var(--sheet);
+  }
+
   &:hover::before { inset: 4px }
   &[aria-pressed="true"]::before { background: var(--ink); box-shadow: 0 0 0 2px var(--sheet) }
-  span { position: absolute; bottom: 17px; left: 50%; padding: 0 3px; border-radius: 4px; font-size: 11px; font-weight: 650; line-height: 13px; white-space: nowrap; color: var(--ink); background: color-mix(in srgb, var(--sheet) 85%, transparent) }
+
+  span {
+    position: absolute;
+    bottom: 17px;
+    left: 50%;
+    padding: 0 3px;
+    border-radius: 4px;
+    font-size: 11px;
+    font-weight: 650;
+    line-height: 13px;
+    white-space: nowrap;
+    color: var(--ink);
+    background: color-mix(in srgb, var(--sheet) 85%, transparent);
+  }
 }
 
 .ribbons {
@@ -131,7 +196,14 @@
   height: 100%;
 
   path, line { vector-effect: non-scaling-stroke }
-  path { fill: var(--tint); fill-opacity: 0.18; stroke: color-mix(in srgb, var(--tint) 75%, var(--ink)); stroke-opacity: 0.7 }
+
+  path {
+    fill: var(--tint);
+    fill-opacity: 0.18;
+    stroke: color-mix(in srgb, var(--tint) 75%, var(--ink));
+    stroke-opacity: 0.7;
+  }
+
   line { stroke: color-mix(in srgb, var(--tint) 55%, var(--ink)); stroke-width: 4 }
 }
 
@@ -139,7 +211,13 @@
   flex: none;
 
   /* The gap above the level is for the strip of safe starts. */
-  > svg:not(.starts) { top: 7px; height: calc(100% - 7px); overflow: visible; box-shadow: 0 -1px var(--rule) }
+  > svg:not(.starts) {
+    top: 7px;
+    height: calc(100% - 7px);
+    overflow: visible;
+    box-shadow: 0 -1px var(--rule);
+  }
+
   polygon { fill: var(--water); opacity: 0.22 }
   polyline { stroke: var(--water); stroke-width: 1.5 }
   .axis { top: auto; bottom: 1px }

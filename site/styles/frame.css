@@ -20,7 +20,13 @@ html, body { background: var(--page) }
   h1 { display: flex; align-items: center; gap: 8px; margin: 0; font-size: 18px; color: var(--ink) }
 }
 
-.tagline { flex-basis: 100%; max-width: none; margin: -6px 0 0; font-size: 13px; color: var(--muted-foreground) }
+.tagline {
+  flex-basis: 100%;
+  max-width: none;
+  margin: -6px 0 0;
+  font-size: 13px;
+  color: var(--muted-foreground);
+}
 
 .tools {
   display: flex;
@@ -28,7 +34,14 @@ html, body { background: var(--page) }
   align-items: center;
   gap: 4px 2px;
 
-  label { display: flex; align-items: center; gap: 6px; margin-right: 8px; white-space: nowrap; color: var(--muted-foreground) }
+  label {
+    display: flex;
+    align-items: center;
+    gap: 6px;
+    margin-right: 8px;
+    white-space: nowrap;
+    color: var(--muted-foreground);
+  }
 }
 
 main { display: grid; grid-template-columns: minmax(0, 1fr); gap: 14px }

@@ -14,11 +14,27 @@
   cursor: pointer;
 
   circle, .basin { fill: var(--sheet) }
-  circle, .wall { stroke: var(--ink); stroke-width: 2; stroke-linejoin: round; stroke-linecap: round }
+
+  circle, .wall {
+    stroke: var(--ink);
+    stroke-width: 2;
+    stroke-linejoin: round;
+    stroke-linecap: round;
+  }
+
   .wall { fill: none }
   .lake { fill: var(--water) }
   .house { fill: var(--ink) }
-  text { font-size: 12px; font-weight: 600; fill: var(--ink); stroke: var(--land); stroke-width: 3; paint-order: stroke }
+
+  text {
+    font-size: 12px;
+    font-weight: 600;
+    fill: var(--ink);
+    stroke: var(--land);
+    stroke-width: 3;
+    paint-order: stroke;
+  }
+
   .faces-left { text-anchor: end }
 
   &.flooded {

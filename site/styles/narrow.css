@@ -1,4 +1,4 @@
-/* There's no room for a sidebar, so the map goes last, and the selection is a sheet at the bottom. */
+/* With no room for a sidebar, the map goes last, and the selection is a sheet at the bottom. */
 @media screen and (width < 1000px) {
   .app { grid-template-columns: minmax(0, 1fr); padding-inline: 8px }
   .app:has(.inspector) { padding-bottom: 40dvh }
@@ -22,12 +22,29 @@
 @media screen and (width < 760px) {
   .calendar { --head: 122px; overflow-x: auto }
   .week { min-width: 680px }
-  .lane-head, .corner { position: sticky; left: 0; z-index: 5; padding-inline: 6px 4px; box-shadow: 1px 0 var(--rule) }
+
+  .lane-head, .corner {
+    position: sticky;
+    left: 0;
+    z-index: 5;
+    padding-inline: 6px 4px;
+    box-shadow: 1px 0 var(--rule);
+  }
+
   .corner, .lane-head small { font-size: 11px; white-space: nowrap }
   .place-name { gap: 3px; font-size: 13px }
   .reading { font-size: 15px }
   .day b { font-size: 12px }
   .tools { gap: 0; width: 100%; justify-content: space-between }
-  .tools :is(button, input) { min-width: 0; width: auto; min-height: 36px; padding-inline: 5px; font-size: 13px }
+
+  .tools :is(button, input) {
+    min-width: 0;
+    width: auto;
+    min-height: 36px;
+    padding-inline: 5px;
+    font-size: 13px;
+  }
+
+  /* The date's label is left for screen readers. */
   .tools label { gap: 0; margin: 0; font-size: 0 }
 }

@@ -10,7 +10,11 @@
   p.muted { font-size: 12px }
 }
 
-.summaries { display: grid; grid-template-columns: repeat(auto-fit, minmax(min(380px, 100%), 1fr)); gap: 14px }
+.summaries {
+  display: grid;
+  grid-template-columns: repeat(auto-fit, minmax(min(380px, 100%), 1fr));
+  gap: 14px;
+}
 
 .verdict {
   display: flex;
@@ -27,7 +31,13 @@
 }
 
 .warnings {
-  dl { display: grid; grid-template-columns: fit-content(40%) 1fr; align-items: baseline; gap: 6px 14px }
+  dl {
+    display: grid;
+    grid-template-columns: fit-content(40%) 1fr;
+    align-items: baseline;
+    gap: 6px 14px;
+  }
+
   dt { font-weight: 600; color: var(--foreground); overflow-wrap: anywhere }
   dd { display: flex; flex-wrap: wrap; gap: 4px }
 }
@@ -49,7 +59,14 @@
   i { background: var(--tint) }
 }
 
-.swatch { display: inline-block; width: 10px; height: 10px; margin-right: 6px; border-radius: 3px; background: var(--tint) }
+.swatch {
+  display: inline-block;
+  width: 10px;
+  height: 10px;
+  margin-right: 6px;
+  border-radius: 3px;
+  background: var(--tint);
+}
 
 .account {
   .stored { --tint: light-dark(#1f5f86, #3f86b3) }
@@ -61,7 +78,12 @@
   dd { font-weight: 600 }
 }
 
-.inspector > header { display: flex; align-items: center; justify-content: space-between; margin: -4px -6px -4px 0 }
+.inspector > header {
+  display: flex;
+  align-items: center;
+  justify-content: space-between;
+  margin: -4px -6px -4px 0;
+}
 
 .headline {
   display: flex;
@@ -101,7 +123,14 @@
   svg { width: 100%; height: 28px; fill: var(--tint) }
 }
 
-.fields { display: grid; grid-auto-flow: column; grid-auto-columns: minmax(0, 1fr); align-items: end; gap: 8px }
+.fields {
+  display: grid;
+  grid-auto-flow: column;
+  grid-auto-columns: minmax(0, 1fr);
+  align-items: end;
+  gap: 8px;
+}
+
 .wide-first { grid-template-columns: minmax(0, 1.6fr) }
 .buttons { display: flex; flex-wrap: wrap; gap: 6px }
 
@@ -113,8 +142,17 @@
   :invalid { border-color: var(--flood) }
 }
 
-.sketch { height: 96px; margin-top: 4px; outline: 1px solid var(--rule); cursor: crosshair; touch-action: none; user-select: none }
-.weekdays { display: flex; font-size: 10px; text-align: center; color: var(--muted-foreground); span { flex: 1 } }
+.sketch {
+  height: 96px;
+  margin-top: 4px;
+  outline: 1px solid var(--rule);
+  cursor: crosshair;
+  touch-action: none;
+  user-select: none;
+}
+
+.weekdays { display: flex; font-size: 10px; text-align: center; color: var(--muted-foreground) }
+.weekdays span { flex: 1 }
 #inflow-figures { min-height: 0 }
 
 .help {

@@ -41,6 +41,7 @@ pub view DamChart(at: Station, index: Int, dam: Dam) {
     }
   }
 
+  // A press on a handle would otherwise take the focus from its block, hence `on.mousedown`.
   <div
     class="plot gates"
     on.pointerdown={press(event)}

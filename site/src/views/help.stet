@@ -34,8 +34,9 @@ pub view HelpButton() {
       </header>
       <p>
         <b>"Stretches. "</b>
-        "Each hour's water arrives a travel time later, spread over the smoothing time to either side. "
-        "A release keeps its color all the way down. Pale blue is inflow and steady outflow, and slate is spill."
+        "Each hour's water arrives a travel time later, spread over the smoothing time to either "
+        "side. A release keeps its color all the way down. Pale blue is inflow and steady outflow, "
+        "and slate is spill."
       </p>
       <p>
         <b>"Reservoirs. "</b>
@@ -46,7 +47,8 @@ pub view HelpButton() {
         "An hour is listed if its flow, to the nearest 0.1 m³/s, is above the town's threshold."
       </p>
       <p class="muted">
-        "This is a simple model for trying ideas. Travel times don't change with the flow, as a real river's do."
+        "This is a simple model for trying ideas. "
+        "Travel times don't change with the flow, as a real river's do."
       </p>
       <h3>"Keys"</h3>
       <shortcuts.Sheet commands={commands.on_a_block}/>
