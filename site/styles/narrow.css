@@ -1,5 +1,5 @@
 /* With no room for a sidebar, the map goes last, and the selection is a sheet at the bottom. */
-@media screen and (width < 1000px) {
+@media screen and (width < 1120px) {
   .app { grid-template-columns: minmax(0, 1fr); padding-inline: 8px }
   .app:has(.inspector) { padding-bottom: 40dvh }
   html { scroll-padding-bottom: 40dvh }
