@@ -51,6 +51,7 @@ These are **only tested**:
 
 - That water goes to the right place at the right time, and that what's gone is what passed the
   last gauge. Flows are compared with worked examples, and with a plain model on generated rivers.
+- Turning the blocks, the inflow's figures and a dam's settings into hourly volumes.
 - Which hours a share left its dam, which release goes short first, and which hours are peaks.
 - Which starts are safe. Choosing the nearest of them is proved.
 - That a forecast always runs to its end. That no volume is negative, and that a river has one mouth
@@ -70,7 +71,8 @@ These are **only tested**:
   and then the older release. Water can be released in the hour that it arrives.
 - A flow is its hour's average. A reservoir's level and the account are for the end of that hour.
 - Releases and warnings stop at the end of the week. A release that may still be on its way to a
-  town gets a notice. A start is safe if it doesn't, no town floods, and no release runs dry.
+  town gets a notice. A start is safe if the release gets no such notice, no town floods, and no
+  release runs dry.
 - A place that's added on a stretch halves its travel time and smoothing. Removing one adds the two
   stretches' together, up to their limits of 72 and 24 hours.
 - The map is a sketch. Between two places, it blends the flows at the ends of their stretch.
