@@ -80,11 +80,11 @@ fn PlaceSeed.grow(self, id: Int, places_below: Int) -> Place {
   }
 
   Place {
-    id,
+    id: PlaceId(id),
     name: "Place {id}",
     kind: if @is_dam { :dam(dam) } else { :town(@size) },
     inflow: [@inflow.0, @inflow.1, @inflow.2],
-    flows_to: if places_below == 0 { none } else { id + 1 + @skips % places_below },
+    flows_to: if places_below == 0 { none } else { PlaceId(id + 1 + @skips % places_below) },
     stretch: @stretch,
   }
 }
@@ -99,10 +99,10 @@ pub fn largest() -> Plan {
     }
 
     place(
-      id,
+      PlaceId(id),
       "Place {id}",
       kind,
-      to: if id < 11 { id + 1 } else { none },
+      to: if id < 11 { PlaceId(id + 1) } else { none },
       travel: 24,
       smoothing: 24,
       inflow: 9999,

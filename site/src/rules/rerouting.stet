@@ -35,7 +35,7 @@ pub fn with_new_place(
   side: Side,
   beside: PlaceId,
 ) -> (Plan, PlaceId)? {
-  id = try List.filled_by(max_places, n => n).first_where(n => of.river.find(n) is none)
+  id = try List.filled_by(max_places, n => PlaceId(n)).first_where(n => of.river.find(n) is none)
   var added = Place {
     id,
     name: "New {addition.name} {id + 1}",

@@ -7,7 +7,8 @@ pub const max_places = 12
 pub const hours_between_points = 6
 pub const inflow_points = hours / hours_between_points + 1
 
-pub type PlaceId = Int where 0 <= it < max_places
+// A place keeps its id as others come and go, so an id is never its position in the list.
+pub type PlaceId = distinct Int where 0 <= it < max_places
 pub type Name = Text where not it.is_blank() and it.char_count() <= 30, "Use 1 to 30 characters."
 pub type Percent = Int where 0 <= it <= 100, "Enter a whole number from 0 to 100."
 

@@ -6,7 +6,7 @@ import widgets/toasts
 import ../rules/rerouting {
   Addition, Side, destinations, with_new_place, with_place, without_place,
 }
-import ../rules/river { Dam, Kind, Name, Place, max_places }
+import ../rules/river { Dam, Kind, Name, Place, PlaceId, max_places }
 import ../rules/stretch { Smoothing, Stretch, Travel }
 import ../selecting
 import ../session
@@ -71,7 +71,7 @@ view KindFields(kind: Kind, on.change: Kind) {
   }
 }
 
-view StretchFields(place: Place, next: Int) {
+view StretchFields(place: Place, next: PlaceId) {
   fn set_stretch(travel: Travel, smoothing: Smoothing) {
     if smoothing > travel {
       toasts.show("Smoothing can't be more than the travel time, so it's now {travel} h.")
