@@ -1,7 +1,7 @@
 import json
 import test_tabs { BrowserTab, css }
 import ./pages { described, open_with, point_in_dam, points }
-import ./rules/fixtures { fork }
+import ./rules/fixtures { ford, fork, north }
 import ./rules/river { Dam }
 
 with test_tabs
@@ -10,16 +10,16 @@ const untouched = "Release A, 100 m³/s, Mon 10:00–14:00"
 
 // North's chart goes up to 150 m³/s, so release A is two thirds of its height.
 fn hold_and_move(tab: BrowserTab, from: (F64, F64), to: (F64, F64)) {
-  point_in_dam(tab, 0, from.0, from.1)
+  point_in_dam(tab, north, from.0, from.1)
   tab.pointer_down()
-  point_in_dam(tab, 0, (from.0 + to.0) / 2.0, to.1)
-  point_in_dam(tab, 0, to.0, to.1)
+  point_in_dam(tab, north, (from.0 + to.0) / 2.0, to.1)
+  point_in_dam(tab, north, to.0, to.1)
 }
 
 test "the town redraws while a block slides, and the whole slide is one step to undo" {
   tab = open_with(fork())
   hold_and_move(tab, (12.0, 30.0), (42.0, 30.0))
-  expect points(tab, "#lane-2 .band.tint-1").starts_with("58.0,")
+  expect points(tab, "#lane-{ford} .band.tint-1").starts_with("58.0,")
   tab.pointer_up()
   expect described(tab, 0) == "Release A, 100 m³/s, Tue 16:00–20:00"
   tab.click("Undo")
@@ -59,15 +59,15 @@ test "Escape puts a dragged block back" {
   tab = open_with(fork())
   hold_and_move(tab, (12.0, 30.0), (42.0, 30.0))
   tab.press("escape")
-  point_in_dam(tab, 0, 60.0, 30.0)
+  point_in_dam(tab, north, 60.0, 30.0)
   tab.pointer_up()
   expect described(tab, 0) == untouched and tab.is_disabled("Undo")
 }
 
 test "an interrupted touch puts a block back" {
   tab = open_with(fork())
-  tab.finger_down(css("#lane-0 .gates svg"), 12.0, 70.0)
-  tab.finger_move(css("#lane-0 .gates svg"), 42.0, 70.0)
+  tab.finger_down(css("#lane-{north} .gates svg"), 12.0, 70.0)
+  tab.finger_move(css("#lane-{north} .gates svg"), 42.0, 70.0)
   expect described(tab, 0) == "Release A, 100 m³/s, Tue 16:00–20:00"
   tab.cancel_touch()
   expect described(tab, 0) == untouched

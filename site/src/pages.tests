@@ -2,6 +2,7 @@
 import json
 import test_tabs { BrowserTab, css, open_tab }
 import ./rules/plan { Plan }
+import ./rules/river { PlaceId }
 
 pub fn open_with(opened: Plan) -> BrowserTab {
   tab = open_tab("/")
@@ -16,7 +17,7 @@ pub fn points(tab: BrowserTab, selector: Str) -> Text {
 }
 
 // Points into a dam's chart, at a time and a height in percent.
-pub fn point_in_dam(tab: BrowserTab, dam: Int, time: F64, height: F64) {
+pub fn point_in_dam(tab: BrowserTab, dam: PlaceId, time: F64, height: F64) {
   chart = css("#lane-{dam} .gates")
   box = tab.bounding_box(chart)
   tab.point_at(chart, box.width * time / 168.0, box.height * (100.0 - height) / 100.0)

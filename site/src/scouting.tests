@@ -1,6 +1,6 @@
 import test_tabs { css, wait }
 import ./pages { open_with }
-import ./rules/fixtures { fork }
+import ./rules/fixtures { fork, south }
 import ./rules/river { Dam }
 
 with test_tabs
@@ -10,7 +10,7 @@ test "the nearest safe start is offered, and clears the flood" {
   tab = open_with(fork())
   tab.click(css("#release-1"))
   wait(1s)
-  expect tab.count(css("#lane-1 .starts rect")) == 165
+  expect tab.count(css("#lane-{south} .starts rect")) == 165
     and tab.count(css(".starts .start-floods")) == 5
   expect tab.attribute(css(".starts .start-safe + .start-floods"), "x") == "21.5"
   expect tab.is_visible("The nearest safe start is 3 h earlier.")

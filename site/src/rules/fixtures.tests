@@ -19,6 +19,12 @@ pub fn place(
   Place { id, name, kind, inflow: [inflow], flows_to: to, stretch: Stretch { travel, smoothing } }
 }
 
+// The ids in `fork`. Each is the position of another place, so a mix-up gives a wrong answer.
+pub const north = PlaceId(3)
+pub const south = PlaceId(2)
+pub const ford = PlaceId(0)
+pub const mouth = PlaceId(1)
+
 // Each release reaches Ford as 25, 75, 100, 100, 75 and 25 percent of its flow, in hours 29 to 34.
 // With its own 10 m³/s, Ford has 55, 145, 190, 190, 145 and 55.
 pub fn fork() -> Plan {
@@ -27,15 +33,15 @@ pub fn fork() -> Plan {
     first_day: monday,
     river: River {
       places: [
-        place(0, "North", dam, to: 2, travel: 20, smoothing: 1),
-        place(1, "South", dam, to: 2, travel: 6, smoothing: 1),
-        place(2, "Ford", :town(150), to: 3, travel: 10, inflow: 10),
-        place(3, "Mouth", :gauge),
+        place(north, "North", dam, to: ford, travel: 20, smoothing: 1),
+        place(south, "South", dam, to: ford, travel: 6, smoothing: 1),
+        place(ford, "Ford", :town(150), to: mouth, travel: 10, inflow: 10),
+        place(mouth, "Mouth", :gauge),
       ],
     },
     releases: [
-      Release { id: 0, dam: 0, start: 10, length: 4, flow: 100 },
-      Release { id: 1, dam: 1, start: 24, length: 4, flow: 80 },
+      Release { id: 0, dam: north, start: 10, length: 4, flow: 100 },
+      Release { id: 1, dam: south, start: 24, length: 4, flow: 80 },
     ],
   }
 }

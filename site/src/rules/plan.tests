@@ -26,10 +26,10 @@ test "a file that was saved before ids had a type of their own still opens" {
 
 test "a plan that breaks a rule isn't read" {
   (good, bad) = each(
-    (`"dam":1,`, `"dam":2,`),
+    (`"dam":2,`, `"dam":0,`),
     (`"id":1,"dam"`, `"id":0,"dam"`),
     (`"start":24`, `"start":165`),
-    (`"flows_to":3`, `"flows_to":0`),
+    (`"flows_to":1`, `"flows_to":3`),
     (`"travel":6`, `"travel":0`),
     (`"percent_full":50`, `"percent_full":101`),
   )

@@ -1,4 +1,4 @@
-import ./fixtures { fork }
+import ./fixtures { ford, fork, mouth, north }
 
 fn sketch(of: Plan?) -> Text {
   places = (of else return "refused").river.places
@@ -11,26 +11,26 @@ fn sketch(of: Plan?) -> Text {
 }
 
 test "a new branch is listed with the others above its place" {
-  expect sketch(with_new_place(fork(), :gauge, :above, 0)?.0)
+  expect sketch(with_new_place(fork(), :gauge, :above, north)?.0)
     == "New gauge 5 8h North, North 20h Ford, South 6h Ford, Ford 10h Mouth, Mouth"
 }
 
 test "a place divides its stretch, and removing it joins that again" {
-  (divided, id) = with_new_place(fork(), :town, :below, 0) else panic("refused")
+  (divided, id) = with_new_place(fork(), :town, :below, north) else panic("refused")
   expect sketch(divided).starts_with("North 10h New town 5, New town 5 10h Ford")
   expect without_place(divided, id) == fork()
 }
 
 test "a dam takes its releases with it" {
-  expect without_place(fork(), 0)?.releases == [fork().releases[1]]
+  expect without_place(fork(), north)?.releases == [fork().releases[1]]
 }
 
 test "the river can't be given a loop or a second mouth" {
-  expect destinations(fork().river, 2).map(place => place.id) == [3]
-  expect with_place(fork(), Place { ..fork().river.places[2], flows_to: 0 }) is none
-  shorter = without_place(fork(), 3) else panic("refused")
+  expect destinations(fork().river, ford).map(place => place.id) == [mouth]
+  expect with_place(fork(), Place { ..fork().river.places[2], flows_to: north }) is none
+  shorter = without_place(fork(), mouth) else panic("refused")
   expect sketch(shorter) == "North 20h Ford, South 6h Ford, Ford"
-  expect without_place(shorter, 2) is none
+  expect without_place(shorter, ford) is none
 }
 
 type Step = add(Addition, Side) | remove | reroute(u8)

@@ -1,4 +1,4 @@
-import ./fixtures { Seed, fork }
+import ./fixtures { Seed, fork, south }
 import ./plan { Plan }
 
 fn left_dam(of: Plan, release: Int, index: Int, hour: Int) -> List<(Int, Volume)> {
@@ -29,7 +29,7 @@ test "water is followed back through two stretches that both smooth it" {
 
 test "water is followed back over a full dam's spillway" {
   var chain = fork()
-  chain.river.places[0].flows_to = 1
+  chain.river.places[0].flows_to = south
   chain.river.places[1].kind = :dam(river.Dam { capacity: 1.00, percent_full: 100, steady: 0 })
   chain.releases.truncate(1)
   expect left_dam(chain, 0, 2, 37) == [(10, 90_000), (11, 135_000), (12, 90_000), (13, 22_500)]

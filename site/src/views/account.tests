@@ -1,12 +1,12 @@
 import test_tabs { css }
 import ../pages { open_with, point_in_dam }
-import ../rules/fixtures { fork }
+import ../rules/fixtures { fork, north }
 
 with test_tabs
 
 test "the readings and the account follow the pointer" {
   tab = open_with(fork())
-  point_in_dam(tab, 0, 12.5, 90.0)
+  point_in_dam(tab, north, 12.5, 90.0)
   expect tab.texts(css(".corner")) == ["Mon 12:00–13:00"]
   expect tab.texts(css(".reading")) == ["100.0 m³/s", "0.0 m³/s", "10.0 m³/s", "10.0 m³/s"]
   expect tab.texts(css(".level-reading")) == ["39% full", "50% full"]

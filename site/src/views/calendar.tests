@@ -1,6 +1,6 @@
 import test_tabs { css }
 import ../pages { open_with, points }
-import ../rules/fixtures { fork }
+import ../rules/fixtures { ford, fork, north, south }
 import ../rules/river
 
 with test_tabs
@@ -8,19 +8,20 @@ with test_tabs
 test "a release is a block whose height is its flow, and the level falls under it" {
   tab = open_with(fork())
   expect tab.texts(css(".day b"))[..2] == ["Mon 1 Mar", "Tue 2 Mar"]
-  expect tab.texts(css("#lane-0 .gates .axis")) == ["150 m³/s"]
+  expect tab.texts(css("#lane-{north} .gates .axis")) == ["150 m³/s"]
   expect points(tab, "#release-0 .given") == "10.0,33.3 14.0,33.3 14.0,100.0 10.0,100.0"
-  expect points(tab, "#lane-0 .level polyline")
+  expect points(tab, "#lane-{north} .level polyline")
     == "0.0,50.0 10.0,50.0 11.0,53.6 12.0,57.2 13.0,60.8 14.0,64.4 168.0,64.4"
 }
 
 test "a town's chart stacks the releases on its own inflow" {
   tab = open_with(fork())
-  expect tab.texts(css("#lane-2 .axis")) == ["250 m³/s"]
+  expect tab.texts(css("#lane-{ford} .axis")) == ["250 m³/s"]
   total = "28.5,96.0 29.5,78.0 30.5,42.0 31.5,24.0 32.5,24.0 33.5,42.0 34.5,78.0 35.5,96.0"
-  expect points(tab, "#lane-2 .total") == "0.0,96.0 {total} 168.0,96.0"
-  expect points(tab, "#lane-2 .band.tint-1").contains("29.5,86.0 30.5,66.0 31.5,56.0 32.5,56.0")
-  expect points(tab, "#lane-2 .band.tint-2").contains(total)
+  expect points(tab, "#lane-{ford} .total") == "0.0,96.0 {total} 168.0,96.0"
+  expect points(tab, "#lane-{ford} .band.tint-1")
+    .contains("29.5,86.0 30.5,66.0 31.5,56.0 32.5,56.0")
+  expect points(tab, "#lane-{ford} .band.tint-2").contains(total)
 }
 
 test "a block is left hollow where its reservoir has run dry" {
@@ -33,7 +34,7 @@ test "a block is left hollow where its reservoir has run dry" {
 
 test "blocks that overlap are stacked" {
   var crowded = fork()
-  crowded.releases[1].dam = 0
+  crowded.releases[1].dam = north
   crowded.releases[1].start = 12
   tab = open_with(crowded)
   expect points(tab, "#release-1 .asked")
@@ -42,26 +43,26 @@ test "blocks that overlap are stacked" {
 
 test "a release that goes over a full dam's spillway keeps its color" {
   var chain = fork()
-  chain.river.places[0].flows_to = 1
+  chain.river.places[0].flows_to = south
   chain.river.places[0].stretch.smoothing = 0
   chain.river.places[1].kind = :dam(river.Dam { capacity: 1.00, percent_full: 100, steady: 0 })
   chain.river.places[1].inflow = [20]
   chain.releases.truncate(1)
   tab = open_with(chain)
-  expect points(tab, "#lane-1 .spilled.tint-1") == "30.0,33.3 34.0,33.3 34.0,100.0 30.0,100.0"
-  expect points(tab, "#lane-1 .spill").starts_with("0.0,86.7 30.0,86.7 30.0,20.0 34.0,20.0")
+  expect points(tab, "#lane-{south} .spilled.tint-1") == "30.0,33.3 34.0,33.3 34.0,100.0 30.0,100.0"
+  expect points(tab, "#lane-{south} .spill").starts_with("0.0,86.7 30.0,86.7 30.0,20.0 34.0,20.0")
   expect tab.texts(css(".level-reading")) == ["50% full", "100% full, spilling"]
   expect tab.texts(css(".inflow-reading")) == ["Inflow 0.0 m³/s", "Inflow 20.0 m³/s"]
   tab.type("Hour", "30")
-  expect tab.texts(css("#lane-1 .inflow-reading")) == ["Inflow 120.0 m³/s"]
-  expect points(tab, "#lane-1 .arriving").contains("29.5,86.7 30.5,20.0 33.5,20.0 34.5,86.7")
+  expect tab.texts(css("#lane-{south} .inflow-reading")) == ["Inflow 120.0 m³/s"]
+  expect points(tab, "#lane-{south} .arriving").contains("29.5,86.7 30.5,20.0 33.5,20.0 34.5,86.7")
 }
 
 test "the threshold and the peak's marker are on the chart's own scale" {
   tab = open_with(fork())
-  chart = tab.bounding_box(css("#lane-2 .flows"))
-  line = tab.bounding_box(css("#lane-2 .threshold"))
-  marker = tab.bounding_box(css("#lane-2 .peak"))
+  chart = tab.bounding_box(css("#lane-{ford} .flows"))
+  line = tab.bounding_box(css("#lane-{ford} .threshold"))
+  marker = tab.bounding_box(css("#lane-{ford} .peak"))
   flows = [line.y, marker.y + marker.height / 2.0].map(
     y => (250.0 - (y - chart.y) * 250.0 / chart.height).round()
   )

@@ -1,6 +1,7 @@
 import test_tabs { css, open_tab }
 import ../pages { open_with }
-import ../rules/fixtures { fork }
+import ../rules/fixtures { ford, fork, mouth }
+import ../rules/river { Dam }
 
 with test_tabs
 
@@ -19,6 +20,26 @@ test "a peak shows how much came from each release, and when it left" {
   expect heights == ["50", "100", "50"]
 }
 
+test "each share is named after the place that it came from" {
+  var wet = fork()
+  wet.river.places[0].kind = :dam(Dam { capacity: 10.00, percent_full: 50, steady: 7 })
+  wet.river.places[1].kind = :dam(Dam { capacity: 10.00, percent_full: 100, steady: 3 })
+  wet.river.places[1].inflow = [23]
+  wet.river.places[3].inflow = [1]
+  tab = open_with(wet)
+  tab.point_at(css("#lane-{mouth} .flows svg"), 20.5, 50.0)
+  tab.pointer_down()
+  expect tab.texts(css(".share > span:first-child")) == [
+    "Spill",
+    "Inflow at Ford",
+    "Steady flow from North",
+    "Steady flow from South",
+    "Inflow at Mouth",
+  ]
+  expect tab.texts(css(".share > span:nth-child(2)")) == ["20.0", "10.0", "7.0", "3.0", "1.0"]
+  expect tab.is_visible("Left South Mon 03:00–06:00")
+}
+
 test "a ribbon runs from the hours that the water left to its band in the peak" {
   tab = open_with(fork())
 
@@ -33,12 +54,12 @@ test "a ribbon runs from the hours that the water left to its band in the peak" 
 
 test "any hour can be traced, by pressing or dragging on a town's chart" {
   tab = open_with(fork())
-  tab.point_at(css("#lane-2 .flows svg"), 100.5, 50.0)
+  tab.point_at(css("#lane-{ford} .flows svg"), 100.5, 50.0)
   tab.pointer_down()
   expect tab.is_visible("No release or spill is passing in this hour.")
-  tab.point_at(css("#lane-2 .flows svg"), 34.5, 50.0)
+  tab.point_at(css("#lane-{ford} .flows svg"), 34.5, 50.0)
   tab.pointer_up()
-  tab.point_at(css("#lane-2 .flows svg"), 70.5, 50.0)
+  tab.point_at(css("#lane-{ford} .flows svg"), 70.5, 50.0)
   expect tab.texts(css(".headline > *")) == ["55.0 m³/s", "95.0 below the threshold"]
   expect tab.is_visible("Left North Mon 13:00–14:00")
 }

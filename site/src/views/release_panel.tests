@@ -1,6 +1,6 @@
 import test_tabs { css }
 import ../pages { described, open_with, point_in_dam }
-import ../rules/fixtures { fork }
+import ../rules/fixtures { fork, north, south }
 
 with test_tabs
 
@@ -27,7 +27,7 @@ test "a flow that makes no sense changes nothing" {
 }
 
 test "a figure that's being typed goes to its own release when a block is dragged" {
-  (dam, time) = each((0, 12.0), (1, 26.0))
+  (dam, time) = each((north, 12.0), (south, 26.0))
   tab = open_with(fork())
   tab.click(css("#release-0"))
   tab.type("Flow, m³/s", "90")
@@ -42,7 +42,7 @@ test "a figure that's being typed goes to its own release when a block is dragge
 test "a button adds a release, until the letters run out" {
   var busy = fork()
   for id in 2..25 {
-    busy = busy.with_release(Release { id, dam: 0, start: 100 + id, length: 1, flow: 1 })
+    busy = busy.with_release(Release { id, dam: north, start: 100 + id, length: 1, flow: 1 })
   }
 
   tab = open_with(busy)

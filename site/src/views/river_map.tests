@@ -1,24 +1,25 @@
 import test_tabs { BrowserTab, css, wait }
 import ../pages { open_with, points }
-import ../rules/fixtures { fork }
+import ../rules/fixtures { ford, fork, north, south }
+import ../rules/river { PlaceId }
 
 with test_tabs
 
 // The stretches that have some of a release in them.
-fn carrying(tab: BrowserTab, tint: Int) -> List<Int> {
-  [0, 1, 2].filter(id => tab.count(css("#stretch-{id} .tint-{tint}")) > 0)
+fn carrying(tab: BrowserTab, tint: Int) -> List<PlaceId> {
+  [north, south, ford].filter(id => tab.count(css("#stretch-{id} .tint-{tint}")) > 0)
 }
 
 test "the map follows each release down to the town and past it" {
   tab = open_with(fork())
   tab.type("Hour", "20")
-  expect carrying(tab, 1) == [0] and carrying(tab, 2).is_empty()
+  expect carrying(tab, 1) == [north] and carrying(tab, 2).is_empty()
   expect tab.count(css(".lake[height='7.8']")) == 1 and tab.count(css(".landmark.flooded")) == 0
   tab.type("Hour", "32")
   expect tab.texts(css(".landmark.flooded")) == ["Ford"]
   expect tab.texts(css(".reading.above")) == ["190.0 m³/s"]
   tab.type("Hour", "37")
-  expect carrying(tab, 1) == [2] and carrying(tab, 2) == [2]
+  expect carrying(tab, 1) == [ford] and carrying(tab, 2) == [ford]
 }
 
 test "playing stops at the end of the week, and then starts over" {
@@ -38,7 +39,7 @@ test "playing stops at the end of the week, and then starts over" {
 test "a release swells the top of its stretch first" {
   tab = open_with(fork())
   tab.type("Hour", "12")
-  expect points(tab, "#stretch-0 .tint-1").starts_with("97.2,30.0")
+  expect points(tab, "#stretch-{north} .tint-1").starts_with("97.2,30.0")
   tab.type("Hour", "31")
-  expect points(tab, "#stretch-0 .tint-1").starts_with("106.7,30.0")
+  expect points(tab, "#stretch-{north} .tint-1").starts_with("106.7,30.0")
 }

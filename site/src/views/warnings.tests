@@ -1,6 +1,6 @@
 import test_tabs { css }
 import ../pages { open_with }
-import ../rules/fixtures { fork }
+import ../rules/fixtures { ford, fork }
 import ../rules/river { Dam }
 
 with test_tabs
@@ -27,8 +27,8 @@ test "each of a town's floods is listed and shaded" {
   expect tab.texts(css(".flood-hours"))
     == ["Tue 06:00–10:00 (4 h)", "Thu 12:00–14:00 (2 h)", "Tue 17:00–19:00 (2 h)"]
   expect tab.texts(css(".verdict")) == ["2 towns flood"]
-  chart = tab.bounding_box(css("#lane-2 .flows"))
-  shaded = tab.bounding_boxes(css("#lane-2 .spell")).map(box => {
+  chart = tab.bounding_box(css("#lane-{ford} .flows"))
+  shaded = tab.bounding_boxes(css("#lane-{ford} .spell")).map(box => {
     (((box.x - chart.x) * 168.0 / chart.width).round(), (box.width * 168.0 / chart.width).round())
   })
 
