@@ -1,4 +1,5 @@
-import ./fixtures { Seed, largest }
+import ./fixtures { largest }
+import ./seeds { Seed }
 import ./units { tenths }
 
 test "the figures that are shown add up, and no water left after it arrived" (

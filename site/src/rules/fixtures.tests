@@ -1,9 +1,8 @@
 // Plans for tests, with numbers that are easy to follow by hand.
 import time
-import ./plan { Length, Plan, Release }
-import ./river { Capacity, Dam, Kind, Percent, Place, PlaceId, River }
+import ./plan { Plan, Release }
+import ./river { Dam, Kind, Place, PlaceId, River }
 import ./stretch { Stretch }
-import ./units { Hour, hours }
 
 pub const monday = time.Date { year: 2027, month: 3, day: 1 }
 
@@ -43,55 +42,6 @@ pub fn fork() -> Plan {
       Release { id: 0, dam: north, start: 10, length: 4, flow: 100 },
       Release { id: 1, dam: south, start: 24, length: 4, flow: 80 },
     ],
-  }
-}
-
-// Generated seeds grow into small, busy rivers, whose reservoirs often run dry or spill.
-pub data PlaceSeed {
-  is_dam: Bool,
-  size: u8,
-  percent: Percent,
-  steady: u8,
-  inflow: (u8, u8, u8),
-  skips: u8,
-  stretch: Stretch,
-}
-
-pub data ReleaseSeed { dam: u8, start: Hour, length: Length, flow: u8 }
-pub data Seed { places: [PlaceSeed; 5], releases: [ReleaseSeed; 4] }
-
-pub fn Seed.plan(self) -> Plan {
-  places = List.filled_by(@places.size, id => @places[id].grow(id, @places.size - 1 - id))
-  dams = places.filter(it => it.kind is :dam(_))
-  var releases = List<Release>()
-  for id, seed in @releases {
-    if dams.is_empty() { break }
-    releases.push(Release {
-      id,
-      dam: dams[seed.dam % dams.size].id,
-      start: seed.start,
-      length: min(seed.length, hours - seed.start),
-      flow: Int(seed.flow) + 1,
-    })
-  }
-
-  Plan { first_day: monday, river: River { places }, releases }
-}
-
-fn PlaceSeed.grow(self, id: Int, places_below: Int) -> Place {
-  dam = Dam {
-    capacity: Capacity.units(Int(@size) + 1),
-    percent_full: @percent,
-    steady: @steady / 8,
-  }
-
-  Place {
-    id: PlaceId(id),
-    name: "Place {id}",
-    kind: if @is_dam { :dam(dam) } else { :town(@size) },
-    inflow: [@inflow.0, @inflow.1, @inflow.2],
-    flows_to: if places_below == 0 { none } else { PlaceId(id + 1 + @skips % places_below) },
-    stretch: @stretch,
   }
 }
 

@@ -1,5 +1,6 @@
-import ./fixtures { Seed, fork }
-import ./river { Place }
+import ./fixtures { fork }
+import ./river { Place, PlaceId }
+import ./seeds { Seed }
 
 test "two releases that leave 14 hours apart add up at the town" {
   ford = Forecast(fork()).stations[2]
@@ -80,14 +81,39 @@ fn model_flow(of: Plan, done: [ModelFlow]) -> ModelFlow {
   ModelFlow { before: leaving_before, during }
 }
 
-test "every flow is within 0.02 m³/s of a plain model's" (seed: Seed) {
+// Rounding to whole cubic meters holds back less than one of them, for each layer on a stretch and
+// each hour that it's spread over. This is the most that can be held back above a place.
+fn rounding_above(run: Forecast, id: PlaceId) -> Int {
+  run.stations
+    .filter(it => it.place.flows_to == id)
+    .sum(it => it.layers.size * it.place.stretch.smoothing * 2 + rounding_above(run, it.place.id))
+}
+
+// A reservoir gathers that rounding, and it all shows in the hour that it fills or runs dry.
+fn rounding_gathered(run: Forecast, at: Place) -> Int {
+  if at.kind is :dam(_) { return rounding_above(run, at.id) }
+  run.stations.filter(it => it.place.flows_to == at.id).sum(it => rounding_gathered(run, it.place))
+}
+
+fn expect_flows_like_the_model(of: Plan) {
+  run = Forecast(of)
   var done = List<ModelFlow>()
-  for actual in Forecast(seed.plan()).stations {
-    expected = model_flow(seed.plan(), done)
+  for actual in run.stations {
+    expected = model_flow(of, done)
+    var beyond = 0.0
     for hour in 0..hours {
-      expect (F64(actual.flow[hour]) - expected.during[hour]).abs() < 72.0
+      beyond += max(0.0, (F64(actual.flow[hour]) - expected.during[hour]).abs() - 72.0)
     }
 
+    expect beyond <= F64(rounding_gathered(run, actual.place))
     done.push(expected)
   }
+}
+
+test "every flow is within 0.02 m³/s of a plain model's, but for gathered rounding" (seed: Seed) {
+  expect_flows_like_the_model(seed.plan())
+}
+
+test "a reservoir that fills below two wide stretches starts to spill 77 m³ late" {
+  expect_flows_like_the_model(Seed { number: 11010060 }.plan())
 }

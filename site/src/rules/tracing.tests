@@ -1,5 +1,6 @@
-import ./fixtures { Seed, fork, south }
+import ./fixtures { fork, south }
 import ./plan { Plan }
+import ./seeds { Seed }
 
 fn left_dam(of: Plan, release: Int, index: Int, hour: Int) -> List<(Int, Volume)> {
   run = Forecast(of)
@@ -38,7 +39,7 @@ test "water is followed back over a full dam's spillway" {
 test "a release's water left while that release was running" (seed: Seed, hour: Hour) {
   grown = seed.plan()
   for release in grown.releases {
-    for (left, _) in left_dam(grown, release.id, 4, hour) {
+    for (left, _) in left_dam(grown, release.id, grown.river.places.size - 1, hour) {
       expect release.start <= left < release.end() and left <= hour
     }
   }

@@ -1,0 +1,86 @@
+// Generated seeds grow into busy rivers of every size, whose reservoirs often run dry or spill.
+// The ids of their places and releases are in no order.
+import random { Rng }
+import ./fixtures { monday }
+import ./forecast { Forecast }
+import ./plan { Plan, Release, max_releases }
+import ./river { Capacity, Dam, Inflow, Kind, Place, PlaceId, River, inflow_points, max_places }
+import ./stretch { Stretch, max_smoothing, max_travel }
+import ./units { hours, max_flow }
+
+pub data Seed { number: u64 }
+
+pub fn Seed.plan(self) -> Plan {
+  var rng = random.new(@number)
+  top_flow = if rng.chance(0.8) { 250 } else { max_flow }
+  ids = rng.sample(List.filled_by(max_places, n => PlaceId(n)), 1 + rng.below(max_places))
+  var places = List<Place>()
+  for index, id in ids {
+    places.push(grow_place(edit rng, id, ids[index + 1..], top_flow))
+  }
+
+  dams = places.filter(it => it.kind is :dam(_))
+  count = up_to(edit rng, if rng.chance(0.9) { 8 } else { max_releases })
+  var releases = List<Release>()
+  for id in rng.sample(List.filled_by(max_releases, n => n), count) {
+    dam = rng.choice(dams) else break
+    start = up_to(edit rng, hours - 1)
+    length = 1 + up_to(edit rng, hours - 1 - start)
+    flow = 1 + up_to(edit rng, top_flow - 1)
+    releases.push(Release { id, dam: dam.id, start, length, flow })
+  }
+
+  Plan { first_day: monday, river: River { places }, releases }
+}
+
+fn grow_place(edit rng: Rng, id: PlaceId, below: [PlaceId], top_flow: Int) -> Place {
+  kind: Kind = match rng.below(5) {
+    0 | 1 => :dam(Dam {
+      capacity: Capacity.units(1 + up_to(edit rng, top_flow * 4)),
+      percent_full: up_to(edit rng, 100),
+      steady: up_to(edit rng, top_flow / 4),
+    })
+    2 | 3 => :town(up_to(edit rng, min(top_flow * 2, max_flow)))
+    else => :gauge
+  }
+
+  top_inflow = up_to(edit rng, if rng.chance(0.7) { top_flow / 8 } else { top_flow })
+  points = 1 + up_to(edit rng, inflow_points - 1)
+  inflow: Inflow = List.filled_by(points, _ => up_to(edit rng, top_inflow))
+
+  // Most stretches are short, so that water gets to the mouth within the week.
+  travel = up_to(edit rng, if rng.chance(0.8) { 12 } else { max_travel })
+  stretch = Stretch { travel, smoothing: up_to(edit rng, min(travel, max_smoothing)) }
+  Place { id, name: "Place {id}", kind, inflow, flows_to: rng.choice(below), stretch }
+}
+
+// Each end of the range comes up one time in eight.
+fn up_to(edit rng: Rng, most: Int) -> Int {
+  match rng.below(8) {
+    0 => 0
+    1 => most
+    else => rng.below(most + 1)
+  }
+}
+
+// The tests that take a Seed would go on passing if its rivers became dull.
+test "the generated rivers have what the other tests rely on" {
+  plans = List.filled_by(100, n => Seed { number: u64(n) }.plan())
+  expect Set.of(plans.map(it => it.river.places.size)).size == max_places
+  expect plans.count(it => Int(it.river.places[0].id) != 0) > 80
+
+  var rises_late = 0, floods = 0, runs_dry = 0, passes_a_release_on = 0
+  for grown in plans {
+    for index, at in Forecast(grown).stations {
+      rises_late += Int(at.inflow[hours - 1] > at.inflow[hours - 2])
+      floods += Int(0 < at.hours_above() < hours)
+      runs_dry += grown.releases_at(at.place.id).count(it => 0 < at.shortfall(it) < it.volume())
+      is_dam = at.place.kind is :dam(_)
+      passes_a_release_on += at.layers.count(
+        it => is_dam and it.origin != index and it.volumes.sum() > 0
+      )
+    }
+  }
+
+  expect [rises_late, floods, runs_dry, passes_a_release_on].all(count => count >= 20)
+}
