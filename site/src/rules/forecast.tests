@@ -1,4 +1,5 @@
-import ./fixtures { fork }
+import ./fixtures { fork, largest }
+import ./model
 import ./river { Place, PlaceId }
 import ./seeds { Seed }
 
@@ -33,60 +34,14 @@ test "what's gone is just what passed the last gauge" (seed: Seed) {
   expect forecast.stations.last()?.flow == forecast.gone
 }
 
-// The model below has no layers, no queues and no rounding. It looks back upstream for each hour.
-data ModelFlow { before: F64, during: List<F64> }
-
-fn model_arriving(places: [Place], done: [ModelFlow], hour: Int) -> F64 {
-  var total = 0.0
-  for index, flow in done {
-    if places[index].flows_to != places[done.size].id { continue }
-    (travel, side) = (places[index].stretch.travel, places[index].stretch.smoothing + 1)
-    for offset in -side..=side {
-      left = hour - travel + offset
-      if offset.abs() == side { continue }
-      volume = if left < 0 { flow.before } else { flow.during[left] }
-      total += volume * F64(side - offset.abs()) / F64(side * side)
-    }
-  }
-
-  total
-}
-
-fn model_flow(of: Plan, done: [ModelFlow]) -> ModelFlow {
-  place = of.river.places[done.size]
-  inflow = place.hourly_inflow()
-  before = F64(place.inflow[0] * 3600) + model_arriving(of.river.places, done, -1)
-  arriving =
-    List.filled_by(hours, hour => F64(inflow[hour]) + model_arriving(of.river.places, done, hour))
-  :dam(dam) = place.kind else return ModelFlow { before, during: arriving }
-
-  capacity = F64(dam.capacity.units) * 10_000.0
-  steady = F64(dam.steady * 3600)
-  var level = capacity * F64(dam.percent_full) / 100.0
-  leaving_before = if dam.percent_full == 100 and before > steady {
-    before
-  } else {
-    min(steady, level + before)
-  }
-
-  var during = List<F64>()
-  for hour, volume in arriving {
-    open = of.releases.filter(it => it.dam == place.id and it.start <= hour < it.start + it.length)
-    level += volume
-    leaving = max(min(steady + F64(open.sum(it => it.flow * 3600)), level), level - capacity)
-    level -= leaving
-    during.push(leaving)
-  }
-
-  ModelFlow { before: leaving_before, during }
-}
-
 // Rounding to whole cubic meters holds back less than one of them, for each layer on a stretch and
-// each hour that it's spread over. This is the most that can be held back above a place.
+// each hour that it's spread over.
+fn rounding_below(at: Station) -> Int { at.layers.size * at.place.stretch.smoothing * 2 }
+
 fn rounding_above(run: Forecast, id: PlaceId) -> Int {
   run.stations
     .filter(it => it.place.flows_to == id)
-    .sum(it => it.layers.size * it.place.stretch.smoothing * 2 + rounding_above(run, it.place.id))
+    .sum(it => rounding_below(it) + rounding_above(run, it.place.id))
 }
 
 // A reservoir gathers that rounding, and it all shows in the hour that it fills or runs dry.
@@ -95,25 +50,55 @@ fn rounding_gathered(run: Forecast, at: Place) -> Int {
   run.stations.filter(it => it.place.flows_to == at.id).sum(it => rounding_gathered(run, it.place))
 }
 
-fn expect_flows_like_the_model(of: Plan) {
+// How far a series is from the model's, not counting the first `slack` m³ in each hour.
+fn excess(actual: [Int], expected: [F64], slack: F64) -> F64 {
+  expect actual.size == expected.size
+  var beyond = 0.0
+  for hour, volume in actual {
+    beyond += max(0.0, (F64(volume) - expected[hour]).abs() - slack)
+  }
+
+  beyond
+}
+
+// 72 m³ in an hour is 0.02 m³/s.
+fn expect_like_the_model(of: Plan, slack: F64 = 72.0) {
   run = Forecast(of)
-  var done = List<ModelFlow>()
-  for actual in run.stations {
-    expected = model_flow(of, done)
-    var beyond = 0.0
-    for hour in 0..hours {
-      beyond += max(0.0, (F64(actual.flow[hour]) - expected.during[hour]).abs() - 72.0)
+  expect run.stations.map(it => it.place) == of.river.places
+  for index, expected in model.run(of) {
+    actual = run.stations[index]
+    gathered = F64(rounding_gathered(run, actual.place))
+    expect actual.inflow.map(volume => F64(volume)) == expected.inflow
+    expect excess(actual.flow, expected.flow.during, slack) <= gathered
+
+    // Each share, under its source and the id of the place that it came from.
+    names = actual.layers.map(it => (it.source, of.river.places[it.origin].id))
+    expect names.size == expected.shares.size and Set.of(names) == Set.of(expected.shares.keys())
+    for position, layer in actual.layers {
+      share = expected.shares.get(names[position]) else panic("the names are the same")
+      expect excess(layer.volumes, share.during, slack) <= gathered
     }
 
-    expect beyond <= F64(rounding_gathered(run, actual.place))
-    done.push(expected)
+    held_back = rounding_above(run, actual.place.id) + rounding_below(actual)
+    for elapsed in 0..=hours {
+      stored = F64(actual.operation.stored[elapsed])
+      in_transit = F64(actual.delivery.in_transit[elapsed])
+      expect (stored - expected.stored[elapsed]).abs() <= F64(held_back) + 0.01
+      expect (in_transit - expected.in_transit(elapsed)).abs() <= F64(held_back) + 0.01
+    }
   }
 }
 
-test "every flow is within 0.02 m³/s of a plain model's, but for gathered rounding" (seed: Seed) {
-  expect_flows_like_the_model(seed.plan())
+test "flows, shares, levels and water in transit are a plain model's" (seed: Seed) {
+  expect_like_the_model(seed.plan())
 }
 
 test "a reservoir that fills below two wide stretches starts to spill 77 m³ late" {
-  expect_flows_like_the_model(Seed { number: 11010060 }.plan())
+  expect_like_the_model(Seed { number: 11010060 }.plan())
+}
+
+// Its 26 releases are alike, so their rounding adds up, though not to the 0.05 m³/s that would
+// show.
+test "the largest plan is forecast as the plain model has it" {
+  expect_like_the_model(largest(), slack: 179.0)
 }

@@ -1,0 +1,130 @@
+// A plain model of the forecast, from README.md's rules. It has no queues and no rounding, and
+// looks back upstream for each hour. It shares only types with the code that it checks.
+import ./layers { Source }
+import ./plan { Plan }
+import ./river { Dam, Place, PlaceId }
+import ./stretch { Stretch }
+
+const week = 168
+
+// `before` passed in every hour before the week.
+pub data Series { before: F64 = 0.0, during: List<F64> = List.filled(week, 0.0) }
+
+pub fn Series.at(self, hour: Int) -> F64 {
+  if hour < 0 { @before } else { @during[hour] }
+}
+
+pub type Whose = (Source, PlaceId)
+type Shares = Map<Whose, Series>
+
+// `flow` and `shares` are what leaves the place, by way of `stretch`.
+pub data Modeled {
+  place: Place,
+  stretch: Stretch,
+  inflow: List<F64>,
+  flow: Series,
+  shares: Shares,
+  stored: List<F64>,
+}
+
+// This makes no use of the places' order, since it finds each one's feeders by their ids.
+pub fn run(of: Plan) -> List<Modeled> { of.river.places.map(place => model_of(of, place)) }
+
+fn model_of(of: Plan, place: Place) -> Modeled {
+  inflow = List.filled_by(week, hour => (inflow_at(place, hour) + inflow_at(place, hour + 1)) / 2.0)
+  var shares = Shares()
+  shares[(:inflow, place.id)] = Series { before: inflow_at(place, 0), during: inflow }
+  for feeder in of.river.places.filter(it => it.flows_to == place.id) {
+    for whose, share in model_of(of, feeder).shares {
+      during = List.filled_by(week, hour => arriving(share, feeder.stretch, hour))
+      shares[whose] = Series { before: share.before, during }
+    }
+  }
+
+  var stored = List.filled(week + 1, 0.0)
+  if place.kind is :dam(dam) { (shares, stored) = through_dam(of, place.id, dam, shares) }
+  stretch = if place.flows_to is none { Stretch { travel: 0, smoothing: 0 } } else { place.stretch }
+  Modeled { place, stretch, inflow, flow: total(shares), shares, stored }
+}
+
+// The inflow at an instant, in cubic meters an hour.
+fn inflow_at(place: Place, time: Int) -> F64 {
+  last = place.inflow.size - 1
+  (from, to) = (place.inflow[min(time / 6, last)], place.inflow[min(time / 6 + 1, last)])
+  F64(from * (6 - time % 6) + to * (time % 6)) * 600.0
+}
+
+// The part of an hour's water that takes just `delay` hours.
+fn part(along: Stretch, delay: Int) -> F64 {
+  side = along.smoothing + 1
+  F64(max(0, side - (delay - along.travel).abs())) / F64(side * side)
+}
+
+fn arriving(entering: Series, along: Stretch, hour: Int) -> F64 {
+  var volume = 0.0
+  for delay in along.travel - along.smoothing..=along.travel + along.smoothing {
+    volume += entering.at(hour - delay) * part(along, delay)
+  }
+
+  volume
+}
+
+// What has left the place, and not yet reached the next one, once `elapsed` hours have gone by.
+pub fn Modeled.in_transit(self, elapsed: Int) -> F64 {
+  var volume = 0.0, still_out = 0.0
+  for ago in reverse 1..=@stretch.travel + @stretch.smoothing {
+    still_out += part(@stretch, ago)
+    volume += @flow.at(elapsed - ago) * still_out
+  }
+
+  volume
+}
+
+fn total(shares: Shares) -> Series {
+  var sum = Series {}
+  for _, share in shares {
+    sum.before += share.before
+    for hour in 0..week { sum.during[hour] += share.during[hour] }
+  }
+
+  sum
+}
+
+fn through_dam(of: Plan, id: PlaceId, dam: Dam, reaching: Shares) -> (Shares, List<F64>) {
+  inflow = total(reaching)
+  capacity = F64(dam.capacity.units) * 10_000.0
+  steady = F64(dam.steady * 3600)
+  var level = capacity * F64(dam.percent_full) / 100.0
+  var stored: List<F64> = [level]
+  var leaving = Shares()
+  leaving[(:steady, id)] = Series { before: min(steady, level + inflow.before) }
+  leaving[(:spill, id)] = Series {
+    before: if level == capacity { max(0.0, inflow.before - steady) } else { 0.0 },
+  }
+
+  for hour in 0..week {
+    level += inflow.during[hour]
+    var requests: List<(Source, F64)> = [(:steady, steady)]
+    for release in of.releases.filter(it => it.dam == id) {
+      is_open = release.start <= hour < release.start + release.length
+      requests.push((:release(release.id), if is_open { F64(release.flow * 3600) } else { 0.0 }))
+    }
+
+    for (source, asked) in requests {
+      given = min(asked, level)
+      leaving.get_or_insert((source, id), Series {}).during[hour] = given
+      level -= given
+    }
+
+    spilled = max(0.0, level - capacity)
+    level -= spilled
+    stored.push(level)
+    for whose, share in reaching {
+      name: Whose = if whose.0 is :release(_) { whose } else { (:spill, id) }
+      passed = spilled * share.during[hour] / max(inflow.during[hour], 1e-9)
+      leaving.get_or_insert(name, Series {}).during[hour] += passed
+    }
+  }
+
+  (leaving, stored)
+}
