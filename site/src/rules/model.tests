@@ -128,3 +128,41 @@ fn through_dam(of: Plan, id: PlaceId, dam: Dam, reaching: Shares) -> (Shares, Li
 
   (leaving, stored)
 }
+
+// How much of the water that left its origin in hour `left` passes the place `to` in `hour`. The
+// code traces water back upstream, and this follows it forward.
+pub fn passing(places: [Modeled], whose: Whose, left: Int, to: PlaceId, hour: Int) -> F64 {
+  var here = modeled(places, whose.1)
+
+  // `wave[n]` passes `here` n hours after it left.
+  var wave = List.filled(hour - left + 1, 0.0)
+  wave[0] = here.share(whose).at(left)
+  while here.place.id != to {
+    next = modeled(places, here.place.flows_to else panic("that place isn't downstream"))
+    var onward = List.filled(wave.size, 0.0)
+    for n, volume in wave {
+      if volume == 0.0 { continue }
+      for later in n..min(wave.size, n + here.stretch.travel + here.stretch.smoothing + 1) {
+        onward[later] += volume * part(here.stretch, later - n)
+      }
+    }
+
+    // A dam passes on the same part of all of a release's water that reaches it in one hour.
+    for n, edit volume in onward {
+      if volume == 0.0 or next.place.kind is not :dam(_) { continue }
+      volume *= next.share(whose).at(left + n) / arriving(here.share(whose), here.stretch, left + n)
+    }
+
+    (here, wave) = (next, onward)
+  }
+
+  wave[hour - left]
+}
+
+fn modeled(places: [Modeled], id: PlaceId) -> Modeled {
+  places.first_where(it => it.place.id == id) else panic("there's no such place")
+}
+
+pub fn Modeled.share(self, whose: Whose) -> Series {
+  @shares.get(whose) else panic("that water doesn't pass here")
+}
