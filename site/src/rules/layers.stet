@@ -26,8 +26,28 @@ pub fn totals(layers: [Layer]) -> Hourly {
 
 pub data Delivery { layers: List<Layer>, in_transit: Levels }
 
+// It's the same water, delayed and spread out by the stretch.
+pub spec fn is_carried(arriving: Layer, entering: Layer, along: Stretch) -> Bool {
+  (arriving.source, arriving.origin, arriving.before)
+      == (entering.source, entering.origin, entering.before)
+    and every hour in 0..hours {
+      arriving.volumes[hour] == along.comes_out(entering.volumes, entering.before, hour + 1, hour)
+    }
+}
+
+// Every layer is carried, and what's in transit is all that has entered and not yet come out.
+pub spec fn is_delivery(delivery: Delivery, entering: [Layer], along: Stretch) -> Bool {
+  delivery.layers.size == entering.size
+    and every index, layer in entering { is_carried(delivery.layers[index], layer, along) }
+    and every elapsed in 0..=hours {
+      delivery.in_transit[elapsed]
+        == entering.sum(it => along.still_in(it.volumes, it.before, elapsed))
+    }
+}
+
 // Sends each layer down a stretch by itself.
 pub fn deliver(entering: [Layer], along: Stretch) -> Delivery {
+  claim is_delivery(result, entering, along)
   claim every hour in 0..hours {
     result.in_transit[hour + 1] - result.in_transit[hour]
       == total_at(entering, hour) - total_at(result.layers, hour)

@@ -2,6 +2,8 @@
 import json { Json }
 import ./units { Hourly, Levels, Volume, hours }
 
+part proofs/stretch
+
 pub const max_travel = 72
 pub const max_smoothing = 24
 
@@ -17,8 +19,11 @@ pub data Stretch is Json { travel: Travel, smoothing: Smoothing } where smoothin
 pub fn Stretch.soonest(self) -> Int { @travel - @smoothing }
 pub fn Stretch.latest(self) -> Int { @travel + @smoothing }
 
-// The triangle's weights go 1, 2, 3, 2, 1. This adds up those that come before `delay`.
+// Adds up the triangle's weights that come before `delay`.
 fn Stretch.weight_before(self, delay: Int) -> Int {
+  claim result == @weights_before(delay)
+
+  proof weights_add_up(self, delay)
   rising = delay - @soonest()
   falling = @latest() + 1 - delay
   if rising <= 0 { return 0 }
@@ -31,6 +36,7 @@ fn Stretch.whole_weight(self) -> Int { (@smoothing + 1) * (@smoothing + 1) }
 
 // How much of an hour's water takes less than `delay` hours.
 fn Stretch.sooner_than(self, volume: Volume, delay: Int) -> Int {
+  claim result == @out_within(volume, delay)
   claim if delay <= @soonest() { result == 0 }
   claim if delay > @latest() { result == volume }
 
@@ -40,7 +46,12 @@ fn Stretch.sooner_than(self, volume: Volume, delay: Int) -> Int {
 // How much of an hour's water takes just `delay` hours. It's a difference of running totals, so
 // that what rounding takes from one hour goes to the next.
 pub fn Stretch.share(self, volume: Volume, delay: Int) -> Volume {
+  claim result == @out_after(volume, delay)
   claim if (delay - @travel).abs() > @smoothing { result == 0 }
+
+  // It's less than a cubic meter from its exact part of the triangle.
+  spec whole = (@smoothing + 1) * (@smoothing + 1)
+  claim -whole < result * whole - volume * @weight(delay) < whole
 
   @sooner_than(volume, delay + 1) - @sooner_than(volume, delay)
 }
@@ -55,7 +66,8 @@ fn Channel.new(stretch: Stretch) -> Channel {
 }
 
 fn Channel.pour(edit self, volume: Volume) {
-  claim @held == old @held + volume
+  claim @held == old @held + volume and @stretch == old @stretch
+  claim every n, due in @due { due == (old @due)[n] + @stretch.out_after(volume, n) }
 
   if volume == 0 { return }
   for delay in @stretch.soonest()..=@stretch.latest() {
@@ -69,7 +81,10 @@ fn Channel.pour(edit self, volume: Volume) {
 
 // Lets an hour go by, in which `volume` enters, and returns what comes out.
 fn Channel.pass_hour(edit self, volume: Volume) -> Volume {
-  claim @held + result == old @held + volume
+  claim @held + result == old @held + volume and @stretch == old @stretch
+  claim result == (old @due)[0] + @stretch.out_after(volume, 0)
+  claim every n in 1..@due.size { @due[n - 1] == (old @due)[n] + @stretch.out_after(volume, n) }
+  claim @due[@due.size - 1] == 0
 
   @pour(volume)
   arrived = @due.remove(0)
@@ -86,15 +101,84 @@ pub fn Stretch.carry(self, entering: Hourly, before: Volume) -> Passage {
     result.in_transit[hour + 1] == result.in_transit[hour] + entering[hour] - result.arriving[hour]
   }
 
+  claim every hour in 0..hours {
+    result.arriving[hour] == @comes_out(entering, before, hour + 1, hour)
+  }
+
+  claim every elapsed in 0..=hours {
+    result.in_transit[elapsed] == @still_in(entering, before, elapsed)
+  }
+
   var channel = Channel(self)
-  for _ in 0..@latest() { _ = channel.pass_hour(before) }
+  for hour in -@latest()..0 {
+    invariant channel.stretch == self and channel.held == @still_in(entering, before, hour)
+    invariant every n, due in channel.due { due == @comes_out(entering, before, hour, hour + n) }
+
+    proof an_hour_later(self, entering, before, hour)
+    _ = channel.pass_hour(before)
+  }
 
   var arriving = List<Volume>()
   var in_transit: List<Volume> = [channel.held]
-  for volume in entering {
+  for hour, volume in entering {
+    invariant channel.stretch == self and channel.held == @still_in(entering, before, hour)
+    invariant every n, due in channel.due { due == @comes_out(entering, before, hour, hour + n) }
+
+    proof an_hour_later(self, entering, before, hour)
     arriving.push(channel.pass_hour(volume))
     in_transit.push(channel.held)
   }
 
   Passage { arriving, in_transit }
+}
+
+// The rest is what the claims above compare the code with. It has no queue and no closed form.
+
+// The triangle's weights go 1, 2, 3, 2, 1.
+spec fn Stretch.weight(self, delay: Int) -> Int { max(0, @smoothing + 1 - (delay - @travel).abs()) }
+
+spec fn Stretch.weights_before(self, delay: Int) -> Int {
+  range_list(0, delay).sum(sooner => @weight(sooner))
+}
+
+// How much of an hour's water has come out less than `delay` hours later.
+spec fn Stretch.out_within(self, volume: Int, delay: Int) -> Int {
+  opaque
+
+  volume * @weights_before(delay) / ((@smoothing + 1) * (@smoothing + 1))
+}
+
+// How much of it comes out just `delay` hours later.
+pub spec fn Stretch.out_after(self, volume: Int, delay: Int) -> Int {
+  @out_within(volume, delay + 1) - @out_within(volume, delay)
+}
+
+// What entered in an hour, which may be before the week.
+spec fn entered(entering: Hourly, before: Volume, hour: Int) -> Int {
+  require hour < hours
+
+  if hour < 0 { before } else { entering[hour] }
+}
+
+// What comes out in `hour`, of all that entered before `until`.
+pub spec fn Stretch.comes_out(
+  self,
+  entering: Hourly,
+  before: Volume,
+  until: Int,
+  hour: Int,
+) -> Int {
+  require until <= hours
+
+  range_list(-@travel - @smoothing, until)
+    .sum(left => @out_after(entered(entering, before, left), hour - left))
+}
+
+// All that has entered and not yet come out, once `elapsed` hours have gone by.
+pub spec fn Stretch.still_in(self, entering: Hourly, before: Volume, elapsed: Int) -> Int {
+  require elapsed <= hours
+
+  range_list(-@travel - @smoothing, elapsed).sum(left => {
+    entered(entering, before, left) - @out_within(entered(entering, before, left), elapsed - left)
+  })
 }

@@ -25,6 +25,14 @@ test "a steady flow is unchanged from the first hour" (stretch: Stretch, volume:
   expect stretch.carry(steady, volume).arriving == steady
 }
 
+test "a stretch starts with a travel time's worth of what was entering before" (
+  stretch: Stretch,
+  before: u32,
+) {
+  surplus = stretch.carry(pulse(0, 0), before).in_transit[0] - Int(before) * stretch.travel
+  expect 0 <= surplus <= stretch.smoothing
+}
+
 test "each hour gets its part of the triangle" (stretch: Stretch, at: Hour, volume: u32) {
   side = stretch.smoothing + 1
   for hour, arrived in stretch.carry(pulse(at, volume), 0).arriving {
