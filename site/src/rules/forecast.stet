@@ -10,6 +10,10 @@ pub type Forecast { pub readonly stations: List<Station>, pub readonly gone: Hou
   claim every hour in 0..hours { @gone[hour] == @stations.sum(it => it.gives(hour)) }
 
 pub fn Forecast.new(of: Plan) -> Forecast {
+  claim result.stations.size == of.river.places.size
+  claim every index, at in result.stations { at.place == of.river.places[index] }
+  claim every at in result.stations { at.serves_blocks(of) }
+
   count = of.river.places.size
   var stations = List<Station>()
 

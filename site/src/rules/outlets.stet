@@ -7,7 +7,34 @@ import ./units { Hourly, Volume, hour_of, hours }
 
 pub data Outflow { layers: List<Layer>, operation: Operation }
 
+// What a block in the calendar asks for in an hour.
+pub spec fn block_asks(release: Release, hour: Int) -> Int {
+  if release.start <= hour < release.start + release.length { release.flow * 3600 } else { 0 }
+}
+
+pub spec fn dam_asks(dam: Dam, releases: [Release], hour: Int) -> Int {
+  dam.steady * 3600 + releases.sum(release => block_asks(release, hour))
+}
+
+// The dam gives all that's asked, or else all that it has. The first layer is the steady outflow,
+// and then each release gets what it asks for, or all that those before it have left.
+pub spec fn serves(outflow: Outflow, dam: Dam, releases: [Release], inflow: Hourly) -> Bool {
+  outflow.layers.size > releases.size
+    and outflow.layers[0].source == :steady
+    and every turn, release in releases { outflow.layers[turn + 1].source == :release(release.id) }
+    and every hour in 0..hours {
+      available = outflow.operation.stored[hour] + inflow[hour]
+      outflow.operation.released[hour] == min(dam_asks(dam, releases, hour), available)
+        and outflow.layers[0].volumes[hour] == min(dam.steady * 3600, available)
+        and every turn, release in releases {
+          left = max(0, available - dam_asks(dam, releases[..turn], hour))
+          outflow.layers[turn + 1].volumes[hour] == min(block_asks(release, hour), left)
+        }
+    }
+}
+
 pub fn pass_dam(dam: Dam, origin: Int, releases: [Release], arriving: [Layer]) -> Outflow {
+  claim serves(result, dam, releases, totals(arriving))
   claim reservoir.is_lawful(result.operation, dam.full_volume(), totals(arriving))
   claim result.operation.stored[0] == dam.first_volume()
   claim every hour in 0..hours {
@@ -20,6 +47,31 @@ pub fn pass_dam(dam: Dam, origin: Int, releases: [Release], arriving: [Layer]) -
   asked = requests(dam, origin, releases, steady_before)
   operation = operate(dam.full_volume(), dam.first_volume(), inflow, totals(asked))
   released = serve_in_turn(asked, operation.released)
+  prove every hour in 0..hours {
+    operation.released[hour]
+      == min(dam_asks(dam, releases, hour), operation.stored[hour] + inflow[hour])
+  }
+
+  prove every hour in 0..hours {
+    released[0].volumes[hour] == min(dam.steady * 3600, operation.stored[hour] + inflow[hour])
+  }
+
+  prove every hour in 0..hours {
+    every turn, release in releases {
+      dam_asks(dam, releases[..turn], hour) + block_asks(release, hour)
+        <= dam_asks(dam, releases, hour)
+    }
+  }
+
+  prove every hour in 0..hours {
+    every turn, release in releases {
+      released[turn + 1].volumes[hour] == min(
+        block_asks(release, hour),
+        max(0, operation.stored[hour] + inflow[hour] - dam_asks(dam, releases[..turn], hour)),
+      )
+    }
+  }
+
   spilled = divide_spill(operation.spilled, spill_before, arriving, origin)
   Outflow { layers: released + spilled, operation }
 }
@@ -31,6 +83,21 @@ fn outflow_before(dam: Dam, inflow: Volume) -> (Volume, Volume) {
 }
 
 fn requests(dam: Dam, origin: Int, releases: [Release], before: Volume) -> List<Layer> {
+  claim result.size == releases.size + 1
+  claim result[0].source == :steady
+  claim every turn, release in releases { result[turn + 1].source == :release(release.id) }
+  claim every turn, release in releases {
+    every hour in 0..hours { result[turn + 1].volumes[hour] == block_asks(release, hour) }
+  }
+
+  claim every hour in 0..hours { result[0].volumes[hour] == dam.steady * 3600 }
+  claim every hour in 0..hours { total_at(result, hour) == dam_asks(dam, releases, hour) }
+  claim every turn in 0..=releases.size {
+    every hour in 0..hours {
+      total_at(result[..turn + 1], hour) == dam_asks(dam, releases[..turn], hour)
+    }
+  }
+
   steady = Layer {
     source: :steady,
     origin,
@@ -55,6 +122,13 @@ fn serve_in_turn(asked: [Layer], released: Hourly) -> List<Layer> {
   claim every index, request in asked {
     result[index].source == request.source
       and every hour in 0..hours { result[index].volumes[hour] <= request.volumes[hour] }
+  }
+
+  claim every index, request in asked {
+    every hour in 0..hours {
+      result[index].volumes[hour]
+        == min(request.volumes[hour], max(0, released[hour] - total_at(asked[..index], hour)))
+    }
   }
 
   var served = List<Layer>()

@@ -22,7 +22,12 @@ pub type Inflow = List<Flow> where 1 <= it.size <= inflow_points
 pub data Dam is Json { capacity: Capacity, percent_full: Percent, steady: Flow }
 
 pub fn Dam.full_volume(self) -> Volume { @capacity.units * 10_000 }
-pub fn Dam.first_volume(self) -> Volume { @capacity.units * 100 * @percent_full }
+
+pub fn Dam.first_volume(self) -> Volume {
+  claim result * 100 == @full_volume() * @percent_full
+
+  @capacity.units * 100 * @percent_full
+}
 
 pub type Kind = dam(Dam) | town(threshold: Flow) | gauge
 pub Kind is Json

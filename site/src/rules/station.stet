@@ -1,6 +1,6 @@
 // What happens at one place, and on the stretch below it, in each hour of the week.
 import ./layers { Delivery, Layer, Source, deliver, total_at, totals }
-import ./outlets { Outflow, pass_dam }
+import ./outlets { Outflow, pass_dam, serves }
 import ./plan { Plan, Release }
 import ./reservoir { Operation, is_lawful }
 import ./river { Place }
@@ -27,6 +27,16 @@ pub type Station {
   claim if @place.kind is not :dam(_) {
     every hour in 0..hours { @flow[hour] == @arriving[hour] }
   }
+  claim if @place.kind is not :dam(_) {
+    every stored in @operation.stored { stored == 0 }
+  }
+
+// A dam lets out the blocks that the plan has at that dam, and no others.
+pub spec fn Station.serves_blocks(self, of: Plan) -> Bool {
+  :dam(dam) = @place.kind else return true
+  blocks = of.releases.filter(release => release.dam == @place.id)
+  serves(Outflow { layers: @layers, operation: @operation }, dam, blocks, @arriving)
+}
 
 // The water in the reservoir and on the stretch below, once `elapsed` hours have gone by.
 pub spec fn Station.holds(self, elapsed: Int) -> Int {
@@ -43,6 +53,7 @@ pub spec fn Station.gives(self, hour: Hour) -> Int {
 pub fn Station.new(of: Plan, index: Int, upstream: [Layer]) -> Station {
   require 0 <= index < of.river.places.size
   claim result.place == of.river.places[index]
+  claim result.serves_blocks(of)
   claim every hour in 0..hours {
     result.arriving[hour] == total_at(upstream, hour) + result.inflow[hour]
   }
