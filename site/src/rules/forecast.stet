@@ -1,6 +1,7 @@
 // Runs a plan down the river, and accounts for all of its water.
 import ./layers { Layer, total_at, totals }
 import ./plan { Plan }
+import ./river { PlaceId }
 import ./station { Station }
 import ./units { Hour, Hourly, hours }
 
@@ -8,6 +9,18 @@ import ./units { Hour, Hourly, hours }
 // last gauge.
 pub type Forecast { pub readonly stations: List<Station>, pub readonly gone: Hourly }
   claim every hour in 0..hours { @gone[hour] == @stations.sum(it => it.gives(hour)) }
+  claim @stations.size >= 1
+    and every hour in 0..hours { @gone[hour] == @stations[@stations.size - 1].flow[hour] }
+  claim every at in @stations {
+    every hour in 0..hours {
+      at.arriving[hour] == at.inflow[hour] + total_at(sent_to(@stations, at.place.id), hour)
+    }
+  }
+
+// All that comes out of the stretches that lead to a place, or with none, that leaves the river.
+pub spec fn sent_to(stations: [Station], id: PlaceId?) -> List<Layer> {
+  stations.flat_map(it => if it.place.flows_to == id { it.delivery.layers } else { [] })
+}
 
 pub fn Forecast.new(of: Plan) -> Forecast {
   claim result.stations.size == of.river.places.size
@@ -20,6 +33,22 @@ pub fn Forecast.new(of: Plan) -> Forecast {
   // The layers that have been delivered to each place, and last, those that have left the river.
   var waiting = List.filled(count + 1, List<Layer>())
   for index in 0..count {
+    invariant every later in index..count {
+      waiting[later] == sent_to(stations, of.river.places[later].id)
+    }
+
+    invariant every at in stations {
+      every hour in 0..hours {
+        at.arriving[hour] == at.inflow[hour] + total_at(sent_to(stations, at.place.id), hour)
+      }
+    }
+
+    invariant if index < count {
+      waiting[count].is_empty()
+    } else {
+      waiting[count] == stations[count - 1].delivery.layers
+    }
+
     invariant every done in 0..index { waiting[done].is_empty() }
     invariant every hour in 0..hours {
       waiting.sum(it => total_at(it, hour)) == stations.sum(it => it.gives(hour))

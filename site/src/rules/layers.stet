@@ -48,6 +48,7 @@ pub spec fn is_delivery(delivery: Delivery, entering: [Layer], along: Stretch) -
 // Sends each layer down a stretch by itself.
 pub fn deliver(entering: [Layer], along: Stretch) -> Delivery {
   claim is_delivery(result, entering, along)
+  claim if along.travel == 0 { result.layers == entering }
   claim every hour in 0..hours {
     result.in_transit[hour + 1] - result.in_transit[hour]
       == total_at(entering, hour) - total_at(result.layers, hour)

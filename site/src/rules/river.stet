@@ -1,7 +1,7 @@
 // A branching river is a list of places, each of which flows to one that's later in the list.
 import json { Json }
 import ./stretch { Stretch }
-import ./units { Flow, Hourly, Volume, hour_of, hours }
+import ./units { Flow, Hour, Hourly, Volume, hour_of, hours }
 
 pub const max_places = 12
 pub const hours_between_points = 6
@@ -43,7 +43,15 @@ pub data Place is Json {
 }
 
 // The inflow changes evenly between its points, and each hour gets the average over that hour.
+pub spec fn Place.expects(self, hour: Hour) -> Int {
+  last = @inflow.size - 1
+  (from, to) = (@inflow[min(hour / 6, last)], @inflow[min(hour / 6 + 1, last)])
+  (from * (11 - hour % 6 * 2) + to * (1 + hour % 6 * 2)) * 300
+}
+
 pub fn Place.hourly_inflow(self) -> Hourly {
+  claim every hour in 0..hours { result[hour] == @expects(hour) }
+
   List.filled_by(hours, hour => {
     point = hour / hours_between_points
     from = hour_of(@inflow_at(point))
@@ -60,6 +68,9 @@ pub data River is Json { places: List<Place> }
     "must be one river, listed from its sources down"
 
 fn drains_to_last(places: [Place]) -> Bool {
+  claim result
+    == (places.size >= 1 and every index in 0..places.size { is_in_order(places, index) })
+
   for index, place in places {
     later = places[index + 1..]
     if later.any(other => other.id == place.id) { return false }
@@ -70,6 +81,18 @@ fn drains_to_last(places: [Place]) -> Bool {
   false
 }
 
+// No later place has this one's id, and it flows to a later one unless it's the last.
+spec fn is_in_order(places: [Place], index: Int) -> Bool {
+  require 0 <= index < places.size
+
+  every later in index + 1..places.size { places[later].id != places[index].id }
+    and if index == places.size - 1 {
+      places[index].flows_to is none
+    } else {
+      any later in index + 1..places.size { places[index].flows_to == places[later].id }
+    }
+}
+
 pub fn River.index_of(self, id: PlaceId) -> Size? { @places.find_where(place => place.id == id) }
 pub fn River.find(self, id: PlaceId) -> Place? { @places.first_where(place => place.id == id) }
 
@@ -77,6 +100,9 @@ pub fn River.find(self, id: PlaceId) -> Place? { @places.first_where(place => pl
 pub fn River.below(self, index: Int) -> Int {
   require 0 <= index < @places.size
   claim index < result <= @places.size
+  claim (result == @places.size) == (@places[index].flows_to is none)
+  claim (result == @places.size) == (index == @places.size - 1)
+  claim every other, place in @places { (other == result) == (@places[index].flows_to == place.id) }
 
   for later in index + 1..@places.size {
     if @places[index].flows_to == @places[later].id { return later }
@@ -91,7 +117,14 @@ pub fn River.course(self, index: Int) -> List<Int> {
 }
 
 // The stretch below a place. Water is gone as soon as it passes the last gauge.
+pub spec fn Place.onward(self) -> Stretch {
+  if @flows_to is none { Stretch { travel: 0, smoothing: 0 } } else { @stretch }
+}
+
 pub fn River.stretch_below(self, index: Int) -> Stretch {
+  require 0 <= index < @places.size
+  claim result == @places[index].onward()
+
   if index == @places.size - 1 {
     Stretch { travel: 0, smoothing: 0 }
   } else {

@@ -1,5 +1,5 @@
 // What happens at one place, and on the stretch below it, in each hour of the week.
-import ./layers { Delivery, Layer, Source, deliver, total_at, totals }
+import ./layers { Delivery, Layer, Source, deliver, is_delivery, total_at, totals }
 import ./outlets { Outflow, pass_dam, serves }
 import ./plan { Plan, Release }
 import ./reservoir { Operation, is_lawful }
@@ -30,6 +30,9 @@ pub type Station {
   claim if @place.kind is not :dam(_) {
     every stored in @operation.stored { stored == 0 }
   }
+  claim every hour in 0..hours { @inflow[hour] == @place.expects(hour) }
+  claim is_delivery(@delivery, @layers, @place.onward())
+  claim if @place.flows_to is none { @delivery.layers == @layers }
 
 // A dam lets out the blocks that the plan has at that dam, and no others.
 pub spec fn Station.serves_blocks(self, of: Plan) -> Bool {

@@ -109,6 +109,8 @@ pub fn Stretch.carry(self, entering: Hourly, before: Volume) -> Passage {
     result.in_transit[elapsed] == @still_in(entering, before, elapsed)
   }
 
+  claim if @travel == 0 { result.arriving == entering }
+
   var channel = Channel(self)
   for hour in -@latest()..0 {
     invariant channel.stretch == self and channel.held == @still_in(entering, before, hour)
