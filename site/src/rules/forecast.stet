@@ -25,7 +25,9 @@ pub spec fn sent_to(stations: [Station], id: PlaceId?) -> List<Layer> {
 pub fn Forecast.new(of: Plan) -> Forecast {
   claim result.stations.size == of.river.places.size
   claim every index, at in result.stations { at.place == of.river.places[index] }
-  claim every at in result.stations { at.serves_blocks(of) }
+  claim every index, at in result.stations {
+    at.follows(of, index, sent_to(result.stations, at.place.id))
+  }
 
   count = of.river.places.size
   var stations = List<Station>()
@@ -49,6 +51,7 @@ pub fn Forecast.new(of: Plan) -> Forecast {
       waiting[count] == stations[count - 1].delivery.layers
     }
 
+    invariant every done, at in stations { at.follows(of, done, sent_to(stations, at.place.id)) }
     invariant every done in 0..index { waiting[done].is_empty() }
     invariant every hour in 0..hours {
       waiting.sum(it => total_at(it, hour)) == stations.sum(it => it.gives(hour))

@@ -33,7 +33,39 @@ pub spec fn serves(outflow: Outflow, dam: Dam, releases: [Release], inflow: Hour
     }
 }
 
+// It's some of a release from upstream, and no more of it than arrived in the same hour.
+pub spec fn is_passed_on(layer: Layer, arriving: [Layer]) -> Bool {
+  layer.source is :release(_) and any above in arriving {
+    (above.source, above.origin, above.before) == (layer.source, layer.origin, layer.before)
+      and every hour in 0..hours { layer.volumes[hour] <= above.volumes[hour] }
+  }
+}
+
+// All that leaves is the dam's own water, but for the releases from upstream that it spills. Before
+// the week it let out its steady outflow, and spilled the rest if it was full.
+pub spec fn names_its_water(
+  leaving: [Layer],
+  dam: Dam,
+  origin: Int,
+  releases: Int,
+  arriving: [Layer],
+) -> Bool {
+  inflow = arriving.sum(layer => layer.before)
+  steady = min(dam.steady * 3600, dam.first_volume() + inflow)
+  spill = if dam.percent_full == 100 { max(0, inflow - steady) } else { 0 }
+  leaving.size >= releases + 2 and every index, layer in leaving {
+    if index <= releases {
+      layer.origin == origin and layer.before == if index == 0 { steady } else { 0 }
+    } else if index < leaving.size - 1 {
+      is_passed_on(layer, arriving)
+    } else {
+      layer.source == :spill and layer.origin == origin and layer.before == spill
+    }
+  }
+}
+
 pub fn pass_dam(dam: Dam, origin: Int, releases: [Release], arriving: [Layer]) -> Outflow {
+  claim names_its_water(result.layers, dam, origin, releases.size, arriving)
   claim serves(result, dam, releases, totals(arriving))
   claim reservoir.is_lawful(result.operation, dam.full_volume(), totals(arriving))
   claim result.operation.stored[0] == dam.first_volume()
@@ -85,6 +117,10 @@ fn outflow_before(dam: Dam, inflow: Volume) -> (Volume, Volume) {
 fn requests(dam: Dam, origin: Int, releases: [Release], before: Volume) -> List<Layer> {
   claim result.size == releases.size + 1
   claim result[0].source == :steady
+  claim every index, layer in result {
+    layer.origin == origin and layer.before == if index == 0 { before } else { 0 }
+  }
+
   claim every turn, release in releases { result[turn + 1].source == :release(release.id) }
   claim every turn, release in releases {
     every hour in 0..hours { result[turn + 1].volumes[hour] == block_asks(release, hour) }
@@ -121,6 +157,8 @@ fn serve_in_turn(asked: [Layer], released: Hourly) -> List<Layer> {
   claim result.size == asked.size
   claim every index, request in asked {
     result[index].source == request.source
+      and result[index].origin == request.origin
+      and result[index].before == request.before
       and every hour in 0..hours { result[index].volumes[hour] <= request.volumes[hour] }
   }
 
@@ -148,19 +186,27 @@ fn serve_in_turn(asked: [Layer], released: Hourly) -> List<Layer> {
 // A full reservoir passes on what reaches it, so a release from upstream keeps its name, in
 // proportion to its part of that hour's inflow. The rest is this dam's own spill.
 fn divide_spill(spilled: Hourly, before: Volume, arriving: [Layer], origin: Int) -> List<Layer> {
+  proved require every hour in 0..hours { spilled[hour] <= total_at(arriving, hour) }
   claim every hour in 0..hours { total_at(result, hour) == spilled[hour] }
+  claim result.last() is some(own)
+    and own.source == :spill
+    and own.origin == origin
+    and own.before == before
+  claim every index in 0..result.size - 1 { is_passed_on(result[index], arriving) }
 
   var passed = List<Layer>()
   var left: Hourly = spilled
   inflow = totals(arriving)
   for layer in arriving {
     invariant every hour in 0..hours { total_at(passed, hour) + left[hour] == spilled[hour] }
+    invariant every done in passed { is_passed_on(done, arriving) }
 
     if layer.source is not :release(_) { continue }
     part: Hourly = List.filled_by(hours, hour => {
       if inflow[hour] == 0 { 0 } else { spilled[hour] * layer.volumes[hour] / inflow[hour] }
     })
 
+    prove every hour in 0..hours { part[hour] <= layer.volumes[hour] }
     passed.push(Layer { ..layer, volumes: take_from(edit left, part) })
   }
 

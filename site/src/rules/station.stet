@@ -1,6 +1,6 @@
 // What happens at one place, and on the stretch below it, in each hour of the week.
 import ./layers { Delivery, Layer, Source, deliver, is_delivery, total_at, totals }
-import ./outlets { Outflow, pass_dam, serves }
+import ./outlets { Outflow, names_its_water, pass_dam, serves }
 import ./plan { Plan, Release }
 import ./reservoir { Operation, is_lawful }
 import ./river { Place }
@@ -34,11 +34,14 @@ pub type Station {
   claim is_delivery(@delivery, @layers, @place.onward())
   claim if @place.flows_to is none { @delivery.layers == @layers }
 
-// A dam lets out the blocks that the plan has at that dam, and no others.
-pub spec fn Station.serves_blocks(self, of: Plan) -> Bool {
-  :dam(dam) = @place.kind else return true
+// The water from upstream is joined by the place's own inflow. A dam lets out the blocks that the
+// plan has at that dam and no others, and any other place passes on every layer as it is.
+pub spec fn Station.follows(self, of: Plan, index: Int, upstream: [Layer]) -> Bool {
+  own = Layer { source: :inflow, origin: index, volumes: @inflow, before: @place.inflow[0] * 3600 }
+  :dam(dam) = @place.kind else return @layers == upstream + [own]
   blocks = of.releases.filter(release => release.dam == @place.id)
   serves(Outflow { layers: @layers, operation: @operation }, dam, blocks, @arriving)
+    and names_its_water(@layers, dam, index, blocks.size, upstream + [own])
 }
 
 // The water in the reservoir and on the stretch below, once `elapsed` hours have gone by.
@@ -56,7 +59,7 @@ pub spec fn Station.gives(self, hour: Hour) -> Int {
 pub fn Station.new(of: Plan, index: Int, upstream: [Layer]) -> Station {
   require 0 <= index < of.river.places.size
   claim result.place == of.river.places[index]
-  claim result.serves_blocks(of)
+  claim result.follows(of, index, upstream)
   claim every hour in 0..hours {
     result.arriving[hour] == total_at(upstream, hour) + result.inflow[hour]
   }
