@@ -2,7 +2,7 @@
 import ./layers { Layer, total_at, totals }
 import ./plan { Plan }
 import ./river { PlaceId }
-import ./station { Station }
+import ./station { Station, is_well_named }
 import ./units { Hour, Hourly, hours }
 
 // There's a station for each of the river's places, in the same order. `gone` is what passes the
@@ -29,6 +29,12 @@ pub fn Forecast.new(of: Plan) -> Forecast {
     at.follows(of, index, sent_to(result.stations, at.place.id))
   }
 
+  claim every index, at in result.stations {
+    every layer in at.layers { is_well_named(layer, of, index) }
+  }
+
+  claim every at in result.stations { at.keeps_to_blocks(of) }
+
   count = of.river.places.size
   var stations = List<Station>()
 
@@ -52,6 +58,15 @@ pub fn Forecast.new(of: Plan) -> Forecast {
     }
 
     invariant every done, at in stations { at.follows(of, done, sent_to(stations, at.place.id)) }
+    invariant every done, at in stations {
+      every layer in at.layers { is_well_named(layer, of, done) }
+    }
+
+    invariant every later in index..count {
+      every layer in waiting[later] { is_well_named(layer, of, index - 1) }
+    }
+
+    invariant every at in stations { at.keeps_to_blocks(of) }
     invariant every done in 0..index { waiting[done].is_empty() }
     invariant every hour in 0..hours {
       waiting.sum(it => total_at(it, hour)) == stations.sum(it => it.gives(hour))

@@ -31,6 +31,12 @@ pub data Plan is Json { first_day: time.Date, river: River, releases: List<Relea
   where are_at_dams(releases, river), "must have each release once, at a dam"
 
 fn are_at_dams(releases: [Release], on: River) -> Bool {
+  claim if result {
+    every later, release in releases {
+      every earlier in 0..later { releases[earlier].id != release.id }
+    }
+  }
+
   releases.all(release => {
     is_unique = releases.count(other => other.id == release.id) == 1
     is_unique and on.places.any(place => place.id == release.dam and place.kind is :dam(_))

@@ -1,11 +1,13 @@
 // What happens at one place, and on the stretch below it, in each hour of the week.
 import ./layers { Delivery, Layer, Source, deliver, is_delivery, total_at, totals }
-import ./outlets { Outflow, names_its_water, pass_dam, serves }
+import ./outlets { Outflow, block_asks, names_its_water, pass_dam, serves }
 import ./plan { Plan, Release }
 import ./reservoir { Operation, is_lawful }
-import ./river { Place }
+import ./river { Place, PlaceId }
 import ./units { Hour, Hourly, hour_of, hours, tenths }
 import ./warning { Spell, lists, spells_above }
+
+part proofs/station
 
 // `inflow` joins the river here, and `arriving` is that and all that comes from upstream. `flow`
 // goes on downstream, and `layers` say whose water it is. A place with no dam stores nothing.
@@ -44,6 +46,33 @@ pub spec fn Station.follows(self, of: Plan, index: Int, upstream: [Layer]) -> Bo
     and names_its_water(@layers, dam, index, blocks.size, upstream + [own])
 }
 
+// The layer names a place no lower than `index`, and a release's is the dam that the plan has it
+// at.
+pub spec fn is_well_named(layer: Layer, of: Plan, index: Int) -> Bool {
+  0 <= layer.origin <= index < of.river.places.size and match layer.source {
+    :inflow => true
+    :steady | :spill => of.river.places[layer.origin].kind is :dam(_)
+    :release(id) => any release in of.releases {
+      release.id == id and release.dam == of.river.places[layer.origin].id
+    }
+  }
+}
+
+pub spec fn Station.passes(self, source: Source, hour: Hour) -> Int {
+  @layers.sum(layer => if layer.source == source { layer.volumes[hour] } else { 0 })
+}
+
+// No more of a release leaves its dam in any hour than its block asks for.
+pub spec fn Station.keeps_to_blocks(self, of: Plan) -> Bool {
+  every release in of.releases {
+    if release.dam == @place.id {
+      every hour in 0..hours {
+        @passes(:release(release.id), hour) <= block_asks(release, hour)
+      }
+    }
+  }
+}
+
 // The water in the reservoir and on the stretch below, once `elapsed` hours have gone by.
 pub spec fn Station.holds(self, elapsed: Int) -> Int {
   require 0 <= elapsed <= hours
@@ -58,6 +87,9 @@ pub spec fn Station.gives(self, hour: Hour) -> Int {
 
 pub fn Station.new(of: Plan, index: Int, upstream: [Layer]) -> Station {
   require 0 <= index < of.river.places.size
+  proved require every layer in upstream { is_well_named(layer, of, index - 1) }
+  claim every layer in result.layers { is_well_named(layer, of, index) }
+  claim result.keeps_to_blocks(of) by { no_block_gets_more(result, of, index, upstream) }
   claim result.place == of.river.places[index]
   claim result.follows(of, index, upstream)
   claim every hour in 0..hours {
@@ -97,6 +129,8 @@ fn pass_all(arriving: Hourly) -> Operation {
 }
 
 pub fn Station.flow_from(self, source: Source) -> Hourly {
+  claim every hour in 0..hours { result[hour] == @passes(source, hour) }
+
   totals(@layers.filter(layer => layer.source == source))
 }
 
