@@ -134,7 +134,12 @@ pub fn Station.flow_from(self, source: Source) -> Hourly {
   totals(@layers.filter(layer => layer.source == source))
 }
 
-// Only a town has a threshold, so no other place is ever warned.
+// Only a town has a threshold, so no other place is ever warned. A reading is rounded to 0.1 m³/s,
+// so it's above the threshold from 0.05 m³/s over it, which is 180 m³ in an hour.
+pub spec fn Station.floods(self, hour: Hour) -> Bool {
+  @place.kind is :town(threshold) and @flow[hour] >= threshold * 3600 + 180
+}
+
 pub fn Station.warning(self) -> List<Spell> {
   claim every hour in 0..hours {
     lists(result, hour)
@@ -144,13 +149,25 @@ pub fn Station.warning(self) -> List<Spell> {
   if @place.kind is :town(threshold) { spells_above(@flow, threshold) } else { [] }
 }
 
-pub fn Station.hours_above(self) -> Int { @warning().sum(spell => spell.end - spell.start) }
+pub fn Station.hours_above(self) -> Int {
+  claim result == range_list(0, hours).count(hour => @floods(hour))
+  claim (result > 0) == any hour in 0..hours { @floods(hour) }
 
-// How much of a release its dam had no water for.
-pub fn Station.shortfall(self, release: Release) -> Int {
-  release.volume() - @flow_from(:release(release.id)).sum()
+  @warning().sum(spell => spell.end - spell.start)
 }
 
 pub fn Station.is_above(self, hour: Hour) -> Bool {
+  claim result == @floods(hour)
+
   @warning().any(spell => spell.start <= hour < spell.end)
+}
+
+// How much of a release its dam had no water for.
+pub fn Station.shortfall(self, release: Release) -> Int {
+  claim result == range_list(0, hours)
+    .sum(hour => block_asks(release, hour) - @passes(:release(release.id), hour))
+
+  proof a_block_adds_up(release, hours)
+  proof sum_by_hour(@flow_from(:release(release.id)), hours)
+  release.volume() - @flow_from(:release(release.id)).sum()
 }

@@ -12,6 +12,8 @@ pub spec fn lists(spells: [Spell], hour: Int) -> Bool {
 pub fn spells_above(flow: Hourly, threshold: Flow) -> List<Spell> {
   claim every hour in 0..hours { lists(result, hour) == (tenths(flow[hour]) > threshold * 10) }
   claim every index in 1..result.size { result[index - 1].end < result[index].start }
+  claim result.sum(spell => spell.end - spell.start)
+    == range_list(0, hours).count(hour => tenths(flow[hour]) > threshold * 10)
 
   // However a reading is rounded, there's no false alarm, and an excess of 0.05 m³/s isn't missed.
   claim every hour in 0..hours {
@@ -25,6 +27,9 @@ pub fn spells_above(flow: Hourly, threshold: Flow) -> List<Spell> {
   var spells = List<Spell>()
   var start = 0
   for hour in 0..hours {
+    invariant spells.sum(spell => spell.end - spell.start) + hour - start
+      == range_list(0, hour).count(it => tenths(flow[it]) > threshold * 10)
+
     if tenths(flow[hour]) <= threshold * 10 {
       if start < hour { spells.push(Spell { start, end: hour }) }
       start = hour + 1

@@ -78,3 +78,18 @@ proof fn blocks_have_own_ids(releases: [Release], dam: PlaceId) {
 
   if releases.size > 0 { blocks_have_own_ids(releases[..releases.size - 1], dam) }
 }
+
+proof fn a_block_adds_up(release: Release, until: Int) {
+  require 0 <= until <= hours
+  claim range_list(0, until).sum(hour => block_asks(release, hour))
+    == release.flow * 3600 * (until - release.start).clamp(0, release.length)
+
+  if until > 0 { a_block_adds_up(release, until - 1) }
+}
+
+proof fn sum_by_hour(volumes: Hourly, until: Int) {
+  require 0 <= until <= hours
+  claim range_list(0, until).sum(hour => volumes[hour]) == volumes[..until].sum()
+
+  if until > 0 { sum_by_hour(volumes, until - 1) }
+}
