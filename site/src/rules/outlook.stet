@@ -1,14 +1,43 @@
 // What would happen if one release started at another time, and the rest of the plan stayed.
 import ./forecast { Forecast }
+import ./outlets { block_asks }
 import ./plan { Plan, Release }
 import ./river { Place, River }
 import ./units { hours }
 
 pub type Outlook = safe | floods | runs_dry | too_late
 
+spec fn any_town_floods(run: Forecast) -> Bool {
+  any at in run.stations {
+    any hour in 0..hours { at.floods(hour) }
+  }
+}
+
+spec fn any_release_is_short(run: Forecast, of: Plan) -> Bool {
+  any at in run.stations {
+    any release in of.releases {
+      release.dam == at.place.id and any hour in 0..hours {
+        at.passes(:release(release.id), hour) < block_asks(release, hour)
+      }
+    }
+  }
+}
+
 // A start isn't safe if it only avoids the flood by leaving some release short of water, or by
 // putting the flood off until after the week.
 pub fn outlook_for(of: Plan, moved: Release) -> Outlook {
+  spec then = of.with_release(moved)
+  claim result
+    == if any_town_floods(Forecast(then)) {
+      Outlook.floods
+    } else if any_release_is_short(Forecast(then), then) {
+      :runs_dry
+    } else if town_not_passed(of.river, moved) is not none {
+      :too_late
+    } else {
+      :safe
+    }
+
   tried = of.with_release(moved)
   run = Forecast(tried)
   if run.stations.any(at => at.hours_above() > 0) { return :floods }
@@ -17,10 +46,32 @@ pub fn outlook_for(of: Plan, moved: Release) -> Outlook {
   if town_not_passed(of.river, moved) is none { :safe } else { :too_late }
 }
 
+// The first town, from `index` down, that water hasn't passed by the end of the week, if it's slow
+// on every stretch and has passed `index` after `elapsed` hours.
+spec fn first_late_town(on: River, index: Int, elapsed: Int) -> Place? {
+  require index >= 0
+  decreases on.places.size - index
+
+  place = try on.places.get(index)
+  if place.kind is :town(_) and elapsed > hours { return place }
+  first_late_town(on, on.below(index), elapsed + place.onward().travel + place.onward().smoothing)
+}
+
 // The first town that some of a release's water may reach only after the week has ended.
 pub fn town_not_passed(on: River, release: Release) -> Place? {
+  claim every index, place in on.places {
+    if place.id == release.dam {
+      result == first_late_town(on, index, release.start + release.length)
+    }
+  }
+
+  dam = try on.index_of(release.dam)
+  course = on.course(dam)
   var passed_by = release.end()
-  for index in on.course(try on.index_of(release.dam)) {
+  for step, index in course {
+    invariant first_late_town(on, course.get(step) else on.places.size, passed_by)
+      == first_late_town(on, dam, release.end())
+
     if on.places[index].kind is :town(_) and passed_by > hours { return on.places[index] }
     passed_by += on.stretch_below(index).latest()
   }

@@ -65,6 +65,13 @@ pub fn Plan.free_id(self) -> ReleaseId? {
 
 // A release that's changed keeps its turn at the dam, and a new one goes last.
 pub fn Plan.with_release(self, release: Release) -> Plan {
+  claim result.river == @river and result.first_day == @first_day
+  claim if @releases.all(other => other.id != release.id) {
+    result.releases == @releases + [release]
+  } else {
+    result.releases == @releases.map(other => if other.id == release.id { release } else { other })
+  }
+
   var releases = @releases
   if releases.find_where(other => other.id == release.id) is some(index) {
     releases[index] = release

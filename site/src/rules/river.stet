@@ -93,7 +93,13 @@ spec fn is_in_order(places: [Place], index: Int) -> Bool {
     }
 }
 
-pub fn River.index_of(self, id: PlaceId) -> Size? { @places.find_where(place => place.id == id) }
+pub fn River.index_of(self, id: PlaceId) -> Size? {
+  claim if result is some(index) { index < @places.size }
+  claim every index, place in @places { (result == index) == (place.id == id) }
+
+  @places.find_where(place => place.id == id)
+}
+
 pub fn River.find(self, id: PlaceId) -> Place? { @places.first_where(place => place.id == id) }
 
 // The index of the next place down. Below the last gauge, that's one past the end of the list.
@@ -113,6 +119,11 @@ pub fn River.below(self, index: Int) -> Int {
 
 // The indexes of the places that water passes, from `index` down to the last gauge.
 pub fn River.course(self, index: Int) -> List<Int> {
+  require 0 <= index <= @places.size
+  claim every passed in result { index <= passed < @places.size }
+  claim (result.first() else @places.size) == index
+  claim every step, passed in result { (result.get(step + 1) else @places.size) == @below(passed) }
+
   if index == @places.size { [] } else { List.filled(1, index) + @course(@below(index)) }
 }
 

@@ -167,6 +167,14 @@ pub fn Station.shortfall(self, release: Release) -> Int {
   claim result == range_list(0, hours)
     .sum(hour => block_asks(release, hour) - @passes(:release(release.id), hour))
 
+  claim if every hour in 0..hours {
+    @passes(:release(release.id), hour) <= block_asks(release, hour)
+  } {
+    (result > 0) == any hour in 0..hours {
+      @passes(:release(release.id), hour) < block_asks(release, hour)
+    }
+  }
+
   proof a_block_adds_up(release, hours)
   proof sum_by_hour(@flow_from(:release(release.id)), hours)
   release.volume() - @flow_from(:release(release.id)).sum()
