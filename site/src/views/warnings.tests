@@ -1,7 +1,9 @@
 import test_tabs { css }
 import ../pages { open_with }
 import ../rules/fixtures { ford, fork }
+import ../rules/forecast { Forecast }
 import ../rules/river { Dam }
+import ../rules/seeds { Seed }
 
 with test_tabs
 
@@ -44,5 +46,53 @@ test "a dam that runs dry or spills gets a notice" {
   expect open_with(troubled).texts(css(".warnings dd"))[1..] == [
     "Empty by Mon 12:00. Release A is 720,000 m³ short.",
     "Spills 24,088,000 m³, first at Tue 10:00.",
+  ]
+}
+
+test "a notice names the town that a release from that dam may not have passed" {
+  var late = fork()
+  late.river.places[3].kind = :town(500)
+  (late.releases[0].start, late.releases[1].start) = (144, 150)
+  expect open_with(late).texts(css(".warnings dd"))[2..] == [
+    "Release A may still be on its way to Ford as the week ends.",
+    "Release B may still be on its way to Mouth as the week ends.",
+  ]
+}
+
+// Reads the hours back from a warning such as "Tue 07:00–09:00 (2 h)".
+fn hours_in(warning: Str) -> List<Int> {
+  words = warning.replace(":", " ").replace("(", " ").words().list()
+  day = ["Mon", "Tue", "Wed", "Thu", "Fri", "Sat", "Sun"].find(words[0]) else panic("not a day")
+  start = day * 24 + (words[1].to_int() else panic("not an hour"))
+  List.filled_by(words[words.size - 2].to_int() else panic("not a count"), n => start + n)
+}
+
+test "on generated rivers, the warnings, the headline and the readings have the same hours" {
+  set_time_limit(120s)
+  (number, towns_that_flood) = each((7, 0), (8, 1), (12, 3))
+  grown = Seed { number: u64(number) }.plan()
+  tab = open_with(grown)
+  tab.type("Hour", "90")
+  var flooded = List<(Text, List<Int>)>(), towns = 0
+  for at in Forecast(grown).stations {
+    :town(threshold) = at.place.kind else continue
+    above = List.filled_by(168, n => n).filter(hour => at.flow[hour] >= threshold * 3600 + 180)
+    towns += 1
+    expect tab.texts(css(".warnings dt:nth-of-type({towns})")) == [at.place.name]
+    expect tab.texts(css(".warnings dd:nth-of-type({towns}) .flood-hours"))
+        .flat_map(it => hours_in(it))
+      == above
+    expect tab.count(css("#lane-{at.place.id} .reading.above")) == Int(above.has(90))
+    if not above.is_empty() { flooded.push((at.place.name, above)) }
+  }
+
+  expect flooded.size == towns_that_flood
+  expect tab.count(css(".landmark.flooded")) == flooded.count(it => it.1.has(90))
+  expect tab.texts(css(".verdict")) == [
+    match flooded {
+      [] => "No town floods this week"
+      [(name, above)] => "{name} floods for {above.size.with_noun("hour", "hours")}"
+      else => "{flooded.size} towns flood"
+    },
   ]
 }
