@@ -83,14 +83,25 @@ pub fn Forecast.new(of: Plan) -> Forecast {
 // Where all the water is at one time. `at_start` was stored or in transit as the week began.
 pub data Account { at_start: Int, flowed_in: Int, stored: Int, in_transit: Int, gone: Int }
 
+spec fn Forecast.inflow_in(self, hour: Hour) -> Int { @stations.sum(it => it.place.expects(hour)) }
+
 // The account at the end of an hour. No figure in it is worked out from the others.
 pub fn Forecast.account(self, after: Hour) -> Account {
   claim result.at_start + result.flowed_in == result.stored + result.in_transit + result.gone
+
+  // An account of zeros would balance too, so each figure is claimed by itself.
+  claim result.at_start == @stations.sum(it => it.holds(0))
+  claim result.flowed_in == range_list(0, after + 1).sum(hour => @inflow_in(hour))
+  claim result.stored == @stations.sum(it => it.operation.stored[after + 1])
+  claim result.in_transit == @stations.sum(it => it.delivery.in_transit[after + 1])
+  claim result.gone == @gone[..after + 1].sum()
 
   var flowed_in = 0, gone = 0
   for hour in 0..=after {
     invariant @stations.sum(it => it.holds(0)) + flowed_in
       == @stations.sum(it => it.holds(hour)) + gone
+    invariant flowed_in == range_list(0, hour).sum(earlier => @inflow_in(earlier))
+    invariant gone == @gone[..hour].sum()
 
     flowed_in += @stations.sum(it => it.inflow[hour])
     gone += @gone[hour]
