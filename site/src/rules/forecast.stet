@@ -11,29 +11,35 @@ pub type Forecast { pub readonly stations: List<Station>, pub readonly gone: Hou
   claim every hour in 0..hours { @gone[hour] == @stations.sum(it => it.gives(hour)) }
   claim @stations.size >= 1
     and every hour in 0..hours { @gone[hour] == @stations[@stations.size - 1].flow[hour] }
-  claim every at in @stations {
+  claim are_joined(@stations)
+
+// All that comes out of the stretches that lead to a place.
+pub spec fn sent_to(stations: [Station], id: PlaceId) -> List<Layer> {
+  stations.flat_map(it => if it.place.flows_to == id { it.delivery.layers } else { [] })
+}
+
+// What reaches each place is its own inflow, and all that's sent to it.
+spec fn are_joined(stations: [Station]) -> Bool {
+  every at in stations {
     every hour in 0..hours {
-      at.arriving[hour] == at.inflow[hour] + total_at(sent_to(@stations, at.place.id), hour)
+      at.arriving[hour] == at.inflow[hour] + total_at(sent_to(stations, at.place.id), hour)
     }
   }
+}
 
-// All that comes out of the stretches that lead to a place, or with none, that leaves the river.
-pub spec fn sent_to(stations: [Station], id: PlaceId?) -> List<Layer> {
-  stations.flat_map(it => if it.place.flows_to == id { it.delivery.layers } else { [] })
+// Each station does what the plan says with the water that's sent to it.
+spec fn carry_out(stations: [Station], of: Plan) -> Bool {
+  every index, at in stations {
+    at.follows(of, index, sent_to(stations, at.place.id))
+      and at.keeps_to_blocks(of)
+      and every layer in at.layers { is_well_named(layer, of, index) }
+  }
 }
 
 pub fn Forecast.new(of: Plan) -> Forecast {
   claim result.stations.size == of.river.places.size
   claim every index, at in result.stations { at.place == of.river.places[index] }
-  claim every index, at in result.stations {
-    at.follows(of, index, sent_to(result.stations, at.place.id))
-  }
-
-  claim every index, at in result.stations {
-    every layer in at.layers { is_well_named(layer, of, index) }
-  }
-
-  claim every at in result.stations { at.keeps_to_blocks(of) }
+  claim carry_out(result.stations, of)
 
   count = of.river.places.size
   var stations = List<Station>()
@@ -41,32 +47,13 @@ pub fn Forecast.new(of: Plan) -> Forecast {
   // The layers that have been delivered to each place, and last, those that have left the river.
   var waiting = List.filled(count + 1, List<Layer>())
   for index in 0..count {
+    invariant are_joined(stations) and carry_out(stations, of)
     invariant every later in index..count {
       waiting[later] == sent_to(stations, of.river.places[later].id)
+        and every layer in waiting[later] { is_well_named(layer, of, index - 1) }
     }
 
-    invariant every at in stations {
-      every hour in 0..hours {
-        at.arriving[hour] == at.inflow[hour] + total_at(sent_to(stations, at.place.id), hour)
-      }
-    }
-
-    invariant if index < count {
-      waiting[count].is_empty()
-    } else {
-      waiting[count] == stations[count - 1].delivery.layers
-    }
-
-    invariant every done, at in stations { at.follows(of, done, sent_to(stations, at.place.id)) }
-    invariant every done, at in stations {
-      every layer in at.layers { is_well_named(layer, of, done) }
-    }
-
-    invariant every later in index..count {
-      every layer in waiting[later] { is_well_named(layer, of, index - 1) }
-    }
-
-    invariant every at in stations { at.keeps_to_blocks(of) }
+    invariant waiting[count] == if index < count { [] } else { stations[count - 1].delivery.layers }
     invariant every done in 0..index { waiting[done].is_empty() }
     invariant every hour in 0..hours {
       waiting.sum(it => total_at(it, hour)) == stations.sum(it => it.gives(hour))

@@ -127,11 +127,12 @@ pub fn River.course(self, index: Int) -> List<Int> {
   if index == @places.size { [] } else { List.filled(1, index) + @course(@below(index)) }
 }
 
-// The stretch below a place. Water is gone as soon as it passes the last gauge.
+// Water is gone as soon as it passes the last gauge, whatever stretch that place has.
 pub spec fn Place.onward(self) -> Stretch {
   if @flows_to is none { Stretch { travel: 0, smoothing: 0 } } else { @stretch }
 }
 
+// The stretch below a place.
 pub fn River.stretch_below(self, index: Int) -> Stretch {
   require 0 <= index < @places.size
   claim result == @places[index].onward()

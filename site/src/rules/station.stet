@@ -46,8 +46,7 @@ pub spec fn Station.follows(self, of: Plan, index: Int, upstream: [Layer]) -> Bo
     and names_its_water(@layers, dam, index, blocks.size, upstream + [own])
 }
 
-// The layer names a place no lower than `index`, and a release's is the dam that the plan has it
-// at.
+// A layer's origin is no lower than `index`. For a release, it's that release's own dam.
 pub spec fn is_well_named(layer: Layer, of: Plan, index: Int) -> Bool {
   0 <= layer.origin <= index < of.river.places.size and match layer.source {
     :inflow => true
@@ -58,6 +57,7 @@ pub spec fn is_well_named(layer: Layer, of: Plan, index: Int) -> Bool {
   }
 }
 
+// How much of one source's water goes on downstream in an hour.
 pub spec fn Station.passes(self, source: Source, hour: Hour) -> Int {
   @layers.sum(layer => if layer.source == source { layer.volumes[hour] } else { 0 })
 }

@@ -151,7 +151,7 @@ spec fn Stretch.out_within(self, volume: Int, delay: Int) -> Int {
 }
 
 // How much of it comes out just `delay` hours later.
-pub spec fn Stretch.out_after(self, volume: Int, delay: Int) -> Int {
+spec fn Stretch.out_after(self, volume: Int, delay: Int) -> Int {
   @out_within(volume, delay + 1) - @out_within(volume, delay)
 }
 
