@@ -83,5 +83,8 @@ pub fn Plan.with_release(self, release: Release) -> Plan {
 }
 
 pub fn Plan.without_release(self, id: ReleaseId) -> Plan {
+  claim result.river == @river and result.first_day == @first_day
+  claim every release in @releases { result.releases.has(release) == (release.id != id) }
+
   Plan { ..self, releases: @releases.filter(release => release.id != id) }
 }

@@ -1,4 +1,5 @@
 import ./fixtures { ford, fork, mouth, north }
+import ./seeds { Seed }
 
 fn sketch(of: Plan?) -> Text {
   places = (of else return "refused").river.places
@@ -60,5 +61,53 @@ test "a change is refused only for a reason that the page gives" (steps: List<(S
         }) else panic("refused")
       }
     }
+  }
+}
+
+test "removing a place changes only the stretches that led to it" (seed: Seed) {
+  grown = seed.plan()
+  for removed in grown.river.places.filter(it => it.flows_to is not none) {
+    smaller = without_place(grown, removed.id) else panic("refused")
+    expect smaller.releases == grown.releases.filter(it => it.dam != removed.id)
+    expect smaller.river.places.size == grown.river.places.size - 1
+    for place in grown.river.places.filter(it => it.id != removed.id) {
+      var expected = copy place
+      if place.flows_to == removed.id {
+        expected.flows_to = removed.flows_to
+        expected.stretch = Stretch {
+          travel: min(place.stretch.travel + removed.stretch.travel, 72),
+          smoothing: min(place.stretch.smoothing + removed.stretch.smoothing, 24),
+        }
+      }
+
+      expect smaller.river.places.has(expected)
+    }
+  }
+}
+
+test "adding a place changes only the stretch that it's on" (
+  seed: Seed,
+  what: Addition,
+  side: Side,
+) {
+  grown = seed.plan()
+  for beside in grown.river.places {
+    (larger, id) = with_new_place(grown, what, side, beside.id) else continue
+    added = larger.river.find(id) else panic("it wasn't added")
+    expect larger.releases == grown.releases
+    expect larger.river.places.size == grown.river.places.size + 1
+    expect grown.river.places.all(it => it.id == beside.id or larger.river.places.has(it))
+
+    var expected = copy beside
+    if side == :below { expected.flows_to = id }
+    if side == :below and beside.flows_to is not none {
+      whole = beside.stretch
+      expected.stretch = Stretch { travel: whole.travel / 2, smoothing: whole.smoothing / 2 }
+      expect added.stretch.travel == whole.travel.ceil_div(2)
+      expect added.stretch.smoothing == whole.smoothing.ceil_div(2)
+    }
+
+    expect larger.river.places.has(expected)
+    expect added.flows_to == if side == :below { beside.flows_to } else { beside.id }
   }
 }
