@@ -36,6 +36,32 @@ test "water is followed back over a full dam's spillway" {
   expect left_dam(chain, 0, 2, 37) == [(10, 90_000), (11, 135_000), (12, 90_000), (13, 22_500)]
 }
 
+test "two dams' spills that pass the same town are traced apart" {
+  var full = fork()
+  for index in 0..2 {
+    full.river.places[index].kind = :dam(river.Dam { capacity: 1.00, percent_full: 100, steady: 0 })
+  }
+
+  // South's inflow averages 1, 3, 5 and then 7 m³/s, and it all spills.
+  (full.river.places[0].inflow, full.river.places[1].inflow) = ([40], [0, 12])
+  full.releases.clear()
+  run = Forecast(full)
+  spills = shares(run.stations[3], 18).filter(it => it.source == :spill)
+  expect spills.map(it => departures(run, full.river, it, 3, 18).by_hour())
+    == [[(-13, 36_000), (-12, 72_000), (-11, 36_000)], [(1, 2700), (2, 9000), (3, 6300)]]
+}
+
+test "even one cubic meter is traced to the hour that it left" (along: Stretch) {
+  trickle = Layer {
+    source: :spill,
+    origin: 0,
+    volumes: List.filled_by(168, hour => Int(hour == 5)),
+  }
+
+  arrival = along.carry(trickle.volumes, 0).arriving.find(1) else panic("it never arrived")
+  expect step_back(Timing { first: arrival, volumes: [1] }, trickle, along).by_hour() == [(5, 1)]
+}
+
 test "a release's water left while that release was running" (seed: Seed, hour: Hour) {
   grown = seed.plan()
   for release in grown.releases {

@@ -60,7 +60,7 @@ pub fn crest(flow: Hourly, within: Spell = Spell { start: 0, end: hours }) -> Ho
   (first + last) / 2
 }
 
-// The crest of each wave. A rise or a dip of under a twentieth of the week's range is a ripple.
+// The crest of each wave. A rise or a dip of up to a twentieth of the week's range is a ripple.
 pub fn peaks(flow: Hourly) -> List<Hour> {
   readings = flow.map(tenths)
   range = (readings.max() else 0) - (readings.min() else 0)

@@ -19,6 +19,11 @@ test "each wave has one peak, and a ripple has none" {
   expect peaks(week([0, 100, 98, 99, 20, 60, 60, 60, 0])) == [1, 6]
 }
 
+test "a dip of more than a twentieth of the range divides two waves" {
+  expect peaks(week([0, 100, 95, 99, 0])) == [1]
+  expect peaks(week([0, 100, 94, 100, 0])) == [1, 3]
+}
+
 test "a peak can be at either end of the week, but a steady flow has none" {
   expect peaks(week([50, 10])) == [0]
   expect peaks(List.filled_by(hours, hour => hour_of(hour))) == [hours - 1]

@@ -35,6 +35,8 @@ test "each of a town's floods is listed and shaded" {
   })
 
   expect shaded == [(30.0, 4.0), (84.0, 2.0)]
+  tab.click("Thu 12:00–14:00 (2 h)")
+  expect tab.texts(css(".inspector h2")) == ["Ford, Thu 12:00–13:00"]
 }
 
 test "a dam that runs dry or spills gets a notice" {
