@@ -50,6 +50,8 @@ test "a release that goes over a full dam's spillway keeps its color" {
   chain.releases.truncate(1)
   tab = open_with(chain)
   expect points(tab, "#lane-{south} .spilled.tint-1") == "30.0,33.3 34.0,33.3 34.0,100.0 30.0,100.0"
+  expect tab.count(css("#lane-{south} .spilled")) == 2
+    and tab.count(css("#lane-{north} .spilled")) == 1
   expect points(tab, "#lane-{south} .spill").starts_with("0.0,86.7 30.0,86.7 30.0,20.0 34.0,20.0")
   expect tab.texts(css(".level-reading")) == ["50% full", "100% full, spilling"]
   expect tab.texts(css(".inflow-reading")) == ["Inflow 0.0 m³/s", "Inflow 20.0 m³/s"]

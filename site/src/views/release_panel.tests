@@ -1,6 +1,6 @@
 import test_tabs { css }
 import ../pages { described, open_with, point_in_dam }
-import ../rules/fixtures { fork, north, south }
+import ../rules/fixtures { fork, mouth, north, south }
 
 with test_tabs
 
@@ -52,4 +52,14 @@ test "a button adds a release, until the letters run out" {
   expect tab.is_visible("A plan can have up to 26 releases.")
   tab.click("Delete")
   expect tab.count(css(".block")) == 25
+}
+
+test "a new release is half the threshold of the first town below its own dam" {
+  var apart = fork()
+  apart.river.places[1].flows_to = mouth
+  apart.river.places[3].kind = :town(60)
+  tab = open_with(apart)
+  for dam in ["North", "South"] { tab.click("Add a release at {dam}") }
+  expect described(tab, 2).starts_with("Release C, 75 m³/s")
+  expect described(tab, 3).starts_with("Release D, 30 m³/s")
 }

@@ -43,3 +43,17 @@ test "a release swells the top of its stretch first" {
   tab.type("Hour", "31")
   expect points(tab, "#stretch-{north} .tint-1").starts_with("106.7,30.0")
 }
+
+// A landmark's position, to the nearest pixel. The three stretches are drawn before the places.
+fn landmark(tab: BrowserTab, index: Int) -> List<F64> {
+  moved = tab.attribute(css(".landmark:nth-of-type({4 + index})"), "transform") else ""
+  figures = moved.replace("translate(", "").replace(")", "").words().list()
+  figures.map(it => (it.to_float() else panic("not a figure")).round())
+}
+
+test "each place is drawn in its own row, under the branches that feed it" {
+  tab = open_with(fork())
+  expect tab.texts(css(".landmark")) == ["North", "South", "Ford", "Mouth"]
+  expect [0, 1, 2, 3].map(index => landmark(tab, index))
+    == [[107.0, 30.0], [213.0, 90.0], [160.0, 150.0], [160.0, 210.0]]
+}
