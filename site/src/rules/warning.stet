@@ -9,11 +9,23 @@ pub spec fn lists(spells: [Spell], hour: Int) -> Bool {
   any spell in spells { spell.start <= hour < spell.end }
 }
 
+pub spec fn count_above(flow: Hourly, threshold: Flow, until: Int) -> Int {
+  opaque
+
+  require until <= hours
+
+  range_list(0, until).count(hour => flow[hour] >= threshold * 3600 + 180)
+}
+
+proof fn one_more_hour(flow: Hourly, threshold: Flow, hour: Hour) {
+  claim count_above(flow, threshold, hour + 1)
+    == count_above(flow, threshold, hour) + Int(flow[hour] >= threshold * 3600 + 180)
+}
+
 pub fn spells_above(flow: Hourly, threshold: Flow) -> List<Spell> {
   claim every hour in 0..hours { lists(result, hour) == (tenths(flow[hour]) > threshold * 10) }
   claim every index in 1..result.size { result[index - 1].end < result[index].start }
-  claim result.sum(spell => spell.end - spell.start)
-    == range_list(0, hours).count(hour => tenths(flow[hour]) > threshold * 10)
+  claim result.sum(spell => spell.end - spell.start) == count_above(flow, threshold, hours)
 
   // However a reading is rounded, there's no false alarm, and an excess of 0.05 m³/s isn't missed.
   claim every hour in 0..hours {
@@ -27,9 +39,17 @@ pub fn spells_above(flow: Hourly, threshold: Flow) -> List<Spell> {
   var spells = List<Spell>()
   var start = 0
   for hour in 0..hours {
-    invariant spells.sum(spell => spell.end - spell.start) + hour - start
-      == range_list(0, hour).count(it => tenths(flow[it]) > threshold * 10)
+    // The hours from `start` on are above the threshold, and are the only ones not yet listed.
+    invariant 0 <= start <= hour and every spell in spells { spell.end < start }
+    invariant every open in start..hour { tenths(flow[open]) > threshold * 10 }
+    invariant every done in 0..start {
+      lists(spells, done) == (tenths(flow[done]) > threshold * 10)
+    }
 
+    invariant spells.sum(spell => spell.end - spell.start) + hour - start
+      == count_above(flow, threshold, hour)
+
+    proof one_more_hour(flow, threshold, hour)
     if tenths(flow[hour]) <= threshold * 10 {
       if start < hour { spells.push(Spell { start, end: hour }) }
       start = hour + 1
