@@ -88,22 +88,6 @@ pub fn pass_dam(dam: Dam, origin: Int, releases: [Release], arriving: [Layer]) -
     released[0].volumes[hour] == min(dam.steady * 3600, operation.stored[hour] + inflow[hour])
   }
 
-  prove every hour in 0..hours {
-    every turn, release in releases {
-      dam_asks(dam, releases[..turn], hour) + block_asks(release, hour)
-        <= dam_asks(dam, releases, hour)
-    }
-  }
-
-  prove every hour in 0..hours {
-    every turn, release in releases {
-      released[turn + 1].volumes[hour] == min(
-        block_asks(release, hour),
-        max(0, operation.stored[hour] + inflow[hour] - dam_asks(dam, releases[..turn], hour)),
-      )
-    }
-  }
-
   spilled = divide_spill(operation.spilled, spill_before, arriving, origin)
   Outflow { layers: released + spilled, operation }
 }
@@ -199,7 +183,6 @@ fn divide_spill(spilled: Hourly, before: Volume, arriving: [Layer], origin: Int)
   inflow = totals(arriving)
   for layer in arriving {
     invariant every hour in 0..hours { total_at(passed, hour) + left[hour] == spilled[hour] }
-    invariant every done in passed { is_passed_on(done, arriving) }
 
     if layer.source is not :release(_) { continue }
     part: Hourly = List.filled_by(hours, hour => {

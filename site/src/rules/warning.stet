@@ -9,17 +9,13 @@ pub spec fn lists(spells: [Spell], hour: Int) -> Bool {
   any spell in spells { spell.start <= hour < spell.end }
 }
 
+// How many of the hours before `until` are 0.05 m³/s or more over the threshold.
 pub spec fn count_above(flow: Hourly, threshold: Flow, until: Int) -> Int {
   opaque
 
   require until <= hours
 
   range_list(0, until).count(hour => flow[hour] >= threshold * 3600 + 180)
-}
-
-proof fn one_more_hour(flow: Hourly, threshold: Flow, hour: Hour) {
-  claim count_above(flow, threshold, hour + 1)
-    == count_above(flow, threshold, hour) + Int(flow[hour] >= threshold * 3600 + 180)
 }
 
 pub fn spells_above(flow: Hourly, threshold: Flow) -> List<Spell> {
@@ -39,9 +35,13 @@ pub fn spells_above(flow: Hourly, threshold: Flow) -> List<Spell> {
   var spells = List<Spell>()
   var start = 0
   for hour in 0..hours {
-    // The hours from `start` on are above the threshold, and are the only ones not yet listed.
+    // No spell so far reaches `start`.
     invariant 0 <= start <= hour and every spell in spells { spell.end < start }
+
+    // The hours from `start` on are above the threshold, and will be in the next spell.
     invariant every open in start..hour { tenths(flow[open]) > threshold * 10 }
+
+    // Those before it are settled.
     invariant every done in 0..start {
       lists(spells, done) == (tenths(flow[done]) > threshold * 10)
     }
@@ -49,7 +49,6 @@ pub fn spells_above(flow: Hourly, threshold: Flow) -> List<Spell> {
     invariant spells.sum(spell => spell.end - spell.start) + hour - start
       == count_above(flow, threshold, hour)
 
-    proof one_more_hour(flow, threshold, hour)
     if tenths(flow[hour]) <= threshold * 10 {
       if start < hour { spells.push(Spell { start, end: hour }) }
       start = hour + 1

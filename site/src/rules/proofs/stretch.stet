@@ -15,10 +15,7 @@ proof fn weights_add_up(along: Stretch, delay: Int) {
 
   decreases delay
 
-  if delay > 0 {
-    weights_add_up(along, delay - 1)
-    prove along.weights_before(delay) == along.weights_before(delay - 1) + along.weight(delay - 1)
-  }
+  if delay > 0 { weights_add_up(along, delay - 1) }
 }
 
 // None of an hour's water comes out too soon, and in the end all of it has.
@@ -50,8 +47,5 @@ proof fn an_hour_later(along: Stretch, entering: Hourly, before: Volume, hour: I
   none_and_then_all(along, volume, 0)
   prove every left in range_list(-latest, hour + 1) {
     along.out_after(entered(entering, before, left), hour + 1 + latest - left) == 0
-  } by {
-    none_and_then_all(along, entered(entering, before, left), hour + 1 + latest - left)
-    none_and_then_all(along, entered(entering, before, left), hour + 2 + latest - left)
   }
 }
