@@ -19,23 +19,23 @@ test "the figures that are shown add up, and no water left after it arrived" (
 }
 
 // 180 m³ in an hour is 0.05 m³/s, which is the least that would show.
-test "the hours that a share left its dam are a plain model's" (seed: Seed, pick: u8, other: Hour) {
+test "the hours that a share left its dam are a plain model's" (seed: Seed, other: Hour) {
   grown = seed.plan()
   (run, expected) = (Forecast(grown), model.run(grown))
-  index = run.stations.size - 1 - pick % run.stations.size
-  at = run.stations[index]
-  for hour in [crest(at.flow), other] {
-    for water in break_down(run, grown.river, index, hour).traced {
-      whose = (water.share.source, grown.river.places[water.share.origin].id)
-      var whole = 0.0
-      for offset, volume in water.volumes {
-        modeled = model.passing(expected, whose, water.start + offset, at.place.id, hour)
-        expect (F64(volume) - modeled).abs() < 180.0
-        whole += modeled
-      }
+  for index, at in run.stations {
+    for hour in [crest(at.flow), other] {
+      for water in break_down(run, grown.river, index, hour).traced {
+        whose = (water.share.source, grown.river.places[water.share.origin].id)
+        var whole = 0.0
+        for offset, volume in water.volumes {
+          modeled = model.passing(expected, whose, water.start + offset, at.place.id, hour)
+          expect (F64(volume) - modeled).abs() < 180.0
+          whole += modeled
+        }
 
-      // So no hour was left out.
-      expect (whole - expected[index].share(whose).at(hour)).abs() < 180.0
+        // So no hour was left out.
+        expect (whole - expected[index].share(whose).at(hour)).abs() < 180.0
+      }
     }
   }
 }

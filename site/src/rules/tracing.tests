@@ -42,13 +42,18 @@ test "two dams' spills that pass the same town are traced apart" {
     full.river.places[index].kind = :dam(river.Dam { capacity: 1.00, percent_full: 100, steady: 0 })
   }
 
-  // South's inflow averages 1, 3, 5 and then 7 m³/s, and it all spills.
+  // South's inflow averages 1, 3, 5, 7 and then 9 m³/s, and it all spills.
   (full.river.places[0].inflow, full.river.places[1].inflow) = ([40], [0, 12])
+  full.river.places[2].stretch.smoothing = 1
   full.releases.clear()
   run = Forecast(full)
   spills = shares(run.stations[3], 18).filter(it => it.source == :spill)
-  expect spills.map(it => departures(run, full.river, it, 3, 18).by_hour())
-    == [[(-13, 36_000), (-12, 72_000), (-11, 36_000)], [(1, 2700), (2, 9000), (3, 6300)]]
+
+  // The two triangles make weights of 1, 4, 6, 4 and 1.
+  expect spills.map(it => departures(run, full.river, it, 3, 18).by_hour()) == [
+    [(-14, 9000), (-13, 36_000), (-12, 54_000), (-11, 36_000), (-10, 9000)],
+    [(0, 225), (1, 2700), (2, 6750), (3, 6300), (4, 2025)],
+  ]
 }
 
 test "even one cubic meter is traced to the hour that it left" (along: Stretch) {
