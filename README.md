@@ -33,30 +33,51 @@ is for trying ideas, and isn't calibrated against any real river. The examples a
 
 ## The rules, and how they're checked
 
-The rules are in site/src/rules, which counts water in whole cubic meters. These are **proved**, for
-every plan whose forecast runs to its end:
+The rules are in site/src/rules, which counts water in whole cubic meters. These are **proved**,
+from the plan to the forecast's figures, for every plan whose forecast runs to its end:
 
 - **All water is accounted for.** At the end of each hour, what's stored, in transit and gone adds
-  up to exactly what the week began with and what has flowed in. Each reservoir and each stretch
-  also balances by itself.
-- **A reservoir never releases water that it doesn't have.** It gives all that it's asked for, or
-  else all that it has, and no release gets more than it asked for.
+  up to exactly what the week began with and what has flowed in. Only a dam stores water, what's in
+  transit is what has entered a stretch and not yet come out, and what's gone is what passed the
+  last gauge. That includes the water that's on its way as the week begins.
+- **Water goes to the right place at the right time.** What reaches a place is its own expected
+  inflow, and what comes out of the stretches that lead to it. Each hour's water from each source
+  comes out as the stretch's triangle, to within a cubic meter in each hour.
+- **A reservoir never releases water that it doesn't have.** It's asked for its steady outflow and
+  the plan's blocks at that dam, and gives all of that, or else all that it has. The steady outflow
+  is served first, and then the releases in the plan's order. No release gets more than its block
+  in any hour, and its shortfall is just what it didn't get.
 - **A full reservoir spills,** and only a full one does. It never holds more than its capacity.
 - **A town's warning lists exactly the hours whose reading is above its threshold.** No hour at or
-  below the threshold is listed, and none that's 0.05 m³/s or more above it is missed.
+  below the threshold is listed, and none that's 0.05 m³/s or more above it is missed. The count of
+  hours for the headline, and the yes or no for the CSV and the map, go by those same hours.
 - **An hour's shares add up to its flow,** before and after rounding, and what left the dam in each
-  hour adds up to the share.
+  hour adds up to the share. A release's share names the dam that the plan has it at.
+- **A start is rated safe exactly when** no town floods in any hour, every release gets its whole
+  block, and the longest travel times bring this one past each town within the week. Choosing the
+  nearest of the starts that were rated safe is proved too.
+
+A place's id has a type of its own, so code that takes one for a position in the river doesn't
+compile, unless it converts on purpose. The worked examples and the generated rivers have ids that
+aren't their positions, to catch that too.
 
 These are **only tested**:
 
-- That water goes to the right place at the right time, and that what's gone is what passed the
-  last gauge. Flows are compared with worked examples, and with a plain model on generated rivers.
-- Turning the blocks, the inflow's figures and a dam's settings into hourly volumes.
-- Which hours a share left its dam, which release goes short first, and which hours are peaks.
-- Which starts are safe. Choosing the nearest of them is proved.
-- That a forecast always runs to its end. That no volume is negative, and that a river has one mouth
-  and no loop, are checked as the page runs.
-- All that the page draws, writes and saves, and its gestures and fields.
+- Which hours a share left its dam, and what part of a lower dam's spill is each release's.
+- Which shares the peak's panel lists, and in what order, and which hours are peaks.
+- That the search tries each start of the release that's selected.
+- Turning millions of cubic meters into a dam's capacity, and reading or sketching an inflow.
+- Adding, rerouting and removing places.
+- That a forecast always runs to its end.
+- All that the page draws, writes and saves, and its gestures and fields. That includes putting the
+  proved figures into the headline, the warnings, the account and the CSV.
+
+These are **checked as the page runs**: that no volume is negative, that a river has one mouth, no
+loop and no repeated id, and that each release is in the plan once, at a dam.
+
+The claims could share a mistake with the code, so tests also compare flows, shares, levels, water
+in transit and the hours that water left with a plain model that does no rounding (model.tests).
+They use generated rivers of 1 to 12 places, with up to 26 releases (seeds.tests).
 
 ## Other rules that you might notice
 
@@ -64,6 +85,8 @@ These are **only tested**:
   It can have 12 places and 26 releases, and flows are entered in whole m³/s up to 9,999.
 - An hour's water arrives as a triangle that's centered on the travel time, and reaches the smoothing
   time to each side. Smoothing can't exceed the travel time, and neither changes with the flow.
+- Rounding to whole cubic meters delays a little of the water on a stretch, and loses none. A
+  reservoir gathers that, so it can start to spill, or run dry, a moment off the exact time.
 - The river doesn't start dry. Its first inflows and steady outflows, and the spill of a reservoir
   that starts full, are taken to have been running before the week.
 - An inflow has a figure every six hours, and changes evenly between them. Decimals are rounded.
@@ -80,7 +103,8 @@ These are **only tested**:
 ## The code
 
 site/src/rules has the model, and site/src/drawing turns its figures into outlines. Neither has any
-state. The files at the top of site/src keep the state, and site/src/views draws it.
+state. The longer proofs are in site/src/rules/proofs. The files at the top of site/src keep the
+state, and site/src/views draws it.
 
 The page uses Stet's look, icons, menus, dialog, toasts, tooltips, shortcuts, uploads and extra/undo.
 It leaves out these parts:
