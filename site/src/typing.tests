@@ -1,6 +1,7 @@
-import test_tabs { css }
+import json
+import test_tabs { BrowserTab, css }
 import ./pages { open_with }
-import ./rules/fixtures { ford, fork }
+import ./rules/fixtures { ford, fork, north, south }
 
 with test_tabs
 
@@ -10,4 +11,43 @@ test "a threshold that's being typed is kept when a finger taps the town's chart
   tab.type("Flood threshold, m³/s", "120")
   tab.tap(css("#lane-{ford} .flows"))
   expect tab.texts(css(".flood-hours")) == ["Tue 06:00–10:00 (4 h)"]
+}
+
+// A finger goes down in a chart at the hour `from`, and is lifted at the hour `to`.
+data Gesture { chart: Text, from: F64, to: F64 }
+
+fn Gesture.make(self, tab: BrowserTab) {
+  tab.finger_down(css("{@chart} svg"), @from, 70.0)
+  if @to != @from { tab.finger_move(css("{@chart} svg"), @to, 70.0) }
+  tab.finger_up()
+}
+
+test "a touch on any chart does just what it would if the entry had been ended with Enter" {
+  set_time_limit(180s)
+  (opener, field, typed) = each(
+    ("#release-0", "Flow, m³/s", "90"),
+    ("#lane-{ford} .place-name", "In m³/s, every 6 hours. The last figure holds.", "20 30"),
+  )
+  gesture = each(
+    Gesture { chart: "#lane-{ford} .flows", from: 100.0, to: 100.0 },
+    Gesture { chart: "#lane-{south} .gates", from: 26.0, to: 26.0 },
+    Gesture { chart: "#lane-{north} .gates", from: 12.0, to: 42.0 },
+    Gesture { chart: "#lane-{north} .gates", from: 60.0, to: 80.0 },
+    Gesture { chart: ".sketch", from: 60.0, to: 80.0 },
+  )
+
+  // Only a place's panel has a sketch.
+  if gesture.chart == ".sketch" and opener == "#release-0" { return }
+  var saved = List<Text?>()
+  for presses_enter in [true, false] {
+    tab = open_with(fork())
+    tab.tap(css(opener))
+    tab.type(field, typed)
+    if presses_enter { tab.press("enter") }
+    gesture.make(tab)
+    saved.push(tab.stored(:local, "plan"))
+    tab.close()
+  }
+
+  expect saved[0] != json.encode(fork()) and saved[1] == saved[0]
 }
