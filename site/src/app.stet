@@ -1,8 +1,10 @@
+import browser
 import widgets/shortcuts
 import widgets/toasts
 import widgets/tooltips
 import ./commands
 import ./session
+import ./typing
 import ./views/account { WaterAccount }
 import ./views/calendar { Calendar }
 import ./views/sidebar { Sidebar }
@@ -14,6 +16,7 @@ view Page() {
 
   <div
     class="app"
+    on.mount={typing.end_before_charts(element)}
     on.keydown={
       if @listener.press(event, commands.anywhere) is some(action) { commands.run(action) }
     }
