@@ -51,3 +51,13 @@ test "the field shows the figures as they were taken, even if the plan didn't ch
   enter(tab, figures, "10.2")
   expect tab.value(figures) == "10"
 }
+
+test "a pasted row with a gap in it doesn't bring its storm forward" {
+  tab = open_with(fork())
+  tab.click("Edit Ford")
+  tab.type(figures, "")
+  tab.paste(figures, "10\t10\t\t\t200\t10")
+  tab.press("tab")
+  expect tab.texts(css(".flood-hours")) == ["Tue 07:00–09:00 (2 h)"] and tab.is_disabled("Undo")
+  expect tab.texts(role(:alert)) == ["Figure 3 is missing. Fill it in, or close the gap."]
+}
