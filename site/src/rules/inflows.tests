@@ -13,3 +13,27 @@ test "a stroke fills in the points that it skipped, in either direction" {
   expect stroked(stroked(spring, left, left), left, right).inflow == [5, 10, 20, 30, 40, 5]
   expect stroked(stroked(spring, right, right), right, left).inflow == [5, 10, 20, 30, 40, 5]
 }
+
+type Divider = tab | line | windows_line | semicolon
+
+table written(divider: Divider) -> Str {
+  :tab          => "\t"
+  :line         => "\n"
+  :windows_line => "\r\n"
+  :semicolon    => "; "
+}
+
+// A cell of a spreadsheet, which may be blank, and what's pasted after it.
+data Cell { flow: Flow?, divider: Divider }
+
+test "each pasted figure is for the hour of its own cell, or else the list is refused" (
+  cells: List<Cell>,
+) {
+  text = cells.map(cell => "{cell.flow.map(it => "{it}") else ""}{written(cell.divider)}").join("")
+  filled = (cells.find_last_where(cell => cell.flow is not none) else -1) + 1
+  if filled > inflow_points or cells[..filled].any(cell => cell.flow is none) {
+    expect read_inflow(text) fails _
+  } else if filled > 0 {
+    expect read_inflow(text) == cells.filter_map(cell => cell.flow)
+  }
+}
