@@ -2,23 +2,33 @@
 import ./river { Inflow, Place, inflow_points }
 import ./units { Flow, max_flow }
 
-pub type Misread = not_a_flow(Text) | grouped(Text) | too_many(Int)
+pub type Misread = not_a_flow(Text) | grouped(Text) | missing(position: Int) | too_many(Int)
 
 // Reads figures that are typed, or pasted from a spreadsheet. Nothing at all means no inflow.
 pub fn read_inflow(text: Str) -> Inflow {
   var flows = List<Flow>()
-  for word in text.replace(";", " ").words() {
-    figure = word.strip_suffix(",") else word
-
-    // "1,200" could be one figure or two, and a wrong guess could hide a flood.
-    if figure.has(',') { fail Misread.grouped(figure) }
-    flow = figure.to_float() else fail Misread.not_a_flow(word)
-    if not (0.0 <= flow <= F64(max_flow)) { fail Misread.not_a_flow(word) }
-    flows.push(flow.round().to_int_clamped(0, max_flow))
+  var is_after_a_blank = false
+  for cell in text.replace("\t", ";").replace("\n", ";").split(';') {
+    if cell.is_blank() { is_after_a_blank = true }
+    for word in cell.words() {
+      // Skipping a blank cell would bring all the later figures six hours forward.
+      if is_after_a_blank { fail Misread.missing(flows.size + 1) }
+      flows.push(read_figure(word))
+    }
   }
 
   if flows.size > inflow_points { fail Misread.too_many(flows.size) }
   if flows.is_empty() { [0] } else { flows }
+}
+
+fn read_figure(word: Str) -> Flow {
+  figure = word.strip_suffix(",") else word
+
+  // "1,200" could be one figure or two, and a wrong guess could hide a flood.
+  if figure.has(',') { fail Misread.grouped(figure) }
+  flow = figure.to_float() else fail Misread.not_a_flow(word)
+  if not (0.0 <= flow <= F64(max_flow)) { fail Misread.not_a_flow(word) }
+  flow.round().to_int_clamped(0, max_flow)
 }
 
 pub data Mark { point: Int, flow: Flow } where 0 <= point < inflow_points

@@ -78,6 +78,7 @@ fn explain(misread: Misread) -> Text {
     :not_a_flow(word) => "“{word.first_bytes(20)}” isn't a flow from 0 to {max_flow}."
     :grouped(word) =>
       "“{word.first_bytes(20)}” is unclear. Put spaces between figures, and no commas in them."
+    :missing(position) => "Figure {position} is missing. Fill it in, or close the gap."
     :too_many(count) => "That's {count} figures, and a week has room for {inflow_points}."
   }
 }
