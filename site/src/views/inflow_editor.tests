@@ -1,4 +1,4 @@
-import test_tabs { css, role }
+import test_tabs { BrowserTab, css, open_blank_tab, role }
 import ../pages { enter, open_with, points }
 import ../rules/fixtures { fork }
 
@@ -60,4 +60,19 @@ test "a pasted row with a gap in it doesn't bring its storm forward" {
   tab.press("tab")
   expect tab.texts(css(".flood-hours")) == ["Tue 07:00–09:00 (2 h)"] and tab.is_disabled("Undo")
   expect tab.texts(role(:alert)) == ["Figure 3 is missing. Fill it in, or close the gap."]
+}
+
+fn edit_a_town_in(language: Str) -> BrowserTab {
+  tab = open_blank_tab()
+  tab.set_language(language)
+  tab.visit("/")
+  tab.click("Edit Saltmarsh")
+  tab
+}
+
+test "1.200 from a German spreadsheet isn't taken for 1" {
+  tab = edit_a_town_in("de")
+  enter(tab, figures, "6 1.200 6")
+  expect tab.is_disabled("Undo")
+  expect tab.texts(role(:alert)) == ["“1.200” could be two numbers. Write thousands with no dot."]
 }
