@@ -76,3 +76,31 @@ test "1.200 from a German spreadsheet isn't taken for 1" {
   expect tab.is_disabled("Undo")
   expect tab.texts(role(:alert)) == ["“1.200” could be two numbers. Write thousands with no dot."]
 }
+
+test "a figure that's written as the reader's language has it is read rightly, or refused" {
+  set_time_limit(120s)
+  (language, group, point) = each(
+    ("en", ",", "."),
+    ("de", ".", ","),
+    ("pt-BR", ".", ","),
+    ("fr", "\u{202f}", ","),
+    ("de-CH", "’", "."),
+  )
+  tab = edit_a_town_in(language)
+  for (written, meant) in [
+    ("1200", 1200),
+    ("2{group}500", 2500),
+    ("3{point}750", 4),
+    ("9{group}000{point}2", 9000),
+    ("12{point}5", 13),
+  ] {
+    enter(tab, figures, written)
+    is_plain = not written.contains(group) and not written.has(',')
+    expect tab.value(figures) == if is_plain { "{meant}" } else { written }
+    expect (tab.attribute(figures, "aria-invalid") == "true") != is_plain
+  }
+
+  // These dots can't be marking thousands in any language.
+  enter(tab, figures, "12.5 0.750 1.2500")
+  expect tab.value(figures) == "13 1 1"
+}
