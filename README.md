@@ -90,7 +90,8 @@ They use generated rivers of 1 to 12 places, with up to 26 releases (seeds.tests
 - The river doesn't start dry. Its first inflows and steady outflows, and the spill of a reservoir
   that starts full, are taken to have been running before the week.
 - An inflow has a figure every six hours, and changes evenly between them. Decimals are rounded.
-  A pasted list is refused if it has a blank cell or line before its last figure.
+  A pasted list is refused if it has a blank cell or line before its last figure. So is
+  1,200, and so is 1.200 if the browser's language marks thousands with a dot.
 - Releases that overlap at a dam add up. If water runs short, the steady outflow is served first,
   and then the older release. Water can be released in the hour that it arrives.
 - A flow is its hour's average. A reservoir's level and the account are for the end of that hour.

@@ -2,10 +2,16 @@
 import ./river { Inflow, Place, inflow_points }
 import ./units { Flow, max_flow }
 
-pub type Misread = not_a_flow(Text) | grouped(Text) | missing(position: Int) | too_many(Int)
+pub type Misread =
+  | not_a_flow(Text)
+  | grouped(Text)
+  | dotted(Text)
+  | missing(position: Int)
+  | too_many(Int)
 
 // Reads figures that are typed, or pasted from a spreadsheet. Nothing at all means no inflow.
-pub fn read_inflow(text: Str) -> Inflow {
+// `dots_mark_thousands` is for a reader who writes twelve hundred as 1.200.
+pub fn read_inflow(text: Str, dots_mark_thousands: Bool = false) -> Inflow {
   var flows = List<Flow>()
   var is_after_a_blank = false
   for cell in text.replace("\t", ";").replace("\n", ";").split(';') {
@@ -13,7 +19,7 @@ pub fn read_inflow(text: Str) -> Inflow {
     for word in cell.words() {
       // Skipping a blank cell would bring all the later figures six hours forward.
       if is_after_a_blank { fail Misread.missing(flows.size + 1) }
-      flows.push(read_figure(word))
+      flows.push(read_figure(word, dots_mark_thousands))
     }
   }
 
@@ -21,11 +27,14 @@ pub fn read_inflow(text: Str) -> Inflow {
   if flows.is_empty() { [0] } else { flows }
 }
 
-fn read_figure(word: Str) -> Flow {
+fn read_figure(word: Str, dots_mark_thousands: Bool) -> Flow {
   figure = word.strip_suffix(",") else word
 
   // "1,200" could be one figure or two, and a wrong guess could hide a flood.
   if figure.has(',') { fail Misread.grouped(figure) }
+  (whole, decimals) = figure.cut('.')
+  if dots_mark_thousands and whole != "0" and decimals?.size == 3 { fail Misread.dotted(figure) }
+
   flow = figure.to_float() else fail Misread.not_a_flow(word)
   if not (0.0 <= flow <= F64(max_flow)) { fail Misread.not_a_flow(word) }
   flow.round().to_int_clamped(0, max_flow)

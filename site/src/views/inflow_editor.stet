@@ -1,4 +1,5 @@
 // The inflow that's expected at a place, to sketch or to type.
+import browser
 import ../drawing/shapes { flow_scale }
 import ../rules/inflows { Misread, read_inflow }
 import ../rules/river { Inflow, Place, inflow_points }
@@ -49,7 +50,7 @@ view Figures(figures: Str, on.change: Inflow) {
   }
 
   fn submit() {
-    inflow = read_inflow(@typed) catch misread {
+    inflow = read_inflow(@typed, dots_mark_thousands: reader_writes_dots()) catch misread {
       @problem = explain(misread)
       return
     }
@@ -71,6 +72,13 @@ view Figures(figures: Str, on.change: Inflow) {
   if @problem is some(problem) { <p class="above" role="alert">{problem}</p> }
 }
 
+// The page is in English, so `locale` doesn't know how its reader marks thousands. Some browsers
+// give a language that isn't one, such as "en-US@posix".
+fn reader_writes_dots() -> Bool {
+  format = NumberFormat(window.navigator.language) catch _ { return false }
+  format.format(10_000).has('.')
+}
+
 fn written(inflow: Inflow) -> Text { inflow.map(flow => "{flow}").join(" ") }
 
 fn explain(misread: Misread) -> Text {
@@ -78,6 +86,7 @@ fn explain(misread: Misread) -> Text {
     :not_a_flow(word) => "“{word.first_bytes(20)}” isn't a flow from 0 to {max_flow}."
     :grouped(word) =>
       "“{word.first_bytes(20)}” is unclear. Put spaces between figures, and no commas in them."
+    :dotted(word) => "“{word.first_bytes(20)}” could be two numbers. Write thousands with no dot."
     :missing(position) => "Figure {position} is missing. Fill it in, or close the gap."
     :too_many(count) => "That's {count} figures, and a week has room for {inflow_points}."
   }
