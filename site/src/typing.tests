@@ -1,9 +1,11 @@
 import json
-import test_tabs { BrowserTab, css }
+import test_tabs { BrowserTab, css, role }
 import ./pages { open_with }
 import ./rules/fixtures { ford, fork, north, south }
 
 with test_tabs
+
+const figures = "In m³/s, every 6 hours. The last figure holds."
 
 test "a threshold that's being typed is kept when a finger taps the town's chart" {
   tab = open_with(fork())
@@ -24,10 +26,8 @@ fn Gesture.make(self, tab: BrowserTab) {
 
 test "a touch on any chart does just what it would if the entry had been ended with Enter" {
   set_time_limit(180s)
-  (opener, field, typed) = each(
-    ("#release-0", "Flow, m³/s", "90"),
-    ("#lane-{ford} .place-name", "In m³/s, every 6 hours. The last figure holds.", "20 30"),
-  )
+  (opener, field, typed) =
+    each(("#release-0", "Flow, m³/s", "90"), ("#lane-{ford} .place-name", figures, "20 30"))
   gesture = each(
     Gesture { chart: "#lane-{ford} .flows", from: 100.0, to: 100.0 },
     Gesture { chart: "#lane-{south} .gates", from: 26.0, to: 26.0 },
@@ -50,4 +50,12 @@ test "a touch on any chart does just what it would if the entry had been ended w
   }
 
   expect saved[0] != json.encode(fork()) and saved[1] == saved[0]
+}
+
+test "an inflow that's refused is reported, even if the click that ends it opens another place" {
+  tab = open_with(fork())
+  tab.click("Edit Ford")
+  tab.type(figures, "10 1,200 10")
+  tab.click("Edit Mouth")
+  expect tab.has_text(role(:alert), "“1,200” is unclear.")
 }
