@@ -31,3 +31,8 @@ pub fn enter(tab: BrowserTab, field: Str, text: Str) {
   tab.type(field, text)
   tab.press("tab")
 }
+
+// All that the page is saying has gone wrong, in an alert or a toast.
+pub fn complaints(tab: BrowserTab) -> List<Text> {
+  tab.texts(css("[role=alert], [data-kind=error]")).map(it => "{it.strip_suffix(" ×") else it}")
+}

@@ -1,6 +1,6 @@
 import json
-import test_tabs { BrowserTab, css, role }
-import ./pages { open_with }
+import test_tabs { BrowserTab, css }
+import ./pages { complaints, open_with }
 import ./rules/fixtures { ford, fork, north, south }
 
 with test_tabs
@@ -57,5 +57,22 @@ test "an inflow that's refused is reported, even if the click that ends it opens
   tab.click("Edit Ford")
   tab.type(figures, "10 1,200 10")
   tab.click("Edit Mouth")
-  expect tab.has_text(role(:alert), "“1,200” is unclear.")
+  expect complaints(tab).any(it => it.contains("“1,200” is unclear."))
+}
+
+test "whatever click ends a bad entry, the click works and the entry is reported" {
+  set_time_limit(180s)
+  (field, typed) = each((figures, "10 lots"), ("Flood threshold, m³/s", "lots"), ("Name", " "))
+  (target, result) = each(
+    ("Edit Mouth", css(".inspector h2", text: "Mouth")),
+    (css("#release-1"), css(".inspector h2", text: "Release B from South")),
+    ("Close", "Plan the week's releases"),
+    ("Add below", "A town"),
+  )
+  tab = open_with(fork())
+  tab.click("Edit Ford")
+  tab.type(field, typed)
+  tab.click(target)
+  expect tab.is_visible(result) and tab.is_disabled("Undo")
+  expect complaints(tab).size == 1
 }
