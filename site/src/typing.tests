@@ -62,7 +62,11 @@ test "an inflow that's refused is reported, even if the click that ends it opens
 
 test "whatever click ends a bad entry, the click works and the entry is reported" {
   set_time_limit(180s)
-  (field, typed) = each((figures, "10 lots"), ("Flood threshold, m³/s", "lots"), ("Name", " "))
+  (field, typed) = each(
+    (figures, "10 lots"),
+    ("Flood threshold, m³/s", "lots"),
+    ("Name", "Ford and the Villages of the Lower Valley"),
+  )
   (target, result) = each(
     ("Edit Mouth", css(".inspector h2", text: "Mouth")),
     (css("#release-1"), css(".inspector h2", text: "Release B from South")),

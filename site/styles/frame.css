@@ -9,6 +9,9 @@ html, body { background: var(--page) }
   font-variant-numeric: tabular-nums;
 }
 
+/* A toast may be about a field in the sidebar, and mustn't cover it. */
+.toasts { --toasts-inset: auto 380px 16px auto }
+
 .top {
   grid-column: 1 / -1;
   display: flex;

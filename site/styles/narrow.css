@@ -5,6 +5,7 @@
   html { scroll-padding-bottom: 40dvh }
   aside { position: static; max-height: none; margin-top: 14px }
   .tagline { margin-top: 0 }
+  .toasts { --toasts-inset: auto 16px 40dvh auto }
 
   .panel.inspector {
     position: fixed;

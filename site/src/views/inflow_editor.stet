@@ -1,5 +1,6 @@
 // The inflow that's expected at a place, to sketch or to type.
 import browser
+import widgets/toasts
 import ../drawing/shapes { flow_scale }
 import ../rules/inflows { Misread, read_inflow }
 import ../rules/river { Inflow, Place, inflow_points }
@@ -35,27 +36,29 @@ pub view InflowEditor(place: Place, on.change: Inflow) {
       }
     </div>
   </div>
-  <Figures figures={@figures} on.change={on.change(value)}/>
+  <Figures name={place.name} figures={@figures} on.change={on.change(value)}/>
 }
 
 // A list with a mistake in it stays in the field, so that it needn't all be typed again.
-view Figures(figures: Str, on.change: Inflow) {
+view Figures(name: Str, figures: Str, on.change: Inflow) {
   var typed = ""
-  var problem: Text? = none
+  var is_refused = false
 
   task follow_the_plan {
     restart on figures
 
-    (@typed, @problem) = (figures, none)
+    (@typed, @is_refused) = (figures, false)
   }
 
   fn submit() {
     inflow = read_inflow(@typed, dots_mark_thousands: reader_writes_dots()) catch misread {
-      @problem = explain(misread)
+      // The click that ends the entry may take this panel away, so the reason goes outside it.
+      toasts.show("{name}'s inflow wasn't changed. {explain(misread)}", kind: :error, duration: 10s)
+      @is_refused = true
       return
     }
 
-    (@typed, @problem) = (written(inflow), none)
+    (@typed, @is_refused) = (written(inflow), false)
     on.change(inflow)
   }
 
@@ -63,13 +66,12 @@ view Figures(figures: Str, on.change: Inflow) {
     "In m³/s, every 6 hours. The last figure holds."
     <textarea
       id="inflow-figures"
-      aria-invalid={@problem is not none}
+      aria-invalid={@is_refused}
       value={edit @typed}
       on.change={submit()}
       on.keydown.enter.prevent={submit()}
     ></textarea>
   </label>
-  if @problem is some(problem) { <p class="above" role="alert">{problem}</p> }
 }
 
 // The page is in English, so `locale` doesn't know how its reader marks thousands. Some browsers

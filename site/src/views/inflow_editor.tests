@@ -1,5 +1,5 @@
-import test_tabs { BrowserTab, css, open_blank_tab, role }
-import ../pages { enter, open_with, points }
+import test_tabs { BrowserTab, css, open_blank_tab }
+import ../pages { complaints, enter, open_with, points }
 import ../rules/fixtures { fork }
 
 with test_tabs
@@ -10,15 +10,26 @@ test "a typed storm floods the town, and a mistake is explained and kept" {
   tab = open_with(fork())
   tab.click("Edit Ford")
   enter(tab, figures, "0 24O 0")
-  expect tab.texts(role(:alert)) == ["“24O” isn't a flow from 0 to 9999."]
+  expect complaints(tab) == ["Ford's inflow wasn't changed. “24O” isn't a flow from 0 to 9999."]
   expect tab.value(figures) == "0 24O 0" and tab.is_disabled("Undo")
+  tab.click("Dismiss")
 
   // The hours average 20, 60, 100, 140, 180 and 220 m³/s, and then fall in the same way.
   enter(tab, figures, "0 240 0")
-  expect tab.count(role(:alert)) == 0
+  expect complaints(tab).is_empty() and tab.attribute(figures, "aria-invalid") == "false"
   expect tab.texts(css(".sketch .axis")) == ["400 m³/s"]
   expect points(tab, ".sketch .total").starts_with("0.0,95.0 0.5,95.0 1.5,85.0 2.5,75.0")
   expect tab.texts(css(".flood-hours")) == ["Mon 04:00–08:00 (4 h)", "Tue 07:00–09:00 (2 h)"]
+}
+
+test "the reason for a refusal doesn't cover the panel, on a laptop or a phone" {
+  (width, height) = each((1280, 720), (390, 800))
+  tab = open_with(fork())
+  tab.resize(width, height)
+  tab.click("Edit North")
+  enter(tab, figures, "lots")
+  (toast, panel) = (tab.bounding_box(css(".toast")), tab.bounding_box(css(".inspector")))
+  expect toast.x >= 0.0 and (toast.x + toast.width <= panel.x or toast.y + toast.height <= panel.y)
 }
 
 test "a sketch is one step, and keeps a figure that was being typed" {
@@ -59,7 +70,8 @@ test "a pasted row with a gap in it doesn't bring its storm forward" {
   tab.paste(figures, "10\t10\t\t\t200\t10")
   tab.press("tab")
   expect tab.texts(css(".flood-hours")) == ["Tue 07:00–09:00 (2 h)"] and tab.is_disabled("Undo")
-  expect tab.texts(role(:alert)) == ["Figure 3 is missing. Fill it in, or close the gap."]
+  expect complaints(tab)
+    == ["Ford's inflow wasn't changed. Figure 3 is missing. Fill it in, or close the gap."]
 }
 
 fn edit_a_town_in(language: Str) -> BrowserTab {
@@ -74,7 +86,9 @@ test "1.200 from a German spreadsheet isn't taken for 1" {
   tab = edit_a_town_in("de")
   enter(tab, figures, "6 1.200 6")
   expect tab.is_disabled("Undo")
-  expect tab.texts(role(:alert)) == ["“1.200” could be two numbers. Write thousands with no dot."]
+  expect complaints(tab) == [
+    "Saltmarsh's inflow wasn't changed. “1.200” could be two numbers. Write thousands with no dot.",
+  ]
 }
 
 test "a figure that's written as the reader's language has it is read rightly, or refused" {
