@@ -11,7 +11,7 @@ import ./rules/rerouting { with_place }
 import ./sketching
 
 pub var today = locale.local_date(Clock.now()) else time.date(Clock.now())
-pub var history = undo.History<Plan>.new(max_steps: 200)
+pub var history = new_history()
 
 live saved = storage.slot("plan", examples.two_dams(@today), on.outside_change: forget_changes())
 
@@ -26,6 +26,8 @@ pub live shown = if dragging.draft is some(release) {
 
 pub live outcome = Forecast(@shown)
 pub live is_unreadable = @saved.is_unreadable
+
+fn new_history() -> undo.History<Plan> { undo.History<Plan>.new(max_steps: 200) }
 
 pub fn change(to: Plan) {
   cancel_gestures()

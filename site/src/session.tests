@@ -3,9 +3,8 @@ import test_tabs { css }
 import ./pages { open_with }
 import ./rules/fixtures { fork }
 
-with test_tabs
-
-test "a plan that an example replaced comes back, even after its arrow keys have been held down" {
+test "a plan that an example replaced comes back, even after its arrow keys have been held down"
+    with test_tabs {
   set_time_limit(120s)
   tab = open_with(fork())
   tab.click("New")
@@ -17,4 +16,21 @@ test "a plan that an example replaced comes back, even after its arrow keys have
 
   for _ in 0..201 { tab.press("ctrl+z") }
   expect tab.stored(:local, "plan") == json.encode(fork())
+}
+
+// The most is an arrow key that's held down for five minutes.
+type StepCount = Int where 0 <= it <= 10_000
+
+test "every change can be undone, in order, however many there have been" (count: StepCount) {
+  var changes = new_history(), plan = fork()
+  for step in 0..count {
+    changes.record(plan)
+    plan.releases[0].start = step % 100
+  }
+
+  for step in reverse 0..count {
+    expect plan.releases[0].start == step % 100 and changes.undo(edit plan)
+  }
+
+  expect plan == fork() and not changes.can_undo()
 }
