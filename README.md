@@ -20,8 +20,8 @@ is for trying ideas, and isn't calibrated against any real river. The examples a
 - **The river.** Select a place's name to set its threshold or reservoir, sketch or paste its
   inflow, set its stretch's travel time and smoothing, or add a place above or below it.
 - **Time.** Point at the calendar, or play the week on the map, for each hour's readings and account.
-- **Plans.** The browser keeps the plan, and changes can be undone until the page is reloaded. Save
-  writes it to a file, or every hour's figures to CSV.
+- **Plans.** The browser keeps one plan. Changes can be undone until the page is reloaded, or another
+  tab changes the plan. Save writes it to a file, or every hour's figures to CSV.
 
 ## Open questions
 

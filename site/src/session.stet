@@ -27,7 +27,8 @@ pub live shown = if dragging.draft is some(release) {
 pub live outcome = Forecast(@shown)
 pub live is_unreadable = @saved.is_unreadable
 
-fn new_history() -> undo.History<Plan> { undo.History<Plan>.new(max_steps: 200) }
+// Undo is the only way back to a plan that another has replaced, so no step is ever dropped.
+fn new_history() -> undo.History<Plan> { undo.History<Plan>.new(max_steps: Size.largest()) }
 
 pub fn change(to: Plan) {
   cancel_gestures()
