@@ -67,3 +67,10 @@ test "any hour can be traced, by pressing or dragging on a town's chart" {
 test "the example opens on its flood" {
   expect open_tab("/").texts(css(".inspector h2"))[0].starts_with("Kingsbridge")
 }
+
+test "the keys can trace the hour after a peak" {
+  tab = open_tab("/")
+  tab.press_in("Peak of 212.0 m³/s at Millbrook, Tue 13:00", "enter")
+  tab.press("right")
+  expect tab.texts(css(".inspector h2")) == ["Millbrook, Tue 14:00–15:00"]
+}
