@@ -1,7 +1,9 @@
 import test_tabs { css, open_tab }
 import ../pages { open_with }
 import ../rules/fixtures { ford, fork, mouth }
+import ../rules/plan { Plan }
 import ../rules/river { Dam }
+import ../rules/units { hours }
 
 with test_tabs
 
@@ -73,4 +75,17 @@ test "the keys can trace the hour after a peak" {
   tab.press_in("Peak of 212.0 m³/s at Millbrook, Tue 13:00", "enter")
   tab.press("right")
   expect tab.texts(css(".inspector h2")) == ["Millbrook, Tue 14:00–15:00"]
+}
+
+test "Tab and the arrow keys alone reach every town and gauge, and each end of the week" {
+  set_time_limit(120s)
+  (name, key, title) =
+    each(("Ford", "left", "Ford, Mon 00:00–01:00"), ("Mouth", "right", "Mouth, Sun 23:00–24:00"))
+
+  // With no releases, the charts are flat and have no peak to start from.
+  tab = open_with(Plan { ..fork(), releases: [] })
+  tab.focus("Edit {name}")
+  tab.press("tab")
+  for _ in 0..if key == "left" { 2 } else { hours + 1 } { tab.press(key) }
+  expect tab.texts(css(".inspector h2")) == [title]
 }
