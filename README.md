@@ -16,7 +16,7 @@ is for trying ideas, and isn't calibrated against any real river. The examples a
 - **Releases.** Drag in a dam's chart to draw one. Slide it, pull its edges, use the arrow keys or
   type its figures. A strip under the selected block shows which starts are safe.
 - **Peaks.** Select one, or any other hour of a town's chart, to see how much came from each
-  release and when that water left the dam.
+  release and when that water left the dam. The arrow keys step through a chart's hours.
 - **The river.** Select a place's name to set its threshold or reservoir, sketch or paste its
   inflow, set its stretch's travel time and smoothing, or add a place above or below it.
 - **Time.** Point at the calendar, or play the week on the map, for each hour's readings and account.

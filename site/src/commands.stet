@@ -29,6 +29,12 @@ pub const on_a_block: List<Command<Nudge>> = [
   Command { id: :raise(-5), label: "Release 5 m³/s less", keys: "down" },
 ]
 
+// Each id is a number of hours.
+pub const on_a_chart: List<Command<Int>> = [
+  Command { id: -1, label: "In a town's chart, trace an hour earlier", keys: "left" },
+  Command { id: 1, label: "In a town's chart, trace an hour later", keys: "right" },
+]
+
 pub fn run(action: Action) {
   match action {
     :undo => session.go_back()

@@ -151,7 +151,7 @@
   background: color-mix(in srgb, var(--flood) 16%, transparent);
 }
 
-.flows { cursor: pointer }
+.flows { cursor: pointer; outline-offset: -2px }
 
 .peak {
   z-index: 2;

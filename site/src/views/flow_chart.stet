@@ -1,4 +1,6 @@
 // The flow at a town or a gauge, stacked by whose water it is.
+import widgets/shortcuts
+import ../commands
 import ../drawing/lanes { chart_scale }
 import ../drawing/shapes { Scale, across, middle_of }
 import ../drawing/stacks { strata }
@@ -12,6 +14,7 @@ import ../words
 
 pub view FlowChart(at: Station, threshold: Flow?) {
   var is_pressed = false
+  var listener = shortcuts.Listener()
   live scale = chart_scale(at)
 
   fn follow(event: PointerEvent) {
@@ -21,6 +24,14 @@ pub view FlowChart(at: Station, threshold: Flow?) {
   // A finger may be starting to scroll, so it selects an hour only as it's lifted.
   <div
     class="plot flows"
+    role="group"
+    tabindex="0"
+    aria-label="Flow at {at.place.name}"
+    on.keydown={
+      if @listener.press(event, commands.on_a_chart) is some(by_hours) {
+        selecting.select_flow(at.place.id, (moment.chosen + by_hours).clamp(0, hours - 1))
+      }
+    }
     on.pointerdown={
       @is_pressed = event.button == 0
       if not event.touch { follow(event) }

@@ -52,6 +52,7 @@ pub view HelpButton() {
       </p>
       <h3>"Keys"</h3>
       <shortcuts.Sheet commands={commands.on_a_block}/>
+      <shortcuts.Sheet commands={commands.on_a_chart}/>
       <shortcuts.Sheet commands={commands.anywhere}/>
     </dialog.Dialog>
   }
