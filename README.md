@@ -29,7 +29,23 @@ is for trying ideas, and isn't calibrated against any real river. The examples a
   the hour's average flow to the nearest 0.1 m³/s. So 150.04 isn't above 150, and nor is 150 itself.
   Otherwise one cubic meter of rounding could raise a warning for a flow that's at the threshold.
 - **Whose water leaves a second dam?** A release that's spilled in the hour that it arrives keeps its
-  name, in proportion to its part of the inflow. Once it's stored, it's the lower dam's water.
+  name, in proportion to its part of the inflow. Once it's stored, it's the lower dam's water. So is
+  all that goes out by the lower dam's gates, even if it arrived in that hour. Below an empty dam
+  that lets a release straight through, the peak's panel says that no release is passing.
+- **Should a flood just after the week get a warning?** A release that's still on its way gets a
+  notice, but a spill or an inflow doesn't. A spill of 200 m³/s that will reach a town with a
+  threshold of 150 on the next morning leaves "No town floods this week", and starts are rated safe.
+  The alternative is to run the forecast on past the week.
+- **Is a start safe if it empties the reservoir?** Here it is, so long as every release gets its
+  block, even if the steady outflow then stops. The dam gets a notice that it's empty.
+- **What ran before the week?** A dam is taken to have let out its first hour's steady outflow in
+  every earlier hour, whether or not it could have held that much. So one that holds a million m³
+  and has no inflow can begin with two million on the way, and a warning for them. The alternative
+  is to let out no more than its inflow, which would understate the first day's flows.
+- **Should adding a place change the flows below it?** Two stretches with half the smoothing spread
+  water less than one does. A gauge below Kingsbridge raises Saltmarsh's peak in the example from
+  356.0 to 379.8 m³/s, and removing a place can likewise hide a flood. The alternative is to choose
+  smoothings that keep the spread about the same.
 
 ## The rules, and how they're checked
 
@@ -46,7 +62,8 @@ from the plan to the forecast's figures, for every plan whose forecast runs to i
 - **A reservoir never releases water that it doesn't have.** It's asked for its steady outflow and
   the plan's blocks at that dam, and gives all of that, or else all that it has. The steady outflow
   is served first, and then the releases in the plan's order. No release gets more than its block
-  in any hour, and its shortfall is just what it didn't get.
+  in any hour, and its shortfall is just what it didn't get. This is about the week itself, and not
+  the water that's taken to have left before it.
 - **A full reservoir spills,** and only a full one does. It never holds more than its capacity.
 - **A town's warning lists exactly the hours whose reading is above its threshold.** No hour at or
   below the threshold is listed, and none that's 0.05 m³/s or more above it is missed. The count of
@@ -92,6 +109,7 @@ They use generated rivers of 1 to 12 places, with up to 26 releases (seeds.tests
 - An inflow has a figure every six hours, and changes evenly between them. Decimals are rounded.
   A pasted list is refused if it has a blank cell or line before its last figure. So is
   1,200, and so is 1.200 if the browser's language marks thousands with a dot.
+- An entry takes effect on Enter, or when its field is left or a chart is pressed. Escape drops it.
 - Releases that overlap at a dam add up. If water runs short, the steady outflow is served first,
   and then the older release. Water can be released in the hour that it arrives.
 - A flow is its hour's average. A reservoir's level and the account are for the end of that hour.
