@@ -4,6 +4,9 @@ import test_tabs { BrowserTab, css, open_tab }
 import ./rules/plan { Plan }
 import ./rules/river { PlaceId }
 
+// The label of the field for a place's inflow.
+pub const figures = "In m³/s, every 6 hours. The last figure holds."
+
 pub fn open_with(opened: Plan) -> BrowserTab {
   tab = open_tab("/")
   tab.resize(1440, 1000)

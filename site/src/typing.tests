@@ -1,11 +1,9 @@
 import json
 import test_tabs { BrowserTab, css }
-import ./pages { complaints, open_with }
+import ./pages { complaints, figures, open_with }
 import ./rules/fixtures { ford, fork, north, south }
 
 with test_tabs
-
-const figures = "In m³/s, every 6 hours. The last figure holds."
 
 test "a threshold that's being typed is kept when a finger taps the town's chart" {
   tab = open_with(fork())

@@ -1,10 +1,8 @@
 import test_tabs { BrowserTab, css, open_blank_tab }
-import ../pages { complaints, enter, open_with, points }
+import ../pages { complaints, enter, figures, open_with, points }
 import ../rules/fixtures { fork }
 
 with test_tabs
-
-const figures = "In m³/s, every 6 hours. The last figure holds."
 
 test "a typed storm floods the town, and a mistake is explained and kept" {
   tab = open_with(fork())
