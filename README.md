@@ -94,7 +94,9 @@ loop and no repeated id, and that each release is in the plan once, at a dam.
 
 The claims could share a mistake with the code, so tests also compare flows, shares, levels, water
 in transit and the hours that water left with a plain model that does no rounding (model.tests).
-They use generated rivers of 1 to 12 places, with up to 26 releases (seeds.tests).
+They use generated rivers of 1 to 12 places, with up to 26 releases (seeds.tests), and allow for the
+rounding that a reservoir gathers. On 400 fixed rivers of five places, with flows up to 256 m³/s,
+there's no such allowance, and every hour's flow has to be within 72 m³ of the model's.
 
 ## Other rules that you might notice
 

@@ -93,6 +93,24 @@ test "flows, shares, levels and water in transit are a plain model's" (seed: See
   expect_like_the_model(seed.plan())
 }
 
+test "on small rivers, every hour's flow is within 72 m³ of the model's, even as a dam fills" {
+  var dams_that_fill = 0
+  for number in 0..400 {
+    small = Seed { number: u64(number) }.small_plan()
+    run = Forecast(small)
+    for index, expected in model.run(small) {
+      actual = run.stations[index]
+      expect excess(actual.flow, expected.flow.during, 72.0) == 0.0
+
+      is_fed = not small.river.feeders(actual.place.id).is_empty()
+      spilled = actual.operation.spilled
+      dams_that_fill += Int(is_fed and spilled[0] == 0 and spilled.sum() > 0)
+    }
+  }
+
+  expect dams_that_fill >= 100
+}
+
 test "a reservoir that fills below two wide stretches starts to spill 77 m³ late" {
   expect_like_the_model(Seed { number: 11010060 }.plan())
 }

@@ -54,6 +54,42 @@ fn grow_place(edit rng: Rng, id: PlaceId, below: [PlaceId], top_flow: Int) -> Pl
   Place { id, name: "Place {id}", kind, inflow, flows_to: rng.choice(below), stretch }
 }
 
+// Five places and four releases, with flows up to 256 m³/s. A river with no dam has no releases.
+pub fn Seed.small_plan(self) -> Plan {
+  var rng = random.new(@number)
+  ids = List.filled_by(5, n => PlaceId(n))
+  var places = List<Place>()
+  for index, id in ids {
+    places.push(grow_small_place(edit rng, id, ids[index + 1..]))
+  }
+
+  dams = places.filter(it => it.kind is :dam(_))
+  var releases = List<Release>()
+  for id in 0..4 {
+    dam = rng.choice(dams) else break
+    start = up_to(edit rng, hours - 1)
+    length = min(1 + up_to(edit rng, hours - 1), hours - start)
+    releases.push(Release { id, dam: dam.id, start, length, flow: 1 + up_to(edit rng, 255) })
+  }
+
+  Plan { first_day: monday, river: River { places }, releases }
+}
+
+fn grow_small_place(edit rng: Rng, id: PlaceId, below: [PlaceId]) -> Place {
+  size = up_to(edit rng, 255)
+  dam = Dam {
+    capacity: Capacity.units(size + 1),
+    percent_full: up_to(edit rng, 100),
+    steady: up_to(edit rng, 31),
+  }
+
+  kind: Kind = if rng.chance(0.5) { :dam(dam) } else { :town(size) }
+  inflow: Inflow = List.filled_by(3, _ => up_to(edit rng, 255))
+  travel = up_to(edit rng, max_travel)
+  stretch = Stretch { travel, smoothing: up_to(edit rng, min(travel, max_smoothing)) }
+  Place { id, name: "Place {id}", kind, inflow, flows_to: rng.choice(below), stretch }
+}
+
 // Each end of the range comes up one time in eight.
 fn up_to(edit rng: Rng, most: Int) -> Int {
   match rng.below(8) {
