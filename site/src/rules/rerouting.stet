@@ -1,7 +1,7 @@
 // Changes to the river itself. Each returns none if it wouldn't leave one river with one mouth.
 import ./plan { Plan }
 import ./river { Dam, Kind, Place, PlaceId, River, max_places }
-import ./stretch { Stretch, max_smoothing, max_travel }
+import ./stretch { Smoothing, Stretch, max_smoothing, max_travel }
 
 pub type Addition = dam | town | gauge
 
@@ -71,7 +71,27 @@ pub fn without_place(of: Plan, id: PlaceId) -> Plan? {
   rebuilt(of, places)
 }
 
+// How widely a smoothing spreads water. From one stretch to the next it's spreads that add up, and
+// not smoothings.
+fn spread(smoothing: Smoothing) -> Int { smoothing * (smoothing + 2) }
+
+// `chosen` is nearer than `other` to the spread that's wanted, or as near and no wider.
+spec fn beats(chosen: Int, other: Int, wanted: Int) -> Bool {
+  ((chosen - wanted).abs(), chosen) <= ((other - wanted).abs(), other)
+}
+
 fn halves(whole: Stretch) -> (Stretch, Stretch) {
+  claim result.0.travel == whole.travel / 2 and result.0.travel + result.1.travel == whole.travel
+  claim 0 <= result.1.smoothing - result.0.smoothing <= 1
+  claim every above: Smoothing {
+    every below: Smoothing {
+      if 0 <= below - above <= 1 and above <= result.0.travel and below <= result.1.travel {
+        chosen = spread(result.0.smoothing) + spread(result.1.smoothing)
+        beats(chosen, spread(above) + spread(below), spread(whole.smoothing))
+      }
+    }
+  }
+
   upper = Stretch { travel: whole.travel / 2, smoothing: whole.smoothing / 2 }
   (
     upper,
@@ -80,10 +100,24 @@ fn halves(whole: Stretch) -> (Stretch, Stretch) {
 }
 
 fn joined(upper: Stretch, lower: Stretch) -> Stretch {
+  claim result.travel == min(upper.travel + lower.travel, 72)
+  claim every other: Smoothing {
+    beats(
+      spread(result.smoothing),
+      spread(other),
+      spread(upper.smoothing) + spread(lower.smoothing),
+    )
+  }
+
   Stretch {
     travel: min(upper.travel + lower.travel, max_travel),
     smoothing: min(upper.smoothing + lower.smoothing, max_smoothing),
   }
+}
+
+pub proof fn joining_undoes_dividing(whole: Stretch) {
+  spec parts = halves(whole)
+  claim if whole.smoothing * 2 <= whole.travel { joined(parts.0, parts.1) == whole }
 }
 
 fn rebuilt(of: Plan, places: [Place]) -> Plan? {
