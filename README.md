@@ -42,10 +42,6 @@ is for trying ideas, and isn't calibrated against any real river. The examples a
   every earlier hour, whether or not it could have held that much. So one that holds a million m³
   and has no inflow can begin with two million on the way, and a warning for them. The alternative
   is to let out no more than its inflow, which would understate the first day's flows.
-- **Should adding a place change the flows below it?** Two stretches with half the smoothing spread
-  water less than one does. A gauge below Kingsbridge raises Saltmarsh's peak in the example from
-  356.0 to 379.8 m³/s, and removing a place can likewise hide a flood. The alternative is to choose
-  smoothings that keep the spread about the same.
 
 ## The rules, and how they're checked
 
@@ -74,6 +70,10 @@ from the plan to the forecast's figures, for every plan whose forecast runs to i
   block, and the longest travel times bring this one past each town within the week. Choosing the
   nearest of the starts that were rated safe is proved too.
 
+It's also proved that **dividing a stretch, or joining two, picks the nearest spread** that the rules
+below allow, and that joining the parts gives back the same stretch, whenever its smoothing was at
+most half its travel time.
+
 A place's id has a type of its own, so code that takes one for a position in the river doesn't
 compile, unless it converts on purpose. The worked examples and the generated rivers have ids that
 aren't their positions, to catch that too.
@@ -84,7 +84,7 @@ These are **only tested**:
 - Which shares the peak's panel lists, and in what order, and which hours are peaks.
 - That the search tries each start of the release that's selected.
 - Turning millions of cubic meters into a dam's capacity, and reading or sketching an inflow.
-- Adding, rerouting and removing places.
+- Adding, rerouting and removing places, apart from those sums on their stretches.
 - That a forecast always runs to its end.
 - All that the page draws, writes and saves, and its gestures and fields. That includes putting the
   proved figures into the headline, the warnings, the account and the CSV.
@@ -118,8 +118,12 @@ there's no such allowance, and every hour's flow has to be within 72 m³ of the 
 - Releases and warnings stop at the end of the week. A release that may still be on its way to a
   town gets a notice. A start is safe if the release gets no such notice, no town floods, and no
   release runs dry.
-- A place that's added on a stretch halves its travel time and smoothing. Removing one adds the two
-  stretches' together, up to their limits of 72 and 24 hours.
+- A smoothing of s hours has a *spread* of s × (s + 2). A place that's added on a stretch halves its
+  travel time, and any odd hour goes below. The lower part's smoothing is the upper's or an hour
+  more, and their spreads add up as near to the old one as they can. Removing a place adds the
+  travel times, up to 72 hours, and takes the smoothing, up to 24, whose spread is nearest to the
+  sum of the two. A tie goes to less smoothing. Flows below can still shift, most where the
+  smoothing is near the travel time, since neither part's smoothing can exceed its own.
 - The map is a sketch. Between two places, it blends the flows at the ends of their stretch.
 
 ## The code

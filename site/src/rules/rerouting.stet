@@ -3,6 +3,8 @@ import ./plan { Plan }
 import ./river { Dam, Kind, Place, PlaceId, River, max_places }
 import ./stretch { Smoothing, Stretch, max_smoothing, max_travel }
 
+part proofs/rerouting
+
 pub type Addition = dam | town | gauge
 
 // A new place starts a branch above another, or goes on the stretch below it.
@@ -28,7 +30,8 @@ pub fn with_place(of: Plan, changed: Place) -> Plan? {
   rebuilt(of, of.river.places.map(place => if place.id == changed.id { changed } else { place }))
 }
 
-// This also returns the new place's id. A stretch that it divides keeps its total travel time.
+// This also returns the new place's id. A stretch that it divides keeps its total travel time, and
+// its spread as nearly as whole hours allow.
 pub fn with_new_place(
   of: Plan,
   addition: Addition,
@@ -92,11 +95,22 @@ fn halves(whole: Stretch) -> (Stretch, Stretch) {
     }
   }
 
-  upper = Stretch { travel: whole.travel / 2, smoothing: whole.smoothing / 2 }
-  (
-    upper,
-    Stretch { travel: whole.travel - upper.travel, smoothing: whole.smoothing - upper.smoothing },
-  )
+  // The pairs go (0, 0), (0, 1), (1, 1), (1, 2) and so on, so each is known by its sum.
+  pairs = min(whole.travel, max_smoothing * 2) + 1
+  spreads = List.filled_by(pairs, sum => spread(sum / 2) + spread(sum - sum / 2))
+  smoothing = nearest(spreads, spread(whole.smoothing))
+  prove every sum in smoothing..pairs { spreads[smoothing] <= spreads[sum] }
+  prove every above: Smoothing {
+    every below: Smoothing {
+      if 0 <= below - above <= 1 and above + below < pairs {
+        spreads[above + below] == spread(above) + spread(below)
+      }
+    }
+  }
+
+  prove every other in spreads { beats(spreads[smoothing], other, spread(whole.smoothing)) }
+  upper = Stretch { travel: whole.travel / 2, smoothing: smoothing / 2 }
+  (upper, Stretch { travel: whole.travel - upper.travel, smoothing: smoothing - upper.smoothing })
 }
 
 fn joined(upper: Stretch, lower: Stretch) -> Stretch {
@@ -109,15 +123,31 @@ fn joined(upper: Stretch, lower: Stretch) -> Stretch {
     )
   }
 
-  Stretch {
-    travel: min(upper.travel + lower.travel, max_travel),
-    smoothing: min(upper.smoothing + lower.smoothing, max_smoothing),
+  wanted = spread(upper.smoothing) + spread(lower.smoothing)
+  spreads = List.filled_by(max_smoothing + 1, n => spread(n))
+  smoothing = nearest(spreads, wanted)
+  prove smoothing <= upper.smoothing + lower.smoothing by {
+    spec sum = upper.smoothing + lower.smoothing
+    if sum < smoothing { prove wanted <= spreads[sum] < spreads[smoothing] }
   }
+
+  Stretch { travel: min(upper.travel + lower.travel, max_travel), smoothing }
 }
 
-pub proof fn joining_undoes_dividing(whole: Stretch) {
-  spec parts = halves(whole)
-  claim if whole.smoothing * 2 <= whole.travel { joined(parts.0, parts.1) == whole }
+// The position of the spread that's nearest to the one that's wanted. A tie goes to the first.
+fn nearest(spreads: [Int], wanted: Int) -> Int {
+  require not spreads.is_empty()
+  claim 0 <= result < spreads.size
+  claim every index, other in spreads {
+    ((spreads[result] - wanted).abs(), result) <= ((other - wanted).abs(), index)
+  }
+
+  var best = 0
+  for index, other in spreads {
+    if (other - wanted).abs() < (spreads[best] - wanted).abs() { best = index }
+  }
+
+  best
 }
 
 fn rebuilt(of: Plan, places: [Place]) -> Plan? {

@@ -22,6 +22,22 @@ test "a place divides its stretch, and removing it joins that again" {
   expect without_place(divided, id) == fork()
 }
 
+fn stretch(travel: Int, smoothing: Int) -> Stretch { Stretch { travel, smoothing } }
+
+expect halves(stretch(9, 4)) == (stretch(4, 2), stretch(5, 3))
+expect halves(stretch(10, 10)) == (stretch(5, 5), stretch(5, 5))
+expect joined(stretch(8, 5), stretch(8, 5)) == stretch(16, 7)
+expect joined(stretch(40, 24), stretch(40, 24)) == stretch(72, 24)
+
+test "adding a gauge and removing it gives back every place" (seed: Seed) {
+  grown = seed.plan()
+  for above in grown.river.places.filter(it => it.stretch.smoothing * 2 <= it.stretch.travel) {
+    (gauged, id) = with_new_place(grown, :gauge, :below, above.id) else continue
+    restored = without_place(gauged, id) else panic("refused")
+    expect Set.of(restored.river.places) == Set.of(grown.river.places)
+  }
+}
+
 test "a dam takes its releases with it" {
   expect without_place(fork(), north)?.releases == [fork().releases[1]]
 }
@@ -74,10 +90,7 @@ test "removing a place changes only the stretches that led to it" (seed: Seed) {
       var expected = copy place
       if place.flows_to == removed.id {
         expected.flows_to = removed.flows_to
-        expected.stretch = Stretch {
-          travel: min(place.stretch.travel + removed.stretch.travel, 72),
-          smoothing: min(place.stretch.smoothing + removed.stretch.smoothing, 24),
-        }
+        expected.stretch = joined(place.stretch, removed.stretch)
       }
 
       expect smaller.river.places.has(expected)
@@ -101,10 +114,9 @@ test "adding a place changes only the stretch that it's on" (
     var expected = copy beside
     if side == :below { expected.flows_to = id }
     if side == :below and beside.flows_to is not none {
-      whole = beside.stretch
-      expected.stretch = Stretch { travel: whole.travel / 2, smoothing: whole.smoothing / 2 }
-      expect added.stretch.travel == whole.travel.ceil_div(2)
-      expect added.stretch.smoothing == whole.smoothing.ceil_div(2)
+      (upper, lower) = halves(beside.stretch)
+      expected.stretch = upper
+      expect added.stretch == lower
     }
 
     expect larger.river.places.has(expected)
