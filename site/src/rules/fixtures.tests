@@ -45,6 +45,23 @@ pub fn fork() -> Plan {
   }
 }
 
+// Release A reaches the empty dam Lower, whose id is `south`, as 200 m³/s in hours 14 to 17.
+pub fn through_an_empty_dam(steady: Int) -> Plan {
+  upper = Kind.dam(Dam { capacity: 10.00, percent_full: 50, steady: 0 })
+  lower = Kind.dam(Dam { capacity: 1.00, percent_full: 0, steady })
+  Plan {
+    first_day: monday,
+    river: River {
+      places: [
+        place(north, "Upper", upper, to: south, travel: 4),
+        place(south, "Lower", lower, to: ford, travel: 2),
+        place(ford, "Ford", :town(150)),
+      ],
+    },
+    releases: [Release { id: 0, dam: north, start: 10, length: 4, flow: 200 }],
+  }
+}
+
 // The most work that a plan can be: every place, release and stretch is at its limit.
 pub fn largest() -> Plan {
   places = List.filled_by(12, id => {

@@ -1,6 +1,6 @@
 import test_tabs { css, open_tab }
 import ../pages { open_with }
-import ../rules/fixtures { ford, fork, mouth }
+import ../rules/fixtures { ford, fork, mouth, through_an_empty_dam }
 import ../rules/plan { Plan }
 import ../rules/river { Dam }
 import ../rules/units { hours }
@@ -40,6 +40,33 @@ test "each share is named after the place that it came from" {
   ]
   expect tab.texts(css(".share > span:nth-child(2)")) == ["20.0", "10.0", "7.0", "3.0", "1.0"]
   expect tab.is_visible("Left South Mon 03:00–06:00")
+}
+
+test "a release that goes straight through an empty dam keeps its name" {
+  tab = open_with(through_an_empty_dam(300))
+  expect tab.texts(css(".flood-hours")) == ["Mon 16:00–20:00 (4 h)"]
+  tab.type("Hour", "17")
+  expect tab.texts(css(".inspector h2")) == ["Ford, Mon 17:00–18:00"]
+  expect tab.texts(css(".share > span")) == ["Release A", "200.0", "100%"]
+  expect tab.is_visible("Left Upper Mon 11:00–12:00")
+}
+
+test "a dam's steady outflow takes what it had stored before it takes a release that's arriving" {
+  tab = open_with(through_an_empty_dam(160))
+  var shown = List<Text>()
+  for hour in 16..21 {
+    tab.type("Hour", "{hour}")
+    expect tab.texts(css(".headline > b")) == ["160.0 m³/s"]
+    shown.push(tab.texts(css(".share > span:not(.muted)")).join(" "))
+  }
+
+  expect shown == [
+    "Release A 160.0",
+    "Release A 120.0 Steady flow from Lower 40.0",
+    "Release A 80.0 Steady flow from Lower 80.0",
+    "Release A 40.0 Steady flow from Lower 120.0",
+    "Steady flow from Lower 160.0",
+  ]
 }
 
 test "a ribbon runs from the hours that the water left to its band in the peak" {
