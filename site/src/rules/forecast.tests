@@ -34,6 +34,22 @@ test "what's gone is just what passed the last gauge" (seed: Seed) {
   expect forecast.stations.last()?.flow == forecast.gone
 }
 
+test "no more water bears a release's name than that release let out" (seed: Seed) {
+  grown = seed.plan()
+  run = Forecast(grown)
+  for release in grown.releases {
+    dam = run.stations.first_where(it => it.place.id == release.dam) else panic("it has a dam")
+    let_out = dam.flow_from(:release(release.id))
+    for at in run.stations {
+      var to_spare = 0
+      for hour, volume in at.flow_from(:release(release.id)) {
+        to_spare += let_out[hour] - volume
+        expect to_spare >= 0
+      }
+    }
+  }
+}
+
 // Rounding to whole cubic meters holds back less than one of them, for each layer on a stretch and
 // each hour that it's spread over.
 fn rounding_below(at: Station) -> Int { at.layers.size * at.place.stretch.smoothing * 2 }

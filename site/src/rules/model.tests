@@ -103,26 +103,27 @@ fn through_dam(of: Plan, id: PlaceId, dam: Dam, reaching: Shares) -> (Shares, Li
   }
 
   for hour in 0..week {
-    level += inflow.during[hour]
-    var requests: List<(Source, F64)> = [(:steady, steady)]
+    // The steady outflow takes first from what was stored, and then from what's arriving.
+    from_store = min(steady, level)
+    from_inflow = min(steady - from_store, inflow.during[hour])
+    leaving.get_or_insert((:steady, id), Series {}).during[hour] = from_store
+    level = (level - from_store) + (inflow.during[hour] - from_inflow)
     for release in of.releases.filter(it => it.dam == id) {
       is_open = release.start <= hour < release.start + release.length
-      requests.push((:release(release.id), if is_open { F64(release.flow * 3600) } else { 0.0 }))
-    }
-
-    for (source, asked) in requests {
-      given = min(asked, level)
-      leaving.get_or_insert((source, id), Series {}).during[hour] = given
+      given = min(if is_open { F64(release.flow * 3600) } else { 0.0 }, level)
+      leaving.get_or_insert((:release(release.id), id), Series {}).during[hour] = given
       level -= given
     }
 
     spilled = max(0.0, level - capacity)
     level -= spilled
     stored.push(level)
-    for whose, share in reaching {
-      name: Whose = if whose.0 is :release(_) { whose } else { (:spill, id) }
-      passed = spilled * share.during[hour] / max(inflow.during[hour], 1e-9)
-      leaving.get_or_insert(name, Series {}).during[hour] += passed
+    for (outlet, volume) in [(Source.steady, from_inflow), (Source.spill, spilled)] {
+      for whose, share in reaching {
+        name: Whose = if whose.0 is :release(_) { whose } else { (outlet, id) }
+        passed = volume * share.during[hour] / max(inflow.during[hour], 1e-9)
+        leaving.get_or_insert(name, Series {}).during[hour] += passed
+      }
     }
   }
 
