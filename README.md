@@ -28,10 +28,6 @@ is for trying ideas, and isn't calibrated against any real river. The examples a
 - **How fine is "above the threshold"?** Here it goes by the reading that the page shows, which is
   the hour's average flow to the nearest 0.1 m³/s. So 150.04 isn't above 150, and nor is 150 itself.
   Otherwise one cubic meter of rounding could raise a warning for a flow that's at the threshold.
-- **Whose water leaves a second dam?** A release that's spilled in the hour that it arrives keeps its
-  name, in proportion to its part of the inflow. Once it's stored, it's the lower dam's water. So is
-  all that goes out by the lower dam's gates, even if it arrived in that hour. Below an empty dam
-  that lets a release straight through, the peak's panel says that no release is passing.
 - **Should a flood just after the week get a warning?** A release that's still on its way gets a
   notice, but a spill or an inflow doesn't. A spill of 200 m³/s that will reach a town with a
   threshold of 150 on the next morning leaves "No town floods this week", and starts are rated safe.
@@ -66,6 +62,8 @@ from the plan to the forecast's figures, for every plan whose forecast runs to i
   hours for the headline, and the yes or no for the CSV and the map, go by those same hours.
 - **An hour's shares add up to its flow,** before and after rounding, and what left the dam in each
   hour adds up to the share. A release's share names the dam that the plan has it at.
+- **A release keeps its part of what a lower dam lets straight through,** rounded down to a cubic
+  meter at the gates and at the spillway, and never more than arrived in that hour.
 - **A start is rated safe exactly when** no town floods in any hour, every release gets its whole
   block, and the longest travel times bring this one past each town within the week. Choosing the
   nearest of the starts that were rated safe is proved too.
@@ -80,7 +78,8 @@ aren't their positions, to catch that too.
 
 These are **only tested**:
 
-- Which hours a share left its dam, and what part of a lower dam's spill is each release's.
+- Which hours a share left its dam.
+- That no more water bears a release's name, anywhere on the river, than that release let out.
 - Which shares the peak's panel lists, and in what order, and which hours are peaks.
 - That the search tries each start of the release that's selected.
 - Turning millions of cubic meters into a dam's capacity, and reading or sketching an inflow.
@@ -105,7 +104,8 @@ there's no such allowance, and every hour's flow has to be within 72 m³ of the 
 - An hour's water arrives as a triangle that's centered on the travel time, and reaches the smoothing
   time to each side. Smoothing can't exceed the travel time, and neither changes with the flow.
 - Rounding to whole cubic meters delays a little of the water on a stretch, and loses none. A
-  reservoir gathers that, so it can start to spill, or run dry, a moment off the exact time.
+  reservoir gathers that, so it can start to spill, or run dry, a moment off the exact time. Each
+  source is rounded by itself, so whose water it is can move a few cubic meters by an hour.
 - The river doesn't start dry. Its first inflows and steady outflows, and the spill of a reservoir
   that starts full, are taken to have been running before the week.
 - An inflow has a figure every six hours, and changes evenly between them. Decimals are rounded.
@@ -114,6 +114,11 @@ there's no such allowance, and every hour's flow has to be within 72 m³ of the 
 - An entry takes effect on Enter, or when its field is left or a chart is pressed. Escape drops it.
 - Releases that overlap at a dam add up. If water runs short, the steady outflow is served first,
   and then the older release. Water can be released in the hour that it arrives.
+- A release keeps its name past a lower dam only if it leaves in the hour that it arrives, as spill
+  or in the steady outflow, and there it has the same part as it has of that hour's inflow. The
+  steady outflow takes first from what was stored as the hour began. A release that's stored becomes
+  the lower dam's water, and one that goes out in that dam's blocks becomes theirs. So a flood can
+  owe more to a release than its share shows.
 - A flow is its hour's average. A reservoir's level and the account are for the end of that hour.
 - Releases and warnings stop at the end of the week. A release that may still be on its way to a
   town gets a notice. A start is safe if the release gets no such notice, no town floods, and no

@@ -122,7 +122,7 @@
 
 .axis { top: 1px; left: 5px; font-size: 10px; color: var(--muted-foreground); pointer-events: none }
 .band { fill: var(--tint) }
-.spilled { opacity: 0.55 }
+.passing, .spilled { opacity: 0.55 }
 .spill { fill: none; stroke: var(--ink); stroke-opacity: 0.7 }
 
 .spill-label {

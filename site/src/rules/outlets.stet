@@ -3,7 +3,7 @@ import ./layers { Layer, total_at, totals }
 import ./plan { Release }
 import ./reservoir { Operation, operate }
 import ./river { Dam }
-import ./units { Hourly, Volume, hour_of, hours }
+import ./units { Hour, Hourly, Levels, Volume, hour_of, hours }
 
 pub data Outflow { layers: List<Layer>, operation: Operation }
 
@@ -16,8 +16,8 @@ pub spec fn dam_asks(dam: Dam, releases: [Release], hour: Int) -> Int {
   dam.steady * 3600 + releases.sum(release => block_asks(release, hour))
 }
 
-// The dam gives all that's asked, or else all that it has. The first layer is the steady outflow,
-// and then each release gets what it asks for, or all that those before it have left.
+// The dam gives all that's asked, or else all that it has. The steady outflow is served first, and
+// then each release gets what it asks for, or all that those before it have left.
 pub spec fn serves(outflow: Outflow, dam: Dam, releases: [Release], inflow: Hourly) -> Bool {
   outflow.layers.size > releases.size
     and outflow.layers[0].source == :steady
@@ -25,7 +25,6 @@ pub spec fn serves(outflow: Outflow, dam: Dam, releases: [Release], inflow: Hour
     and every hour in 0..hours {
       available = outflow.operation.stored[hour] + inflow[hour]
       outflow.operation.released[hour] == min(dam_asks(dam, releases, hour), available)
-        and outflow.layers[0].volumes[hour] == min(dam.steady * 3600, available)
         and every turn, release in releases {
           left = max(0, available - dam_asks(dam, releases[..turn], hour))
           outflow.layers[turn + 1].volumes[hour] == min(block_asks(release, hour), left)
@@ -41,8 +40,35 @@ pub spec fn is_passed_on(layer: Layer, arriving: [Layer]) -> Bool {
   }
 }
 
-// All that leaves is the dam's own water, but for the releases from upstream that it spills. Before
-// the week it let out its steady outflow, and spilled the rest if it was full.
+// A layer's part of some water that's taken evenly from all that's arriving in an hour.
+pub spec fn part_of(water: Int, layer: Layer, arriving: [Layer], hour: Hour) -> Int {
+  inflow = total_at(arriving, hour)
+  if inflow == 0 { 0 } else { water * layer.volumes[hour] / inflow }
+}
+
+// Each release from upstream keeps its part of the spill, and of what the steady outflow takes
+// beyond what was stored. The first layer is the rest of the steady outflow.
+pub spec fn keeps_names(outflow: Outflow, dam: Dam, releases: Int, arriving: [Layer]) -> Bool {
+  named = arriving.filter(it => it.source is :release(_))
+  releases >= 0
+    and outflow.layers.size == releases + named.size + 2
+    and every turn, above in named { outflow.layers[releases + 1 + turn].source == above.source }
+    and every hour in 0..hours {
+      stored = outflow.operation.stored[hour]
+      steady = min(dam.steady * 3600, stored + total_at(arriving, hour))
+      unstored = max(0, steady - stored)
+      outflow.layers[0].volumes[hour]
+          == steady - named.sum(it => part_of(unstored, it, arriving, hour))
+        and every turn, above in named {
+          outflow.layers[releases + 1 + turn].volumes[hour]
+            == part_of(unstored, above, arriving, hour)
+              + part_of(outflow.operation.spilled[hour], above, arriving, hour)
+        }
+    }
+}
+
+// All that leaves is the dam's own water, but for the releases from upstream that it passes on.
+// Before the week it let out its steady outflow, and spilled the rest if it was full.
 pub spec fn names_its_water(
   leaving: [Layer],
   dam: Dam,
@@ -67,6 +93,7 @@ pub spec fn names_its_water(
 pub fn pass_dam(dam: Dam, origin: Int, releases: [Release], arriving: [Layer]) -> Outflow {
   claim names_its_water(result.layers, dam, origin, releases.size, arriving)
   claim serves(result, dam, releases, totals(arriving))
+  claim keeps_names(result, dam, releases.size, arriving)
   claim reservoir.is_lawful(result.operation, dam.full_volume(), totals(arriving))
   claim result.operation.stored[0] == dam.first_volume()
   claim every hour in 0..hours {
@@ -78,7 +105,7 @@ pub fn pass_dam(dam: Dam, origin: Int, releases: [Release], arriving: [Layer]) -
   (steady_before, spill_before) = outflow_before(dam, arriving.sum(layer => layer.before))
   asked = requests(dam, origin, releases, steady_before)
   operation = operate(dam.full_volume(), dam.first_volume(), inflow, totals(asked))
-  released = serve_in_turn(asked, operation.released)
+  var released = serve_in_turn(asked, operation.released)
   prove every hour in 0..hours {
     operation.released[hour]
       == min(dam_asks(dam, releases, hour), operation.stored[hour] + inflow[hour])
@@ -88,8 +115,9 @@ pub fn pass_dam(dam: Dam, origin: Int, releases: [Release], arriving: [Layer]) -
     released[0].volumes[hour] == min(dam.steady * 3600, operation.stored[hour] + inflow[hour])
   }
 
-  spilled = divide_spill(operation.spilled, spill_before, arriving, origin)
-  Outflow { layers: released + spilled, operation }
+  var spill = Layer { source: :spill, origin, volumes: operation.spilled, before: spill_before }
+  passed = pass_on(arriving, operation.stored, edit released[0].volumes, edit spill.volumes)
+  Outflow { layers: released + passed + [spill], operation }
 }
 
 // Before the week there were no releases, and the reservoir stood at its first level.
@@ -167,34 +195,88 @@ fn serve_in_turn(asked: [Layer], released: Hourly) -> List<Layer> {
   served
 }
 
-// A full reservoir passes on what reaches it, so a release from upstream keeps its name, in
-// proportion to its part of that hour's inflow. The rest is this dam's own spill.
-fn divide_spill(spilled: Hourly, before: Volume, arriving: [Layer], origin: Int) -> List<Layer> {
-  proved require every hour in 0..hours { spilled[hour] <= total_at(arriving, hour) }
-  claim every hour in 0..hours { total_at(result, hour) == spilled[hour] }
-  claim result.last() is some(own)
-    and own.source == :spill
-    and own.origin == origin
-    and own.before == before
-  claim every index in 0..result.size - 1 { is_passed_on(result[index], arriving) }
-
-  var passed = List<Layer>()
-  var left: Hourly = spilled
-  inflow = totals(arriving)
-  for layer in arriving {
-    invariant every hour in 0..hours { total_at(passed, hour) + left[hour] == spilled[hour] }
-
-    if layer.source is not :release(_) { continue }
-    part: Hourly = List.filled_by(hours, hour => {
-      if inflow[hour] == 0 { 0 } else { spilled[hour] * layer.volumes[hour] / inflow[hour] }
-    })
-
-    prove every hour in 0..hours { part[hour] <= layer.volumes[hour] }
-    passed.push(Layer { ..layer, volumes: take_from(edit left, part) })
+// The steady outflow takes first from what was stored as the hour began. The rest of it, like any
+// spill, arrived in that hour, so a release from upstream keeps its name there. This takes those
+// releases out of `steady` and `spill`, which leaves the dam's own water.
+fn pass_on(
+  arriving: [Layer],
+  stored: Levels,
+  edit steady: Hourly,
+  edit spill: Hourly,
+) -> List<Layer> {
+  spec named = arriving.filter(it => it.source is :release(_))
+  proved require every hour in 0..hours {
+    max(0, steady[hour] - stored[hour]) + spill[hour] <= total_at(arriving, hour)
   }
 
-  passed.push(Layer { source: :spill, origin, volumes: left, before })
+  claim result.size == named.size
+  claim every layer in result { is_passed_on(layer, arriving) }
+  claim every turn, above in named { result[turn].source == above.source }
+  claim every hour in 0..hours {
+    total_at(result, hour) + steady[hour] + spill[hour] == (old steady)[hour] + (old spill)[hour]
+  }
+
+  claim every hour in 0..hours {
+    beyond = max(0, (old steady)[hour] - stored[hour])
+    steady[hour] == (old steady)[hour] - named.sum(it => part_of(beyond, it, arriving, hour))
+      and every turn, above in named {
+        result[turn].volumes[hour]
+          == part_of(beyond, above, arriving, hour)
+            + part_of((old spill)[hour], above, arriving, hour)
+      }
+  }
+
+  inflow = totals(arriving)
+  unstored: Hourly = List.filled_by(hours, hour => max(0, steady[hour] - stored[hour]))
+  spilled = copy spill
+  var passed = List<Layer>()
+  for turn, layer in arriving.filter(it => it.source is :release(_)) {
+    invariant passed.size == turn
+    invariant every done in passed { is_passed_on(done, arriving) }
+    invariant every n, done in passed {
+      done.source == named[n].source and every hour in 0..hours {
+        done.volumes[hour]
+          == part_of(unstored[hour], named[n], arriving, hour)
+            + part_of(spilled[hour], named[n], arriving, hour)
+      }
+    }
+
+    invariant every hour in 0..hours {
+      total_at(passed, hour) + steady[hour] + spill[hour] == (old steady)[hour] + spilled[hour]
+    }
+
+    invariant every hour in 0..hours {
+      steady[hour]
+        == (old steady)[hour] - named[..turn].sum(it => part_of(unstored[hour], it, arriving, hour))
+    }
+
+    by_gates = share_of(unstored, layer, inflow)
+    by_spillway = share_of(spilled, layer, inflow)
+    steady = List.filled_by(hours, hour => steady[hour] - by_gates[hour])
+    spill = List.filled_by(hours, hour => spill[hour] - by_spillway[hour])
+    volumes: Hourly = List.filled_by(hours, hour => by_gates[hour] + by_spillway[hour])
+    prove arriving.has(layer)
+    prove every hour in 0..hours { volumes[hour] <= layer.volumes[hour] } by {
+      two_parts_fit(unstored[hour], spilled[hour], layer, arriving, hour)
+    }
+
+    passed.push(Layer { ..layer, volumes })
+  }
+
   passed
+}
+
+// A layer has as large a part of `water` as it has of each hour's inflow.
+fn share_of(water: Hourly, layer: Layer, inflow: Hourly) -> Hourly {
+  List.filled_by(hours, hour => {
+    if inflow[hour] == 0 { 0 } else { water[hour] * layer.volumes[hour] / inflow[hour] }
+  })
+}
+
+proof fn two_parts_fit(one: Volume, other: Volume, layer: Layer, arriving: [Layer], hour: Hour) {
+  require one + other <= total_at(arriving, hour)
+  claim part_of(one, layer, arriving, hour) + part_of(other, layer, arriving, hour)
+    <= layer.volumes[hour]
 }
 
 // Takes what's wanted in each hour, or as much as is left.

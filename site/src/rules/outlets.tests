@@ -27,3 +27,18 @@ test "a release from upstream is held until the reservoir is full, and then goes
   expect flows(outflow, :release(0)) == [0, 40, 80, 80]
   expect flows(outflow, :spill) == [0, 10, 20, 20]
 }
+
+test "what an empty dam lets through is divided as its inflow is, but a block keeps its own name" {
+  dam = Dam { capacity: 9.00, percent_full: 0, steady: 50 }
+  block = Release { id: 2, dam: 1, start: 0, length: 2, flow: 30 }
+  arriving = [
+    steady_layer(:release(0), 60), steady_layer(:release(1), 30), steady_layer(:inflow, 10),
+  ]
+  outflow = pass_dam(dam, 1, [block], arriving)
+
+  // As these hours begin, it holds enough for 0, 20, 40 and 90 m³/s.
+  expect flows(outflow, :release(0)) == [30, 18, 6, 0]
+  expect flows(outflow, :release(1)) == [15, 9, 3, 0]
+  expect flows(outflow, :steady) == [5, 23, 41, 50]
+  expect flows(outflow, :release(2)) == [30, 30, 0, 0]
+}

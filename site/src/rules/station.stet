@@ -1,6 +1,6 @@
 // What happens at one place, and on the stretch below it, in each hour of the week.
 import ./layers { Delivery, Layer, Source, deliver, is_delivery, total_at, totals }
-import ./outlets { Outflow, block_asks, names_its_water, pass_dam, serves }
+import ./outlets { Outflow, block_asks, keeps_names, names_its_water, pass_dam, serves }
 import ./plan { Plan, Release }
 import ./reservoir { Operation, is_lawful }
 import ./river { Place, PlaceId }
@@ -42,7 +42,9 @@ pub spec fn Station.follows(self, of: Plan, index: Int, upstream: [Layer]) -> Bo
   own = Layer { source: :inflow, origin: index, volumes: @inflow, before: @place.inflow[0] * 3600 }
   :dam(dam) = @place.kind else return @layers == upstream + [own]
   blocks = of.releases.filter(release => release.dam == @place.id)
-  serves(Outflow { layers: @layers, operation: @operation }, dam, blocks, @arriving)
+  outflow = Outflow { layers: @layers, operation: @operation }
+  serves(outflow, dam, blocks, @arriving)
+    and keeps_names(outflow, dam, blocks.size, upstream + [own])
     and names_its_water(@layers, dam, index, blocks.size, upstream + [own])
 }
 
@@ -132,6 +134,12 @@ pub fn Station.flow_from(self, source: Source) -> Hourly {
   claim every hour in 0..hours { result[hour] == @passes(source, hour) }
 
   totals(@layers.filter(layer => layer.source == source))
+}
+
+// What a dam gives of its steady outflow, whoever's water that is. It's served before any block.
+pub fn Station.steady_outflow(self) -> Hourly {
+  asked = if @place.kind is :dam(dam) { hour_of(dam.steady) } else { 0 }
+  List.filled_by(hours, hour => min(asked, @operation.released[hour]))
 }
 
 // Only a town has a threshold, so no other place is ever warned. A reading is rounded to 0.1 m³/s,

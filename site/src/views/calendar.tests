@@ -1,6 +1,7 @@
 import test_tabs { css }
 import ../pages { open_with, points }
-import ../rules/fixtures { ford, fork, north, south }
+import ../rules/fixtures { ford, fork, north, south, through_an_empty_dam }
+import ../rules/plan { Release }
 import ../rules/river
 
 with test_tabs
@@ -58,6 +59,21 @@ test "a release that goes over a full dam's spillway keeps its color" {
   tab.type("Hour", "30")
   expect tab.texts(css("#lane-{south} .inflow-reading")) == ["Inflow 120.0 m³/s"]
   expect points(tab, "#lane-{south} .arriving").contains("29.5,86.7 30.5,20.0 33.5,20.0 34.5,86.7")
+}
+
+test "a release that leaves by a dam's gates and its spillway is drawn in both, around a block" {
+  // Of the 200 m³/s that arrive, the steady outflow takes 100 and the block 45. In the first hour,
+  // 25 fill the reservoir and 30 spill. After that, those 25 go out first, and 55 spill.
+  var small = through_an_empty_dam(100)
+  small.river.places[1].kind = :dam(river.Dam { capacity: 0.09, percent_full: 0, steady: 100 })
+  small.releases.push(Release { id: 1, dam: south, start: 14, length: 4, flow: 45 })
+  tab = open_with(small)
+  expect tab.texts(css("#lane-{south} .gates .axis")) == ["250 m³/s"]
+  expect points(tab, "#lane-{south} .passing.tint-1")
+    == "14.0,60.0 18.0,60.0 18.0,90.0 15.0,90.0 15.0,100.0 14.0,100.0"
+  expect points(tab, "#release-1 .given") == "14.0,42.0 18.0,42.0 18.0,60.0 14.0,60.0"
+  expect points(tab, "#lane-{south} .spilled.tint-1")
+    == "14.0,30.0 15.0,30.0 15.0,20.0 18.0,20.0 18.0,42.0 14.0,42.0"
 }
 
 test "the threshold and the peak's marker are on the chart's own scale" {

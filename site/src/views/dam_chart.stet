@@ -3,7 +3,7 @@ import ../dragging { Chart }
 import ../drawing/blocks { blocks_at }
 import ../drawing/lanes { level_height }
 import ../drawing/shapes { Band, Scale, flow_scale, middle_of }
-import ../drawing/stacks { spill_strata }
+import ../drawing/stacks { gate_strata, spill_strata }
 import ../rules/plan { Release }
 import ../rules/reshaping { Grip }
 import ../rules/river { Dam }
@@ -52,6 +52,12 @@ pub view DamChart(at: Station, index: Int, dam: Dam) {
   >
     <svg viewBox="0 0 {hours} 100" preserveAspectRatio="none">
       <polygon class="band tint-0" points={@scale.area(:steps, at.flow_from(:steady))}/>
+      for position, stratum in gate_strata(at, index) key position {
+        <polygon
+          class="band passing tint-{stratum.tint}"
+          points={@scale.outline(:steps, stratum.band)}
+        />
+      }
       for position, stratum in spill_strata(at, index) key position {
         <polygon
           class="band spilled tint-{stratum.tint}"

@@ -19,7 +19,7 @@ proof fn no_block_gets_more(at: Station, of: Plan, index: Int, upstream: [Layer]
       }
     }
   } by {
-    // So the dam can't spill any under the release's name, on top of what it lets out.
+    // So the dam can't pass any on under the release's name, on top of what it lets out.
     none_comes_from_above(of, index, upstream, release)
     prove every hour in 0..hours {
       at.passes(:release(release.id), hour) <= block_asks(release, hour)
