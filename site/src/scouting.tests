@@ -1,6 +1,6 @@
 import test_tabs { css, wait }
 import ./pages { open_with }
-import ./rules/fixtures { fork, south }
+import ./rules/fixtures { fork, little_to_spare, south }
 import ./rules/river { Dam }
 
 with test_tabs
@@ -52,4 +52,22 @@ test "a start isn't safe until the reservoir has the water" {
 
   // Four hours of 80 m³/s is 64 hours of inflow, so the release can start in hour 60.
   expect tab.is_visible("Move to Wed 12:00")
+}
+
+test "a start isn't safe if it leaves the reservoir too little for its steady outflow" {
+  tab = open_with(little_to_spare(100))
+  tab.click(css("#release-0"))
+  wait(1s)
+  expect tab.count(css(".starts .start-safe")) == 0
+  expect tab.count(css(".starts .start-cuts_steady")) == 140
+  expect tab.count(css(".starts .start-runs_dry")) == 24
+  expect tab.attribute(css(".starts .start-cuts_steady + .start-runs_dry"), "x") == "139.5"
+  expect tab.is_visible("No start this week is safe. Try changing its size, or another release.")
+  expect tab.texts(css(".advice span")) == [
+    "safe",
+    "a town floods",
+    "a release runs dry",
+    "cuts the steady outflow",
+    "too late to tell",
+  ]
 }

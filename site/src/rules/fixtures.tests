@@ -62,6 +62,18 @@ pub fn through_an_empty_dam(steady: Int) -> Plan {
   }
 }
 
+// Upper's steady outflow needs 6,048,000 of its 7,000,000 m³, which leaves 52.9 m³/s for five hours.
+pub fn little_to_spare(flow: Int) -> Plan {
+  upper = Kind.dam(Dam { capacity: 10.00, percent_full: 70, steady: 10 })
+  Plan {
+    first_day: monday,
+    river: River {
+      places: [place(north, "Upper", upper, to: ford, travel: 2), place(ford, "Ford", :town(150))],
+    },
+    releases: [Release { id: 0, dam: north, start: 10, length: 5, flow }],
+  }
+}
+
 // The most work that a plan can be: every place, release and stretch is at its limit.
 pub fn largest() -> Plan {
   places = List.filled_by(12, id => {
