@@ -2,7 +2,7 @@
 import ./forecast { Forecast }
 import ./outlets { block_asks }
 import ./plan { Plan, Release }
-import ./river { Place, River }
+import ./river { Place, PlaceId, River }
 import ./units { hours }
 
 pub type Outlook = safe | floods | runs_dry | too_late
@@ -23,6 +23,18 @@ spec fn any_release_is_short(run: Forecast, of: Plan) -> Bool {
   }
 }
 
+// A dam's steady outflow is served first, from what it has stored and what's arriving.
+spec fn steady_given(run: Forecast, id: PlaceId) -> Int {
+  run.stations.sum(at => {
+    if at.place.id == id and at.place.kind is :dam(dam) {
+      range_list(0, hours)
+        .sum(hour => min(dam.steady * 3600, at.operation.stored[hour] + at.arriving[hour]))
+    } else {
+      0
+    }
+  })
+}
+
 // A start isn't safe if it only avoids the flood by leaving some release short of water, or by
 // putting the flood off until after the week.
 pub fn outlook_for(of: Plan, moved: Release) -> Outlook {
@@ -37,6 +49,12 @@ pub fn outlook_for(of: Plan, moved: Release) -> Outlook {
     } else {
       :safe
     }
+
+  // A safe start never costs its dam any steady outflow.
+  claim if result == :safe {
+    steady_given(Forecast(then), moved.dam)
+      >= steady_given(Forecast(of.without_release(moved.id)), moved.dam)
+  }
 
   tried = of.with_release(moved)
   run = Forecast(tried)

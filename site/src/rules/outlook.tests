@@ -1,4 +1,5 @@
 import ./fixtures { fork }
+import ./model
 import ./seeds { Seed }
 
 fn late_for(of: Plan, release: Int, start: Int) -> Text {
@@ -42,4 +43,28 @@ test "a start isn't safe if it takes the water that another release needs" {
   shared.releases[0].start = 100
   outlooks = [10, 60, 100].map(start => outlook_for(shared, Release { ..moved, start }))
   expect outlooks == [:safe, :runs_dry, :floods]
+}
+
+// The model's dam gives as much of its steady outflow as it has, stored or arriving.
+fn modeled_steady(of: Plan, id: PlaceId) -> List<F64> {
+  at = model.run(of).first_where(it => it.place.id == id) else panic("there's no such place")
+  :dam(dam) = at.place.kind else panic("a release is at a dam")
+  at.flow.during.map(volume => min(volume, F64(dam.steady * 3600)))
+}
+
+// Nothing floods here, and the release is alone and small, so that many starts are safe.
+test "in no hour does a safe start cost its dam any steady outflow" (seed: Seed, pick: u8) {
+  var quiet = seed.plan()
+  for edit place in quiet.river.places {
+    if place.kind is :town(_) { place.kind = :gauge }
+  }
+
+  for release in replace(edit quiet.releases, []) {
+    moved = Release { ..release, length: min(release.length, 3), flow: 1 + pick % release.flow }
+    if outlook_for(quiet, moved) != :safe { continue }
+    without = modeled_steady(quiet, moved.dam)
+    for hour, volume in modeled_steady(quiet.with_release(moved), moved.dam) {
+      expect volume > without[hour] - 180.0
+    }
+  }
 }
