@@ -32,8 +32,6 @@ is for trying ideas, and isn't calibrated against any real river. The examples a
   notice, but a spill or an inflow doesn't. A spill of 200 m³/s that will reach a town with a
   threshold of 150 on the next morning leaves "No town floods this week", and starts are rated safe.
   The alternative is to run the forecast on past the week.
-- **Is a start safe if it empties the reservoir?** Here it is, so long as every release gets its
-  block, even if the steady outflow then stops. The dam gets a notice that it's empty.
 - **What ran before the week?** A dam is taken to have let out its first hour's steady outflow in
   every earlier hour, whether or not it could have held that much. So one that holds a million m³
   and has no inflow can begin with two million on the way, and a warning for them. The alternative
@@ -65,8 +63,9 @@ from the plan to the forecast's figures, for every plan whose forecast runs to i
 - **A release keeps its part of what a lower dam lets straight through,** rounded down to a cubic
   meter at the gates and at the spillway, and never more than arrived in that hour.
 - **A start is rated safe exactly when** no town floods in any hour, every release gets its whole
-  block, and the longest travel times bring this one past each town within the week. Choosing the
-  nearest of the starts that were rated safe is proved too.
+  block, its dam gives no less steady outflow over the week than it would without this release, and
+  the longest travel times bring this one past each town within the week. Any other start is rated
+  by the first of those that fails. Choosing the nearest of the safe starts is proved too.
 
 It's also proved that **dividing a stretch, or joining two, picks the nearest spread** that the rules
 below allow, and that joining the parts gives back the same stretch, whenever its smoothing was at
@@ -81,7 +80,8 @@ These are **only tested**:
 - Which hours a share left its dam.
 - That no more water bears a release's name, anywhere on the river, than that release let out.
 - Which shares the peak's panel lists, and in what order, and which hours are peaks.
-- That the search tries each start of the release that's selected.
+- That the search tries each start of the release that's selected, and that a safe start costs no
+  steady outflow in any single hour.
 - Turning millions of cubic meters into a dam's capacity, and reading or sketching an inflow.
 - Adding, rerouting and removing places, apart from those sums on their stretches.
 - That a forecast always runs to its end.
@@ -121,8 +121,9 @@ there's no such allowance, and every hour's flow has to be within 72 m³ of the 
   owe more to a release than its share shows.
 - A flow is its hour's average. A reservoir's level and the account are for the end of that hour.
 - Releases and warnings stop at the end of the week. A release that may still be on its way to a
-  town gets a notice. A start is safe if the release gets no such notice, no town floods, and no
-  release runs dry.
+  town gets a notice. A start is safe if the release gets no such notice, no town floods, no
+  release runs dry, and the release doesn't cut its own dam's steady outflow. A shortfall that it
+  doesn't add to doesn't count, and nor does one at another dam or after the week.
 - A smoothing of s hours has a *spread* of s × (s + 2). A place that's added on a stretch halves its
   travel time, and any odd hour goes below. The lower part's smoothing is the upper's or an hour
   more, and their spreads add up as near to the old one as they can. Removing a place adds the

@@ -1,5 +1,5 @@
 // Tries the selected release at every start in the week, a few at a time between frames.
-import ./rules/outlook { Outlook, outlook_for }
+import ./rules/outlook { Outlook, Trial }
 import ./rules/plan { Plan, Release }
 import ./rules/units { hours }
 import ./selecting
@@ -27,10 +27,11 @@ task search {
 
   asked = @question else return
   await sleep(150ms)
+  trial = Trial(asked.within, asked.release)
   var found = List<Outlook>()
   var last_rest = Clock.monotonic()
   for start in 0..=hours - asked.release.length {
-    found.push(outlook_for(asked.within, Release { ..asked.release, start }))
+    found.push(trial.outlook_for(start))
     if Clock.monotonic() - last_rest > 10ms {
       _ = await Window.next_frame()
       last_rest = Clock.monotonic()

@@ -62,7 +62,8 @@ pub fn through_an_empty_dam(steady: Int) -> Plan {
   }
 }
 
-// Upper's steady outflow needs 6,048,000 of its 7,000,000 m³, which leaves 52.9 m³/s for five hours.
+// Upper's steady outflow needs 6,048,000 of its 7,000,000 m³, which leaves 52.9 m³/s for five
+// hours.
 pub fn little_to_spare(flow: Int) -> Plan {
   upper = Kind.dam(Dam { capacity: 10.00, percent_full: 70, steady: 10 })
   Plan {

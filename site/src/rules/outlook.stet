@@ -3,9 +3,9 @@ import ./forecast { Forecast }
 import ./outlets { block_asks }
 import ./plan { Plan, Release }
 import ./river { Place, PlaceId, River }
-import ./units { hours }
+import ./units { Hour, hours }
 
-pub type Outlook = safe | floods | runs_dry | too_late
+pub type Outlook = safe | floods | runs_dry | cuts_steady | too_late
 
 spec fn any_town_floods(run: Forecast) -> Bool {
   any at in run.stations {
@@ -23,28 +23,54 @@ spec fn any_release_is_short(run: Forecast, of: Plan) -> Bool {
   }
 }
 
-// A dam's steady outflow is served first, from what it has stored and what's arriving.
-spec fn steady_given(run: Forecast, id: PlaceId) -> Int {
+fn runs_dry(run: Forecast, of: Plan) -> Bool {
+  proved require every at in run.stations { at.keeps_to_blocks(of) }
+  claim result == any_release_is_short(run, of)
+
+  run.stations.any(at => of.releases_at(at.place.id).any(it => at.shortfall(it) > 0))
+}
+
+// What a dam gives of its steady outflow over the week.
+spec fn steady_given(run: Forecast, dam: PlaceId) -> Int {
+  opaque
+
   run.stations.sum(at => {
-    if at.place.id == id and at.place.kind is :dam(dam) {
-      range_list(0, hours)
-        .sum(hour => min(dam.steady * 3600, at.operation.stored[hour] + at.arriving[hour]))
-    } else {
-      0
-    }
+    if at.place.id == dam { range_list(0, hours).sum(hour => at.gives_steadily(hour)) } else { 0 }
   })
 }
 
-// A start isn't safe if it only avoids the flood by leaving some release short of water, or by
-// putting the flood off until after the week.
-pub fn outlook_for(of: Plan, moved: Release) -> Outlook {
-  spec then = of.with_release(moved)
+fn steady_total(run: Forecast, dam: PlaceId) -> Int {
+  claim result == steady_given(run, dam)
+
+  run.stations.sum(at => if at.place.id == dam { at.steady_outflow().sum() } else { 0 })
+}
+
+// One release's starts are all compared with the same week without it, which is forecast once.
+pub type Trial { plan: Plan, release: Release, steady_without: Int }
+  claim @steady_without == steady_given(Forecast(@plan.without_release(@release.id)), @release.dam)
+
+pub fn Trial.new(of: Plan, release: Release) -> Trial {
+  claim result.plan == of and result.release == release
+
+  without = Forecast(of.without_release(release.id))
+  Trial { plan: of, release, steady_without: steady_total(without, release.dam) }
+}
+
+// A start isn't safe if it only avoids the flood by leaving some release short of water, by taking
+// the water of its dam's steady outflow, or by putting the flood off until after the week.
+pub fn Trial.outlook_for(self, start: Hour) -> Outlook {
+  require start + @release.length <= hours
+  spec shifted = Release { ..@release, start }
+  spec then = @plan.with_release(shifted)
+  spec without = @plan.without_release(@release.id)
   claim result
     == if any_town_floods(Forecast(then)) {
       Outlook.floods
     } else if any_release_is_short(Forecast(then), then) {
       :runs_dry
-    } else if town_not_passed(of.river, moved) is not none {
+    } else if steady_given(Forecast(then), @release.dam) < @steady_without {
+      :cuts_steady
+    } else if town_not_passed(@plan.river, shifted) is not none {
       :too_late
     } else {
       :safe
@@ -52,16 +78,16 @@ pub fn outlook_for(of: Plan, moved: Release) -> Outlook {
 
   // A safe start never costs its dam any steady outflow.
   claim if result == :safe {
-    steady_given(Forecast(then), moved.dam)
-      >= steady_given(Forecast(of.without_release(moved.id)), moved.dam)
+    steady_given(Forecast(then), @release.dam) >= steady_given(Forecast(without), @release.dam)
   }
 
-  tried = of.with_release(moved)
+  moved = Release { ..@release, start }
+  tried = @plan.with_release(moved)
   run = Forecast(tried)
   if run.stations.any(at => at.hours_above() > 0) { return :floods }
-  is_short = run.stations.any(at => tried.releases_at(at.place.id).any(it => at.shortfall(it) > 0))
-  if is_short { return :runs_dry }
-  if town_not_passed(of.river, moved) is none { :safe } else { :too_late }
+  if runs_dry(run, tried) { return :runs_dry }
+  if steady_total(run, moved.dam) < @steady_without { return :cuts_steady }
+  if town_not_passed(@plan.river, moved) is none { :safe } else { :too_late }
 }
 
 // The first town, from `index` down, that water hasn't passed by the end of the week, if it's slow

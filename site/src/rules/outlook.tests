@@ -1,4 +1,4 @@
-import ./fixtures { fork }
+import ./fixtures { fork, little_to_spare, through_an_empty_dam }
 import ./model
 import ./seeds { Seed }
 
@@ -41,8 +41,43 @@ test "a start isn't safe if it takes the water that another release needs" {
   shared.river.places[0].inflow = [5]
   moved = Release { ..shared.releases[0], id: 1 }
   shared.releases[0].start = 100
-  outlooks = [10, 60, 100].map(start => outlook_for(shared, Release { ..moved, start }))
+  outlooks = [10, 60, 100].map(start => Trial(shared, moved).outlook_for(start))
   expect outlooks == [:safe, :runs_dry, :floods]
+}
+
+fn by_start(of: Plan) -> List<Outlook> {
+  trial = Trial(of, of.releases[0])
+  List.filled_by(hours + 1 - of.releases[0].length, start => trial.outlook_for(start))
+}
+
+fn strip(first: Outlook, count: Int, then: Outlook, more: Int) -> List<Outlook> {
+  List.filled(count, first) + List.filled(more, then)
+}
+
+test "a cut in the steady outflow ranks after running dry, and before being too late" {
+  expect by_start(little_to_spare(100)) == strip(:cuts_steady, 140, :runs_dry, 24)
+  expect by_start(little_to_spare(52)) == strip(:safe, 162, :too_late, 2)
+  expect by_start(little_to_spare(53)) == strip(:cuts_steady, 163, :runs_dry, 1)
+  expect Trial(little_to_spare(150), little_to_spare(150).releases[0]).outlook_for(10) == :floods
+}
+
+test "a shortfall that the release doesn't add to doesn't count" {
+  var refilling = little_to_spare(40)
+  refilling.river.places[0].kind = :dam(river.Dam { capacity: 10.00, percent_full: 0, steady: 10 })
+  refilling.river.places[0].inflow = [0, 0, 0, 0, 0, 100]
+  refilling.releases[0].start = 100
+  expect Forecast(refilling).stations[0].steady_outflow()[..24].sum() == 0
+  expect by_start(refilling)[100] == :safe
+}
+
+test "a steady outflow isn't cut just because more of it bears a release's name" {
+  // Lower is never short. The less that it has stored, the more of Release A goes straight through.
+  var chain = through_an_empty_dam(100)
+  chain.river.places[1].kind = :dam(river.Dam { capacity: 1.00, percent_full: 100, steady: 100 })
+  (chain.river.places[1].inflow, chain.river.places[2].kind) = ([100], :gauge)
+  draining = Release { id: 1, dam: chain.river.places[1].id, start: 0, length: 1, flow: 270 }
+  expect Forecast(chain.with_release(draining)).stations[1].flow_from(:steady)[14] < 360_000
+  expect Trial(chain, draining).outlook_for(0) == :safe
 }
 
 // The model's dam gives as much of its steady outflow as it has, stored or arriving.
@@ -61,7 +96,7 @@ test "in no hour does a safe start cost its dam any steady outflow" (seed: Seed,
 
   for release in replace(edit quiet.releases, []) {
     moved = Release { ..release, length: min(release.length, 3), flow: 1 + pick % release.flow }
-    if outlook_for(quiet, moved) != :safe { continue }
+    if Trial(quiet, moved).outlook_for(moved.start) != :safe { continue }
     without = modeled_steady(quiet, moved.dam)
     for hour, volume in modeled_steady(quiet.with_release(moved), moved.dam) {
       expect volume > without[hour] - 180.0

@@ -136,10 +136,22 @@ pub fn Station.flow_from(self, source: Source) -> Hourly {
   totals(@layers.filter(layer => layer.source == source))
 }
 
-// What a dam gives of its steady outflow, whoever's water that is. It's served before any block.
+// A dam's steady outflow is served first, from what it has stored and what's arriving.
+pub spec fn Station.gives_steadily(self, hour: Hour) -> Int {
+  :dam(dam) = @place.kind else return 0
+  min(dam.steady * 3600, @operation.stored[hour] + @arriving[hour])
+}
+
+// What a dam gives of its steady outflow, whoever's water that is.
 pub fn Station.steady_outflow(self) -> Hourly {
+  claim every hour in 0..hours { result[hour] == @gives_steadily(hour) }
+  claim result.sum() == range_list(0, hours).sum(hour => @gives_steadily(hour))
+
   asked = if @place.kind is :dam(dam) { hour_of(dam.steady) } else { 0 }
-  List.filled_by(hours, hour => min(asked, @operation.released[hour]))
+  given: Hourly =
+    List.filled_by(hours, hour => min(asked, @operation.stored[hour] + @arriving[hour]))
+  proof sum_by_hour(given, hours)
+  given
 }
 
 // Only a town has a threshold, so no other place is ever warned. A reading is rounded to 0.1 m³/s,

@@ -38,6 +38,7 @@ pub view StartAdvice(release: Release) {
         <span><i class="swatch start-safe"></i>"safe"</span>" "
         <span><i class="swatch start-floods"></i>"a town floods"</span>" "
         <span><i class="swatch start-runs_dry"></i>"a release runs dry"</span>" "
+        <span><i class="swatch start-cuts_steady"></i>"cuts the steady outflow"</span>" "
         <span><i class="swatch start-too_late"></i>"too late to tell"</span>
       </p>
     } else {
