@@ -1,5 +1,5 @@
 import test_tabs { css, open_tab }
-import ./pages { enter, open_with }
+import ./pages { complaints, enter, open_with }
 import ./rules/fixtures { fork }
 
 with test_tabs
@@ -35,6 +35,16 @@ test "the week can begin on any day, and a blank date changes nothing" {
   enter(tab, "Week of", "")
   expect tab.texts(css(".day b"))[..2] == ["Fri 31 Dec", "Sat 1 Jan"]
   expect tab.texts(css(".flood-hours")) == ["Sat 07:00–09:00 (2 h)"]
+}
+
+test "the last week that can be chosen begins on 24 December 9999" {
+  tab = open_with(fork())
+  enter(tab, "Week of", "9999-12-25")
+  expect complaints(tab) == ["A week can't begin after 24 December 9999."]
+  expect tab.value("Week of") == "2027-03-01" and tab.is_disabled("Undo")
+  enter(tab, "Week of", "9999-12-24")
+  expect tab.texts(css(".day b")).join(", ")
+    == "Fri 24 Dec, Sat 25 Dec, Sun 26 Dec, Mon 27 Dec, Tue 28 Dec, Wed 29 Dec, Thu 30 Dec"
 }
 
 test "a damaged plan in the browser is reported" {
