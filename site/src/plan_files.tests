@@ -1,4 +1,5 @@
 import test_tabs { css, open_tab }
+import time
 import ./pages { complaints, enter, open_with }
 import ./rules/fixtures { fork }
 
@@ -45,6 +46,31 @@ test "the last week that can be chosen begins on 24 December 9999" {
   enter(tab, "Week of", "9999-12-24")
   expect tab.texts(css(".day b")).join(", ")
     == "Fri 24 Dec, Sat 25 Dec, Sun 26 Dec, Mon 27 Dec, Tue 28 Dec, Wed 29 Dec, Thu 30 Dec"
+}
+
+type WayIn = field | file | browser
+
+test "however a late date comes in, no plan is lost, and no day is mislabeled without a word" {
+  set_time_limit(180s)
+  way = each(WayIn.field, WayIn.file, WayIn.browser)
+  day = each(23, 24, 25, 26, 31)
+  late = Plan { ..fork(), first_day: time.Date { year: 9999, month: 12, day } }
+  tab = open_with(if way == :browser { late } else { fork() })
+  if way == :field { enter(tab, "Week of", "{late.first_day}") }
+  if way == :file {
+    tab.add_file("plan.json", "application/json", json.encode(late).bytes)
+    tab.type(css("input[type=file]"), "plan.json")
+  }
+
+  // A plan that the browser already has is never refused, since there may be no other copy.
+  kept = if day <= 24 or way == :browser { late } else { fork() }
+  expect tab.stored(:local, "plan") == json.encode(kept)
+  expect tab.value("Week of") == "{kept.first_day}" and tab.is_visible("Ford floods for 2 hours")
+  expect complaints(tab).count(it => it.contains("24 December 9999")) == Int(day > 24)
+  if day <= 24 or way != :browser {
+    expect tab.texts(css(".day b")).map(it => it.split(' ').list()[1].to_int() else 0)
+      == List.filled_by(7, n => kept.first_day.day + n)
+  }
 }
 
 test "a damaged plan in the browser is reported" {
