@@ -101,6 +101,8 @@ there's no such allowance, and every hour's flow has to be within 72 m³ of the 
 
 - A plan is one week of 168 hours, with no daylight saving. Changing the date only relabels it.
   It can have 12 places and 26 releases, and flows are entered in whole m³/s up to 9,999.
+- A week that begins after 24 December 9999 is refused, in the field or in a file. If the browser
+  already keeps one, that opens, with a notice to choose an earlier date.
 - An hour's water arrives as a triangle that's centered on the travel time, and reaches the smoothing
   time to each side. Smoothing can't exceed the travel time, and neither changes with the flow.
 - Rounding to whole cubic meters delays a little of the water on a stretch, and loses none. A

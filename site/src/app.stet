@@ -3,6 +3,7 @@ import widgets/shortcuts
 import widgets/toasts
 import widgets/tooltips
 import ./commands
+import ./rules/plan { latest_first_day }
 import ./session
 import ./typing
 import ./views/account { WaterAccount }
@@ -10,6 +11,7 @@ import ./views/calendar { Calendar }
 import ./views/sidebar { Sidebar }
 import ./views/toolbar { Toolbar }
 import ./views/warnings { Warnings }
+import ./words
 
 view Page() {
   var listener = shortcuts.Listener()
@@ -26,6 +28,11 @@ view Page() {
       if session.is_unreadable {
         <p class="alert warning">
           "The plan that this browser kept couldn't be read, so this is the example."
+        </p>
+      }
+      if session.shown.first_day > latest_first_day {
+        <p class="alert warning" role="alert">
+          "{words.week_too_late} Until you choose an earlier one, its times may be labeled wrongly."
         </p>
       }
       <Calendar/>

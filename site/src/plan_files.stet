@@ -2,10 +2,11 @@
 import browser
 import json
 import widgets/toasts
-import ./rules/plan { Plan }
+import ./rules/plan { Plan, latest_first_day }
 import ./selecting
 import ./session
 import ./spreadsheet { hourly_csv }
+import ./words
 
 pub fn open(opened: Plan) {
   if opened != session.shown {
@@ -21,6 +22,8 @@ pub action open_file(file: File) {
 
   text = await Files.read_text(file)
   match json.try_decode<Plan>(text else "") {
+    some(opened) if opened.first_day > latest_first_day =>
+      toasts.show("That file wasn't opened. {words.week_too_late}", kind: :error)
     some(opened) => open(opened)
     none => toasts.show("That file isn't a plan from this page.", kind: :error)
   }

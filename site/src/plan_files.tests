@@ -42,10 +42,25 @@ test "the last week that can be chosen begins on 24 December 9999" {
   tab = open_with(fork())
   enter(tab, "Week of", "9999-12-25")
   expect complaints(tab) == ["A week can't begin after 24 December 9999."]
-  expect tab.value("Week of") == "2027-03-01" and tab.is_disabled("Undo")
+  expect tab.texts(css(".day b"))[0] == "Mon 1 Mar"
+  tab.click("Edit Ford")
+  expect tab.value("Week of") == "2027-03-01"
   enter(tab, "Week of", "9999-12-24")
   expect tab.texts(css(".day b")).join(", ")
     == "Fri 24 Dec, Sat 25 Dec, Sun 26 Dec, Mon 27 Dec, Tue 28 Dec, Wed 29 Dec, Thu 30 Dec"
+}
+
+test "a refused date takes back the parts of it that were typed, but not an earlier entry" {
+  tab = open_with(fork())
+  enter(tab, "Week of", "2028-06-05")
+  tab.click("Edit Ford")
+  tab.focus("Week of")
+
+  // The parts are the month, the day and the year.
+  for digit in each("12319999", "010110000").chars { tab.press("{digit}") }
+  expect complaints(tab) == ["A week can't begin after 24 December 9999."]
+  tab.click("Edit Mouth")
+  expect tab.value("Week of") == "2028-06-05"
 }
 
 type WayIn = field | file | browser
@@ -56,7 +71,11 @@ test "however a late date comes in, no plan is lost, and no day is mislabeled wi
   day = each(23, 24, 25, 26, 31)
   late = Plan { ..fork(), first_day: time.Date { year: 9999, month: 12, day } }
   tab = open_with(if way == :browser { late } else { fork() })
-  if way == :field { enter(tab, "Week of", "{late.first_day}") }
+  if way == :field {
+    enter(tab, "Week of", "{late.first_day}")
+    tab.click("Edit Ford")
+  }
+
   if way == :file {
     tab.add_file("plan.json", "application/json", json.encode(late).bytes)
     tab.type(css("input[type=file]"), "plan.json")

@@ -4,6 +4,8 @@ import zone
 import ./rules/plan { ReleaseId }
 import ./rules/units { hours, tenths }
 
+pub const week_too_late = "A week can't begin after 24 December 9999."
+
 pub fn reading(in_tenths: Int) -> Text { "{(in_tenths / 10).with_commas()}.{in_tenths % 10}" }
 
 // An hour's water, as a flow.

@@ -7,6 +7,10 @@ import ./units { Flow, Hour, Volume, hour_of, hours }
 // Each release is known by a letter.
 pub const max_releases = 26
 
+// The calendar ends with the year 9999. This isn't in Plan's type, so that a later week that a
+// browser has already kept still opens.
+pub const latest_first_day = time.Date { year: 9999, month: 12, day: 24 }
+
 pub type ReleaseId = Int where 0 <= it < max_releases
 pub type Length = Int where 1 <= it <= hours, "Enter a whole number of hours from 1 to 168."
 pub type ReleaseFlow = Flow where it >= 1, "Enter a whole number from 1 to 9999."

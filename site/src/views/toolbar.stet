@@ -1,10 +1,14 @@
+import browser
 import icons { Icon }
+import time
 import uploads
 import widgets/menus
+import widgets/toasts
 import ../examples
 import ../plan_files
-import ../rules/plan { Plan }
+import ../rules/plan { Plan, latest_first_day }
 import ../session
+import ../words
 import ./help { HelpButton }
 import ./warnings { Verdict }
 
@@ -13,14 +17,7 @@ pub view Toolbar() {
     <h1><Icon name={icons.dam}/>"Reservoir Releases Downstream"</h1>
     <Verdict/>
     <div class="tools">
-      <label>
-        "Week of"
-        <input
-          type="date"
-          value={session.shown.first_day}
-          on.change={session.change(Plan { ..session.shown, first_day: value })}
-        />
-      </label>
+      <WeekField/>
       <FileMenus/>
       <button
         class="ghost icon"
@@ -49,6 +46,43 @@ pub view Toolbar() {
       </span>
     </p>
   </header>
+}
+
+view WeekField() {
+  // A date changes with each part that's typed, so a refusal has to take back the earlier parts.
+  var before_typing: time.Date? = none
+
+  fn set_week(first_day: time.Date) { session.change(Plan { ..session.shown, first_day }) }
+
+  fn refuse() {
+    toasts.show(words.week_too_late, kind: :error)
+    if @before_typing is some(first_day) { set_week(first_day) }
+  }
+
+  // A year of five digits doesn't read as a date, so `on.change` never hears of it.
+  fn refuse_long_year() {
+    field = document.active_element?.as<HTMLInputElement>() else return
+    if field.value.size > "9999-12-31".size { refuse() }
+  }
+
+  <label>
+    "Week of"
+    <input
+      type="date"
+      value={session.shown.first_day}
+      on.change={if value > latest_first_day { refuse() } else { set_week(value) }}
+      on.input={refuse_long_year()}
+      on.keydown={
+        @before_typing = if event.key == "Enter" {
+          none
+        } else {
+          @before_typing else session.shown.first_day
+        }
+      }
+      on.pointerdown={@before_typing = none}
+      on.blur={@before_typing = none}
+    />
+  </label>
 }
 
 view FileMenus() {
