@@ -23,20 +23,6 @@ is for trying ideas, and isn't calibrated against any real river. The examples a
 - **Plans.** The browser keeps one plan. Changes can be undone until the page is reloaded, or another
   tab changes the plan. Save writes it to a file, or every hour's figures to CSV.
 
-## Open questions
-
-- **How fine is "above the threshold"?** Here it goes by the reading that the page shows, which is
-  the hour's average flow to the nearest 0.1 m³/s. So 150.04 isn't above 150, and nor is 150 itself.
-  Otherwise one cubic meter of rounding could raise a warning for a flow that's at the threshold.
-- **Should a flood just after the week get a warning?** A release that's still on its way gets a
-  notice, but a spill or an inflow doesn't. A spill of 200 m³/s that will reach a town with a
-  threshold of 150 on the next morning leaves "No town floods this week", and starts are rated safe.
-  The alternative is to run the forecast on past the week.
-- **What ran before the week?** A dam is taken to have let out its first hour's steady outflow in
-  every earlier hour, whether or not it could have held that much. So one that holds a million m³
-  and has no inflow can begin with two million on the way, and a warning for them. The alternative
-  is to let out no more than its inflow, which would understate the first day's flows.
-
 ## The rules, and how they're checked
 
 The rules are in site/src/rules, which counts water in whole cubic meters. These are **proved**,
@@ -109,11 +95,14 @@ there's no such allowance, and every hour's flow has to be within 72 m³ of the 
   reservoir gathers that, so it can start to spill, or run dry, a moment off the exact time. Each
   source is rounded by itself, so whose water it is can move a few cubic meters by an hour.
 - The river doesn't start dry. Its first inflows and steady outflows, and the spill of a reservoir
-  that starts full, are taken to have been running before the week.
+  that starts full, are taken to have been running before the week. A dam is taken to have let out
+  its first hour's steady outflow in every earlier hour, whatever it could have held. So one that
+  holds a million m³ and has no inflow can begin with two million on the way, and a warning for them.
 - An inflow has a figure every six hours, and changes evenly between them. Decimals are rounded.
   A pasted list is refused if it has a blank cell or line before its last figure. So is
   1,200, and so is 1.200 if the browser's language marks thousands with a dot.
 - An entry takes effect on Enter, or when its field is left or a chart is pressed. Escape drops it.
+  The date takes effect as it's typed.
 - Releases that overlap at a dam add up. If water runs short, the steady outflow is served first,
   and then the older release. Water can be released in the hour that it arrives.
 - A release keeps its name past a lower dam only if it leaves in the hour that it arrives, as spill
@@ -122,10 +111,14 @@ there's no such allowance, and every hour's flow has to be within 72 m³ of the 
   the lower dam's water, and one that goes out in that dam's blocks becomes theirs. So a flood can
   owe more to a release than its share shows.
 - A flow is its hour's average. A reservoir's level and the account are for the end of that hour.
-- Releases and warnings stop at the end of the week. A release that may still be on its way to a
-  town gets a notice. A start is safe if the release gets no such notice, no town floods, no
-  release runs dry, and the release doesn't cut its own dam's steady outflow. A shortfall that it
-  doesn't add to doesn't count, and nor does one at another dam or after the week.
+- "Above the threshold" goes by the reading, which is the hour's flow to the nearest 0.1 m³/s. So
+  150.04 isn't above 150, and nor is 150 itself.
+- Releases and warnings cover the week only. A release that may still be on its way to a town gets
+  a notice, but a spill or an inflow doesn't. So one that will flood a town on the morning after
+  the week leaves "No town floods this week", and starts can be rated safe.
+- A start is safe if the release gets no such notice, no town floods, no release runs dry, and the
+  release doesn't cut its own dam's steady outflow. A shortfall that it doesn't add to doesn't
+  count, and nor does one at another dam or after the week.
 - A smoothing of s hours has a *spread* of s × (s + 2). A place that's added on a stretch halves its
   travel time, and any odd hour goes below. The lower part's smoothing is the upper's or an hour
   more, and their spreads add up as near to the old one as they can. Removing a place adds the
