@@ -47,7 +47,8 @@ from the plan to the forecast's figures, for every plan whose forecast runs to i
 - **An hour's shares add up to its flow,** before and after rounding, and what left the dam in each
   hour adds up to the share. A release's share names the dam that the plan has it at.
 - **A release keeps its part of what a lower dam lets straight through,** rounded down to a cubic
-  meter at the gates and at the spillway, and never more than arrived in that hour.
+  meter at the gates and at the spillway, and never more than arrived in that hour. Over the week,
+  no more water passes any place under a release's name than that release let out.
 - **A start is rated safe exactly when** no town floods in any hour, every release gets its whole
   block, its dam gives no less steady outflow over the week than it would without this release, and
   the longest travel times bring this one past each town within the week. Any other start is rated
@@ -64,7 +65,6 @@ aren't their positions, to catch that too.
 These are **only tested**:
 
 - Which hours a share left its dam.
-- That no more water bears a release's name, anywhere on the river, than that release let out.
 - Which shares the peak's panel lists, and in what order, and which hours are peaks.
 - That the search tries each start of the release that's selected, and that a safe start costs no
   steady outflow in any single hour.

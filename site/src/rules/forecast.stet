@@ -1,6 +1,6 @@
 // Runs a plan down the river, and accounts for all of its water.
-import ./layers { Layer, total_at, totals }
-import ./plan { Plan }
+import ./layers { Layer, named_for, total_at, totals }
+import ./plan { Plan, Release }
 import ./river { PlaceId }
 import ./station { Station, is_well_named }
 import ./units { Hour, Hourly, hours }
@@ -36,10 +36,22 @@ spec fn carry_out(stations: [Station], of: Plan) -> Bool {
   }
 }
 
+// What a release's own dam let out under its name.
+spec fn let_out(stations: [Station], release: Release) -> Int {
+  stations.sum(it => if it.place.id == release.dam { named_for(it.layers, release.id) } else { 0 })
+}
+
 pub fn Forecast.new(of: Plan) -> Forecast {
   claim result.stations.size == of.river.places.size
   claim every index, at in result.stations { at.place == of.river.places[index] }
   claim carry_out(result.stations, of)
+
+  // At no place does more water bear a release's name than that release let out.
+  claim every release in of.releases {
+    every at in result.stations {
+      named_for(at.layers, release.id) <= let_out(result.stations, release)
+    }
+  }
 
   count = of.river.places.size
   var stations = List<Station>()
@@ -57,6 +69,20 @@ pub fn Forecast.new(of: Plan) -> Forecast {
     invariant every done in 0..index { waiting[done].is_empty() }
     invariant every hour in 0..hours {
       waiting.sum(it => total_at(it, hour)) == stations.sum(it => it.gives(hour))
+    }
+
+    invariant every release in of.releases {
+      waiting.sum(it => named_for(it, release.id)) <= let_out(stations, release)
+    }
+
+    invariant every release in of.releases {
+      every at in stations {
+        named_for(at.layers, release.id) <= let_out(stations, release)
+      }
+    }
+
+    prove every release in of.releases {
+      named_for(waiting[index], release.id) <= let_out(stations, release)
     }
 
     next = Station(of, index, replace(edit waiting[index], []))

@@ -18,6 +18,18 @@ pub spec fn total_at(layers: [Layer], hour: Hour) -> Int {
   layers.sum(layer => layer.volumes[hour])
 }
 
+// All the water of the week that bears a release's name.
+pub spec fn named_for(layers: [Layer], id: ReleaseId) -> Int {
+  claim result >= 0
+
+  layers.sum(layer => if layer.source == :release(id) { layer.volumes.sum() } else { 0 })
+}
+
+// No release was running before the week.
+pub spec fn start_in_the_week(layers: [Layer]) -> Bool {
+  every layer in layers { layer.source is not :release(_) or layer.before == 0 }
+}
+
 pub fn totals(layers: [Layer]) -> Hourly {
   claim every hour in 0..hours { result[hour] == total_at(layers, hour) }
 
@@ -48,6 +60,10 @@ pub spec fn is_delivery(delivery: Delivery, entering: [Layer], along: Stretch) -
 // Sends each layer down a stretch by itself.
 pub fn deliver(entering: [Layer], along: Stretch) -> Delivery {
   claim is_delivery(result, entering, along)
+  claim if start_in_the_week(entering) {
+    every id: ReleaseId { named_for(result.layers, id) <= named_for(entering, id) }
+  }
+
   claim if along.travel == 0 { result.layers == entering }
   claim every hour in 0..hours {
     result.in_transit[hour + 1] - result.in_transit[hour]
@@ -60,6 +76,10 @@ pub fn deliver(entering: [Layer], along: Stretch) -> Delivery {
     invariant every hour in 0..hours {
       in_transit[hour + 1] - in_transit[hour]
         == total_at(entering[..index], hour) - total_at(layers, hour)
+    }
+
+    invariant if start_in_the_week(entering) {
+      every id: ReleaseId { named_for(layers, id) <= named_for(entering[..index], id) }
     }
 
     passage = along.carry(layer.volumes, layer.before)

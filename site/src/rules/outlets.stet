@@ -1,6 +1,6 @@
 // Divides what leaves a dam among its steady outflow, its releases and its spillway.
-import ./layers { Layer, total_at, totals }
-import ./plan { Release }
+import ./layers { Layer, named_for, total_at, totals }
+import ./plan { Release, ReleaseId }
 import ./reservoir { Operation, operate }
 import ./river { Dam }
 import ./units { Hour, Hourly, Levels, Volume, hour_of, hours }
@@ -94,6 +94,10 @@ pub fn pass_dam(dam: Dam, origin: Int, releases: [Release], arriving: [Layer]) -
   claim names_its_water(result.layers, dam, origin, releases.size, arriving)
   claim serves(result, dam, releases, totals(arriving))
   claim keeps_names(result, dam, releases.size, arriving)
+  claim every id: ReleaseId {
+    releases.any(it => it.id == id) or named_for(result.layers, id) <= named_for(arriving, id)
+  }
+
   claim reservoir.is_lawful(result.operation, dam.full_volume(), totals(arriving))
   claim result.operation.stored[0] == dam.first_volume()
   claim every hour in 0..hours {
@@ -117,6 +121,14 @@ pub fn pass_dam(dam: Dam, origin: Int, releases: [Release], arriving: [Layer]) -
 
   var spill = Layer { source: :spill, origin, volumes: operation.spilled, before: spill_before }
   passed = pass_on(arriving, operation.stored, edit released[0].volumes, edit spill.volumes)
+  prove every id: ReleaseId {
+    releases.any(it => it.id == id) or every layer in released { layer.source != :release(id) }
+  }
+
+  prove every id: ReleaseId {
+    releases.any(it => it.id == id) or named_for(released, id) == 0
+  }
+
   Outflow { layers: released + passed + [spill], operation }
 }
 
@@ -210,6 +222,7 @@ fn pass_on(
   }
 
   claim result.size == named.size
+  claim every id: ReleaseId { named_for(result, id) <= named_for(arriving, id) }
   claim every layer in result { is_passed_on(layer, arriving) }
   claim every turn, above in named { result[turn].source == above.source }
   claim every hour in 0..hours {
@@ -232,6 +245,7 @@ fn pass_on(
   var passed = List<Layer>()
   for turn, layer in arriving.filter(it => it.source is :release(_)) {
     invariant passed.size == turn
+    invariant every id: ReleaseId { named_for(passed, id) <= named_for(named[..turn], id) }
     invariant every done in passed { is_passed_on(done, arriving) }
     invariant every n, done in passed {
       done.source == named[n].source and every hour in 0..hours {
@@ -260,8 +274,11 @@ fn pass_on(
       two_parts_fit(unstored[hour], spilled[hour], layer, arriving, hour)
     }
 
+    prove volumes.sum() <= layer.volumes.sum()
     passed.push(Layer { ..layer, volumes })
   }
+
+  prove every id: ReleaseId { named_for(named, id) <= named_for(arriving, id) }
 
   passed
 }

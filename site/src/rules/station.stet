@@ -1,5 +1,7 @@
 // What happens at one place, and on the stretch below it, in each hour of the week.
-import ./layers { Delivery, Layer, Source, deliver, is_delivery, total_at, totals }
+import ./layers {
+  Delivery, Layer, Source, deliver, is_delivery, named_for, start_in_the_week, total_at, totals,
+}
 import ./outlets { Outflow, block_asks, keeps_names, names_its_water, pass_dam, serves }
 import ./plan { Plan, Release }
 import ./reservoir { Operation, is_lawful }
@@ -53,7 +55,7 @@ pub spec fn is_well_named(layer: Layer, of: Plan, index: Int) -> Bool {
   0 <= layer.origin <= index < of.river.places.size and match layer.source {
     :inflow => true
     :steady | :spill => of.river.places[layer.origin].kind is :dam(_)
-    :release(id) => any release in of.releases {
+    :release(id) => layer.before == 0 and any release in of.releases {
       release.id == id and release.dam == of.river.places[layer.origin].id
     }
   }
@@ -94,6 +96,12 @@ pub fn Station.new(of: Plan, index: Int, upstream: [Layer]) -> Station {
   claim result.keeps_to_blocks(of) by { no_block_gets_more(result, of, index, upstream) }
   claim result.place == of.river.places[index]
   claim result.follows(of, index, upstream)
+  claim every release in of.releases {
+    named_for(result.delivery.layers, release.id) <= named_for(result.layers, release.id)
+      and (release.dam == result.place.id
+        or named_for(result.layers, release.id) <= named_for(upstream, release.id))
+  }
+
   claim every hour in 0..hours {
     result.arriving[hour] == total_at(upstream, hour) + result.inflow[hour]
   }
@@ -112,10 +120,19 @@ pub fn Station.new(of: Plan, index: Int, upstream: [Layer]) -> Station {
     before: hour_of(place.inflow[0]),
   })
 
+  prove every release in of.releases {
+    named_for(meeting, release.id) == named_for(upstream, release.id)
+  }
+
   arriving = totals(meeting)
   Outflow { layers: leaving, operation } = match place.kind {
     :dam(dam) => pass_dam(dam, index, of.releases_at(place.id), meeting)
     :town(_) | :gauge => Outflow { layers: meeting, operation: pass_all(arriving) }
+  }
+
+  prove start_in_the_week(leaving)
+  prove every release in of.releases {
+    release.dam == place.id or every block in of.releases_at(place.id) { block.id != release.id }
   }
 
   delivery = deliver(leaving, of.river.stretch_below(index))

@@ -110,11 +110,14 @@ pub fn Stretch.carry(self, entering: Hourly, before: Volume) -> Passage {
   }
 
   claim if @travel == 0 { result.arriving == entering }
+  claim if before == 0 { result.arriving.sum() <= entering.sum() }
 
   var channel = Channel(self)
   for hour in -@latest()..0 {
     invariant channel.stretch == self and channel.held == @still_in(entering, before, hour)
     invariant every n, due in channel.due { due == @comes_out(entering, before, hour, hour + n) }
+
+    invariant before > 0 or channel.held == 0
 
     proof an_hour_later(self, entering, before, hour)
     _ = channel.pass_hour(before)
@@ -125,6 +128,8 @@ pub fn Stretch.carry(self, entering: Hourly, before: Volume) -> Passage {
   for hour, volume in entering {
     invariant channel.stretch == self and channel.held == @still_in(entering, before, hour)
     invariant every n, due in channel.due { due == @comes_out(entering, before, hour, hour + n) }
+
+    invariant before > 0 or arriving.sum() + channel.held == entering[..hour].sum()
 
     proof an_hour_later(self, entering, before, hour)
     arriving.push(channel.pass_hour(volume))
