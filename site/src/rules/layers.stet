@@ -73,6 +73,7 @@ pub fn deliver(entering: [Layer], along: Stretch) -> Delivery {
   var layers = List<Layer>()
   var in_transit: Levels = List.filled(hours + 1, 0)
   for index, layer in entering {
+    // The layers that have been carried so far lose no water.
     invariant every hour in 0..hours {
       in_transit[hour + 1] - in_transit[hour]
         == total_at(entering[..index], hour) - total_at(layers, hour)

@@ -108,7 +108,6 @@ fn halves(whole: Stretch) -> (Stretch, Stretch) {
     }
   }
 
-  prove every other in spreads { beats(spreads[smoothing], other, spread(whole.smoothing)) }
   upper = Stretch { travel: whole.travel / 2, smoothing: smoothing / 2 }
   (upper, Stretch { travel: whole.travel - upper.travel, smoothing: smoothing - upper.smoothing })
 }

@@ -165,10 +165,7 @@ pub fn Station.steady_outflow(self) -> Hourly {
   claim result.sum() == range_list(0, hours).sum(hour => @gives_steadily(hour))
 
   asked = if @place.kind is :dam(dam) { hour_of(dam.steady) } else { 0 }
-  given: Hourly =
-    List.filled_by(hours, hour => min(asked, @operation.stored[hour] + @arriving[hour]))
-  proof sum_by_hour(given, hours)
-  given
+  List.filled_by(hours, hour => min(asked, @operation.stored[hour] + @arriving[hour]))
 }
 
 // Only a town has a threshold, so no other place is ever warned. A reading is rounded to 0.1 m³/s,

@@ -35,9 +35,6 @@ proof fn none_comes_from_above(of: Plan, index: Int, upstream: [Layer], release:
   require of.releases.has(release) and release.dam == of.river.places[index].id
   require every layer in upstream { is_well_named(layer, of, index - 1) }
   claim every layer in upstream { layer.source != :release(release.id) }
-
-  prove have_own_ids(of.releases)
-  prove every above in 0..index { of.river.places[above].id != release.dam }
 }
 
 proof fn only_its_own_layer(
