@@ -93,11 +93,13 @@ there's no such allowance, and every hour's flow has to be within 72 m³ of the 
   time to each side. Smoothing can't exceed the travel time, and neither changes with the flow.
 - Rounding to whole cubic meters delays a little of the water on a stretch, and loses none. A
   reservoir gathers that, so it can start to spill, or run dry, a moment off the exact time. Each
-  source is rounded by itself, so whose water it is can move a few cubic meters by an hour.
+  source is rounded by itself, so a release that keeps its name past a dam can shift the flows
+  below by a few cubic meters an hour.
 - The river doesn't start dry. Its first inflows and steady outflows, and the spill of a reservoir
   that starts full, are taken to have been running before the week. A dam is taken to have let out
   its first hour's steady outflow in every earlier hour, whatever it could have held. So one that
-  holds a million m³ and has no inflow can begin with two million on the way, and a warning for them.
+  holds a million m³ and has no inflow can begin with two million on the way, and a town's warning
+  for them.
 - An inflow has a figure every six hours, and changes evenly between them. Decimals are rounded.
   A pasted list is refused if it has a blank cell or line before its last figure. So is
   1,200, and so is 1.200 if the browser's language marks thousands with a dot.
