@@ -20,8 +20,11 @@ is for trying ideas, and isn't calibrated against any real river. The examples a
 - **The river.** Select a place's name to set its threshold or reservoir, sketch or paste its
   inflow, set its stretch's travel time and smoothing, or add a place above or below it.
 - **Time.** Point at the calendar, or play the week on the map, for each hour's readings and account.
-- **Plans.** The browser keeps one plan. Changes can be undone until the page is reloaded, or another
-  tab changes the plan. Save writes it to a file, or every hour's figures to CSV.
+- **Each morning.** "Next day" moves the week on, and keeps the water that's in the river. The river
+  itself then can't be changed until you "Start afresh".
+- **Plans.** The browser keeps one plan, and the page says so if it can't. Changes can be undone
+  until the page is reloaded, or another tab changes the plan. Save writes it to a file, or every
+  hour's figures to CSV.
 
 ## The rules, and how they're checked
 
@@ -83,23 +86,44 @@ They use generated rivers of 1 to 12 places, with up to 26 releases (seeds.tests
 rounding that a reservoir gathers. On 400 fixed rivers of five places, with flows up to 256 m³/s,
 there's no such allowance, and every hour's flow has to be within 72 m³ of the model's.
 
+## Moving the week on
+
+- "Next day" drops the week's first day and adds one at the end, as one Undo step. In the six days
+  that both weeks have, it changes no flow, level, share, departure hour or warning hour.
+- Each reservoir begins with the exact volume that it had at that midnight, and water on its way
+  arrives as it would have, under the same name. Edits apply from the week's first hour, so none of
+  them changes water that has already left a place.
+- Inflows and releases keep their clock times, and an inflow's last figure holds through the new
+  day. A release that's running at midnight leaves a block for its remaining hours.
+- A letter stays taken, and counts among the 26, while it has a block or the week begins with any of
+  its water in transit. A release with no block still gets a notice if it may be on its way to a
+  town as the week ends.
+- A dam's percent is blank while it has a carried volume, and typing one replaces that volume.
+  Changing the capacity keeps it, and a capacity below it is refused.
+- **Once a week has been moved on, you can't add, remove or reroute a place, or change a travel time
+  or smoothing,** until you "Start afresh". That's one Undo step. It keeps the date, blocks, inflows
+  and reservoir volumes, forgets the water on its way, and assumes a steady past as a new plan does.
+  Its message names each town that loses any hour of its warning, even if it gains others.
+- A plan remembers what left each place only for as long as that water could take to reach the last
+  gauge, so it doesn't keep growing. A file whose carried water doesn't fit its river is refused.
+
 ## Other rules that you might notice
 
 - A plan is one week of 168 hours, with no daylight saving. Changing the date only relabels it.
   It can have 12 places and 26 releases, and flows are entered in whole m³/s up to 9,999.
-- A week that begins after 24 December 9999 is refused, in the field or in a file. If the browser
-  already keeps one, that opens, with a notice to choose an earlier date.
+- A week that begins after 24 December 9999 is refused, in the field, by "Next day" or in a file. If
+  the browser already keeps one, that opens, with a notice to choose an earlier date.
 - An hour's water arrives as a triangle that's centered on the travel time, and reaches the smoothing
   time to each side. Smoothing can't exceed the travel time, and neither changes with the flow.
 - Rounding to whole cubic meters delays a little of the water on a stretch, and loses none. A
   reservoir gathers that, so it can start to spill, or run dry, a moment off the exact time. Each
   source is rounded by itself, so a release that keeps its name past a dam can shift the flows
   below by a few cubic meters an hour.
-- The river doesn't start dry. Its first inflows and steady outflows, and the spill of a reservoir
-  that starts full, are taken to have been running before the week. A dam is taken to have let out
-  its first hour's steady outflow in every earlier hour, whatever it could have held. So one that
-  holds a million m³ and has no inflow can begin with two million on the way, and a town's warning
-  for them.
+- A new plan's river doesn't start dry. Its first inflows and steady outflows, and the spill of a
+  reservoir that starts full, are taken to have been running before the week. A dam is taken to have
+  let out its first hour's steady outflow in every earlier hour, whatever it could have held. So one
+  that holds a million m³ and has no inflow can begin with two million on the way, and a town's
+  warning for them. The first "Next day" fixes that past as it then stands.
 - An inflow has a figure every six hours, and changes evenly between them. Decimals are rounded.
   A pasted list is refused if it has a blank cell or line before its last figure. So is
   1,200, and so is 1.200 if the browser's language marks thousands with a dot.
