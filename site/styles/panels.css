@@ -40,6 +40,7 @@
 
   dt { font-weight: 600; color: var(--foreground); overflow-wrap: anywhere }
   dd { display: flex; flex-wrap: wrap; gap: 4px }
+  .notices { flex-direction: column }
 }
 
 .flood-hours {

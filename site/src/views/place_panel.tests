@@ -21,7 +21,7 @@ test "a dam's three settings decide when it runs dry" {
   enter(tab, "Capacity, million m³", "1.8")
   enter(tab, "Percent full at the start", "10")
   enter(tab, "Steady outflow, m³/s", "10")
-  expect tab.is_visible("Empty by Mon 05:00. Release A is 1,440,000 m³ short.")
+  expect tab.texts(css(".notices p")) == ["Empty by Mon 05:00.", "Release A is 1,440,000 m³ short."]
 }
 
 test "smoothing is held to the travel time, and a blank name is turned down" {

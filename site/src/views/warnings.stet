@@ -70,7 +70,9 @@ view DamNotice(at: Station) {
 
   if not @notices.is_empty() {
     <dt>{at.place.name}</dt>
-    <dd>{@notices.join(" ")}</dd>
+    <dd class="notices">
+      for notice in @notices { <p>{notice}</p> }
+    </dd>
   }
 }
 

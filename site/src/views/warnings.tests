@@ -51,6 +51,15 @@ test "a dam that runs dry or spills gets a notice" {
   ]
 }
 
+test "each of a dam's notices has its own line" {
+  var dry = fork()
+  dry.river.places[0].kind = :dam(Dam { capacity: 1.44, percent_full: 50, steady: 0 })
+  tab = open_with(dry)
+  expect tab.texts(css(".notices p")) == ["Empty by Mon 12:00.", "Release A is 720,000 m³ short."]
+  lines = tab.bounding_boxes(css(".notices p"))
+  expect lines[1].x == lines[0].x and lines[1].y >= lines[0].y + lines[0].height
+}
+
 test "a notice names the town that a release from that dam may not have passed" {
   var late = fork()
   late.river.places[3].kind = :town(500)
