@@ -48,6 +48,19 @@
   span { font-size: 11px; white-space: nowrap }
 }
 
+.block-tag {
+  width: 14px;
+  border-radius: 4px;
+  translate: -50% -50%;
+  font-size: 11px;
+  line-height: 14px;
+  text-align: center;
+  color: #1c1a22;
+  background: var(--tint);
+  box-shadow: 0 0 0 1px color-mix(in srgb, var(--tint) 70%, black);
+  pointer-events: none;
+}
+
 @container (width < 54px) {
   .block-label span { display: none }
 }

@@ -2,9 +2,11 @@
 import widgets/shortcuts
 import ../commands
 import ../drawing/blocks { Block }
+import ../drawing/labels { Label, is_tall }
 import ../drawing/shapes { Scale, across }
 import ../drawing/stacks { tint }
 import ../rules/reshaping { Grip }
+import ../rules/units { hours }
 import ../selecting
 import ../session
 import ../words
@@ -41,7 +43,7 @@ pub view BlockShape(block: Block, scale: Scale, on.grab: Grip) {
 }
 
 // The label and the handles would be stretched in the chart's SVG, so they lie over it.
-pub view BlockFrame(block: Block, scale: Scale, on.grab: Grip) {
+pub view BlockFrame(block: Block, label: Label, scale: Scale, on.grab: Grip) {
   release = block.release
   middle = release.start + release.length / 2
 
@@ -54,8 +56,8 @@ pub view BlockFrame(block: Block, scale: Scale, on.grab: Grip) {
     style.width="{across(release.length)}%"
   >
     <Upright block={block} scale={scale} hour={middle} class="block-label">
-      <b>{words.letter(release.id)}</b>
-      if release.flow * 3 >= scale.top_flow() {
+      if not label.is_tag { <b>{words.letter(release.id)}</b> }
+      if not label.is_tag and is_tall(block, scale) {
         <span>
           if block.shortfall > 0 { "runs dry" } else { "{release.flow.with_commas()} m³/s" }
         </span>
@@ -77,6 +79,16 @@ pub view BlockFrame(block: Block, scale: Scale, on.grab: Grip) {
       on.pointerdown={on.grab(:end)}
     />
   </div>
+  if label.is_tag {
+    <b
+      class="block-tag tint-{tint(:release(release.id))}"
+      aria-hidden="true"
+      style.left="{label.x * 100.0 / F64(hours)}%"
+      style.top="{label.y}%"
+    >
+      {words.letter(release.id)}
+    </b>
+  }
 }
 
 // A box that's level with the block in one of its hours.

@@ -1,6 +1,7 @@
 // What leaves a dam, with a block for each release, and under that the reservoir's level.
 import ../dragging { Chart }
 import ../drawing/blocks { blocks_at }
+import ../drawing/labels { labels_for }
 import ../drawing/lanes { level_height }
 import ../drawing/shapes { Band, Scale, flow_scale, middle_of }
 import ../drawing/stacks { gate_strata, spill_strata }
@@ -30,6 +31,7 @@ pub view DamChart(at: Station, index: Int, dam: Dam) {
     @fitted
   }
 
+  live labels = labels_for(@stack, @scale)
   live spill = Band.on(at.operation.released, at.operation.spilled)
 
   fn press(event: PointerEvent) {
@@ -84,8 +86,8 @@ pub view DamChart(at: Station, index: Int, dam: Dam) {
     if @stack.is_empty() {
       <span class="invitation">"Drag here to draw a release"</span>
     }
-    for it in @stack key it.release.id {
-      <BlockFrame block={it} scale={@scale} on.grab={@pressed = (it.release, value)}/>
+    for turn, it in @stack key it.release.id {
+      <BlockFrame block={it} label={@labels[turn]} scale={@scale} on.grab={@pressed = (it.release, value)}/>
     }
   </div>
   <Level at={at} dam={dam}/>
