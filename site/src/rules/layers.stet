@@ -1,5 +1,6 @@
 // The flow at a place is kept as layers, one for each source, so that it can always be said whose
 // water it is.
+import ./past { Past }
 import ./plan { ReleaseId }
 import ./stretch { Stretch }
 import ./units { Hour, Hourly, Levels, Volume, hours }
@@ -7,12 +8,8 @@ import ./units { Hour, Hourly, Levels, Volume, hours }
 pub type Source = inflow | steady | spill | release(ReleaseId)
 
 // `origin` is the index of the place that the water came from. `before` is what passed in each
-// hour before the week began.
+// hour before the week began, if the past was steady.
 pub data Layer { source: Source, origin: Int, volumes: Hourly, before: Volume = 0 }
-
-pub fn Layer.at(self, hour: Int) -> Volume {
-  if hour < 0 { @before } else { @volumes[hour] }
-}
 
 pub spec fn total_at(layers: [Layer], hour: Hour) -> Int {
   layers.sum(layer => layer.volumes[hour])
@@ -25,9 +22,17 @@ pub spec fn named_for(layers: [Layer], id: ReleaseId) -> Int {
   layers.sum(layer => if layer.source == :release(id) { layer.volumes.sum() } else { 0 })
 }
 
-// No release was running before the week.
-pub spec fn start_in_the_week(layers: [Layer]) -> Bool {
-  every layer in layers { layer.source is not :release(_) or layer.before == 0 }
+// The water that bears a release's name, and is on a stretch as the week begins.
+pub spec fn named_on_its_way(layers: [Layer], pasts: [Past], along: Stretch, id: ReleaseId) -> Int {
+  require pasts.size == layers.size
+
+  range_list(0, layers.size).sum(n => {
+    if layers[n].source == :release(id) {
+      along.still_in(layers[n].volumes, pasts[n], 0)
+    } else {
+      0
+    }
+  })
 }
 
 pub fn totals(layers: [Layer]) -> Hourly {
@@ -39,29 +44,38 @@ pub fn totals(layers: [Layer]) -> Hourly {
 pub data Delivery { layers: List<Layer>, in_transit: Levels }
 
 // It's the same water, delayed and spread out by the stretch.
-pub spec fn is_carried(arriving: Layer, entering: Layer, along: Stretch) -> Bool {
+pub spec fn is_carried(arriving: Layer, entering: Layer, past: Past, along: Stretch) -> Bool {
   (arriving.source, arriving.origin, arriving.before)
       == (entering.source, entering.origin, entering.before)
     and every hour in 0..hours {
-      arriving.volumes[hour] == along.comes_out(entering.volumes, entering.before, hour + 1, hour)
+      arriving.volumes[hour] == along.comes_out(entering.volumes, past, hour + 1, hour)
     }
 }
 
 // Every layer is carried, and what's in transit is all that has entered and not yet come out.
-pub spec fn is_delivery(delivery: Delivery, entering: [Layer], along: Stretch) -> Bool {
-  delivery.layers.size == entering.size
-    and every index, layer in entering { is_carried(delivery.layers[index], layer, along) }
+pub spec fn is_delivery(
+  delivery: Delivery,
+  entering: [Layer],
+  pasts: [Past],
+  along: Stretch,
+) -> Bool {
+  delivery.layers.size == entering.size == pasts.size
+    and every index, layer in entering {
+      is_carried(delivery.layers[index], layer, pasts[index], along)
+    }
     and every elapsed in 0..=hours {
-      delivery.in_transit[elapsed]
-        == entering.sum(it => along.still_in(it.volumes, it.before, elapsed))
+      delivery.in_transit[elapsed] == range_list(0, entering.size)
+        .sum(n => along.still_in(entering[n].volumes, pasts[n], elapsed))
     }
 }
 
-// Sends each layer down a stretch by itself.
-pub fn deliver(entering: [Layer], along: Stretch) -> Delivery {
-  claim is_delivery(result, entering, along)
-  claim if start_in_the_week(entering) {
-    every id: ReleaseId { named_for(result.layers, id) <= named_for(entering, id) }
+// Sends each layer down a stretch by itself. `pasts` has what entered under each before the week.
+pub fn deliver(entering: [Layer], pasts: [Past], along: Stretch) -> Delivery {
+  proved require pasts.size == entering.size
+  claim is_delivery(result, entering, pasts, along)
+  claim every id: ReleaseId {
+    named_for(result.layers, id)
+      <= named_for(entering, id) + named_on_its_way(entering, pasts, along, id)
   }
 
   claim if along.travel == 0 { result.layers == entering }
@@ -79,11 +93,13 @@ pub fn deliver(entering: [Layer], along: Stretch) -> Delivery {
         == total_at(entering[..index], hour) - total_at(layers, hour)
     }
 
-    invariant if start_in_the_week(entering) {
-      every id: ReleaseId { named_for(layers, id) <= named_for(entering[..index], id) }
+    invariant every id: ReleaseId {
+      named_for(layers, id)
+        <= named_for(entering[..index], id)
+          + named_on_its_way(entering[..index], pasts[..index], along, id)
     }
 
-    passage = along.carry(layer.volumes, layer.before)
+    passage = along.carry(layer.volumes, pasts[index])
     in_transit = List.filled_by(hours + 1, hour => in_transit[hour] + passage.in_transit[hour])
     layers.push(Layer { ..layer, volumes: passage.arriving })
   }

@@ -1,8 +1,7 @@
 // What happens at one place, and on the stretch below it, in each hour of the week.
-import ./layers {
-  Delivery, Layer, Source, deliver, is_delivery, named_for, start_in_the_week, total_at, totals,
-}
+import ./layers { Delivery, Layer, Source, deliver, is_delivery, named_for, total_at, totals }
 import ./outlets { Outflow, block_asks, keeps_names, names_its_water, pass_dam, serves }
+import ./past { Past }
 import ./plan { Plan, Release }
 import ./reservoir { Operation, is_lawful }
 import ./river { Place, PlaceId }
@@ -12,7 +11,8 @@ import ./warning { Spell, lists, spells_above }
 part proofs/station
 
 // `inflow` joins the river here, and `arriving` is that and all that comes from upstream. `flow`
-// goes on downstream, and `layers` say whose water it is. A place with no dam stores nothing.
+// goes on downstream, and `layers` say whose water it is. `pasts` has what left under each layer
+// before the week. A place with no dam stores nothing.
 pub type Station {
   pub readonly place: Place,
   pub readonly inflow: Hourly,
@@ -20,6 +20,7 @@ pub type Station {
   pub readonly operation: Operation,
   pub readonly flow: Hourly,
   pub readonly layers: List<Layer>,
+  pub readonly pasts: List<Past>,
   pub readonly delivery: Delivery,
 }
   claim every hour in 0..hours { @flow[hour] == total_at(@layers, hour) }
@@ -35,7 +36,7 @@ pub type Station {
     every stored in @operation.stored { stored == 0 }
   }
   claim every hour in 0..hours { @inflow[hour] == @place.expects(hour) }
-  claim is_delivery(@delivery, @layers, @place.onward())
+  claim is_delivery(@delivery, @layers, @pasts, @place.onward())
   claim if @place.flows_to is none { @delivery.layers == @layers }
 
 // The water from upstream is joined by the place's own inflow. A dam lets out the blocks that the
@@ -130,13 +131,14 @@ pub fn Station.new(of: Plan, index: Int, upstream: [Layer]) -> Station {
     :town(_) | :gauge => Outflow { layers: meeting, operation: pass_all(arriving) }
   }
 
-  prove start_in_the_week(leaving)
   prove every release in of.releases {
     release.dam == place.id or every block in of.releases_at(place.id) { block.id != release.id }
   }
 
-  delivery = deliver(leaving, of.river.stretch_below(index))
-  Station { place, inflow, arriving, operation, flow: totals(leaving), layers: leaving, delivery }
+  pasts = leaving.map(layer => Past { before: layer.before })
+  delivery = deliver(leaving, pasts, of.river.stretch_below(index))
+  flow = totals(leaving)
+  Station { place, inflow, arriving, operation, flow, layers: leaving, pasts, delivery }
 }
 
 fn pass_all(arriving: Hourly) -> Operation {

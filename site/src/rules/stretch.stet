@@ -1,5 +1,6 @@
 // A stretch of river delays the water that enters it, and spreads it out.
 import json { Json }
+import ./past { Past }
 import ./units { Hourly, Levels, Volume, hours }
 
 part proofs/stretch
@@ -95,43 +96,44 @@ fn Channel.pass_hour(edit self, volume: Volume) -> Volume {
 
 pub data Passage { arriving: Hourly, in_transit: Levels }
 
-// `before` has been entering in every hour before the week, so the stretch doesn't start dry.
-pub fn Stretch.carry(self, entering: Hourly, before: Volume) -> Passage {
+// `past` has entered before the week, so the stretch doesn't start dry.
+pub fn Stretch.carry(self, entering: Hourly, past: Past) -> Passage {
   claim every hour in 0..hours {
     result.in_transit[hour + 1] == result.in_transit[hour] + entering[hour] - result.arriving[hour]
   }
 
   claim every hour in 0..hours {
-    result.arriving[hour] == @comes_out(entering, before, hour + 1, hour)
+    result.arriving[hour] == @comes_out(entering, past, hour + 1, hour)
   }
 
   claim every elapsed in 0..=hours {
-    result.in_transit[elapsed] == @still_in(entering, before, elapsed)
+    result.in_transit[elapsed] == @still_in(entering, past, elapsed)
   }
 
   claim if @travel == 0 { result.arriving == entering }
-  claim if before == 0 { result.arriving.sum() <= entering.sum() }
+  claim result.arriving.sum() <= entering.sum() + result.in_transit[0]
+  claim if past == Past {} { result.in_transit[0] == 0 }
 
   var channel = Channel(self)
   for hour in -@latest()..0 {
-    invariant channel.stretch == self and channel.held == @still_in(entering, before, hour)
-    invariant every n, due in channel.due { due == @comes_out(entering, before, hour, hour + n) }
+    invariant channel.stretch == self and channel.held == @still_in(entering, past, hour)
+    invariant every n, due in channel.due { due == @comes_out(entering, past, hour, hour + n) }
 
-    invariant before > 0 or channel.held == 0
+    invariant past != Past {} or channel.held == 0
 
-    proof an_hour_later(self, entering, before, hour)
-    _ = channel.pass_hour(before)
+    proof an_hour_later(self, entering, past, hour)
+    _ = channel.pass_hour(past.at(hour))
   }
 
   var arriving = List<Volume>()
   var in_transit: List<Volume> = [channel.held]
   for hour, volume in entering {
-    invariant channel.stretch == self and channel.held == @still_in(entering, before, hour)
-    invariant every n, due in channel.due { due == @comes_out(entering, before, hour, hour + n) }
+    invariant channel.stretch == self and channel.held == @still_in(entering, past, hour)
+    invariant every n, due in channel.due { due == @comes_out(entering, past, hour, hour + n) }
 
-    invariant before > 0 or arriving.sum() + channel.held == entering[..hour].sum()
+    invariant arriving.sum() + channel.held == in_transit[0] + entering[..hour].sum()
 
-    proof an_hour_later(self, entering, before, hour)
+    proof an_hour_later(self, entering, past, hour)
     arriving.push(channel.pass_hour(volume))
     in_transit.push(channel.held)
   }
@@ -161,31 +163,25 @@ spec fn Stretch.out_after(self, volume: Int, delay: Int) -> Int {
 }
 
 // What entered in an hour, which may be before the week.
-spec fn entered(entering: Hourly, before: Volume, hour: Int) -> Int {
+spec fn entered(entering: Hourly, past: Past, hour: Int) -> Int {
   require hour < hours
 
-  if hour < 0 { before } else { entering[hour] }
+  if hour < 0 { past.at(hour) } else { entering[hour] }
 }
 
 // What comes out in `hour`, of all that entered before `until`.
-pub spec fn Stretch.comes_out(
-  self,
-  entering: Hourly,
-  before: Volume,
-  until: Int,
-  hour: Int,
-) -> Int {
+pub spec fn Stretch.comes_out(self, entering: Hourly, past: Past, until: Int, hour: Int) -> Int {
   require until <= hours
 
   range_list(-@travel - @smoothing, until)
-    .sum(left => @out_after(entered(entering, before, left), hour - left))
+    .sum(left => @out_after(entered(entering, past, left), hour - left))
 }
 
 // All that has entered and not yet come out, once `elapsed` hours have gone by.
-pub spec fn Stretch.still_in(self, entering: Hourly, before: Volume, elapsed: Int) -> Int {
+pub spec fn Stretch.still_in(self, entering: Hourly, past: Past, elapsed: Int) -> Int {
   require elapsed <= hours
 
   range_list(-@travel - @smoothing, elapsed).sum(left => {
-    entered(entering, before, left) - @out_within(entered(entering, before, left), elapsed - left)
+    entered(entering, past, left) - @out_within(entered(entering, past, left), elapsed - left)
   })
 }

@@ -1,10 +1,11 @@
 // Takes one hour's flow at a place apart: whose water it is, and when that water set out.
 import ./forecast { Forecast }
-import ./layers { Layer, Source }
+import ./layers { Source }
+import ./past { Past }
 import ./river { River }
 import ./station { Station }
 import ./stretch { Stretch }
-import ./units { Hour, Volume, tenths }
+import ./units { Hour, Hourly, Volume, tenths }
 
 // `reading` is this share's part of the gauge's reading, in tenths.
 pub data Share { source: Source, origin: Int, volume: Volume, reading: Int }
@@ -52,10 +53,10 @@ pub fn departures(of: Forecast, on: River, share: Share, index: Int, hour: Hour)
 
   var timing = Timing { first: hour, volumes: [share.volume] }
   for above in on.course(share.origin).filter(it => it < index).reversed() {
-    layer = of.stations[above].layers.first_where(
-      it => it.source == share.source and it.origin == share.origin
-    ) else panic("a share's layer passes every place on its way")
-    timing = step_back(timing, layer, on.stretch_below(above))
+    at = of.stations[above]
+    n = at.layers.find_where(it => it.source == share.source and it.origin == share.origin)
+      else panic("a share's layer passes every place on its way")
+    timing = step_back(timing, at.layers[n].volumes, at.pasts[n], on.stretch_below(above))
   }
 
   timing
@@ -63,7 +64,7 @@ pub fn departures(of: Forecast, on: River, share: Share, index: Int, hour: Hour)
 
 // Moves a timing to the top of a stretch. What arrived in an hour is divided among the hours that
 // fed it, in proportion to what each of them sent.
-fn step_back(arrived: Timing, entering: Layer, along: Stretch) -> Timing {
+fn step_back(arrived: Timing, entering: Hourly, past: Past, along: Stretch) -> Timing {
   claim result.volumes.sum() == arrived.volumes.sum()
 
   first = arrived.first - along.latest()
@@ -71,8 +72,10 @@ fn step_back(arrived: Timing, entering: Layer, along: Stretch) -> Timing {
   var volumes = List<Volume>.filled(arrived.volumes.size + width - 1, 0)
   for offset, volume in arrived.volumes {
     if volume == 0 { continue }
-    sent =
-      List.filled_by(width, n => along.share(entering.at(first + offset + n), along.latest() - n))
+    sent = List.filled_by(width, n => {
+      along.share(past.or_later(entering, first + offset + n), along.latest() - n)
+    })
+
     add_at(edit volumes, offset, divide(volume, sent))
   }
 

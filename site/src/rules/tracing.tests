@@ -57,14 +57,10 @@ test "two dams' spills that pass the same town are traced apart" {
 }
 
 test "even one cubic meter is traced to the hour that it left" (along: Stretch) {
-  trickle = Layer {
-    source: :spill,
-    origin: 0,
-    volumes: List.filled_by(168, hour => Int(hour == 5)),
-  }
-
-  arrival = along.carry(trickle.volumes, 0).arriving.find(1) else panic("it never arrived")
-  expect step_back(Timing { first: arrival, volumes: [1] }, trickle, along).by_hour() == [(5, 1)]
+  trickle: Hourly = List.filled_by(168, hour => Int(hour == 5))
+  arrival = along.carry(trickle, Past {}).arriving.find(1) else panic("it never arrived")
+  expect step_back(Timing { first: arrival, volumes: [1] }, trickle, Past {}, along).by_hour()
+    == [(5, 1)]
 }
 
 test "a release's water left while that release was running" (seed: Seed, hour: Hour) {

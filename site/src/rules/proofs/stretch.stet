@@ -27,25 +27,25 @@ proof fn none_and_then_all(along: Stretch, volume: Int, delay: Int) {
 }
 
 // How what's due, and what's in transit, change as one more hour's water enters.
-proof fn an_hour_later(along: Stretch, entering: Hourly, before: Volume, hour: Int) {
+proof fn an_hour_later(along: Stretch, entering: Hourly, past: Past, hour: Int) {
   spec latest = along.travel + along.smoothing
-  spec volume = entered(entering, before, hour)
+  spec volume = entered(entering, past, hour)
 
   require -latest <= hour < hours
 
   claim every later in hour..=hour + latest {
-    along.comes_out(entering, before, hour + 1, later)
-      == along.comes_out(entering, before, hour, later) + along.out_after(volume, later - hour)
+    along.comes_out(entering, past, hour + 1, later)
+      == along.comes_out(entering, past, hour, later) + along.out_after(volume, later - hour)
   }
 
-  claim along.comes_out(entering, before, hour + 1, hour + 1 + latest) == 0
-  claim along.still_in(entering, before, hour + 1)
-    == along.still_in(entering, before, hour)
+  claim along.comes_out(entering, past, hour + 1, hour + 1 + latest) == 0
+  claim along.still_in(entering, past, hour + 1)
+    == along.still_in(entering, past, hour)
       + volume
-      - along.comes_out(entering, before, hour + 1, hour)
+      - along.comes_out(entering, past, hour + 1, hour)
 
   none_and_then_all(along, volume, 0)
   prove every left in range_list(-latest, hour + 1) {
-    along.out_after(entered(entering, before, left), hour + 1 + latest - left) == 0
+    along.out_after(entered(entering, past, left), hour + 1 + latest - left) == 0
   }
 }
