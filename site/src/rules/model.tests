@@ -94,7 +94,7 @@ fn through_dam(of: Plan, id: PlaceId, dam: Dam, reaching: Shares) -> (Shares, Li
   inflow = total(reaching)
   capacity = F64(dam.capacity.units) * 10_000.0
   steady = F64(dam.steady * 3600)
-  var level = capacity * F64(dam.percent_full) / 100.0
+  var level = dam.carried.map(it => F64(it)) else (capacity * F64(dam.percent_full) / 100.0)
   var stored: List<F64> = [level]
   var leaving = Shares()
   leaving[(:steady, id)] = Series { before: min(steady, level + inflow.before) }

@@ -78,7 +78,7 @@ pub spec fn names_its_water(
 ) -> Bool {
   inflow = arriving.sum(layer => layer.before)
   steady = min(dam.steady * 3600, dam.first_volume() + inflow)
-  spill = if dam.percent_full == 100 { max(0, inflow - steady) } else { 0 }
+  spill = if dam.first_volume() == dam.full_volume() { max(0, inflow - steady) } else { 0 }
   leaving.size >= releases + 2 and every index, layer in leaving {
     if index <= releases {
       layer.origin == origin and layer.before == if index == 0 { steady } else { 0 }
@@ -135,7 +135,7 @@ pub fn pass_dam(dam: Dam, origin: Int, releases: [Release], arriving: [Layer]) -
 // Before the week there were no releases, and the reservoir stood at its first level.
 fn outflow_before(dam: Dam, inflow: Volume) -> (Volume, Volume) {
   steady = min(hour_of(dam.steady), dam.first_volume() + inflow)
-  (steady, if dam.percent_full == 100 { max(0, inflow - steady) } else { 0 })
+  (steady, if dam.first_volume() == dam.full_volume() { max(0, inflow - steady) } else { 0 })
 }
 
 fn requests(dam: Dam, origin: Int, releases: [Release], before: Volume) -> List<Layer> {

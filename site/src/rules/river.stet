@@ -18,15 +18,26 @@ pub type Capacity = Decimal(2) where 0.01 <= it <= 99999.00, "Enter a number fro
 // The flow that's expected every six hours. The last point holds for the rest of the week.
 pub type Inflow = List<Flow> where 1 <= it.size <= inflow_points
 
-// `steady` is let out in every hour, besides any releases.
-pub data Dam is Json { capacity: Capacity, percent_full: Percent, steady: Flow }
+// `steady` is let out in every hour, besides any releases. `carried` is what the reservoir held as
+// the week was moved on, and takes the place of `percent_full`.
+pub data Dam is Json { capacity: Capacity, percent_full: Percent, steady: Flow, carried: Volume? = none }
+  where (carried else 0) <= capacity.units * 10_000, "can't hold more than its capacity"
 
 pub fn Dam.full_volume(self) -> Volume { @capacity.units * 10_000 }
 
 pub fn Dam.first_volume(self) -> Volume {
-  claim result * 100 == @full_volume() * @percent_full
+  claim if @carried is some(volume) { result == volume } else { result * 100 == @full_volume() * @percent_full }
+  claim result <= @full_volume()
 
-  @capacity.units * 100 * @percent_full
+  @carried else (@capacity.units * 100 * @percent_full)
+}
+
+// A carried volume stays as it is, so this is none if there wouldn't be room for it.
+pub fn Dam.with_capacity(self, capacity: Capacity) -> Dam? {
+  claim (result is none) == (@carried is some(volume) and volume > capacity.units * 10_000)
+  claim if result is some(resized) { resized.capacity == capacity and resized.carried == @carried }
+
+  if (@carried else 0) > capacity.units * 10_000 { none } else { Dam { ..self, capacity } }
 }
 
 pub type Kind = dam(Dam) | town(threshold: Flow) | gauge

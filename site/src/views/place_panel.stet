@@ -6,10 +6,11 @@ import widgets/toasts
 import ../rules/rerouting {
   Addition, Side, destinations, with_new_place, with_place, without_place,
 }
-import ../rules/river { Dam, Kind, Name, Place, PlaceId, max_places }
+import ../rules/river { Capacity, Dam, Kind, Name, Percent, Place, PlaceId, max_places }
 import ../rules/stretch { Smoothing, Stretch, Travel }
 import ../selecting
 import ../session
+import ../words
 import ./inflow_editor { InflowEditor }
 import ./parts { Inspector }
 
@@ -37,37 +38,56 @@ pub view PlacePanel(place: Place) {
 
 view KindFields(kind: Kind, on.change: Kind) {
   match kind {
-    :dam(dam) => <div class="fields">
-      <label>
-        "Capacity, million m³"
-        <input
-          inputmode="decimal"
-          value={dam.capacity}
-          on.change={on.change(:dam(Dam { ..dam, capacity: value }))}
-        />
-      </label>
-      <label>
-        "Percent full at the start"
-        <input
-          inputmode="numeric"
-          value={dam.percent_full}
-          on.change={on.change(:dam(Dam { ..dam, percent_full: value }))}
-        />
-      </label>
-      <label>
-        "Steady outflow, m³/s"
-        <input
-          inputmode="numeric"
-          value={dam.steady}
-          on.change={on.change(:dam(Dam { ..dam, steady: value }))}
-        />
-      </label>
-    </div>
+    :dam(dam) => <DamFields dam={dam} on.change={on.change(:dam(value))}/>
     :town(threshold) => <label>
       "Flood threshold, m³/s"
       <input inputmode="numeric" value={threshold} on.change={on.change(:town(value))}/>
     </label>
     :gauge => {}
+  }
+}
+
+view DamFields(dam: Dam, on.change: Dam) {
+  fn resize(capacity: Capacity) {
+    resized = dam.with_capacity(capacity) else return toasts.show(
+      "The capacity can't be less than the {words.volume(dam.first_volume())} that's carried over. Type a percent first to replace that.",
+      kind: :error,
+    )
+    on.change(resized)
+  }
+
+  // With a rounded percent in the field, typing that same percent wouldn't be heard as a change.
+  percent: Percent? = if dam.carried is none { dam.percent_full } else { none }
+
+  <div class="fields">
+    <label>
+      "Capacity, million m³"
+      <input inputmode="decimal" value={dam.capacity} on.change={resize(value)}/>
+    </label>
+    <label>
+      "Percent full at the start"
+      <input
+        inputmode="numeric"
+        value={percent}
+        on.change={
+          if value is some(percent_full) { on.change(Dam { ..dam, percent_full, carried: none }) }
+        }
+      />
+    </label>
+    <label>
+      "Steady outflow, m³/s"
+      <input
+        inputmode="numeric"
+        value={dam.steady}
+        on.change={on.change(Dam { ..dam, steady: value })}
+      />
+    </label>
+  </div>
+  if dam.carried is some(volume) {
+    <p class="muted carried-volume">
+      "It begins with the {words.volume(volume)} that's carried over, which is "
+      "{words.percent(volume, dam.full_volume())} full. Type a percent to replace that."
+    </p>
   }
 }
 

@@ -1,6 +1,7 @@
 import test_tabs { css }
-import ../pages { enter, open_with }
+import ../pages { complaints, enter, open_with }
 import ../rules/fixtures { fork, largest }
+import ../rules/plan
 
 with test_tabs
 
@@ -22,6 +23,40 @@ test "a dam's three settings decide when it runs dry" {
   enter(tab, "Percent full at the start", "10")
   enter(tab, "Steady outflow, m³/s", "10")
   expect tab.texts(css(".notices p")) == ["Empty by Mon 05:00.", "Release A is 1,440,000 m³ short."]
+}
+
+fn with_carried_volume() -> plan.Plan {
+  var carrying = fork()
+  carrying.river.places[0].kind =
+    :dam(Dam { capacity: 10.00, percent_full: 50, steady: 0, carried: 2_696_000 })
+  carrying
+}
+
+test "a carried volume outlasts a change of capacity, and one that's too small is refused" {
+  tab = open_with(with_carried_volume())
+  tab.click("Edit North")
+  enter(tab, "Capacity, million m³", "2.69")
+  expect complaints(tab) == [
+    "The capacity can't be less than the 2,696,000 m³ that's carried over. Type a percent first to replace that.",
+  ]
+  expect tab.value("Capacity, million m³") == "10.00" and tab.is_disabled("Undo")
+  enter(tab, "Capacity, million m³", "3")
+  expect tab.texts(css(".carried-volume")) == [
+    "It begins with the 2,696,000 m³ that's carried over, which is 90% full. Type a percent to replace that.",
+  ]
+}
+
+test "any percent that's typed replaces a carried volume, even the old one or the nearest" {
+  (percent, stored) = each(("50", "10,000,000 m³"), ("27", "7,700,000 m³"), ("0", "5,000,000 m³"))
+  tab = open_with(with_carried_volume())
+  tab.click("Edit North")
+  tab.type("Hour", "0")
+  expect tab.value("Percent full at the start") == ""
+  expect tab.texts(css(".account dd"))[0] == "7,696,000 m³"
+  enter(tab, "Percent full at the start", percent)
+  expect tab.texts(css(".account dd"))[0] == stored and tab.count(css(".carried-volume")) == 0
+  enter(tab, "Percent full at the start", "")
+  expect tab.value("Percent full at the start") == percent
 }
 
 test "smoothing is held to the travel time, and a blank name is turned down" {
