@@ -1,5 +1,6 @@
 // Plans for tests, with numbers that are easy to follow by hand.
 import time
+import ./moving_on { next_day }
 import ./plan { Plan, Release }
 import ./river { Dam, Kind, Place, PlaceId, River }
 import ./stretch { Stretch }
@@ -73,6 +74,24 @@ pub fn little_to_spare(flow: Int) -> Plan {
     },
     releases: [Release { id: 0, dam: north, start: 10, length: 5, flow }],
   }
+}
+
+// Release A is running at Monday's midnight, and takes 30 hours to reach Ford.
+pub fn over_midnight() -> Plan {
+  upper = Kind.dam(Dam { capacity: 10.00, percent_full: 50, steady: 10 })
+  Plan {
+    first_day: monday,
+    river: River {
+      places: [place(north, "Upper", upper, to: ford, travel: 30), place(ford, "Ford", :town(150))],
+    },
+    releases: [Release { id: 0, dam: north, start: 22, length: 4, flow: 200 }],
+  }
+}
+
+pub fn days_later(of: Plan, days: Int) -> Plan {
+  var moved = of
+  for _ in 0..days { moved = next_day(moved) else panic("the calendar has ended") }
+  moved
 }
 
 // The most work that a plan can be: every place, release and stretch is at its limit.

@@ -1,11 +1,13 @@
 // The flow at a place is kept as layers, one for each source, so that it can always be said whose
 // water it is.
+import json { Json }
 import ./past { Past }
 import ./plan { ReleaseId }
 import ./stretch { Stretch }
 import ./units { Hour, Hourly, Levels, Volume, hours }
 
 pub type Source = inflow | steady | spill | release(ReleaseId)
+pub Source is Json
 
 // `origin` is the index of the place that the water came from. `before` is what passed in each
 // hour before the week began, if the past was steady.

@@ -15,3 +15,13 @@ pub fn Past.at(self, hour: Int) -> Volume {
 pub fn Past.or_later(self, week: Hourly, hour: Int) -> Volume {
   if hour < 0 { @at(hour) } else { week[hour] }
 }
+
+// The past as it stands once a week's first day has gone by, as far back as `kept` hours.
+pub fn Past.a_day_later(self, week: Hourly, kept: Size) -> Past {
+  claim every hour in -kept..0 { result.at(hour) == @or_later(week, hour + 24) }
+  claim result.recent.size <= kept
+
+  volumes = List.filled_by(kept, n => @or_later(week, n - kept + 24))
+  before = volumes.first() else 0
+  Past { before, recent: volumes[volumes.find_where(it => it != before) else kept..] }
+}

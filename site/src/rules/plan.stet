@@ -1,6 +1,7 @@
 // A plan is everything that the forecaster enters: a week, a river and its releases.
 import json { Json }
 import time
+import ./carried { Carried }
 import ./river { PlaceId, River }
 import ./units { Flow, Hour, Volume, hour_of, hours }
 
@@ -12,9 +13,12 @@ pub const max_releases = 26
 pub const latest_first_day = time.Date { year: 9999, month: 12, day: 24 }
 
 pub type ReleaseId = Int where 0 <= it < max_releases
-pub type Length = Int where 1 <= it <= hours, "Enter a whole number of hours from 1 to 168."
+pub type Length = Int where 0 <= it <= hours
+pub type BlockLength = Int where 1 <= it <= hours, "Enter a whole number of hours from 1 to 168."
 pub type ReleaseFlow = Flow where it >= 1, "Enter a whole number from 1 to 9999."
 
+// A release with a length of 0 has no block. It keeps its letter, and its place in the order, while
+// the week begins with some of its water in transit.
 pub data Release is Json {
   key id: ReleaseId,
   dam: PlaceId,
@@ -25,14 +29,34 @@ pub data Release is Json {
 
 pub fn Release.end(self) -> Int { @start + @length }
 
+pub fn Release.has_block(self) -> Bool { @length > 0 }
+
 pub fn Release.asks(self, hour: Int) -> Volume {
   if @start <= hour < @end() { hour_of(@flow) } else { 0 }
 }
 
 pub fn Release.volume(self) -> Volume { hour_of(@flow) * @length }
 
-pub data Plan is Json { first_day: time.Date, river: River, releases: List<Release> }
-  where are_at_dams(releases, river), "must have each release once, at a dam"
+// `carried` is none until the week has been moved on. It's frozen so that copies of a plan share
+// it.
+pub data Plan is Json {
+  first_day: time.Date,
+  river: River,
+  releases: List<Release>,
+  carried: Frozen<Carried>? = none,
+}
+  where are_at_dams(releases, river), "must have each release once, at a dam",
+    goes_with(carried, releases, river), "must have carried water that fits its river"
+
+fn goes_with(carried: Frozen<Carried>?, releases: [Release], on: River) -> Bool {
+  water = carried else return releases.all(it => it.has_block())
+  water.is_for(on)
+    and releases.all(it => it.has_block() or water.has_water_of(it.id))
+    and water.trails.all(trail => {
+      trail.source is not :release(_)
+        or releases.any(it => trail.source == :release(it.id) and trail.origin == it.dam)
+    })
+}
 
 fn are_at_dams(releases: [Release], on: River) -> Bool {
   claim if result {
@@ -48,11 +72,15 @@ fn are_at_dams(releases: [Release], on: River) -> Bool {
 }
 
 pub fn Plan.find(self, id: ReleaseId) -> Release? {
-  @releases.first_where(release => release.id == id)
+  @releases.first_where(release => release.id == id and release.has_block())
 }
 
 pub fn Plan.releases_at(self, dam: PlaceId) -> List<Release> {
   @releases.filter(release => release.dam == dam)
+}
+
+pub fn Plan.blocks_at(self, dam: PlaceId) -> List<Release> {
+  @releases_at(dam).filter(release => release.has_block())
 }
 
 pub fn Plan.free_id(self) -> ReleaseId? {
@@ -69,7 +97,7 @@ pub fn Plan.free_id(self) -> ReleaseId? {
 
 // A release that's changed keeps its turn at the dam, and a new one goes last.
 pub fn Plan.with_release(self, release: Release) -> Plan {
-  claim result.river == @river and result.first_day == @first_day
+  claim result.river == @river and result.first_day == @first_day and result.carried == @carried
   claim if @releases.all(other => other.id != release.id) {
     result.releases == @releases + [release]
   } else {
@@ -86,9 +114,21 @@ pub fn Plan.with_release(self, release: Release) -> Plan {
   Plan { ..self, releases }
 }
 
+// This stops only the water that hasn't left.
 pub fn Plan.without_release(self, id: ReleaseId) -> Plan {
-  claim result.river == @river and result.first_day == @first_day
-  claim every release in @releases { result.releases.has(release) == (release.id != id) }
+  claim result.river == @river and result.first_day == @first_day and result.carried == @carried
+  claim every release in @releases {
+    if release.has_block() or release.id != id {
+      result.releases.has(release) == (release.id != id)
+    }
+  }
 
-  Plan { ..self, releases: @releases.filter(release => release.id != id) }
+  if @carried is some(water) and water.has_water_of(id) and @find(id) is some(release) {
+    return @with_release(Release { ..release, start: 0, length: 0 })
+  }
+
+  Plan {
+    ..self,
+    releases: @releases.filter(release => release.id != id or not release.has_block()),
+  }
 }

@@ -1,4 +1,5 @@
-// Changes to the river itself. Each returns none if it wouldn't leave one river with one mouth.
+// Changes to the river itself. Each returns none if it wouldn't leave one river with one mouth, or
+// if the week's carried water wouldn't fit it.
 import ./plan { Plan }
 import ./river { Dam, Kind, Place, PlaceId, River, max_places }
 import ./stretch { Smoothing, Stretch, max_smoothing, max_travel }
@@ -153,7 +154,9 @@ fn rebuilt(of: Plan, places: [Place]) -> Plan? {
   ordered = basin(places, try places.first_where(place => place.flows_to is none))
   if ordered.size != places.size { return none }
   releases = of.releases.filter(release => places.any(place => place.id == release.dam))
-  Plan { ..of, river: River { places: ordered }, releases }
+  changed = River { places: ordered }
+  if of.carried is some(water) and not water.is_for(changed) { return none }
+  Plan { ..of, river: changed, releases }
 }
 
 // Everything that drains to `mouth`, a whole branch at a time, and then `mouth` itself.

@@ -20,13 +20,22 @@ pub type Inflow = List<Flow> where 1 <= it.size <= inflow_points
 
 // `steady` is let out in every hour, besides any releases. `carried` is what the reservoir held as
 // the week was moved on, and takes the place of `percent_full`.
-pub data Dam is Json { capacity: Capacity, percent_full: Percent, steady: Flow, carried: Volume? = none }
-  where (carried else 0) <= capacity.units * 10_000, "can't hold more than its capacity"
+pub data Dam is Json {
+  capacity: Capacity,
+  percent_full: Percent,
+  steady: Flow,
+  carried: Volume? = none,
+} where (carried else 0) <= capacity.units * 10_000, "can't hold more than its capacity"
 
 pub fn Dam.full_volume(self) -> Volume { @capacity.units * 10_000 }
 
 pub fn Dam.first_volume(self) -> Volume {
-  claim if @carried is some(volume) { result == volume } else { result * 100 == @full_volume() * @percent_full }
+  claim if @carried is some(volume) {
+    result == volume
+  } else {
+    result * 100 == @full_volume() * @percent_full
+  }
+
   claim result <= @full_volume()
 
   @carried else (@capacity.units * 100 * @percent_full)
@@ -153,6 +162,14 @@ pub fn River.stretch_below(self, index: Int) -> Stretch {
   } else {
     @places[index].stretch
   }
+}
+
+// The most hours that water can take from the place at `index` to the last gauge.
+pub fn River.longest_way(self, index: Int) -> Size {
+  require 0 <= index < @places.size
+  claim result >= @places[index].onward().latest()
+
+  @course(index).sum(passed => @stretch_below(passed).latest())
 }
 
 pub fn River.feeders(self, id: PlaceId) -> List<Place> {

@@ -4,6 +4,8 @@ import random { Rng }
 import ./fixtures { monday }
 import ./forecast { Forecast }
 import ./plan { Plan, Release, max_releases }
+import ./rerouting { with_place }
+import ./reshaping { slid }
 import ./river { Capacity, Dam, Inflow, Kind, Place, PlaceId, River, inflow_points, max_places }
 import ./stretch { Stretch, max_smoothing, max_travel }
 import ./units { hours, max_flow }
@@ -52,6 +54,40 @@ fn grow_place(edit rng: Rng, id: PlaceId, below: [PlaceId], top_flow: Int) -> Pl
   travel = up_to(edit rng, if rng.chance(0.8) { 12 } else { max_travel })
   stretch = Stretch { travel, smoothing: up_to(edit rng, min(travel, max_smoothing)) }
   Place { id, name: "Place {id}", kind, inflow, flows_to: rng.choice(below), stretch }
+}
+
+// What a forecaster might do on one morning. Changing a place also puts the river in a new order.
+pub fn Seed.edited(self, of: Plan, day: Int) -> Plan {
+  var rng = random.new(@number +% u64(day + 1))
+  var edited = of
+  for place in of.river.places {
+    if rng.chance(0.6) { continue }
+    var changed = Place { ..place, inflow: List.filled_by(7, _ => up_to(edit rng, 80)) }
+    if edit changed.kind is :dam(dam) {
+      dam.steady = up_to(edit rng, 60)
+      if rng.chance(0.3) {
+        dam = Dam { ..dam, percent_full: up_to(edit rng, 100), carried: none }
+      }
+    }
+
+    edited = with_place(edited, changed) else panic("that didn't reroute the river")
+  }
+
+  for release in of.releases.filter(it => it.has_block()) {
+    if rng.chance(0.2) {
+      edited = edited.without_release(release.id)
+    } else if rng.chance(0.2) {
+      edited = edited.with_release(slid(release, rng.below(48) - 24))
+    }
+  }
+
+  for dam in of.river.places.filter(it => it.kind is :dam(_)) {
+    id = edited.free_id() else break
+    (start, length, flow) = (rng.below(30), 1 + rng.below(30), 1 + up_to(edit rng, 250))
+    edited = edited.with_release(Release { id, dam: dam.id, start, length, flow })
+  }
+
+  edited
 }
 
 // Five places and four releases, with flows up to 256 m³/s. A river with no dam has no releases.

@@ -135,10 +135,16 @@ pub fn Station.new(of: Plan, index: Int, upstream: [Layer]) -> Station {
     release.dam == place.id or every block in of.releases_at(place.id) { block.id != release.id }
   }
 
-  pasts = leaving.map(layer => Past { before: layer.before })
+  pasts = leaving.map(layer => past_of(of, place.id, layer))
   delivery = deliver(leaving, pasts, of.river.stretch_below(index))
   flow = totals(leaving)
   Station { place, inflow, arriving, operation, flow, layers: leaving, pasts, delivery }
+}
+
+// A week that has been moved on knows what left before it, and any other assumes a steady past.
+fn past_of(of: Plan, place: PlaceId, layer: Layer) -> Past {
+  water = of.carried else return Past { before: layer.before }
+  water.past_of(place, layer.source, of.river.places[layer.origin].id)
 }
 
 fn pass_all(arriving: Hourly) -> Operation {

@@ -94,6 +94,15 @@ fn Channel.pass_hour(edit self, volume: Volume) -> Volume {
   arrived
 }
 
+// Rounding holds back some of an hour's water until the latest time that any of it can arrive.
+pub fn Stretch.holds_some_of(self, past: Past) -> Bool {
+  for hour in -@latest()..0 {
+    if past.at(hour) > 0 { return true }
+  }
+
+  false
+}
+
 pub data Passage { arriving: Hourly, in_transit: Levels }
 
 // `past` has entered before the week, so the stretch doesn't start dry.

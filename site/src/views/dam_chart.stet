@@ -20,7 +20,7 @@ pub view DamChart(at: Station, index: Int, dam: Dam) {
   // A block says what was pressed, and then the press bubbles to the chart, which knows where.
   var pressed: (Release, Grip)? = none
 
-  live stack = blocks_at(at, dam, session.shown.releases_at(at.place.id))
+  live stack = blocks_at(at, dam, session.shown.blocks_at(at.place.id))
   live room = hour_of(blocks.likely_flow(session.shown.river, at.place.id))
   live fitted = flow_scale(max(blocks.highest(at, @stack), @room))
 

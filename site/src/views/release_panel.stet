@@ -1,7 +1,7 @@
 // A release's exact figures, to read or to type.
 import icons { Icon }
 import ../commands { put }
-import ../rules/plan { Release }
+import ../rules/plan { BlockLength, Release }
 import ../rules/reshaping { slid, with_end, with_flow }
 import ../rules/units { hours }
 import ../session
@@ -28,7 +28,7 @@ pub view ReleasePanel(release: Release) {
         "Hours"
         <input
           inputmode="numeric"
-          value={release.length}
+          value={BlockLength(release.length)}
           on.change={put(with_end(release, release.start + value))}
         />
       </label>

@@ -1,0 +1,53 @@
+// Moves a plan's week on a day, and keeps the water that's in the river.
+import ./carried { Carried, Trail }
+import ./forecast { Forecast }
+import ./past { Past }
+import ./plan { Plan, Release, latest_first_day }
+import ./river { Dam, Inflow, Place, River, hours_between_points }
+import ./station { Station }
+
+// This is none if the new week would begin too late for the calendar.
+pub fn next_day(of: Plan) -> Plan? {
+  if of.first_day >= latest_first_day { return none }
+  first_day = try of.first_day.plus_days(1)
+  run = Forecast(of)
+  moved = River { places: run.stations.map(at => place_next_day(at)) }
+  water = Carried { river: moved, trails: trails_at_midnight(run, of.river) }
+  releases = of.releases
+    .map(it => release_next_day(it))
+    .filter(it => it.has_block() or water.has_water_of(it.id))
+  Plan { first_day, river: moved, releases, carried: Frozen.of(water) }
+}
+
+fn place_next_day(at: Station) -> Place {
+  var place = at.place
+  inflow: Inflow = place.inflow[min(24 / hours_between_points, place.inflow.size - 1)..]
+  place.inflow = inflow
+  if place.kind is :dam(dam) {
+    place.kind = :dam(Dam { ..dam, carried: at.operation.stored[24] })
+  }
+
+  place
+}
+
+fn release_next_day(release: Release) -> Release {
+  start = max(0, release.start - 24)
+  Release { ..release, start, length: max(0, release.end() - 24) - start }
+}
+
+// A place remembers its water for as long as that could take to reach the last gauge. A release
+// with none in transit is forgotten, so that its letter can be used again.
+fn trails_at_midnight(run: Forecast, on: River) -> List<Trail> {
+  var trails = List<Trail>()
+  for index, at in run.stations {
+    for n, layer in at.layers {
+      past = at.pasts[n].a_day_later(layer.volumes, on.longest_way(index))
+      if past == Past {} { continue }
+      origin = on.places[layer.origin].id
+      trails.push(Trail { place: at.place.id, source: layer.source, origin, past })
+    }
+  }
+
+  in_transit = Set.of(trails.filter(it => it.is_in_transit(on)).map(it => it.source))
+  trails.filter(it => it.source is not :release(_) or in_transit.has(it.source))
+}

@@ -1,0 +1,108 @@
+import ./breakdown { Traced, break_down }
+import ./fixtures { days_later, north, over_midnight }
+import ./rerouting { with_new_place, with_place, without_place }
+import ./seeds { Seed }
+import ./units { hours }
+import ./warning { Spell, crest }
+import ./tracing
+import ./layers
+
+test "a release that's running at midnight leaves a block, and its water arrives on time" {
+  tuesday = days_later(over_midnight(), 1)
+  expect "{tuesday.first_day}" == "2027-03-02"
+  expect tuesday.releases == [Release { id: 0, dam: north, start: 0, length: 2, flow: 200 }]
+  run = Forecast(tuesday)
+  expect run.stations[0].operation.stored[0] == 2_696_000
+  expect run.account(0).at_start == 5_216_000
+  expect run.stations[1].warning() == [Spell { start: 28, end: 32 }]
+}
+
+test "a letter is taken while it has a block, or the week begins with its water in transit" {
+  expect [0, 1, 2, 3].map(days => days_later(over_midnight(), days).free_id()) == [1, 1, 1, 0]
+  expect days_later(over_midnight(), 2).blocks_at(north).is_empty()
+
+  deleted = days_later(over_midnight(), 1).without_release(0)
+  expect deleted.find(0) is none and deleted.free_id() == 1
+  expect Forecast(deleted).stations[1].warning() == [Spell { start: 28, end: 30 }]
+}
+
+test "deleting a block frees its letter if all that it let out has arrived" {
+  var next_door = over_midnight()
+  next_door.river.places[0].stretch.travel = 0
+  expect days_later(next_door, 1).without_release(0).free_id() == 0
+}
+
+test "a river that carries water keeps its places and stretches" {
+  tuesday = days_later(over_midnight(), 1)
+  var upper = copy tuesday.river.places[0]
+  expect with_place(tuesday, Place { ..upper, name: "Top" })?.carried == tuesday.carried
+  upper.stretch.smoothing = 1
+  expect with_place(tuesday, upper) is none
+  expect with_new_place(tuesday, :gauge, :below, north) is none
+  expect without_place(tuesday, north) is none
+}
+
+fn a_day_earlier(water: Traced) -> Traced {
+  Traced { ..water, start: water.start - 24, end: water.end - 24, busiest: water.busiest - 24 }
+}
+
+fn expect_the_same_six_days(today: Plan, tomorrow: Plan) {
+  (before, after) = (Forecast(today), Forecast(tomorrow))
+  expect after.account(0).at_start == before.account(23).stored + before.account(23).in_transit
+  for index, then in before.stations {
+    now = after.stations[index]
+    expect now.flow[..144] == then.flow[24..] and now.arriving[..144] == then.arriving[24..]
+    expect now.operation.stored[..145] == then.operation.stored[24..]
+    expect now.delivery.in_transit[..145] == then.delivery.in_transit[24..]
+    expect hours_warned(now).filter(it => it < 144)
+      == hours_warned(then).filter(it => it >= 24).map(it => it - 24)
+    for hour in 0..144 {
+      expect tracing.shares(now, hour).filter(it => it.volume > 0)
+        == tracing.shares(then, hour + 24).filter(it => it.volume > 0)
+    }
+
+    for hour in [0, 13, min(crest(now.flow), 143)] {
+      expect break_down(after, tomorrow.river, index, hour).traced
+        == break_down(before, today.river, index, hour + 24).traced.map(it => a_day_earlier(it))
+    }
+  }
+}
+
+fn hours_warned(at: Station) -> List<Int> {
+  at.warning().flat_map(spell => List.filled_by(spell.end - spell.start, n => spell.start + n))
+}
+
+test "day after day, with edits between, the six days that both weeks have are the same" (
+  seed: Seed,
+) {
+  set_time_limit(180s)
+  var today = seed.plan()
+  for day in 0..6 {
+    tomorrow = days_later(today, 1)
+    expect_the_same_six_days(today, tomorrow)
+    today = seed.edited(tomorrow, day)
+  }
+}
+
+// What comes out of the stretch below each place under each name, of the water that left before the
+// week.
+fn already_due(of: Plan) -> Map<(river.PlaceId, layers.Source, river.PlaceId), List<Int>> {
+  var due = Map<(river.PlaceId, layers.Source, river.PlaceId), List<Int>>()
+  for index, at in Forecast(of).stations {
+    for n, layer in at.layers {
+      of_the_week = of.river.stretch_below(index).carry(layer.volumes, Past {}).arriving
+      volumes =
+        List.filled_by(hours, hour => at.delivery.layers[n].volumes[hour] - of_the_week[hour])
+      name = (at.place.id, layer.source, of.river.places[layer.origin].id)
+      if volumes.any(it => it != 0) { due[name] = volumes }
+    }
+  }
+
+  due
+}
+
+test "water that left before the week arrives as it was due, whatever is edited" (seed: Seed) {
+  set_time_limit(180s)
+  moved = days_later(seed.plan(), 2)
+  expect already_due(seed.edited(seed.edited(moved, 0), 1)) == already_due(moved)
+}
