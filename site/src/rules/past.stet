@@ -11,6 +11,8 @@ pub fn Past.at(self, hour: Int) -> Volume {
   if hour < -@recent.size { @before } else { @recent[@recent.size + hour] }
 }
 
+pub fn Past.most(self) -> Volume { max(@before, @recent.max() else 0) }
+
 // What left in an hour that may be before the week or in it.
 pub fn Past.or_later(self, week: Hourly, hour: Int) -> Volume {
   if hour < 0 { @at(hour) } else { week[hour] }

@@ -103,6 +103,21 @@ pub fn Stretch.holds_some_of(self, past: Past) -> Bool {
   false
 }
 
+// In none of the last `kept` hours before the week did more go on below the stretch than came out.
+pub fn Stretch.could_bring(self, entered: Past, went_on: Past, kept: Size) -> Bool {
+  for hour in -kept..0 {
+    var missing = went_on.at(hour)
+    for delay in @soonest()..=@latest() {
+      if missing <= 0 { break }
+      missing -= @share(entered.at(hour - delay), delay)
+    }
+
+    if missing > 0 { return false }
+  }
+
+  true
+}
+
 pub data Passage { arriving: Hourly, in_transit: Levels }
 
 // `past` has entered before the week, so the stretch doesn't start dry.
