@@ -1,4 +1,4 @@
-import ./fixtures { fork, largest }
+import ./fixtures { days_later, fork, largest }
 import ./model
 import ./river { Place, PlaceId }
 import ./seeds { Seed }
@@ -135,4 +135,38 @@ test "a reservoir that fills below two wide stretches starts to spill 77 m³ lat
 // show.
 test "the largest plan is forecast as the plain model has it" {
   expect_like_the_model(largest(), slack: 179.0)
+}
+
+test "day after day, with edits between, flows, shares and levels are a plain model's" (
+  seed: Seed,
+) {
+  set_time_limit(180s)
+  var today = seed.small_plan()
+  var expected = model.run(today)
+  for day in 0..5 {
+    today = seed.edited(days_later(today, 1), day)
+    expected = model.run(today, yesterday: expected)
+    run = Forecast(today)
+    for index, actual in run.stations {
+      modeled = expected[index]
+      gathered = F64(rounding_gathered(run, actual.place))
+      expect excess(actual.flow, modeled.flow.during, 72.0) <= gathered
+
+      // The model keeps the names that the plan has forgotten, and those must have no water.
+      for (source, origin), share in modeled.shares {
+        of_that_name = actual.layers.filter(
+          it => it.source == source and today.river.places[it.origin].id == origin
+        )
+        expect excess(totals(of_that_name), share.during, 72.0) <= gathered
+      }
+
+      held_back = rounding_above(run, actual.place.id) + rounding_below(actual)
+      for elapsed in [0, 24, hours] {
+        stored = F64(actual.operation.stored[elapsed])
+        in_transit = F64(actual.delivery.in_transit[elapsed])
+        expect (stored - modeled.stored[elapsed]).abs() <= F64(held_back) + 0.01
+        expect (in_transit - modeled.in_transit(elapsed)).abs() <= F64(held_back) + 0.01
+      }
+    }
+  }
 }

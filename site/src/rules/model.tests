@@ -7,11 +7,22 @@ import ./stretch { Stretch }
 
 const week = 168
 
-// `before` passed in every hour before the week.
-pub data Series { before: F64 = 0.0, during: List<F64> = List.filled(week, 0.0) }
+// `dropped` has every hour of the days that the week has moved past, and `before` passed in every
+// hour before those.
+pub data Series {
+  before: F64 = 0.0,
+  dropped: List<F64> = [],
+  during: List<F64> = List.filled(week, 0.0),
+}
 
 pub fn Series.at(self, hour: Int) -> F64 {
-  if hour < 0 { @before } else { @during[hour] }
+  if hour >= 0 {
+    @during[hour]
+  } else if hour < -@dropped.size {
+    @before
+  } else {
+    @dropped[@dropped.size + hour]
+  }
 }
 
 pub type Whose = (Source, PlaceId)
@@ -28,21 +39,37 @@ pub data Modeled {
 }
 
 // This makes no use of the places' order, since it finds each one's feeders by their ids.
-pub fn run(of: Plan) -> List<Modeled> { of.river.places.map(place => model_of(of, place)) }
+// For a week that has been moved on, it never reads the plan's carried water. It looks back at its
+// own run of `yesterday`, and forgets nothing.
+pub fn run(of: Plan, yesterday: [Modeled] = []) -> List<Modeled> {
+  of.river.places.map(place => model_of(of, place, yesterday))
+}
 
-fn model_of(of: Plan, place: Place) -> Modeled {
+fn model_of(of: Plan, place: Place, yesterday: [Modeled]) -> Modeled {
   inflow = List.filled_by(week, hour => (inflow_at(place, hour) + inflow_at(place, hour + 1)) / 2.0)
   var shares = Shares()
   shares[(:inflow, place.id)] = Series { before: inflow_at(place, 0), during: inflow }
   for feeder in of.river.places.filter(it => it.flows_to == place.id) {
-    for whose, share in model_of(of, feeder).shares {
+    for whose, share in model_of(of, feeder, yesterday).shares {
       during = List.filled_by(week, hour => arriving(share, feeder.stretch, hour))
       shares[whose] = Series { before: share.before, during }
     }
   }
 
   var stored = List.filled(week + 1, 0.0)
-  if place.kind is :dam(dam) { (shares, stored) = through_dam(of, place.id, dam, shares) }
+  then = yesterday.first_where(it => it.place.id == place.id)
+  if place.kind is :dam(dam) {
+    at_midnight = if dam.carried is none { none } else { then.map(it => it.stored[24]) }
+    (shares, stored) = through_dam(of, place.id, dam, at_midnight, shares)
+  }
+
+  if then is some(earlier) {
+    for whose, share in earlier.shares {
+      edit now = shares.get_or_insert(whose, Series {})
+      (now.before, now.dropped) = (share.before, share.dropped + share.during[..24])
+    }
+  }
+
   stretch = if place.flows_to is none { Stretch { travel: 0, smoothing: 0 } } else { place.stretch }
   Modeled { place, stretch, inflow, flow: total(shares), shares, stored }
 }
@@ -87,14 +114,27 @@ fn total(shares: Shares) -> Series {
     for hour in 0..week { sum.during[hour] += share.during[hour] }
   }
 
+  longest = shares.values().map(it => it.dropped.size).max() else 0
+  sum.dropped = List.filled(longest, 0.0)
+  for _, share in shares {
+    for n in 0..longest { sum.dropped[n] += share.at(n - longest) }
+  }
+
   sum
 }
 
-fn through_dam(of: Plan, id: PlaceId, dam: Dam, reaching: Shares) -> (Shares, List<F64>) {
+fn through_dam(
+  of: Plan,
+  id: PlaceId,
+  dam: Dam,
+  at_midnight: F64?,
+  reaching: Shares,
+) -> (Shares, List<F64>) {
   inflow = total(reaching)
   capacity = F64(dam.capacity.units) * 10_000.0
   steady = F64(dam.steady * 3600)
-  var level = dam.carried.map(it => F64(it)) else (capacity * F64(dam.percent_full) / 100.0)
+  var level =
+    at_midnight else dam.carried.map(it => F64(it)) else (capacity * F64(dam.percent_full) / 100.0)
   var stored: List<F64> = [level]
   var leaving = Shares()
   leaving[(:steady, id)] = Series { before: min(steady, level + inflow.before) }

@@ -5,6 +5,7 @@ import ./past { Past }
 import ./plan { Plan, Release, latest_first_day }
 import ./river { Dam, Inflow, Place, River, hours_between_points }
 import ./station { Station }
+import ./units { hours }
 
 // This is none if the new week would begin too late for the calendar.
 pub fn next_day(of: Plan) -> Plan? {
@@ -50,4 +51,33 @@ fn trails_at_midnight(run: Forecast, on: River) -> List<Trail> {
 
   in_transit = Set.of(trails.filter(it => it.is_in_transit(on)).map(it => it.source))
   trails.filter(it => it.source is not :release(_) or in_transit.has(it.source))
+}
+
+// Forgets the water on its way, so that the river can be changed again.
+pub fn afresh(of: Plan) -> Plan {
+  claim result.first_day == of.first_day and result.river == of.river and result.carried is none
+  claim result.releases == of.releases.filter(it => it.length > 0)
+
+  Plan { ..of, releases: of.releases.filter(it => it.has_block()), carried: none }
+}
+
+// The towns that have some hour in their warning now that they wouldn't have after starting afresh.
+pub fn towns_losing_hours(of: Plan) -> List<Place> {
+  (now, then) = (Forecast(of), Forecast(afresh(of)))
+  var losing = List<Place>()
+  for index, at in now.stations {
+    if loses_hours(at, then.stations[index]) { losing.push(at.place) }
+  }
+
+  losing
+}
+
+fn loses_hours(now: Station, then: Station) -> Bool {
+  claim result == any hour in 0..hours { now.floods(hour) and not then.floods(hour) }
+
+  for hour in 0..hours {
+    if now.is_above(hour) and not then.is_above(hour) { return true }
+  }
+
+  false
 }

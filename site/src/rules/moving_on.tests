@@ -2,7 +2,6 @@ import ./breakdown { Traced, break_down }
 import ./fixtures { days_later, north, over_midnight }
 import ./rerouting { with_new_place, with_place, without_place }
 import ./seeds { Seed }
-import ./units { hours }
 import ./warning { Spell, crest }
 import ./tracing
 import ./layers
@@ -105,4 +104,54 @@ test "water that left before the week arrives as it was due, whatever is edited"
   set_time_limit(180s)
   moved = days_later(seed.plan(), 2)
   expect already_due(seed.edited(seed.edited(moved, 0), 1)) == already_due(moved)
+}
+
+test "counting earlier days, no more water bears a release's name than it let out" (seed: Seed) {
+  set_time_limit(180s)
+  var today = seed.plan()
+
+  // For each letter and place, what its dam has let out and what has passed there.
+  var so_far = Map<(Int, river.PlaceId), (Int, Int)>()
+  for day in 0..10 {
+    run = Forecast(today)
+    for release in today.releases {
+      dam = run.stations.first_where(it => it.place.id == release.dam) else panic("it has a dam")
+      let_out = dam.flow_from(:release(release.id))
+      for at in run.stations {
+        edit sums = so_far.get_or_insert((release.id, at.place.id), (0, 0))
+        for hour, volume in at.flow_from(:release(release.id))[..24] {
+          sums = (sums.0 + let_out[hour], sums.1 + volume)
+          expect sums.1 <= sums.0
+        }
+      }
+    }
+
+    tomorrow = days_later(today, 1)
+    so_far.retain((name, _) => tomorrow.releases.any(it => it.id == name.0))
+    today = seed.edited(tomorrow, day)
+  }
+}
+
+test "starting afresh keeps the blocks and volumes, and assumes a steady past" {
+  tuesday = days_later(over_midnight(), 1)
+  run = Forecast(afresh(tuesday))
+  expect run.stations[0].operation.stored[0] == 2_696_000 and run.account(0).at_start == 3_776_000
+  expect run.stations[1].warning() == [Spell { start: 30, end: 32 }]
+  expect afresh(days_later(tuesday, 1)).free_id() == 0
+}
+
+test "a reservoir that's full as the week starts afresh is taken to have been spilling" {
+  var filling = over_midnight()
+  (filling.river.places[0].inflow, filling.releases) = ([100], [])
+  expect Forecast(afresh(days_later(filling, 1))).stations[1].flow[0] == 360_000
+}
+
+test "a town loses hours by starting afresh only if some hour leaves its warning" {
+  tuesday = days_later(over_midnight(), 1)
+  expect towns_losing_hours(tuesday).map(it => "{it.name}") == ["Ford"]
+
+  // A steady 200 m³/s is taken to have left in every earlier hour, so the warning only grows.
+  var upper = copy tuesday.river.places[0]
+  if edit upper.kind is :dam(dam) { dam.steady = 200 }
+  expect towns_losing_hours(with_place(tuesday, upper) else panic("refused")).is_empty()
 }
