@@ -3,6 +3,7 @@ import widgets/shortcuts
 import widgets/toasts
 import widgets/tooltips
 import ./commands
+import ./mornings
 import ./rules/plan { latest_first_day }
 import ./session
 import ./typing
@@ -34,6 +35,18 @@ view Page() {
         <p class="alert warning" role="alert">
           "{words.week_too_late} Until you choose an earlier one, its times may be labeled wrongly."
         </p>
+      }
+      if session.shown.carried is not none {
+        <div class="carrying">
+          <p>"This week carries water from earlier days."</p>
+          <button
+            class="small"
+            data-tip="Forget the water on its way, so that the river can be changed"
+            on.click={mornings.start_afresh()}
+          >
+            "Start afresh"
+          </button>
+        </div>
       }
       <Calendar/>
       <div class="summaries"><Warnings/><WaterAccount/></div>

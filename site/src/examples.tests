@@ -1,4 +1,5 @@
-import ./rules/fixtures { monday }
+import json
+import ./rules/fixtures { days_later, monday }
 import ./rules/forecast { Forecast }
 import ./rules/rerouting { with_new_place, without_place }
 import ./rules/warning { spells_above }
@@ -32,4 +33,9 @@ test "a gauge below Kingsbridge hardly changes Saltmarsh's peak, and removing it
   expect last_peak(gauged) == "354.6 m³/s"
   expect gauged.river.places[3..5].all(it => it.stretch == Stretch { travel: 8, smoothing: 7 })
   expect without_place(gauged, id) == example
+}
+
+test "the first example's file is no more than a tenth larger after 400 days than after 40" {
+  after_40 = days_later(two_dams(monday), 40)
+  expect json.encode(days_later(after_40, 360)).size * 10 <= json.encode(after_40).size * 11
 }

@@ -47,6 +47,8 @@ html, body { background: var(--page) }
   }
 }
 
+.next-day { margin-right: 8px }
+
 main { display: grid; grid-template-columns: minmax(0, 1fr); gap: 14px }
 
 aside {
@@ -60,3 +62,18 @@ aside {
 }
 
 .calendar, .panel { background: var(--sheet); border: 1px solid var(--rule); border-radius: 10px }
+
+.carrying {
+  display: flex;
+  align-items: center;
+  justify-content: space-between;
+  gap: 12px;
+  margin-bottom: -6px;
+  padding: 4px 6px 4px 12px;
+  border-radius: 10px;
+  color: var(--ink);
+  background: color-mix(in srgb, var(--water) 16%, transparent);
+
+  p { margin: 0 }
+  button { flex: none }
+}

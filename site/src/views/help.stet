@@ -46,6 +46,11 @@ pub view HelpButton() {
         <b>"Warnings. "</b>
         "An hour is listed if its flow, to the nearest 0.1 m³/s, is above the town's threshold."
       </p>
+      <p>
+        <b>"Next day. "</b>
+        "The week moves on, and keeps each reservoir's volume and the water on its way. Places and "
+        "stretches then stay as they are, until “Start afresh” forgets the water on its way."
+      </p>
       <p class="muted">
         "This is a simple model for trying ideas. "
         "Travel times don't change with the flow, as a real river's do."

@@ -18,6 +18,17 @@ fn save(place: Place) {
   session.change(with_place(session.shown, place) else panic("no loop is offered"))
 }
 
+// Carried water is due by the places and stretches that it set out on. This says so, if it's true.
+fn refuse_if_carrying() -> Bool {
+  if session.shown.carried is none { return false }
+  toasts.show(
+    "The river can't be changed while the week carries water from earlier days. Press “Start afresh” first.",
+    kind: :error,
+    duration: 10s,
+  )
+  true
+}
+
 pub view PlacePanel(place: Place) {
   fn rename(typed: Str) {
     if Name.of(unicode.trim(typed)) is some(name) { save(Place { ..place, name }) }
@@ -93,6 +104,7 @@ view DamFields(dam: Dam, on.change: Dam) {
 
 view StretchFields(place: Place, next: PlaceId) {
   fn set_stretch(travel: Travel, smoothing: Smoothing) {
+    if refuse_if_carrying() { return }
     if smoothing > travel {
       toasts.show("Smoothing can't be more than the travel time, so it's now {travel} h.")
     }
@@ -105,7 +117,7 @@ view StretchFields(place: Place, next: PlaceId) {
   <div class="fields wide-first">
     <label>
       "Flows to"
-      <select value={next} on.change={save(Place { ..place, flows_to: value })}>
+      <select value={next} on.change={if not refuse_if_carrying() { save(Place { ..place, flows_to: value }) }}>
         for choice in destinations(session.shown.river, place.id) {
           <option value="{choice.id}">{choice.name}</option>
         }
@@ -139,6 +151,7 @@ view StretchFields(place: Place, next: PlaceId) {
 
 view AddMenu(place: Place, side: Side, title: Str) {
   fn add(addition: Addition) {
+    if refuse_if_carrying() { return }
     (grown, id) = with_new_place(session.shown, addition, side, place.id)
       else return toasts.show("A river can have up to {max_places} places.")
     session.change(grown)
@@ -156,6 +169,7 @@ view AddMenu(place: Place, side: Side, title: Str) {
 
 view RemoveButton(place: Place) {
   fn remove() {
+    if refuse_if_carrying() { return }
     smaller = without_place(session.shown, place.id) else return toasts.show(
       "The river has to end at one place, so {place.name} can't be removed."
     )

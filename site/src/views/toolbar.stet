@@ -5,6 +5,7 @@ import uploads
 import widgets/menus
 import widgets/toasts
 import ../examples
+import ../mornings
 import ../plan_files
 import ../rules/plan { Plan, latest_first_day }
 import ../session
@@ -18,6 +19,7 @@ pub view Toolbar() {
     <Verdict/>
     <div class="tools">
       <WeekField/>
+      <button class="next-day" on.click={mornings.move_on()}>"Next day"</button>
       <FileMenus/>
       <button
         class="ghost icon"
