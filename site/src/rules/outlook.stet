@@ -109,12 +109,30 @@ pub fn town_not_passed(on: River, release: Release) -> Place? {
     }
   }
 
-  dam = try on.index_of(release.dam)
+  town_not_passed_from(on, release.dam, release.end())
+}
+
+// Any carried water left before a release's block, so it's only asked about if there's no block.
+pub fn town_awaiting(of: Plan, release: Release) -> Place? {
+  if not release.has_block() and of.carried is some(water) {
+    left = water.past_of(release.dam, :release(release.id), release.dam)
+    return town_not_passed_from(of.river, release.dam, left.ended())
+  }
+
+  town_not_passed(of.river, release)
+}
+
+fn town_not_passed_from(on: River, from: PlaceId, ended: Int) -> Place? {
+  claim every index, place in on.places {
+    if place.id == from { result == first_late_town(on, index, ended) }
+  }
+
+  dam = try on.index_of(from)
   course = on.course(dam)
-  var passed_by = release.end()
+  var passed_by = ended
   for step, index in course {
     invariant first_late_town(on, course.get(step) else on.places.size, passed_by)
-      == first_late_town(on, dam, release.end())
+      == first_late_town(on, dam, ended)
 
     if on.places[index].kind is :town(_) and passed_by > hours { return on.places[index] }
     passed_by += on.stretch_below(index).latest()

@@ -1,4 +1,4 @@
-import ./fixtures { fork, little_to_spare, through_an_empty_dam }
+import ./fixtures { days_later, fork, little_to_spare, through_an_empty_dam }
 import ./model
 import ./seeds { Seed }
 
@@ -102,4 +102,11 @@ test "in no hour does a safe start cost its dam any steady outflow" (seed: Seed,
       expect volume > without[hour] - 180.0
     }
   }
+}
+
+// Release A has left North, and reaches Ford on Tuesday in hours 5 to 10.
+test "carried water floods the starts that would meet it" {
+  tuesday = days_later(fork(), 1)
+  trial = Trial(tuesday, tuesday.releases[1])
+  expect [0, 2, 3].map(start => trial.outlook_for(start)) == [:floods, :floods, :safe]
 }

@@ -13,6 +13,14 @@ pub fn Past.at(self, hour: Int) -> Volume {
 
 pub fn Past.most(self) -> Volume { max(@before, @recent.max() else 0) }
 
+// None left from this hour until the week began.
+pub fn Past.ended(self) -> Int {
+  claim every hour in result..0 { @at(hour) == 0 }
+  claim @at(result - 1) > 0 or @most() == 0
+
+  (@recent.find_last_where(volume => volume > 0) else -1) + 1 - @recent.size
+}
+
 // What left in an hour that may be before the week or in it.
 pub fn Past.or_later(self, week: Hourly, hour: Int) -> Volume {
   if hour < 0 { @at(hour) } else { week[hour] }

@@ -1,6 +1,6 @@
 // The hours that each town is above its threshold, and any trouble at the dams.
 import icons { Icon }
-import ../rules/outlook { town_not_passed }
+import ../rules/outlook { town_awaiting }
 import ../rules/station { Station }
 import ../rules/warning { crest }
 import ../selecting
@@ -95,7 +95,7 @@ fn dam_notices(at: Station) -> List<Text> {
       notices.push("Release {words.letter(release.id)} is {words.volume(missing)} short.")
     }
 
-    if town_not_passed(session.shown.river, release) is some(town) {
+    if town_awaiting(session.shown, release) is some(town) {
       notices.push(
         "Release {words.letter(release.id)} may still be on its way to {town.name} as the week ends."
       )

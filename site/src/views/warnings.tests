@@ -1,8 +1,9 @@
 import test_tabs { css }
 import ../pages { open_with }
-import ../rules/fixtures { ford, fork }
+import ../rules/fixtures { days_later, ford, fork, mouth, north, place, south }
 import ../rules/forecast { Forecast }
-import ../rules/river { Dam }
+import ../rules/plan { Plan }
+import ../rules/river { Dam, River }
 import ../rules/seeds { Seed }
 
 with test_tabs
@@ -68,6 +69,20 @@ test "a notice names the town that a release from that dam may not have passed" 
     "Release A may still be on its way to Ford as the week ends.",
     "Release B may still be on its way to Mouth as the week ends.",
   ]
+}
+
+// Release A ends at Mon 14:00, and Wednesday's week ends 202 hours after that.
+test "a release with no block has a notice just while its water may outlast the week" {
+  (last_stretch, notices) = each((58, 0), (59, 1))
+  places = [
+    place(north, "North", fork().river.places[0].kind, to: south, travel: 72),
+    place(south, "Bend", :gauge, to: mouth, travel: 72),
+    place(mouth, "Bridge", :gauge, to: ford, travel: last_stretch),
+    place(ford, "Far", :town(500)),
+  ]
+  long = Plan { ..fork(), river: River { places }, releases: fork().releases[..1] }
+  expect open_with(days_later(long, 2)).texts(css(".notices p"))
+    == List.filled(notices, "Release A may still be on its way to Far as the week ends.")
 }
 
 // Reads the hours back from a warning such as "Tue 07:00–09:00 (2 h)".
