@@ -31,6 +31,11 @@ view Page() {
           "The plan that this browser kept couldn't be read, so this is the example."
         </p>
       }
+      if session.is_unkept {
+        <p class="alert danger" role="alert">
+          "This browser couldn't keep the plan, so a reload would lose your changes. Save it to a file."
+        </p>
+      }
       if session.shown.first_day > latest_first_day {
         <p class="alert warning" role="alert">
           "{words.week_too_late} Until you choose an earlier one, its times may be labeled wrongly."

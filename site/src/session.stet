@@ -13,7 +13,12 @@ import ./sketching
 pub var today = locale.local_date(Clock.now()) else time.date(Clock.now())
 pub var history = new_history()
 
-live saved = storage.slot("plan", examples.two_dams(@today), on.outside_change: forget_changes())
+live saved = storage.slot(
+  "plan",
+  examples.two_dams(@today),
+  shows_notice: false,
+  on.outside_change: forget_changes(),
+)
 
 // A drag or a sketch is in the plan that's shown, but isn't saved until the pointer is lifted.
 pub live shown = if dragging.draft is some(release) {
@@ -26,6 +31,7 @@ pub live shown = if dragging.draft is some(release) {
 
 pub live outcome = Forecast(@shown)
 pub live is_unreadable = @saved.is_unreadable
+pub live is_unkept = @saved.has_failed
 
 // Undo is the only way back to a plan that another has replaced, so no step is ever dropped.
 fn new_history() -> undo.History<Plan> { undo.History<Plan>.new(max_steps: Size.largest()) }

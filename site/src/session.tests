@@ -1,7 +1,7 @@
 import json
-import test_tabs { css }
-import ./pages { open_with }
-import ./rules/fixtures { fork }
+import test_tabs { css, wait }
+import ./pages { complaints, open_with }
+import ./rules/fixtures { days_later, fork }
 
 test "a plan that an example replaced comes back, even after its arrow keys have been held down"
     with test_tabs {
@@ -16,6 +16,22 @@ test "a plan that an example replaced comes back, even after its arrow keys have
 
   for _ in 0..201 { tab.press("ctrl+z") }
   expect tab.stored(:local, "plan") == json.encode(fork())
+}
+
+test "the page says so for as long as the browser can't keep the plan, and loses no change"
+    with test_tabs {
+  tab = open_with(fork())
+  tab.set_storage_full(true)
+  for _ in 0..2 { tab.click("Next day") }
+  wait(1m)
+  expect tab.value("Week of") == "2027-03-03"
+    and complaints(tab) == [
+      "This browser couldn't keep the plan, so a reload would lose your changes. Save it to a file.",
+    ]
+  tab.set_storage_full(false)
+  tab.click("Next day")
+  expect complaints(tab).is_empty()
+  expect tab.stored(:local, "plan") == json.encode(days_later(fork(), 3))
 }
 
 // The most is an arrow key that's held down for five minutes.
