@@ -46,6 +46,10 @@
     font-size: 13px;
   }
 
+  /* The week has a row to itself. */
+  .tools label, .tools .next-day { flex: 1 0 47% }
+  .tools .next-day { margin: 0 0 0 8px }
+
   /* The date's label is left for screen readers. */
-  .tools label { gap: 0; margin: 0; font-size: 0 }
+  .tools label { gap: 0; margin: 0; font-size: 0; input { flex: 1 } }
 }

@@ -40,6 +40,7 @@ pub data Channel {
   entering: List<Stratum>,
   arriving: List<Stratum>,
   widest: Int,
+  is_carrying: Bool,
 }
 
 // The outline of one stratum's stripe along the channel, whose whole width grows with its flow.
@@ -62,9 +63,11 @@ pub fn Channel.bed(self) -> Text {
 }
 
 // The forecast knows only a stretch's ends. This blends what the water that's `part` of the way
-// down was as it entered with what it will be as it arrives.
+// down was as it entered with what it will be as it arrives. Carried water entered before
+// the week, and needn't be like the first hour's, so it's drawn as it will arrive.
 fn Channel.flow_at(self, part: F64, hour: Int, entering: [Int], arriving: [Int]) -> F64 {
   entered = F64(hour) - part * F64(@travel)
+  if @is_carrying and entered < 0.0 { return between_hours(arriving, entered + F64(@travel)) }
   (1.0 - part) * between_hours(entering, entered)
     + part * between_hours(arriving, entered + F64(@travel))
 }

@@ -58,6 +58,7 @@ view Reach(at: Station, from: Spot, to: Spot, widest: Int) {
     entering: strata(at.layers),
     arriving: strata(at.delivery.layers),
     widest,
+    is_carrying: session.shown.carried is not none,
   }
 
   <g id="stretch-{at.place.id}">

@@ -1,6 +1,6 @@
 import test_tabs { BrowserTab, css, wait }
 import ../pages { open_with, points }
-import ../rules/fixtures { ford, fork, north, south }
+import ../rules/fixtures { ford, fork, north, over_midnight, south }
 import ../rules/river { PlaceId }
 
 with test_tabs
@@ -42,6 +42,15 @@ test "a release swells the top of its stretch first" {
   expect points(tab, "#stretch-{north} .tint-1").starts_with("97.2,30.0")
   tab.type("Hour", "31")
   expect points(tab, "#stretch-{north} .tint-1").starts_with("106.7,30.0")
+}
+
+test "carried water is drawn where it was before the week was moved on" {
+  tab = open_with(over_midnight())
+  tab.type("Hour", "28")
+  then = points(tab, "#stretch-{north} .tint-1")
+  tab.click("Next day")
+  expect tab.texts(css(".player b")) == ["Tue 04:00"]
+  expect points(tab, "#stretch-{north} .tint-1") == then
 }
 
 // A landmark's position, to the nearest pixel. The three stretches are drawn before the places.
