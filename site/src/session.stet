@@ -13,12 +13,7 @@ import ./sketching
 pub var today = locale.local_date(Clock.now()) else time.date(Clock.now())
 pub var history = new_history()
 
-live saved = storage.slot(
-  "plan",
-  examples.two_dams(@today),
-  shows_notice: false,
-  on.outside_change: forget_changes(),
-)
+live saved = storage.slot("plan", examples.two_dams(@today), on.outside_change: forget_changes())
 
 // A drag or a sketch is in the plan that's shown, but isn't saved until the pointer is lifted.
 pub live shown = if dragging.draft is some(release) {

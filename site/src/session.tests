@@ -1,6 +1,6 @@
 import json
 import test_tabs { css, wait }
-import ./pages { complaints, open_with }
+import ./pages { open_with }
 import ./rules/fixtures { days_later, fork }
 
 test "a plan that an example replaced comes back, even after its arrow keys have been held down"
@@ -23,14 +23,16 @@ test "the page says so for as long as the browser can't keep the plan, and loses
   tab = open_with(fork())
   tab.set_storage_full(true)
   for _ in 0..2 { tab.click("Next day") }
+  expect tab.is_visible("Your changes couldn't be saved on this device.")
+  tab.click("Dismiss")
   wait(1m)
   expect tab.value("Week of") == "2027-03-03"
-    and complaints(tab) == [
+    and tab.texts(css("main > .alert")) == [
       "This browser couldn't keep the plan, so a reload would lose your changes. Save it to a file.",
     ]
   tab.set_storage_full(false)
   tab.click("Next day")
-  expect complaints(tab).is_empty()
+  expect tab.count(css("main > .alert")) == 0
   expect tab.stored(:local, "plan") == json.encode(days_later(fork(), 3))
 }
 
