@@ -34,11 +34,13 @@ pub fn draw(chart: Chart, event: PointerEvent) {
 pub fn next_id() -> ReleaseId? {
   id = session.shown.free_id()
   if id is none and @hold is none {
-    toasts.show(if session.shown.releases.all(it => it.has_block()) {
-      "A plan can have up to {max_releases} releases."
-    } else {
-      "A plan can have up to {max_releases} releases, counting those whose water is still on its way."
-    })
+    toasts.show(
+      if session.shown.releases.all(it => it.has_block()) {
+        "A plan can have up to {max_releases} releases."
+      } else {
+        "A plan can have up to {max_releases} releases, counting those whose water is still on its way."
+      }
+    )
   }
 
   id

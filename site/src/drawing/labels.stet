@@ -11,8 +11,8 @@ const letter_height = 16.0
 const figure_width = 17.0
 const figure_height = 28.0
 
-// `x` and `y` are its middle. A tag is a letter with a background of its own, for a block that's too
-// thin to hold it, or whose middle is taken.
+// `x` and `y` are its middle. A tag is a letter with a background of its own, for a block that's
+// too thin to hold it, or whose middle is taken.
 pub data Label { x: F64, y: F64, width: F64, height: F64, is_tag: Bool }
 
 fn Label.overlaps(self, other: Label) -> Bool {

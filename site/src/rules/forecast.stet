@@ -32,6 +32,7 @@ spec fn carry_out(stations: [Station], of: Plan) -> Bool {
   every index, at in stations {
     at.follows(of, index, sent_to(stations, at.place.id))
       and at.keeps_to_blocks(of)
+      and at.remembers(of)
       and every layer in at.layers { is_well_named(layer, of, index) }
   }
 }
@@ -39,6 +40,11 @@ spec fn carry_out(stations: [Station], of: Plan) -> Bool {
 // What a release's own dam let out under its name.
 spec fn let_out(stations: [Station], release: Release) -> Int {
   stations.sum(it => if it.place.id == release.dam { named_for(it.layers, release.id) } else { 0 })
+}
+
+// What it let out on earlier days, and is in transit as the week begins.
+spec fn carried_over(stations: [Station], release: Release) -> Int {
+  stations.sum(it => it.begins_with(release.id))
 }
 
 pub fn Forecast.new(of: Plan) -> Forecast {
@@ -49,8 +55,13 @@ pub fn Forecast.new(of: Plan) -> Forecast {
   // At no place does more water bear a release's name than that release let out.
   claim every release in of.releases {
     every at in result.stations {
-      named_for(at.layers, release.id) <= let_out(result.stations, release)
+      named_for(at.layers, release.id)
+        <= let_out(result.stations, release) + carried_over(result.stations, release)
     }
+  }
+
+  claim if of.carried is none {
+    every release in of.releases { carried_over(result.stations, release) == 0 }
   }
 
   count = of.river.places.size
@@ -66,23 +77,30 @@ pub fn Forecast.new(of: Plan) -> Forecast {
     }
 
     invariant waiting[count] == if index < count { [] } else { stations[count - 1].delivery.layers }
+    invariant if of.carried is none {
+      every release in of.releases { carried_over(stations, release) == 0 }
+    }
+
     invariant every done in 0..index { waiting[done].is_empty() }
     invariant every hour in 0..hours {
       waiting.sum(it => total_at(it, hour)) == stations.sum(it => it.gives(hour))
     }
 
     invariant every release in of.releases {
-      waiting.sum(it => named_for(it, release.id)) <= let_out(stations, release)
+      waiting.sum(it => named_for(it, release.id))
+        <= let_out(stations, release) + carried_over(stations, release)
     }
 
     invariant every release in of.releases {
       every at in stations {
-        named_for(at.layers, release.id) <= let_out(stations, release)
+        named_for(at.layers, release.id)
+          <= let_out(stations, release) + carried_over(stations, release)
       }
     }
 
     prove every release in of.releases {
-      named_for(waiting[index], release.id) <= let_out(stations, release)
+      named_for(waiting[index], release.id)
+        <= let_out(stations, release) + carried_over(stations, release)
     }
 
     next = Station(of, index, replace(edit waiting[index], []))

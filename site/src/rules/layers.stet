@@ -3,7 +3,7 @@
 import json { Json }
 import ./past { Past }
 import ./plan { ReleaseId }
-import ./stretch { Stretch }
+import ./stretch { Stretch, begins_with_recent_water }
 import ./units { Hour, Hourly, Levels, Volume, hours }
 
 pub type Source = inflow | steady | spill | release(ReleaseId)
@@ -27,6 +27,11 @@ pub spec fn named_for(layers: [Layer], id: ReleaseId) -> Int {
 // The water that bears a release's name, and is on a stretch as the week begins.
 pub spec fn named_on_its_way(layers: [Layer], pasts: [Past], along: Stretch, id: ReleaseId) -> Int {
   require pasts.size == layers.size
+  claim result >= 0 by {
+    prove every n in 0..layers.size { along.still_in(layers[n].volumes, pasts[n], 0) >= 0 } by {
+      begins_with_recent_water(along, layers[n].volumes, pasts[n])
+    }
+  }
 
   range_list(0, layers.size).sum(n => {
     if layers[n].source == :release(id) {
@@ -35,6 +40,18 @@ pub spec fn named_on_its_way(layers: [Layer], pasts: [Past], along: Stretch, id:
       0
     }
   })
+}
+
+pub proof fn none_is_on_its_way(layers: [Layer], pasts: [Past], along: Stretch, id: ReleaseId) {
+  require pasts.size == layers.size
+  require every n, layer in layers { layer.source != :release(id) or pasts[n] == Past {} }
+  claim named_on_its_way(layers, pasts, along, id) == 0
+
+  prove every n in 0..layers.size {
+    layers[n].source != :release(id) or along.still_in(layers[n].volumes, pasts[n], 0) == 0
+  } by {
+    begins_with_recent_water(along, layers[n].volumes, pasts[n])
+  }
 }
 
 pub fn totals(layers: [Layer]) -> Hourly {

@@ -1,14 +1,57 @@
 // Moves a plan's week on a day, and keeps the water that's in the river.
 import ./carried { Carried, Trail }
 import ./forecast { Forecast }
+import ./outlets { block_asks }
 import ./past { Past }
 import ./plan { Plan, Release, latest_first_day }
 import ./river { Dam, Inflow, Place, River, hours_between_points }
 import ./station { Station }
 import ./units { hours }
 
+// A place keeps its settings and its inflow's clock times, and begins with what it held at
+// midnight.
+spec fn goes_on_from(later: Place, at: Station) -> Bool {
+  Place { ..later, kind: at.place.kind, inflow: at.place.inflow } == at.place
+    and every hour in 0..hours - 24 { later.expects(hour) == at.place.expects(hour + 24) }
+    and if at.place.kind is :dam(then) {
+      later.kind is :dam(now)
+        and now.first_volume() == at.operation.stored[24]
+        and (now.capacity, now.steady) == (then.capacity, then.steady)
+    } else {
+      later.kind == at.place.kind
+    }
+}
+
+spec fn is_the_rest_of(later: Release, release: Release) -> Bool {
+  (later.id, later.dam) == (release.id, release.dam)
+    and every hour in 0..hours { block_asks(later, hour) == block_asks(release, hour + 24) }
+}
+
 // This is none if the new week would begin too late for the calendar.
 pub fn next_day(of: Plan) -> Plan? {
+  claim (result is none) == (of.first_day >= latest_first_day)
+  claim if result is some(moved) {
+    moved.first_day == of.first_day.plus_days(1)
+      and moved.carried is not none
+      and moved.river.places.size == of.river.places.size
+      and every index, at in Forecast(of).stations { goes_on_from(moved.river.places[index], at) }
+  }
+
+  // Each block asks for the same water at the same clock times, and none is lost or made up.
+  claim if result is some(moved) {
+    every release in of.releases {
+      release.length == 0
+        or release.end() <= 24
+        or any later in moved.releases { is_the_rest_of(later, release) }
+    }
+  }
+
+  claim if result is some(moved) {
+    every later in moved.releases {
+      any release in of.releases { is_the_rest_of(later, release) }
+    }
+  }
+
   if of.first_day >= latest_first_day { return none }
   first_day = try of.first_day.plus_days(1)
   run = Forecast(of)
@@ -21,6 +64,8 @@ pub fn next_day(of: Plan) -> Plan? {
 }
 
 fn place_next_day(at: Station) -> Place {
+  claim goes_on_from(result, at)
+
   var place = at.place
   inflow: Inflow = place.inflow[min(24 / hours_between_points, place.inflow.size - 1)..]
   place.inflow = inflow
@@ -32,6 +77,9 @@ fn place_next_day(at: Station) -> Place {
 }
 
 fn release_next_day(release: Release) -> Release {
+  claim is_the_rest_of(result, release)
+  claim result.has_block() == (release.has_block() and release.end() > 24)
+
   start = max(0, release.start - 24)
   Release { ..release, start, length: max(0, release.end() - 24) - start }
 }

@@ -28,6 +28,8 @@ pub fn destinations(on: River, id: PlaceId) -> List<Place> {
 }
 
 pub fn with_place(of: Plan, changed: Place) -> Plan? {
+  claim if result is some(edited) { edited.carried == of.carried }
+
   rebuilt(of, of.river.places.map(place => if place.id == changed.id { changed } else { place }))
 }
 

@@ -143,6 +143,7 @@ pub fn River.course(self, index: Int) -> List<Int> {
   claim every passed in result { index <= passed < @places.size }
   claim (result.first() else @places.size) == index
   claim every step, passed in result { (result.get(step + 1) else @places.size) == @below(passed) }
+  decreases @places.size - index
 
   if index == @places.size { [] } else { List.filled(1, index) + @course(@below(index)) }
 }

@@ -1,8 +1,11 @@
 // What happens at one place, and on the stretch below it, in each hour of the week.
-import ./layers { Delivery, Layer, Source, deliver, is_delivery, named_for, total_at, totals }
+import ./layers {
+  Delivery, Layer, Source, deliver, is_delivery, named_for, named_on_its_way, none_is_on_its_way,
+  total_at, totals,
+}
 import ./outlets { Outflow, block_asks, keeps_names, names_its_water, pass_dam, serves }
 import ./past { Past }
-import ./plan { Plan, Release }
+import ./plan { Plan, Release, ReleaseId }
 import ./reservoir { Operation, is_lawful }
 import ./river { Place, PlaceId }
 import ./units { Hour, Hourly, hour_of, hours, tenths }
@@ -36,6 +39,7 @@ pub type Station {
     every stored in @operation.stored { stored == 0 }
   }
   claim every hour in 0..hours { @inflow[hour] == @place.expects(hour) }
+  claim @pasts.size == @layers.size
   claim is_delivery(@delivery, @layers, @pasts, @place.onward())
   claim if @place.flows_to is none { @delivery.layers == @layers }
 
@@ -49,6 +53,24 @@ pub spec fn Station.follows(self, of: Plan, index: Int, upstream: [Layer]) -> Bo
   serves(outflow, dam, blocks, @arriving)
     and keeps_names(outflow, dam, blocks.size, upstream + [own])
     and names_its_water(@layers, dam, index, blocks.size, upstream + [own])
+}
+
+// In a week that has been moved on, what left before it is just what was carried. So no inflow,
+// outflow, level or block has any say in it.
+pub spec fn Station.remembers(self, of: Plan) -> Bool {
+  every n, layer in @layers {
+    0 <= layer.origin < of.river.places.size
+      and if of.carried is some(water) {
+        @pasts[n] == water.past_of(@place.id, layer.source, of.river.places[layer.origin].id)
+      } else {
+        @pasts[n] == Past { before: layer.before }
+      }
+  }
+}
+
+// How much of a release is on the stretch below as the week begins.
+pub spec fn Station.begins_with(self, id: ReleaseId) -> Int {
+  named_on_its_way(@layers, @pasts, @place.onward(), id)
 }
 
 // A layer's origin is no lower than `index`. For a release, it's that release's own dam.
@@ -97,8 +119,18 @@ pub fn Station.new(of: Plan, index: Int, upstream: [Layer]) -> Station {
   claim result.keeps_to_blocks(of) by { no_block_gets_more(result, of, index, upstream) }
   claim result.place == of.river.places[index]
   claim result.follows(of, index, upstream)
+  claim result.remembers(of)
+  claim if of.carried is none {
+    every id: ReleaseId { result.begins_with(id) == 0 }
+  } by {
+    prove every id: ReleaseId { result.begins_with(id) == 0 } by {
+      none_is_on_its_way(result.layers, result.pasts, result.place.onward(), id)
+    }
+  }
+
   claim every release in of.releases {
-    named_for(result.delivery.layers, release.id) <= named_for(result.layers, release.id)
+    named_for(result.delivery.layers, release.id)
+        <= named_for(result.layers, release.id) + result.begins_with(release.id)
       and (release.dam == result.place.id
         or named_for(result.layers, release.id) <= named_for(upstream, release.id))
   }

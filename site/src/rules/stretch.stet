@@ -96,6 +96,11 @@ fn Channel.pass_hour(edit self, volume: Volume) -> Volume {
 
 // Rounding holds back some of an hour's water until the latest time that any of it can arrive.
 pub fn Stretch.holds_some_of(self, past: Past) -> Bool {
+  claim result == any hour in -@latest()..0 { past.at(hour) > 0 }
+  claim every week: Hourly { result == (@still_in(week, past, 0) > 0) } by {
+    begins_with_recent_water(self, week, past)
+  }
+
   for hour in -@latest()..0 {
     if past.at(hour) > 0 { return true }
   }

@@ -87,7 +87,12 @@ pub view DamChart(at: Station, index: Int, dam: Dam) {
       <span class="invitation">"Drag here to draw a release"</span>
     }
     for turn, it in @stack key it.release.id {
-      <BlockFrame block={it} label={@labels[turn]} scale={@scale} on.grab={@pressed = (it.release, value)}/>
+      <BlockFrame
+        block={it}
+        label={@labels[turn]}
+        scale={@scale}
+        on.grab={@pressed = (it.release, value)}
+      />
     }
   </div>
   <Level at={at} dam={dam}/>

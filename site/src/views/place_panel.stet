@@ -117,7 +117,10 @@ view StretchFields(place: Place, next: PlaceId) {
   <div class="fields wide-first">
     <label>
       "Flows to"
-      <select value={next} on.change={if not refuse_if_carrying() { save(Place { ..place, flows_to: value }) }}>
+      <select
+        value={next}
+        on.change={if not refuse_if_carrying() { save(Place { ..place, flows_to: value }) }}
+      >
         for choice in destinations(session.shown.river, place.id) {
           <option value="{choice.id}">{choice.name}</option>
         }
