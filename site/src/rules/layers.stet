@@ -49,8 +49,6 @@ pub proof fn none_is_on_its_way(layers: [Layer], pasts: [Past], along: Stretch, 
 
   prove every n in 0..layers.size {
     layers[n].source != :release(id) or along.still_in(layers[n].volumes, pasts[n], 0) == 0
-  } by {
-    begins_with_recent_water(along, layers[n].volumes, pasts[n])
   }
 }
 

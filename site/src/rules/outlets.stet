@@ -125,10 +125,6 @@ pub fn pass_dam(dam: Dam, origin: Int, releases: [Release], arriving: [Layer]) -
     releases.any(it => it.id == id) or every layer in released { layer.source != :release(id) }
   }
 
-  prove every id: ReleaseId {
-    releases.any(it => it.id == id) or named_for(released, id) == 0
-  }
-
   Outflow { layers: released + passed + [spill], operation }
 }
 

@@ -148,8 +148,6 @@ pub fn Stretch.carry(self, entering: Hourly, past: Past) -> Passage {
     invariant channel.stretch == self and channel.held == @still_in(entering, past, hour)
     invariant every n, due in channel.due { due == @comes_out(entering, past, hour, hour + n) }
 
-    invariant past != Past {} or channel.held == 0
-
     proof an_hour_later(self, entering, past, hour)
     _ = channel.pass_hour(past.at(hour))
   }

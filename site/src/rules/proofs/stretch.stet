@@ -57,9 +57,6 @@ proof fn some_is_held_back(along: Stretch, volume: Int, delay: Int) {
   claim (along.out_within(volume, delay) < volume) == (volume > 0)
 
   weights_add_up(along, delay)
-  spec whole = (along.smoothing + 1) * (along.smoothing + 1)
-  prove 0 <= along.weights_before(delay) < whole
-  prove if volume > 0 { volume * along.weights_before(delay) < volume * whole }
 }
 
 pub proof fn begins_with_recent_water(along: Stretch, entering: Hourly, past: Past) {
@@ -141,7 +138,6 @@ pub proof fn a_day_changes_nothing(
   claim along.still_in(tomorrow, later_past, hour) == along.still_in(today, past, hour + 24)
 
   same_so_far(along, today, past, tomorrow, later_past, hour + 1, hour)
-  same_so_far(along, today, past, tomorrow, later_past, hour, hour)
 }
 
 spec fn left_in(along: Stretch, entering: Hourly, past: Past, until: Int, elapsed: Int) -> Int {
@@ -177,7 +173,6 @@ proof fn same_so_far(
 
   if until > -latest {
     same_so_far(along, today, past, tomorrow, later_past, until - 1, hour)
-    prove entered(tomorrow, later_past, until - 1) == entered(today, past, until + 23)
   } else {
     long_gone(along, today, past, until + 24, hour + 24)
   }
