@@ -167,6 +167,22 @@ test "starting afresh names the town that loses hours, frees the river, and can 
   expect warnings(tab) == ["Wed 04:00–08:00 (4 h)"] and tab.is_visible(carrying)
 }
 
+test "the keyboard can undo starting afresh, though its button has gone" {
+  tab = moved_on(over_midnight(), 1)
+  tab.press_in("Start afresh", "enter")
+  expect not tab.is_visible(carrying)
+  tab.press("ctrl+z")
+  expect tab.is_visible(carrying)
+}
+
+test "two tabs take turns moving one plan on, and neither's Undo erases the other's day" {
+  first = moved_on(over_midnight(), 1)
+  second = open_tab("/")
+  second.click("Next day")
+  expect first.value("Week of") == "2027-03-03" and first.is_disabled("Undo")
+  expect warnings(first) == ["Wed 04:00–08:00 (4 h)"]
+}
+
 test "starting afresh says so if no town loses any hours" {
   tab = moved_on(over_midnight(), 3)
   tab.click("Start afresh")

@@ -117,3 +117,22 @@ pub fn largest() -> Plan {
   releases = List.filled_by(26, id => Release { id, dam: 0, start: id, length: 140, flow: 9999 })
   Plan { first_day: monday, river: River { places }, releases }
 }
+
+// The most that a plan can carry. The river is as long as it can be, and its releases and inflows
+// have changed every day for as long as their water takes to get down it.
+pub fn heaviest(days: Int) -> Plan {
+  var heavy = largest()
+  for index, edit place in heavy.river.places {
+    place.stretch.travel = 72
+    if index > 0 { place.kind = :town(9999) }
+  }
+
+  for day in 0..days {
+    for edit place in heavy.river.places { place.inflow = [9999, 9000 + day, 9999, 9500] }
+    heavy.releases =
+      heavy.releases.map(it => Release { ..it, start: it.id % 5, length: 140, flow: 1000 + day })
+    heavy = days_later(heavy, 1)
+  }
+
+  heavy
+}

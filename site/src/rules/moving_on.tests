@@ -1,5 +1,6 @@
+import json
 import ./breakdown { Traced, break_down }
-import ./fixtures { days_later, north, over_midnight }
+import ./fixtures { days_later, heaviest, north, over_midnight }
 import ./rerouting { with_new_place, with_place, without_place }
 import ./seeds { Seed }
 import ./warning { Spell, crest }
@@ -81,6 +82,16 @@ test "day after day, with edits between, the six days that both weeks have are t
     expect_the_same_six_days(today, tomorrow)
     today = seed.edited(tomorrow, day)
   }
+}
+
+// Its water takes up to 44 days to reach the last gauge.
+test "the heaviest plan stops growing at a size that a browser can keep, and is traced exactly" {
+  set_time_limit(180s)
+  full = heaviest(46)
+  tomorrow = days_later(full, 1)
+  expect_the_same_six_days(full, tomorrow)
+  expect json.encode(tomorrow).size <= json.encode(full).size * 101 / 100
+  expect json.encode(full).size < 2_000_000
 }
 
 // What comes out of the stretch below each place under each name, of the water that left before the
