@@ -51,7 +51,16 @@ from the plan to the forecast's figures, for every plan whose forecast runs to i
   hour adds up to the share. A release's share names the dam that the plan has it at.
 - **A release keeps its part of what a lower dam lets straight through,** rounded down to a cubic
   meter at the gates and at the spillway, and never more than arrived in that hour. Over the week,
-  no more water passes any place under a release's name than that release let out.
+  no more water passes any place under a release's name than that release let out in the week,
+  plus what the week began with in transit under that name. That's nothing in a new plan.
+- **Water that left before the week arrives as it was due.** In a week that has been moved on, what
+  left each place earlier under a name comes from the carried water alone. What comes out of a
+  stretch is what that had due, plus what the week's own water brings. Drawing, changing or deleting
+  a block, or editing a place, leaves the carried water as it is.
+- **"Next day" keeps each place's settings, each inflow's and block's clock times, and each
+  reservoir's exact volume.** It's refused just when the week would begin too late. A stretch that's
+  given the same water at the same clock times lets out the same, and holds the same.
+- **"Start afresh" keeps the date, the river, the reservoirs' volumes and the blocks.**
 - **A start is rated safe exactly when** no town floods in any hour, every release gets its whole
   block, its dam gives no less steady outflow over the week than it would without this release, and
   the longest travel times bring this one past each town within the week. Any other start is rated
@@ -68,6 +77,12 @@ aren't their positions, to catch that too.
 These are **only tested**:
 
 - Which hours a share left its dam.
+- That "Next day" gathers all that left each place, and that the forecast finds it again under its
+  name. So the six days that both weeks have are only tested to be the same on a whole river. That's
+  to the cubic meter, on generated rivers, day after day and with edits between.
+- That over many days, no more water bears a release's name than it let out.
+- That releases keep their order, when a letter comes free, the notice for a release with no block,
+  which towns "Start afresh" names, and that a plan stops growing. The heaviest is about 1.5 MB.
 - Which shares the peak's panel lists, and in what order, and which hours are peaks.
 - That the search tries each start of the release that's selected, and that a safe start costs no
   steady outflow in any single hour.
@@ -78,13 +93,17 @@ These are **only tested**:
   proved figures into the headline, the warnings, the account and the CSV.
 
 These are **checked as the page runs**: that no volume is negative, that a river has one mouth, no
-loop and no repeated id, and that each release is in the plan once, at a dam.
+loop and no repeated id, and that each release is in the plan once, at a dam. So is that carried
+water fits its river: the places and stretches are the ones that it set out on, no reservoir is over
+its capacity, a release's water came from its own dam, and no more went on from a place under an
+upstream name than reached it.
 
 The claims could share a mistake with the code, so tests also compare flows, shares, levels, water
 in transit and the hours that water left with a plain model that does no rounding (model.tests).
 They use generated rivers of 1 to 12 places, with up to 26 releases (seeds.tests), and allow for the
 rounding that a reservoir gathers. On 400 fixed rivers of five places, with flows up to 256 m³/s,
-there's no such allowance, and every hour's flow has to be within 72 m³ of the model's.
+there's no such allowance, and every hour's flow has to be within 72 m³ of the model's. Rivers of
+five places are also moved on five days, beside a model that keeps its own past and forgets none.
 
 ## Moving the week on
 
@@ -98,8 +117,9 @@ there's no such allowance, and every hour's flow has to be within 72 m³ of the 
 - A letter stays taken, and counts among the 26, while it has a block or the week begins with any of
   its water in transit. A release with no block still gets a notice if it may be on its way to a
   town as the week ends.
+- The hour that's selected keeps its clock time, or becomes the first if its day was dropped.
 - A dam's percent is blank while it has a carried volume, and typing one replaces that volume.
-  Changing the capacity keeps it, and a capacity below it is refused.
+  Changing the capacity keeps it, and a capacity below it is refused, even after "Start afresh".
 - **Once a week has been moved on, you can't add, remove or reroute a place, or change a travel time
   or smoothing,** until you "Start afresh". That's one Undo step. It keeps the date, blocks, inflows
   and reservoir volumes, forgets the water on its way, and assumes a steady past as a new plan does.
@@ -151,7 +171,10 @@ there's no such allowance, and every hour's flow has to be within 72 m³ of the 
   travel times, up to 72 hours, and takes the smoothing, up to 24, whose spread is nearest to the
   sum of the two. A tie goes to less smoothing. Flows below can still shift, most where the
   smoothing is near the travel time, since neither part's smoothing can exceed its own.
-- The map is a sketch. Between two places, it blends the flows at the ends of their stretch.
+- The map is a sketch. Between two places, it blends the flows at the ends of their stretch. Carried
+  water is drawn as it will arrive.
+- A block that's too thin for its letter has it on a tag. A letter that would cover another moves
+  along its block, or else above, below or beside it.
 
 ## The code
 
