@@ -127,6 +127,23 @@ five places are also moved on five days, beside a model that keeps its own past 
 - A plan remembers what left each place only for as long as that water could take to reach the last
   gauge, so it doesn't keep growing. A file whose carried water doesn't fit its river is refused.
 
+## A dam's outflow limit
+
+- A limit is a whole number from 1 to 9,999 m³/s, and blank means none. It can't be below the steady
+  outflow, whichever of the two is typed, and a file that breaks either rule is refused.
+- The steady outflow is served first, and then the releases in their usual order, up to the limit.
+  What's held back stays in the reservoir, and isn't made up later. Blocks keep their size.
+- **The limit doesn't stop a spill.** A full reservoir can't keep what flows in, so the flow below a
+  dam can be above its limit. That happens only when the reservoir has no room for the water.
+- The dam's notice counts the hours in which it was asked for more than its limit, and had more than
+  that to give, stored or arriving.
+- A release that's short "runs dry" only if its own reservoir is empty at the end of an hour in
+  which it's short. Otherwise it's held back by the limit. No start that leaves a release short is
+  safe, for either reason, so once any dam has a limit the strip's key says "a release is short".
+- The dam's chart shows the limit as a line, unless it's above the scale, which doesn't grow for it.
+- Changing a limit is one Undo step, and is allowed in a week that carries water. It applies from
+  the week's first hour. "Next day" and "Start afresh" keep it.
+
 ## Other rules that you might notice
 
 - A plan is one week of 168 hours, with no daylight saving. Changing the date only relabels it.
@@ -162,7 +179,7 @@ five places are also moved on five days, beside a model that keeps its own past 
 - Releases and warnings cover the week only. A release that may still be on its way to a town gets
   a notice, but a spill or an inflow doesn't. So one that will flood a town on the morning after
   the week leaves "No town floods this week", and starts can be rated safe.
-- A start is safe if the release gets no such notice, no town floods, no release runs dry, and the
+- A start is safe if the release gets no such notice, no town floods, no release is short, and the
   release doesn't cut its own dam's steady outflow. A shortfall that it doesn't add to doesn't
   count, and nor does one at another dam or after the week.
 - A smoothing of s hours has a *spread* of s × (s + 2). A place that's added on a stretch halves its
