@@ -5,7 +5,7 @@ import ../rules/station { Station }
 import ../rules/units { Flow, hour_of, hours }
 import ./shapes { Band }
 
-// `given` is the part of `asked` that the reservoir had water for.
+// `given` is the part of `asked` that the dam let out.
 pub data Block { release: Release, asked: Band, given: Band, shortfall: Int }
 
 pub fn blocks_at(at: Station, dam: Dam, releases: [Release]) -> List<Block> {

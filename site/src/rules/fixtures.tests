@@ -2,7 +2,7 @@
 import time
 import ./moving_on { next_day }
 import ./plan { Plan, Release }
-import ./river { Dam, Kind, Place, PlaceId, River }
+import ./river { Dam, Kind, Limit, Place, PlaceId, River }
 import ./stretch { Stretch }
 
 pub const monday = time.Date { year: 2027, month: 3, day: 1 }
@@ -86,6 +86,31 @@ pub fn over_midnight() -> Plan {
     },
     releases: [Release { id: 0, dam: north, start: 22, length: 4, flow: 200 }],
   }
+}
+
+// Upper is asked for 210 m³/s in hours 10 to 14, which reaches Ford four hours later.
+pub fn limited_to(limit: Limit?, percent_full: Int = 80, steady: Int = 10) -> Plan {
+  upper = Kind.dam(Dam { capacity: 20.00, percent_full, steady, limit })
+  Plan {
+    first_day: monday,
+    river: River {
+      places: [place(north, "Upper", upper, to: ford, travel: 4), place(ford, "Ford", :town(180))],
+    },
+    releases: [Release { id: 0, dam: north, start: 10, length: 5, flow: 200 }],
+  }
+}
+
+// A and B each fit under Upper's limit, but they overlap in hours 10 and 11.
+pub fn over_the_limit_together() -> Plan {
+  older = Release { id: 0, dam: north, start: 10, length: 4, flow: 100 }
+  Plan { ..limited_to(150), releases: [older, Release { ..older, id: 1, start: 8 }] }
+}
+
+// Upper has enough for two hours at its limit, and part of a third.
+pub fn held_and_then_dry() -> Plan {
+  var low = limited_to(150, percent_full: 7, steady: 0)
+  low.releases[0].start = 0
+  low
 }
 
 pub fn days_later(of: Plan, days: Int) -> Plan {

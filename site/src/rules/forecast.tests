@@ -110,9 +110,10 @@ test "flows, shares, levels and water in transit are a plain model's" (seed: See
 }
 
 test "on small rivers, every hour's flow is within 72 m³ of the model's, even as a dam fills" {
+  has_limits = each(false, true)
   var dams_that_fill = 0
   for number in 0..400 {
-    small = Seed { number: u64(number) }.small_plan()
+    small = Seed { number: u64(number), has_limits }.small_plan()
     run = Forecast(small)
     for index, expected in model.run(small) {
       actual = run.stations[index]
@@ -135,6 +136,15 @@ test "a reservoir that fills below two wide stretches starts to spill 77 m³ lat
 // show.
 test "the largest plan is forecast as the plain model has it" {
   expect_like_the_model(largest(), slack: 179.0)
+}
+
+test "the largest plan is forecast as the plain model has it when its dams have limits too" {
+  var limited = largest()
+  for edit place in limited.river.places {
+    if edit place.kind is :dam(dam) { (dam.steady, dam.limit) = (5000, 9999) }
+  }
+
+  expect_like_the_model(limited, slack: 179.0)
 }
 
 test "day after day, with edits between, flows, shares and levels are a plain model's" (

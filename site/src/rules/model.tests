@@ -148,9 +148,12 @@ fn through_dam(
     from_inflow = min(steady - from_store, inflow.during[hour])
     leaving.get_or_insert((:steady, id), Series {}).during[hour] = from_store
     level = (level - from_store) + (inflow.during[hour] - from_inflow)
+    var let_out = from_store + from_inflow
     for release in of.releases.filter(it => it.dam == id) {
       is_open = release.start <= hour < release.start + release.length
-      given = min(if is_open { F64(release.flow * 3600) } else { 0.0 }, level)
+      var given = min(if is_open { F64(release.flow * 3600) } else { 0.0 }, level)
+      if dam.limit is some(limit) { given = min(given, max(0.0, F64(limit * 3600) - let_out)) }
+      let_out += given
       leaving.get_or_insert((:release(release.id), id), Series {}).during[hour] = given
       level -= given
     }

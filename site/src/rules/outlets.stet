@@ -16,14 +16,19 @@ pub spec fn dam_asks(dam: Dam, releases: [Release], hour: Int) -> Int {
   dam.steady * 3600 + releases.sum(release => block_asks(release, hour))
 }
 
-// The dam gives all that's asked, or else all that it has. The steady outflow is served first, and
-// then each release gets what it asks for, or all that those before it have left.
+// How much of some water the dam's gates can pass in an hour.
+pub spec fn within_limit(dam: Dam, water: Int) -> Int {
+  if dam.limit is some(limit) { min(water, limit * 3600) } else { water }
+}
+
+// The dam gives all that's asked, or else all that it has, up to its limit. The steady outflow is
+// served first, and then each release gets what it asks for, or all that those before it have left.
 pub spec fn serves(outflow: Outflow, dam: Dam, releases: [Release], inflow: Hourly) -> Bool {
   outflow.layers.size > releases.size
     and outflow.layers[0].source == :steady
     and every turn, release in releases { outflow.layers[turn + 1].source == :release(release.id) }
     and every hour in 0..hours {
-      available = outflow.operation.stored[hour] + inflow[hour]
+      available = within_limit(dam, outflow.operation.stored[hour] + inflow[hour])
       outflow.operation.released[hour] == min(dam_asks(dam, releases, hour), available)
         and every turn, release in releases {
           left = max(0, available - dam_asks(dam, releases[..turn], hour))
@@ -108,11 +113,13 @@ pub fn pass_dam(dam: Dam, origin: Int, releases: [Release], arriving: [Layer]) -
   inflow = totals(arriving)
   (steady_before, spill_before) = outflow_before(dam, arriving.sum(layer => layer.before))
   asked = requests(dam, origin, releases, steady_before)
-  operation = operate(dam.full_volume(), dam.first_volume(), inflow, totals(asked))
+  operation = operate(dam.full_volume(), dam.first_volume(), inflow, allowed(dam, totals(asked)))
   var released = serve_in_turn(asked, operation.released)
   prove every hour in 0..hours {
-    operation.released[hour]
-      == min(dam_asks(dam, releases, hour), operation.stored[hour] + inflow[hour])
+    operation.released[hour] == min(
+      dam_asks(dam, releases, hour),
+      within_limit(dam, operation.stored[hour] + inflow[hour]),
+    )
   }
 
   prove every hour in 0..hours {
@@ -168,6 +175,14 @@ fn requests(dam: Dam, origin: Int, releases: [Release], before: Volume) -> List<
   }
 
   asked
+}
+
+// The reservoir is never asked for more than the limit, so what's held back stays in it.
+fn allowed(dam: Dam, asked: Hourly) -> Hourly {
+  claim every hour in 0..hours { result[hour] == within_limit(dam, asked[hour]) }
+
+  limit = dam.limit else return asked
+  List.filled_by(hours, hour => min(asked[hour], hour_of(limit)))
 }
 
 // When there isn't enough for every request, the earlier ones in the list are served first.

@@ -42,3 +42,23 @@ test "what an empty dam lets through is divided as its inflow is, but a block ke
   expect flows(outflow, :steady) == [5, 23, 41, 50]
   expect flows(outflow, :release(2)) == [30, 30, 0, 0]
 }
+
+test "a limit serves the steady outflow and then the older release, and makes nothing up later" {
+  dam = Dam { capacity: 9.00, percent_full: 100, steady: 10, limit: 120 }
+  older = Release { id: 4, dam: 1, start: 1, length: 1, flow: 100 }
+  newer = Release { id: 2, dam: 1, start: 0, length: 3, flow: 50 }
+  outflow = pass_dam(dam, 1, [older, newer], [steady_layer(:inflow, 0)])
+  expect flows(outflow, :steady) == [10, 10, 10, 10]
+  expect flows(outflow, :release(4)) == [0, 100, 0, 0]
+  expect flows(outflow, :release(2)) == [50, 10, 50, 0]
+  expect outflow.operation.stored[4] == 9_000_000 - hour_of(250)
+}
+
+test "a reservoir that its limit lets fill spills just what it has no room for" {
+  // This has room for 75 m³/s for an hour.
+  dam = Dam { capacity: 0.90, percent_full: 70, steady: 10, limit: 150 }
+  block = Release { id: 0, dam: 1, start: 0, length: 4, flow: 300 }
+  outflow = pass_dam(dam, 1, [block], [steady_layer(:inflow, 200)])
+  expect flows(outflow, :release(0)) == [140, 140, 140, 140]
+  expect flows(outflow, :spill) == [0, 25, 50, 50]
+}

@@ -1,4 +1,4 @@
-import ./fixtures { fork }
+import ./fixtures { fork, limited_to }
 
 test "a plan reads back as it was written" {
   expect json.try_decode<Plan>(json.encode(fork())) == fork()
@@ -34,4 +34,19 @@ test "a plan that breaks a rule isn't read" {
     (`"percent_full":50`, `"percent_full":101`),
   )
   expect json.try_decode<Plan>(json.encode(fork()).replace(good, bad)) is none
+}
+
+test "a limit is read only if it's a whole number from 1 to 9999, and covers the steady outflow" {
+  (steady, limit, expected) = each(
+    (10, "10", some(limited_to(10))),
+    (10, "9999", limited_to(9999)),
+    (0, "1", limited_to(1, steady: 0)),
+    (10, "9", none),
+    (0, "0", none),
+    (0, "10000", none),
+    (0, "20.5", none),
+    (0, `"lots"`, none),
+  )
+  saved = json.encode(limited_to(150, steady: steady)).replace(`"limit":150`, `"limit":` + limit)
+  expect json.try_decode<Plan>(saved) == expected
 }

@@ -1,7 +1,7 @@
 // A branching river is a list of places, each of which flows to one that's later in the list.
 import json { Json }
 import ./stretch { Stretch }
-import ./units { Flow, Hour, Hourly, Volume, hour_of, hours }
+import ./units { Flow, Hour, Hourly, Volume, hour_of, hours, max_flow }
 
 pub const max_places = 12
 pub const hours_between_points = 6
@@ -15,6 +15,9 @@ pub type Percent = Int where 0 <= it <= 100, "Enter a whole number from 0 to 100
 // Millions of cubic meters.
 pub type Capacity = Decimal(2) where 0.01 <= it <= 99999.00, "Enter a number from 0.01 to 99999."
 
+// The most that a dam's gates can let out, in cubic meters a second. It doesn't stop a spill.
+pub type Limit = Int where 1 <= it <= max_flow, "Enter a whole number from 1 to 9999."
+
 // The flow that's expected every six hours. The last point holds for the rest of the week.
 pub type Inflow = List<Flow> where 1 <= it.size <= inflow_points
 
@@ -25,7 +28,10 @@ pub data Dam is Json {
   percent_full: Percent,
   steady: Flow,
   carried: Volume? = none,
-} where (carried else 0) <= capacity.units * 10_000, "can't hold more than its capacity"
+  limit: Limit? = none,
+}
+  where (carried else 0) <= capacity.units * 10_000, "can't hold more than its capacity",
+    steady <= (limit else max_flow), "can't have a steady outflow above its limit"
 
 pub fn Dam.full_volume(self) -> Volume { @capacity.units * 10_000 }
 

@@ -6,11 +6,14 @@ import ./forecast { Forecast }
 import ./plan { Plan, Release, max_releases }
 import ./rerouting { with_place }
 import ./reshaping { slid }
-import ./river { Capacity, Dam, Inflow, Kind, Place, PlaceId, River, inflow_points, max_places }
+import ./river {
+  Capacity, Dam, Inflow, Kind, Limit, Place, PlaceId, River, inflow_points, max_places,
+}
 import ./stretch { Stretch, max_smoothing, max_travel }
 import ./units { hours, max_flow }
 
-pub data Seed { number: u64 }
+// Limits are drawn apart from the rest, so a number grows the same river with them and without.
+pub data Seed { number: u64, has_limits: Bool = false }
 
 pub fn Seed.plan(self) -> Plan {
   var rng = random.new(@number)
@@ -32,7 +35,7 @@ pub fn Seed.plan(self) -> Plan {
     releases.push(Release { id, dam: dam.id, start, length, flow })
   }
 
-  Plan { first_day: monday, river: River { places }, releases }
+  @limited(Plan { first_day: monday, river: River { places }, releases })
 }
 
 fn grow_place(edit rng: Rng, id: PlaceId, below: [PlaceId], top_flow: Int) -> Place {
@@ -56,6 +59,25 @@ fn grow_place(edit rng: Rng, id: PlaceId, below: [PlaceId], top_flow: Int) -> Pl
   Place { id, name: "Place {id}", kind, inflow, flows_to: rng.choice(below), stretch }
 }
 
+fn Seed.limited(self, of: Plan) -> Plan {
+  if not @has_limits { return of }
+  var rng = random.new(~@number)
+  var limited = of
+  for edit place in limited.river.places {
+    if edit place.kind is :dam(dam) {
+      dam.limit = grow_limit(edit rng, dam, of.releases_at(place.id))
+    }
+  }
+
+  limited
+}
+
+// It's anything from the steady outflow to all that the dam could be asked for.
+fn grow_limit(edit rng: Rng, dam: Dam, releases: [Release]) -> Limit? {
+  if rng.chance(0.2) { return none }
+  (dam.steady + up_to(edit rng, releases.sum(it => it.flow))).clamp(1, max_flow)
+}
+
 // What a forecaster might do on one morning. Changing a place also puts the river in a new order.
 pub fn Seed.edited(self, of: Plan, day: Int) -> Plan {
   var rng = random.new(@number +% u64(day + 1))
@@ -64,7 +86,11 @@ pub fn Seed.edited(self, of: Plan, day: Int) -> Plan {
     if rng.chance(0.6) { continue }
     var changed = Place { ..place, inflow: List.filled_by(7, _ => up_to(edit rng, 80)) }
     if edit changed.kind is :dam(dam) {
-      dam.steady = up_to(edit rng, 60)
+      (dam.limit, dam.steady) = (none, up_to(edit rng, 60))
+      if @has_limits {
+        dam.limit = grow_limit(edit rng, dam, of.releases_at(place.id))
+      }
+
       if rng.chance(0.3) {
         dam = Dam { ..dam, percent_full: up_to(edit rng, 100), carried: none }
       }
@@ -108,7 +134,7 @@ pub fn Seed.small_plan(self) -> Plan {
     releases.push(Release { id, dam: dam.id, start, length, flow: 1 + up_to(edit rng, 255) })
   }
 
-  Plan { first_day: monday, river: River { places }, releases }
+  @limited(Plan { first_day: monday, river: River { places }, releases })
 }
 
 fn grow_small_place(edit rng: Rng, id: PlaceId, below: [PlaceId]) -> Place {

@@ -236,7 +236,7 @@ pub fn Station.is_above(self, hour: Hour) -> Bool {
   @warning().any(spell => spell.start <= hour < spell.end)
 }
 
-// How much of a release its dam had no water for.
+// How much of a release its dam didn't let out.
 pub fn Station.shortfall(self, release: Release) -> Int {
   claim result == range_list(0, hours)
     .sum(hour => block_asks(release, hour) - @passes(:release(release.id), hour))

@@ -9,7 +9,10 @@ import ./plan { Plan }
 import ./seeds { Seed }
 
 fn add_answers(edit answers: Sha256, of: Plan) {
-  answers.add(json.encode(of))
+  // The digest shows that this is the very file that an older page wrote.
+  file = json.encode(of)
+  answers.add(file)
+  expect json.try_decode<Plan>(file) == of
   for at in Forecast(of).stations {
     answers.add(json.encode([at.operation.stored, at.delivery.in_transit]))
     answers.add(json.encode([at.operation.released, at.operation.spilled]))
