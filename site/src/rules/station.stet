@@ -3,7 +3,7 @@ import ./layers {
   Delivery, Layer, Source, deliver, is_delivery, named_for, named_on_its_way, none_is_on_its_way,
   total_at, totals,
 }
-import ./outlets { Outflow, block_asks, keeps_names, names_its_water, pass_dam, serves }
+import ./outlets { Outflow, block_asks, dam_asks, keeps_names, names_its_water, pass_dam, serves }
 import ./past { Past }
 import ./plan { Plan, Release, ReleaseId }
 import ./reservoir { Operation, is_lawful }
@@ -234,6 +234,29 @@ pub fn Station.is_above(self, hour: Hour) -> Bool {
   claim result == @floods(hour)
 
   @warning().any(spell => spell.start <= hour < spell.end)
+}
+
+// The dam is asked for more than its limit, and has more than that to give.
+pub spec fn Station.is_held(self, of: Plan, hour: Hour) -> Bool {
+  :dam(dam) = @place.kind else return false
+  limit = dam.limit else return false
+  dam_asks(dam, of.releases.filter(release => release.dam == @place.id), hour) > limit * 3600
+    and @operation.stored[hour] + @arriving[hour] > limit * 3600
+}
+
+pub fn Station.held_hours(self, of: Plan) -> List<Int> {
+  claim result == range_list(0, hours).filter(hour => @is_held(of, hour))
+
+  :dam(dam) = @place.kind else return []
+  limit = dam.limit else return []
+  releases = of.releases_at(@place.id)
+  var held = List<Int>()
+  for hour in 0..hours {
+    asked = hour_of(dam.steady) + releases.sum(release => release.asks(hour))
+    if min(asked, @operation.stored[hour] + @arriving[hour]) > hour_of(limit) { held.push(hour) }
+  }
+
+  held
 }
 
 // How much of a release its dam didn't let out.

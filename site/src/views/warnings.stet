@@ -79,6 +79,13 @@ view DamNotice(at: Station) {
 fn dam_notices(at: Station) -> List<Text> {
   first_day = session.shown.first_day
   var notices = List<Text>()
+  held = at.held_hours(session.shown)
+  if held.first() is some(hour) and at.place.kind is :dam(dam) and dam.limit is some(limit) {
+    notices.push(
+      "Held to {limit.with_commas()} m³/s for {held.size} h, first at {words.clock(first_day, hour)}."
+    )
+  }
+
   if at.operation.spilled.find_where(volume => volume > 0) is some(hour) {
     notices.push(
       "Spills {words.volume(at.operation.spilled.sum())}, first at {words.clock(first_day, hour)}."

@@ -1,6 +1,9 @@
 import test_tabs { css }
 import ../pages { open_with }
-import ../rules/fixtures { days_later, ford, fork, mouth, north, place, south }
+import ../rules/fixtures {
+  days_later, ford, fork, held_and_then_dry, limited_to, mouth, north, over_the_limit_together,
+  place, south,
+}
 import ../rules/forecast { Forecast }
 import ../rules/plan { Plan }
 import ../rules/river { Dam, River }
@@ -59,6 +62,43 @@ test "each of a dam's notices has its own line" {
   expect tab.texts(css(".notices p")) == ["Empty by Mon 12:00.", "Release A is 720,000 m³ short."]
   lines = tab.bounding_boxes(css(".notices p"))
   expect lines[1].x == lines[0].x and lines[1].y >= lines[0].y + lines[0].height
+}
+
+test "a dam that's held to its limit gets a notice, unless it's asked for exactly that" {
+  set_time_limit(120s)
+  (limited, notices) = each(
+    (
+      limited_to(150),
+      "Held to 150 m³/s for 5 h, first at Mon 10:00. Release A is 1,080,000 m³ short.",
+    ),
+    (
+      limited_to(209),
+      "Held to 209 m³/s for 5 h, first at Mon 10:00. Release A is 18,000 m³ short.",
+    ),
+    (limited_to(210), ""),
+    (
+      over_the_limit_together(),
+      "Held to 150 m³/s for 2 h, first at Mon 10:00. Release B is 432,000 m³ short.",
+    ),
+    (
+      held_and_then_dry(),
+      "Held to 150 m³/s for 2 h, first at Mon 00:00. Empty by Mon 03:00. Release A is 2,200,000 m³ short.",
+    ),
+  )
+  expect open_with(limited).texts(css(".notices p")).join(" ") == notices
+}
+
+// Upper takes in 181,440,000 m³, and its gates let out 8,568,000.
+test "a full dam spills past its limit, and the town below is warned of that" {
+  var full = limited_to(150, percent_full: 100)
+  full.river.places[0].inflow = [300]
+  tab = open_with(full)
+  expect tab.texts(css(".notices p")) == [
+    "Held to 150 m³/s for 5 h, first at Mon 10:00.",
+    "Spills 172,872,000 m³, first at Mon 00:00.",
+    "Release A is 1,080,000 m³ short.",
+  ]
+  expect tab.texts(css(".verdict")) == ["Ford floods for 168 hours"]
 }
 
 test "a notice names the town that a release from that dam may not have passed" {
