@@ -1,6 +1,6 @@
 import test_tabs { css, wait }
 import ./pages { open_with }
-import ./rules/fixtures { fork, little_to_spare, south }
+import ./rules/fixtures { fork, little_to_spare, over_the_limit_together, south }
 import ./rules/river { Dam }
 
 with test_tabs
@@ -60,8 +60,8 @@ test "a start isn't safe if it leaves the reservoir too little for its steady ou
   wait(1s)
   expect tab.count(css(".starts .start-safe")) == 0
   expect tab.count(css(".starts .start-cuts_steady")) == 140
-  expect tab.count(css(".starts .start-runs_dry")) == 24
-  expect tab.attribute(css(".starts .start-cuts_steady + .start-runs_dry"), "x") == "139.5"
+  expect tab.count(css(".starts .start-falls_short")) == 24
+  expect tab.attribute(css(".starts .start-cuts_steady + .start-falls_short"), "x") == "139.5"
   expect tab.is_visible("No start this week is safe. Try changing its size, or another release.")
   expect tab.texts(css(".advice span")) == [
     "safe",
@@ -70,4 +70,15 @@ test "a start isn't safe if it leaves the reservoir too little for its steady ou
     "cuts the steady outflow",
     "too late to tell",
   ]
+}
+
+test "a start isn't safe while its block and another add up to more than the limit" {
+  tab = open_with(over_the_limit_together())
+  tab.focus(css("#release-1"))
+  wait(1s)
+  expect tab.count(css(".starts .start-falls_short")) == 7
+  expect tab.attribute(css(".starts .start-safe + .start-falls_short"), "x") == "6.5"
+  expect tab.attribute(css(".starts .start-falls_short + .start-safe"), "x") == "13.5"
+  tab.click("Move to Mon 06:00")
+  expect tab.count(css(".notices")) == 0
 }

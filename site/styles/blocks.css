@@ -87,7 +87,7 @@
 
 .start-safe { --tint: #35a86c }
 .start-floods { --tint: light-dark(#f3b4b4, #8a3a3f) }
-.start-runs_dry { --tint: light-dark(#70675a, #cfc6b6) }
+.start-falls_short { --tint: light-dark(#70675a, #cfc6b6) }
 .start-cuts_steady { --tint: light-dark(#4a3fc4, #9d95ff) }
 .start-too_late { --tint: light-dark(#d5d9db, #46525a) }
 .plot > .starts { height: 7px; overflow: hidden; shape-rendering: crispEdges }

@@ -6,7 +6,7 @@ import ../rules/units { Flow, hour_of, hours }
 import ./shapes { Band }
 
 // `given` is the part of `asked` that the dam let out.
-pub data Block { release: Release, asked: Band, given: Band, shortfall: Int }
+pub data Block { release: Release, asked: Band, given: Band, shortfall: Int, runs_dry: Bool }
 
 pub fn blocks_at(at: Station, dam: Dam, releases: [Release]) -> List<Block> {
   var base = List<Int>.filled(hours, hour_of(dam.steady))
@@ -19,6 +19,7 @@ pub fn blocks_at(at: Station, dam: Dam, releases: [Release]) -> List<Block> {
       asked,
       given: Band.on(base, given),
       shortfall: at.shortfall(release),
+      runs_dry: at.runs_dry(release),
     })
 
     base = asked.top

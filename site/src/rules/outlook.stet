@@ -5,7 +5,7 @@ import ./plan { Plan, Release }
 import ./river { Place, PlaceId, River }
 import ./units { Hour, hours }
 
-pub type Outlook = safe | floods | runs_dry | cuts_steady | too_late
+pub type Outlook = safe | floods | falls_short | cuts_steady | too_late
 
 spec fn any_town_floods(run: Forecast) -> Bool {
   any at in run.stations {
@@ -23,7 +23,7 @@ spec fn any_release_is_short(run: Forecast, of: Plan) -> Bool {
   }
 }
 
-fn runs_dry(run: Forecast, of: Plan) -> Bool {
+fn falls_short(run: Forecast, of: Plan) -> Bool {
   proved require every at in run.stations { at.keeps_to_blocks(of) }
   claim result == any_release_is_short(run, of)
 
@@ -67,7 +67,7 @@ pub fn Trial.outlook_for(self, start: Hour) -> Outlook {
     == if any_town_floods(Forecast(then)) {
       Outlook.floods
     } else if any_release_is_short(Forecast(then), then) {
-      :runs_dry
+      :falls_short
     } else if steady_given(Forecast(then), @release.dam) < @steady_without {
       :cuts_steady
     } else if town_not_passed(@plan.river, shifted) is not none {
@@ -85,7 +85,7 @@ pub fn Trial.outlook_for(self, start: Hour) -> Outlook {
   tried = @plan.with_release(moved)
   run = Forecast(tried)
   if run.stations.any(at => at.hours_above() > 0) { return :floods }
-  if runs_dry(run, tried) { return :runs_dry }
+  if falls_short(run, tried) { return :falls_short }
   if steady_total(run, moved.dam) < @steady_without { return :cuts_steady }
   if town_not_passed(@plan.river, moved) is none { :safe } else { :too_late }
 }

@@ -1,4 +1,6 @@
-import ./fixtures { days_later, fork, little_to_spare, through_an_empty_dam }
+import ./fixtures {
+  days_later, fork, little_to_spare, over_the_limit_together, through_an_empty_dam,
+}
 import ./model
 import ./seeds { Seed }
 
@@ -42,7 +44,7 @@ test "a start isn't safe if it takes the water that another release needs" {
   moved = Release { ..shared.releases[0], id: 1 }
   shared.releases[0].start = 100
   outlooks = [10, 60, 100].map(start => Trial(shared, moved).outlook_for(start))
-  expect outlooks == [:safe, :runs_dry, :floods]
+  expect outlooks == [:safe, :falls_short, :floods]
 }
 
 fn by_start(of: Plan) -> List<Outlook> {
@@ -55,10 +57,18 @@ fn strip(first: Outlook, count: Int, then: Outlook, more: Int) -> List<Outlook> 
 }
 
 test "a cut in the steady outflow ranks after running dry, and before being too late" {
-  expect by_start(little_to_spare(100)) == strip(:cuts_steady, 140, :runs_dry, 24)
+  expect by_start(little_to_spare(100)) == strip(:cuts_steady, 140, :falls_short, 24)
   expect by_start(little_to_spare(52)) == strip(:safe, 162, :too_late, 2)
-  expect by_start(little_to_spare(53)) == strip(:cuts_steady, 163, :runs_dry, 1)
+  expect by_start(little_to_spare(53)) == strip(:cuts_steady, 163, :falls_short, 1)
   expect Trial(little_to_spare(150), little_to_spare(150).releases[0]).outlook_for(10) == :floods
+}
+
+test "a start isn't safe if the limit leaves either release short" {
+  both = over_the_limit_together()
+  (moved, first) = each((0, 5), (1, 7))
+  trial = Trial(both, both.releases[moved])
+  expect List.filled_by(9, n => trial.outlook_for(first - 1 + n))
+    == strip(:safe, 1, :falls_short, 7) + [Outlook.safe]
 }
 
 test "a shortfall that the release doesn't add to doesn't count" {

@@ -276,3 +276,19 @@ pub fn Station.shortfall(self, release: Release) -> Int {
   proof sum_by_hour(@flow_from(:release(release.id)), hours)
   release.volume() - @flow_from(:release(release.id)).sum()
 }
+
+// The release is short in some hour that leaves the reservoir empty. If it's short only in other
+// hours, the limit alone is to blame.
+pub fn Station.runs_dry(self, release: Release) -> Bool {
+  claim result == any hour in 0..hours {
+    @passes(:release(release.id), hour) < block_asks(release, hour)
+      and @operation.stored[hour + 1] == 0
+  }
+
+  given = @flow_from(:release(release.id))
+  for hour in release.start..release.end() {
+    if given[hour] < release.asks(hour) and @operation.stored[hour + 1] == 0 { return true }
+  }
+
+  false
+}

@@ -59,3 +59,22 @@ test "a dam is held in just the hours that it would let out more with no limit" 
     }
   }
 }
+
+test "a release doesn't run dry just because its reservoir is empty after it has ended" {
+  low = limited_to(150, percent_full: 20)
+  upper = Forecast(low).stations[0]
+  expect upper.operation.stored[hours] == 0 and upper.shortfall(low.releases[0]) == 1_080_000
+  expect not upper.runs_dry(low.releases[0])
+}
+
+test "a release that's short runs dry or is held back, and with no limit it runs dry" (seed: Seed) {
+  grown = seed.plan()
+  for at in Forecast(grown).stations {
+    held = at.held_hours(grown)
+    for release in grown.releases_at(at.place.id) {
+      given = at.flow_from(:release(release.id))
+      short = List.filled_by(hours, n => n).filter(hour => given[hour] < release.asks(hour))
+      expect at.runs_dry(release) == short.any(hour => not held.has(hour))
+    }
+  }
+}

@@ -59,7 +59,7 @@ pub view BlockFrame(block: Block, label: Label, scale: Scale, on.grab: Grip) {
       if not label.is_tag { <b>{words.letter(release.id)}</b> }
       if not label.is_tag and is_tall(block, scale) {
         <span>
-          if block.shortfall > 0 { "runs dry" } else { "{release.flow.with_commas()} m³/s" }
+          if block.runs_dry { "runs dry" } else { "{release.flow.with_commas()} m³/s" }
         </span>
       }
       <div class="handle upper" on.pointerdown={on.grab(:top)}></div>

@@ -39,8 +39,10 @@ pub view ReleasePanel(release: Release) {
     </div>
     <p class="release-total">
       "It asks for {words.volume(release.volume())} by {words.clock(first_day, release.end())}."
-      if missing > 0 {
+      if at.runs_dry(release) {
         <b class="above">" The reservoir runs dry, {words.volume(missing)} short."</b>
+      } else if missing > 0 {
+        <b class="above">" The dam's limit leaves it {words.volume(missing)} short."</b>
       }
     </p>
     <StartAdvice release={release}/>

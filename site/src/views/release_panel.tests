@@ -1,6 +1,6 @@
-import test_tabs { css }
-import ../pages { described, open_with, point_in_dam }
-import ../rules/fixtures { fork, mouth, north, south }
+import test_tabs { css, wait }
+import ../pages { described, open_with, point_in_dam, points }
+import ../rules/fixtures { fork, held_and_then_dry, limited_to, mouth, north, south }
 
 with test_tabs
 
@@ -14,6 +14,33 @@ test "a release's figures can be typed" {
   expect described(tab, 0) == "Release A, 150 m³/s, Wed 05:00–15:00"
   expect tab.texts(css(".release-total"))
     == ["It asks for 5,400,000 m³ by Wed 15:00. The reservoir runs dry, 400,000 m³ short."]
+}
+
+test "a block that a limit holds back keeps its size, and nothing is said to run dry" {
+  tab = open_with(limited_to(150))
+  tab.focus(css("#release-0"))
+  wait(1s)
+  expect described(tab, 0) == "Release A, 200 m³/s, Mon 10:00–15:00"
+  expect points(tab, "#release-0 .asked") == "10.0,16.0 15.0,16.0 15.0,96.0 10.0,96.0"
+  expect points(tab, "#release-0 .given") == "10.0,40.0 15.0,40.0 15.0,96.0 10.0,96.0"
+  expect tab.texts(css(".release-total"))
+    == ["It asks for 3,600,000 m³ by Mon 15:00. The dam's limit leaves it 1,080,000 m³ short."]
+  expect tab.is_visible("a release is short") and not tab.screen().contains("dry")
+}
+
+// A block has room for a figure only if it's wide.
+test "a wide block says that it runs dry only if its reservoir does" {
+  (percent_full, label) = each((80, "200 m³/s"), (7, "runs dry"))
+  var wide = limited_to(150, percent_full: percent_full)
+  wide.releases[0].length = 18
+  expect open_with(wide).texts(css(".block-label span")) == [label]
+}
+
+test "a release that's held back, and then empties its reservoir, runs dry" {
+  tab = open_with(held_and_then_dry())
+  tab.focus(css("#release-0"))
+  expect tab.texts(css(".release-total"))
+    == ["It asks for 3,600,000 m³ by Mon 05:00. The reservoir runs dry, 2,200,000 m³ short."]
 }
 
 test "a flow that makes no sense changes nothing" {

@@ -19,6 +19,10 @@ pub view StartsStrip(start_now: Int) {
 }
 
 pub view StartAdvice(release: Release) {
+  // With no limit on the river, a release can be short only by running dry.
+  has_limits = session.shown.river.places.any(it => it.kind is :dam(dam) and dam.limit is not none)
+  shortage = if has_limits { "a release is short" } else { "a release runs dry" }
+
   <div class="advice">
     if scouting.by_start is some(by_start) {
       match nearest_safe(by_start, release.start) {
@@ -37,7 +41,7 @@ pub view StartAdvice(release: Release) {
         "The strip under the block rates each start."<br/>
         <span><i class="swatch start-safe"></i>"safe"</span>" "
         <span><i class="swatch start-floods"></i>"a town floods"</span>" "
-        <span><i class="swatch start-runs_dry"></i>"a release runs dry"</span>" "
+        <span><i class="swatch start-falls_short"></i>{shortage}</span>" "
         <span><i class="swatch start-cuts_steady"></i>"cuts the steady outflow"</span>" "
         <span><i class="swatch start-too_late"></i>"too late to tell"</span>
       </p>
