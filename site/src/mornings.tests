@@ -2,8 +2,10 @@ import json
 import test_tabs { BrowserTab, css, open_tab }
 import time
 import ./examples { two_dams }
-import ./pages { complaints, described, enter, figures, open_with }
-import ./rules/fixtures { days_later, fork, monday, over_midnight, through_an_empty_dam }
+import ./pages { complaints, described, enter, figures, open_with, outflow_limit }
+import ./rules/fixtures {
+  days_later, fork, limited_to, monday, over_midnight, through_an_empty_dam,
+}
 import ./rules/plan { Plan }
 import ./rules/river { Dam }
 
@@ -125,6 +127,52 @@ test "a measured level replaces the carried volume, and a new capacity doesn't" 
   enter(tab, "Capacity, million m³", "3")
   expect carried_at(tab, "Upper") == "2,696,000"
     and tab.has_text(css(".carried-volume"), "90% full")
+}
+
+fn limited_over_midnight() -> Plan {
+  var limited = over_midnight()
+  limited.river.places[0].kind = limited_to(150).river.places[0].kind
+  limited.river.places[1].kind = :town(180)
+  limited
+}
+
+fn fords_readings(tab: BrowserTab) -> Text {
+  [27, 28, 29, 30, 31, 32]
+    .map(hour => {
+      tab.type("Hour", "{hour}")
+      tab.texts(css(".reading"))[1].replace(" m³/s", "")
+    })
+    .join(" ")
+}
+
+test "a limit outlasts the next day, a reload, a file and starting afresh" {
+  set_time_limit(120s)
+  tab = moved_on(limited_over_midnight(), 1)
+  expect carried_at(tab, "Upper") == "14,128,000"
+  expect tab.texts(css(".notices p"))
+    == ["Held to 150 m³/s for 2 h, first at Tue 00:00.", "Release A is 432,000 m³ short."]
+  expect fords_readings(tab) == "10.0 150.0 150.0 150.0 150.0 10.0"
+  tab.reload()
+  tab.click("Edit Upper")
+  expect tab.value(outflow_limit) == "150"
+
+  tab.click("Save")
+  tab.click("The plan, to open later")
+  other = open_tab("/", browser: "laptop")
+  other.add_file("plan.json", "application/json", tab.downloads()[0].body)
+  other.type(css("input[type=file]"), "plan.json")
+  other.click("Edit Upper")
+  expect other.value(outflow_limit) == "150"
+  other.click("Start afresh")
+  expect other.value(outflow_limit) == "150" and not other.is_visible(carrying)
+}
+
+test "a new limit applies from the week's first hour, and not to water that has left" {
+  tab = moved_on(limited_over_midnight(), 1)
+  tab.click("Edit Upper")
+  enter(tab, outflow_limit, "60")
+  expect fords_readings(tab) == "10.0 150.0 150.0 60.0 60.0 10.0"
+  expect complaints(tab).is_empty() and carried_at(tab, "Upper") == "14,128,000"
 }
 
 type Alteration = travel | smoothing | reroute | branch | divide | remove

@@ -7,6 +7,8 @@ import ./rules/river { PlaceId }
 // The label of the field for a place's inflow.
 pub const figures = "In m³/s, every 6 hours. The last figure holds."
 
+pub const outflow_limit = "Outflow limit, m³/s"
+
 pub fn open_with(opened: Plan) -> BrowserTab {
   tab = open_tab("/")
   tab.resize(1440, 1000)

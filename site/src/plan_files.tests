@@ -1,7 +1,7 @@
 import test_tabs { css, open_tab }
 import time
 import ./pages { complaints, enter, open_with }
-import ./rules/fixtures { fork }
+import ./rules/fixtures { fork, limited_to }
 
 with test_tabs
 
@@ -28,6 +28,14 @@ test "a saved plan opens again, and another file changes nothing" {
   other.add_file("plan.json", "application/json", tab.downloads()[0].body)
   other.type(css("input[type=file]"), "plan.json")
   expect other.is_visible("Ford floods for 2 hours")
+}
+
+test "a file whose limit is below its steady outflow is refused" {
+  tab = open_with(fork())
+  text = json.encode(limited_to(150)).replace(`"limit":150`, `"limit":9`)
+  tab.add_file("plan.json", "application/json", text.bytes)
+  tab.type(css("input[type=file]"), "plan.json")
+  expect complaints(tab) == ["That file isn't a plan from this page."] and tab.is_disabled("Undo")
 }
 
 test "the week can begin on any day, and a blank date changes nothing" {

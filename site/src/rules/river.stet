@@ -55,6 +55,14 @@ pub fn Dam.with_capacity(self, capacity: Capacity) -> Dam? {
   if (@carried else 0) > capacity.units * 10_000 { none } else { Dam { ..self, capacity } }
 }
 
+// This is none if the steady outflow would be above the limit.
+pub fn Dam.with_outflow(self, steady: Flow, limit: Limit?) -> Dam? {
+  claim (result is none) == (limit is some(most) and steady > most)
+  claim if result is some(changed) { changed == Dam { ..self, steady, limit } }
+
+  if steady > (limit else max_flow) { none } else { Dam { ..self, steady, limit } }
+}
+
 pub type Kind = dam(Dam) | town(threshold: Flow) | gauge
 pub Kind is Json
 

@@ -43,6 +43,11 @@ pub view HelpButton() {
         "One that runs dry passes on only what flows in, and its blocks go hollow. A full one spills."
       </p>
       <p>
+        <b>"Outflow limits. "</b>
+        "A dam serves its steady outflow and then its releases, up to its limit. What's held back "
+        "stays in the reservoir, and isn't made up later. A limit doesn't stop a spill."
+      </p>
+      <p>
         <b>"Warnings. "</b>
         "An hour is listed if its flow, to the nearest 0.1 m³/s, is above the town's threshold."
       </p>

@@ -6,8 +6,9 @@ import widgets/toasts
 import ../rules/rerouting {
   Addition, Side, destinations, with_new_place, with_place, without_place,
 }
-import ../rules/river { Capacity, Dam, Kind, Name, Percent, Place, PlaceId, max_places }
+import ../rules/river { Capacity, Dam, Kind, Limit, Name, Percent, Place, PlaceId, max_places }
 import ../rules/stretch { Smoothing, Stretch, Travel }
+import ../rules/units { Flow }
 import ../selecting
 import ../session
 import ../words
@@ -67,6 +68,22 @@ view DamFields(dam: Dam, on.change: Dam) {
     on.change(resized)
   }
 
+  fn set_steady(steady: Flow) {
+    changed = dam.with_outflow(steady, dam.limit) else return toasts.show(
+      "The steady outflow can't be more than the outflow limit.",
+      kind: :error,
+    )
+    on.change(changed)
+  }
+
+  fn set_limit(limit: Limit?) {
+    changed = dam.with_outflow(dam.steady, limit) else return toasts.show(
+      "The outflow limit can't be less than the steady outflow.",
+      kind: :error,
+    )
+    on.change(changed)
+  }
+
   // With a rounded percent in the field, typing that same percent wouldn't be heard as a change.
   percent: Percent? = if dam.carried is none { dam.percent_full } else { none }
 
@@ -85,14 +102,6 @@ view DamFields(dam: Dam, on.change: Dam) {
         }
       />
     </label>
-    <label>
-      "Steady outflow, m³/s"
-      <input
-        inputmode="numeric"
-        value={dam.steady}
-        on.change={on.change(Dam { ..dam, steady: value })}
-      />
-    </label>
   </div>
   if dam.carried is some(volume) {
     <p class="muted carried-volume">
@@ -100,6 +109,21 @@ view DamFields(dam: Dam, on.change: Dam) {
       "{words.percent(volume, dam.full_volume())} full. Type a percent to replace that."
     </p>
   }
+  <div class="fields">
+    <label>
+      "Steady outflow, m³/s"
+      <input inputmode="numeric" value={dam.steady} on.change={set_steady(value)}/>
+    </label>
+    <label>
+      "Outflow limit, m³/s"
+      <input
+        inputmode="numeric"
+        placeholder="No limit"
+        value={dam.limit}
+        on.change={set_limit(value)}
+      />
+    </label>
+  </div>
 }
 
 view StretchFields(place: Place, next: PlaceId) {

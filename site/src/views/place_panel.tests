@@ -1,6 +1,8 @@
-import test_tabs { css }
-import ../pages { complaints, enter, open_with }
-import ../rules/fixtures { fork, largest }
+import json
+import test_tabs { BrowserTab, css }
+import ../examples { two_dams }
+import ../pages { complaints, enter, open_with, outflow_limit }
+import ../rules/fixtures { fork, largest, limited_to, monday }
 import ../rules/plan
 
 with test_tabs
@@ -57,6 +59,79 @@ test "any percent that's typed replaces a carried volume, even the old one or th
   expect tab.texts(css(".account dd"))[0] == stored and tab.count(css(".carried-volume")) == 0
   enter(tab, "Percent full at the start", "")
   expect tab.value("Percent full at the start") == percent
+}
+
+fn notices(tab: BrowserTab) -> List<Text> { tab.texts(css(".notices p")) }
+
+test "a limit can be set, changed and cleared, and each is one Undo step" {
+  set_time_limit(120s)
+  tab = open_with(limited_to(none))
+  tab.click("Edit Upper")
+  tab.type("Hour", "167")
+  expect tab.value(outflow_limit) == ""
+  enter(tab, outflow_limit, "150")
+  expect tab.is_visible("No town floods this week")
+  expect tab.texts(css(".account dd"))[0] == "7,432,000 m³"
+  enter(tab, outflow_limit, "210")
+  expect notices(tab).is_empty() and tab.is_visible("Peak of 210.0 m³/s at Ford, Mon 16:00")
+  expect tab.texts(css(".flood-hours")) == ["Mon 14:00–19:00 (5 h)"]
+  enter(tab, outflow_limit, "209")
+  expect notices(tab).has("Release A is 18,000 m³ short.")
+  enter(tab, outflow_limit, "")
+  expect tab.texts(css(".account dd"))[0] == "6,352,000 m³" and complaints(tab).is_empty()
+  for earlier in ["209", "210", "150", ""] {
+    tab.click("Undo")
+    expect tab.value(outflow_limit) == earlier
+  }
+
+  expect tab.is_disabled("Undo")
+}
+
+test "a limit that's out of range, or below the steady outflow, is refused with a message" {
+  set_time_limit(120s)
+  typed = each("0", "9", "10000", "lots", "20.5")
+  tab = open_with(limited_to(150))
+  tab.click("Edit Upper")
+  enter(tab, outflow_limit, typed)
+  expect complaints(tab) == [
+    if typed == "9" {
+      "The outflow limit can't be less than the steady outflow."
+    } else {
+      "Outflow limit, m³/s: This isn't valid. Dismiss"
+    },
+  ]
+  expect tab.value(outflow_limit) == "150" and tab.is_disabled("Undo")
+}
+
+test "a limit may equal the steady outflow, which then can't be raised" {
+  tab = open_with(limited_to(150))
+  tab.click("Edit Upper")
+  enter(tab, outflow_limit, "10")
+  expect complaints(tab).is_empty() and notices(tab).has("Release A is 3,600,000 m³ short.")
+  enter(tab, "Steady outflow, m³/s", "11")
+  expect complaints(tab) == ["The steady outflow can't be more than the outflow limit."]
+  expect tab.value("Steady outflow, m³/s") == "10"
+  expect tab.stored(:local, "plan") == json.encode(limited_to(10))
+}
+
+test "a dam's other settings leave its limit as it is" {
+  tab = open_with(limited_to(150))
+  tab.click("Edit Upper")
+  for field in ["Capacity, million m³", "Percent full at the start", "Steady outflow, m³/s"] {
+    enter(tab, field, "50")
+  }
+
+  expect tab.value(outflow_limit) == "150" and notices(tab).has("Release A is 1,800,000 m³ short.")
+}
+
+test "a limit at Heron Dam lowers the first example's flood" {
+  tab = open_with(two_dams(monday))
+  tab.click("Edit Heron Dam")
+  enter(tab, outflow_limit, "160")
+  expect notices(tab)
+    == ["Held to 160 m³/s for 14 h, first at Tue 18:00.", "Release B is 957,600 m³ short."]
+  expect tab.is_visible("Peak of 383.8 m³/s at Kingsbridge, Wed 07:00")
+  expect tab.texts(css(".flood-hours")) == ["Wed 03:00–13:00 (10 h)"]
 }
 
 test "smoothing is held to the travel time, and a blank name is turned down" {
