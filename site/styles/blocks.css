@@ -32,7 +32,15 @@
 
   &.selected { z-index: 2 }
   &:is(.selected, :hover) .handle::after { content: "" }
-  &.short .block-label { color: var(--foreground) }
+
+  /* A short block's label may lie on its fill, its hollow part or the limit's line. */
+  &.short .block-label > :is(b, span) {
+    justify-self: center;
+    border-radius: 2px;
+    color: var(--foreground);
+    background: var(--dam-lane);
+    box-shadow: 0 0 0 2px var(--dam-lane);
+  }
 }
 
 .block-label {

@@ -137,12 +137,29 @@
 .total { stroke: var(--ink); stroke-width: 1.4 }
 .arriving { stroke: var(--water); stroke-width: 1.4; stroke-dasharray: 2 3 }
 
-.threshold {
+.threshold, .limit {
   inset-inline: 0;
-  border-top: 1px dashed var(--flood);
+  border-top: 1px dashed;
   pointer-events: none;
 
-  span { position: absolute; right: 6px; bottom: 0; font-size: 10px; color: var(--flood) }
+  span { position: absolute; right: 6px; bottom: 0; font-size: 10px }
+}
+
+.threshold { color: var(--flood) }
+
+/* A block or a spill may be behind the label. */
+.limit {
+  color: var(--ink);
+
+  span {
+    bottom: 1px;
+    padding: 0 3px;
+    border-radius: 4px;
+    line-height: 13px;
+    background: color-mix(in srgb, var(--dam-lane) 85%, transparent);
+  }
+
+  &.near-top span { top: 0; bottom: auto }
 }
 
 .spell {

@@ -1,6 +1,6 @@
 import test_tabs { css }
-import ../pages { open_with, points }
-import ../rules/fixtures { ford, fork, north, south, through_an_empty_dam }
+import ../pages { open_with, point_in_dam, points }
+import ../rules/fixtures { ford, fork, limited_to, north, south, through_an_empty_dam }
 import ../rules/plan { Release }
 import ../rules/river
 
@@ -86,4 +86,29 @@ test "the threshold and the peak's marker are on the chart's own scale" {
   )
   expect flows == [150.0, 190.0]
   expect ((marker.x + marker.width / 2.0 - chart.x) * 168.0 / chart.width).round_to(1) == 31.5
+}
+
+test "a limit is a labeled line on its dam's own scale, and inside the chart" {
+  set_time_limit(120s)
+  limit = each(10, 150, 250)
+  tab = open_with(limited_to(limit))
+  expect tab.texts(css(".gates .axis, .limit")) == ["250 m³/s", "Limit {limit}"]
+  chart = tab.bounding_box(css(".gates"))
+  (line, label) = (tab.bounding_box(css(".limit")), tab.bounding_box(css(".limit span")))
+  expect (250.0 - (line.y - chart.y) * 250.0 / chart.height).round() == F64(limit)
+  expect chart.y <= label.y and label.y + label.height <= chart.y + chart.height
+}
+
+test "a limit that's above the scale has no line, and the scale doesn't grow for it" {
+  tab = open_with(limited_to(each(none, 251)))
+  expect tab.texts(css(".gates .axis, .limit")) == ["250 m³/s"]
+}
+
+test "a block can be picked up through the limit's line" {
+  tab = open_with(limited_to(150))
+  point_in_dam(tab, north, 12.5, 59.7)
+  tab.pointer_down()
+  point_in_dam(tab, north, 36.5, 59.7)
+  tab.pointer_up()
+  expect tab.texts(css(".notices p"))[0] == "Held to 150 m³/s for 5 h, first at Tue 10:00."
 }

@@ -73,6 +73,12 @@ pub view DamChart(at: Station, index: Int, dam: Dam) {
       <polyline class="arriving" points={@scale.line(:curve, at.arriving)}/>
     </svg>
     <span class="axis">"{@scale.top_flow().with_commas()} m³/s"</span>
+    if dam.limit is some(limit) and limit <= @scale.top_flow() {
+      depth = @scale.y(hour_of(limit))
+      <div class="limit" class.near-top={depth < 15.0} style.top="{depth}%">
+        <span>"Limit {limit.with_commas()}"</span>
+      </div>
+    }
     if at.operation.spilled.sum() > 0 {
       hour = crest(at.operation.spilled)
       <span
