@@ -16,7 +16,7 @@ spec fn goes_on_from(later: Place, at: Station) -> Bool {
     and if at.place.kind is :dam(then) {
       later.kind is :dam(now)
         and now.first_volume() == at.operation.stored[24]
-        and (now.capacity, now.steady) == (then.capacity, then.steady)
+        and (now.capacity, now.steady, now.limit) == (then.capacity, then.steady, then.limit)
     } else {
       later.kind == at.place.kind
     }

@@ -32,6 +32,14 @@ pub type Station {
   }
   claim if @place.kind is :dam(dam) { is_lawful(@operation, dam.full_volume(), @arriving) }
   claim if @place.kind is :dam(dam) { @operation.stored[0] == dam.first_volume() }
+  // A dam's gates never pass more than its limit, and more than that leaves the dam only if the
+  // reservoir has no room for it.
+  claim if @place.kind is :dam(dam) and dam.limit is some(limit) {
+    every hour in 0..hours {
+      no_room_for = @operation.stored[hour] + @arriving[hour] - dam.full_volume()
+      @operation.released[hour] <= limit * 3600 and @flow[hour] <= max(limit * 3600, no_room_for)
+    }
+  }
   claim if @place.kind is not :dam(_) {
     every hour in 0..hours { @flow[hour] == @arriving[hour] }
   }
