@@ -134,6 +134,16 @@ test "a limit at Heron Dam lowers the first example's flood" {
   expect tab.texts(css(".flood-hours")) == ["Wed 03:00–13:00 (10 h)"]
 }
 
+// The steady outflow takes all of the limit, and the last of the 26 blocks ends in hour 165.
+test "the largest plan takes the largest limit" {
+  set_time_limit(120s)
+  tab = open_with(largest())
+  tab.click("Edit Place 0")
+  enter(tab, outflow_limit, "9999")
+  expect notices(tab)[0] == "Held to 9,999 m³/s for 165 h, first at Mon 00:00."
+  expect notices(tab).count(it => it.ends_with("is 5,039,496,000 m³ short.")) == 26
+}
+
 test "smoothing is held to the travel time, and a blank name is turned down" {
   tab = open_with(fork())
   tab.click("Edit South")
