@@ -17,8 +17,8 @@ is for trying ideas, and isn't calibrated against any real river. The examples a
   type its figures. A strip under the selected block shows which starts are safe.
 - **Peaks.** Select one, or any other hour of a town's chart, to see how much came from each
   release and when that water left the dam. The arrow keys step through a chart's hours.
-- **The river.** Select a place's name to set its threshold or reservoir, sketch or paste its
-  inflow, set its stretch's travel time and smoothing, or add a place above or below it.
+- **The river.** Select a place's name to set its threshold, reservoir or outflow limit, sketch or
+  paste its inflow, set its stretch's travel time and smoothing, or add a place above or below it.
 - **Time.** Point at the calendar, or play the week on the map, for each hour's readings and account.
 - **Each morning.** "Next day" moves the week on, and keeps the water that's in the river. The river
   itself then can't be changed until you "Start afresh".
@@ -39,10 +39,14 @@ from the plan to the forecast's figures, for every plan whose forecast runs to i
   inflow, and what comes out of the stretches that lead to it. Each hour's water from each source
   comes out as the stretch's triangle, to within a cubic meter in each hour.
 - **A reservoir never releases water that it doesn't have.** It's asked for its steady outflow and
-  the plan's blocks at that dam, and gives all of that, or else all that it has. The steady outflow
-  is served first, and then the releases in the plan's order. No release gets more than its block
-  in any hour, and its shortfall is just what it didn't get. This is about the week itself, and not
-  the water that's taken to have left before it.
+  the plan's blocks at that dam, and gives all of that, or else all that it has, up to any limit.
+  The steady outflow is served first, and then the releases in the plan's order. No release gets
+  more than its block in any hour, and its shortfall is just what it didn't get. This is about the
+  week itself, and not the water that's taken to have left before it.
+- **A dam's gates let out no more than its limit in any hour of the week.** With its spill, more than
+  that leaves only if the reservoir has no room for it. The hours that it's held are exactly those in
+  which it's asked for more than its limit, and has more than that. A release "runs dry" just when
+  it's short in some hour that leaves its reservoir empty.
 - **A full reservoir spills,** and only a full one does. It never holds more than its capacity.
 - **A town's warning lists exactly the hours whose reading is above its threshold.** No hour at or
   below the threshold is listed, and none that's 0.05 m³/s or more above it is missed. The count of
@@ -77,6 +81,9 @@ aren't their positions, to catch that too.
 These are **only tested**:
 
 - Which hours a share left its dam.
+- That a plan with no limits gives the same answers as before there were any. A hundred generated
+  plans, and their next days, are held to a digest of the older code's files, water and ratings.
+- That whenever a release is short and its reservoir isn't empty, its dam is being held.
 - That "Next day" gathers all that left each place, and that the forecast finds it again under its
   name. So the six days that both weeks have are only tested to be the same on a whole river. That's
   to the cubic meter, on generated rivers, day after day and with edits between.
@@ -93,10 +100,10 @@ These are **only tested**:
   proved figures into the headline, the warnings, the account and the CSV.
 
 These are **checked as the page runs**: that no volume is negative, that a river has one mouth, no
-loop and no repeated id, and that each release is in the plan once, at a dam. So is that carried
-water fits its river: the places and stretches are the ones that it set out on, no reservoir is over
-its capacity, a release's water came from its own dam, and no more went on from a place under an
-upstream name than reached it.
+loop and no repeated id, that no steady outflow is above its dam's limit, and that each release is
+in the plan once, at a dam. So is that carried water fits its river: the places and stretches are
+the ones that it set out on, no reservoir is over its capacity, a release's water came from its own
+dam, and no more went on from a place under an upstream name than reached it.
 
 The claims could share a mistake with the code, so tests also compare flows, shares, levels, water
 in transit and the hours that water left with a plain model that does no rounding (model.tests).
@@ -104,6 +111,7 @@ They use generated rivers of 1 to 12 places, with up to 26 releases (seeds.tests
 rounding that a reservoir gathers. On 400 fixed rivers of five places, with flows up to 256 m³/s,
 there's no such allowance, and every hour's flow has to be within 72 m³ of the model's. Rivers of
 five places are also moved on five days, beside a model that keeps its own past and forgets none.
+All of these are tried with limits and without.
 
 ## Moving the week on
 
@@ -134,7 +142,8 @@ five places are also moved on five days, beside a model that keeps its own past 
 - The steady outflow is served first, and then the releases in their usual order, up to the limit.
   What's held back stays in the reservoir, and isn't made up later. Blocks keep their size.
 - **The limit doesn't stop a spill.** A full reservoir can't keep what flows in, so the flow below a
-  dam can be above its limit. That happens only when the reservoir has no room for the water.
+  dam can be above its limit. That happens only when the reservoir has no room for the water. What's
+  held back can fill a reservoir, and what then goes over is a spill, with no release's name.
 - The dam's notice counts the hours in which it was asked for more than its limit, and had more than
   that to give, stored or arriving.
 - A release that's short "runs dry" only if its own reservoir is empty at the end of an hour in
