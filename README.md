@@ -43,10 +43,10 @@ from the plan to the forecast's figures, for every plan whose forecast runs to i
   The steady outflow is served first, and then the releases in the plan's order. No release gets
   more than its block in any hour, and its shortfall is just what it didn't get. This is about the
   week itself, and not the water that's taken to have left before it.
-- **A dam's gates let out no more than its limit in any hour of the week.** With its spill, more than
-  that leaves only if the reservoir has no room for it. The hours that it's held are exactly those in
-  which it's asked for more than its limit, and has more than that. A release "runs dry" just when
-  it's short in some hour that leaves its reservoir empty.
+- **A dam's gates let out no more than its limit in any hour of the week.** With its spill, more
+  than that leaves only if the reservoir has no room for it. The hours that it's held are exactly
+  those in which it's asked for more than its limit, and has more than that. A release "runs dry"
+  just when it's short in some hour that leaves its reservoir empty.
 - **A full reservoir spills,** and only a full one does. It never holds more than its capacity.
 - **A town's warning lists exactly the hours whose reading is above its threshold.** No hour at or
   below the threshold is listed, and none that's 0.05 m³/s or more above it is missed. The count of
