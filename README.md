@@ -29,7 +29,9 @@ is for trying ideas, and isn't calibrated against any real river. The examples a
 ## The rules, and how they're checked
 
 The rules are in site/src/rules, which counts water in whole cubic meters. These are **proved**,
-from the plan to the forecast's figures, for every plan whose forecast runs to its end:
+from the plan to the forecast's figures, for every plan whose forecast runs to its end. Each is
+about the week's own 168 hours. None says that the water that a week begins with in transit is
+right: a new plan assumes it, and carrying it over from the day before is only tested.
 
 - **All water is accounted for.** At the end of each hour, what's stored, in transit and gone adds
   up to exactly what the week began with and what has flowed in. Only a dam stores water, what's in
@@ -41,38 +43,38 @@ from the plan to the forecast's figures, for every plan whose forecast runs to i
 - **A reservoir never releases water that it doesn't have.** It's asked for its steady outflow and
   the plan's blocks at that dam, and gives all of that, or else all that it has, up to any limit.
   The steady outflow is served first, and then the releases in the plan's order. No release gets
-  more than its block in any hour, and its shortfall is just what it didn't get. This is about the
-  week itself, and not the water that's taken to have left before it.
-- **A dam's gates let out no more than its limit in any hour of the week.** With its spill, more
-  than that leaves only if the reservoir has no room for it. The hours that it's held are exactly
-  those in which it's asked for more than its limit, and has more than that. A release "runs dry"
-  just when it's short in some hour that leaves its reservoir empty.
+  more than its block in any hour, and its shortfall is just what it didn't get. A release "runs
+  dry" just when it's short in some hour that leaves its reservoir empty.
+- **A dam's gates let out no more than its limit in any hour.** A spill can take the flow above the
+  limit, but only when the reservoir has no room for the water. A dam counts as held to its limit in
+  exactly the hours in which it's asked for more than that, and has more to give.
 - **A full reservoir spills,** and only a full one does. It never holds more than its capacity.
 - **A town's warning lists exactly the hours whose reading is above its threshold.** No hour at or
   below the threshold is listed, and none that's 0.05 m³/s or more above it is missed. The count of
   hours for the headline, and the yes or no for the CSV and the map, go by those same hours.
 - **An hour's shares add up to its flow,** before and after rounding, and what left the dam in each
   hour adds up to the share. A release's share names the dam that the plan has it at.
-- **A release keeps its part of what a lower dam lets straight through,** rounded down to a cubic
-  meter at the gates and at the spillway, and never more than arrived in that hour. Over the week,
-  no more water passes any place under a release's name than that release let out in the week,
-  plus what the week began with in transit under that name. That's nothing in a new plan.
-- **Water that left before the week arrives as it was due.** In a week that has been moved on, what
-  left each place earlier under a name comes from the carried water alone. What comes out of a
-  stretch is what that had due, plus what the week's own water brings. Drawing, changing or deleting
-  a block, or editing a place, leaves the carried water as it is.
+- **A release keeps its name past a lower dam only where it goes straight through,** in the hour
+  that it arrives, as spill or in the steady outflow. It has the same part of that water as it has
+  of the dam's inflow, rounded down. What's stored, or leaves in that dam's blocks, loses the name.
+- **No more of a release passes any place than it let out** in the week, plus any of it that the
+  week began with in transit. A new plan begins with none.
+- **Edits don't change the water that "Next day" carried over.** Drawing, changing or deleting a
+  block, or editing a place, leaves it as it is. On each stretch, the week's own water adds to the
+  earlier water, and doesn't change when that comes out.
 - **"Next day" keeps each place's settings, each inflow's and block's clock times, and each
-  reservoir's exact volume.** It's refused just when the week would begin too late. A stretch that's
-  given the same water at the same clock times lets out the same, and holds the same.
+  reservoir's exact volume.** It's refused just when the week would begin after 24 December 9999.
 - **"Start afresh" keeps the date, the river, the reservoirs' volumes and the blocks.**
-- **A start is rated safe exactly when** no town floods in any hour, every release gets its whole
-  block, its dam gives no less steady outflow over the week than it would without this release, and
-  the longest travel times bring this one past each town within the week. Any other start is rated
-  by the first of those that fails. Choosing the nearest of the safe starts is proved too.
+- **A release's start is rated safe exactly when** all four of these hold. Any other start is rated
+  by the first that fails. Choosing the nearest of the safe starts is proved too.
+  1. No town floods in any hour of the week.
+  2. Every release, at every dam, gets its whole block.
+  3. Its own dam gives no less steady outflow over the week than it would without this release.
+  4. At the longest travel times, it passes each town below its dam within the week.
 
-It's also proved that **dividing a stretch, or joining two, picks the nearest spread** that the rules
-below allow, and that joining the parts gives back the same stretch, whenever its smoothing was at
-most half its travel time.
+It's also proved that **dividing a stretch, or joining two, keeps its smoothing as nearly as it
+can,** by the rule for *spreads* below. Joining the parts gives back the same stretch, whenever its
+smoothing was at most half its travel time.
 
 A place's id has a type of its own, so code that takes one for a position in the river doesn't
 compile, unless it converts on purpose. The worked examples and the generated rivers have ids that
@@ -84,9 +86,9 @@ These are **only tested**:
 - That a plan with no limits gives the same answers as before there were any. A hundred generated
   plans, and their next days, are held to a digest of the older code's files, water and ratings.
 - That whenever a release is short and its reservoir isn't empty, its dam is being held.
-- That "Next day" gathers all that left each place, and that the forecast finds it again under its
-  name. So the six days that both weeks have are only tested to be the same on a whole river. That's
-  to the cubic meter, on generated rivers, day after day and with edits between.
+- That "Next day" loses none of the water that's on its way, and that it arrives as it was due,
+  under the same name. The six days that both weeks have are tested to be the same to the cubic
+  meter, on generated rivers, day after day and with edits between.
 - That over many days, no more water bears a release's name than it let out.
 - That releases keep their order, when a letter comes free, the notice for a release with no block,
   which towns "Start afresh" names, and that a plan stops growing. The heaviest is about 1.5 MB.
@@ -189,8 +191,8 @@ All of these are tried with limits and without.
   a notice, but a spill or an inflow doesn't. So one that will flood a town on the morning after
   the week leaves "No town floods this week", and starts can be rated safe.
 - A start is safe if the release gets no such notice, no town floods, no release is short, and the
-  release doesn't cut its own dam's steady outflow. A shortfall that it doesn't add to doesn't
-  count, and nor does one at another dam or after the week.
+  release doesn't cut its own dam's steady outflow. Steady outflow that would be lost anyway doesn't
+  count, and nor does any that's lost at another dam or after the week.
 - A smoothing of s hours has a *spread* of s × (s + 2). A place that's added on a stretch halves its
   travel time, and any odd hour goes below. The lower part's smoothing is the upper's or an hour
   more, and their spreads add up as near to the old one as they can. Removing a place adds the
