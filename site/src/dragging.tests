@@ -1,7 +1,8 @@
 import json
 import test_tabs { BrowserTab, css }
-import ./pages { described, open_with, point_in_dam, points }
-import ./rules/fixtures { ford, fork, north }
+import ./examples { two_dams }
+import ./pages { Hand, described, open_with, point_in_dam, points }
+import ./rules/fixtures { ford, fork, monday, north }
 import ./rules/river { Dam }
 
 with test_tabs
@@ -89,4 +90,37 @@ test "a new block stands on the steady outflow, and reaches the pointer" {
   hold_and_move(tab, (48.0, 20.0), (60.0, 80.0))
   tab.pointer_up()
   expect described(tab, 2) == "Release C, 100 m³/s, Wed 00:00–12:00"
+}
+
+fn pull_top_of_b(tab: BrowserTab, hand: Hand, right: F64, up: F64) {
+  block = tab.bounding_box(css("#release-1"))
+  (x, y) = (block.x + block.width / 2.0, block.y - 2.0)
+  hand.press(tab, x, y)
+  hand.move_to(tab, x + right, y - up)
+  hand.lift(tab)
+}
+
+test "pulling a block's top edge up raises its flow, even if its foot is out of sight" {
+  set_time_limit(120s)
+  (hand, window) = each(
+    (Hand.mouse, (1024, 768)),
+    (Hand.mouse, (1366, 470)),
+    (Hand.mouse, (1400, 900)),
+    (Hand.finger, (1024, 768)),
+  )
+  tab = hand.open(two_dams(monday), window)
+  pull_top_of_b(tab, hand, 0.0, 10.0)
+  expect described(tab, 1) == "Release B, 195 m³/s, Tue 18:00 – Wed 08:00"
+  expect tab.texts(css(".flood-hours")) == ["Wed 02:00–14:00 (12 h)"]
+  tab.click("Undo")
+  expect described(tab, 1) == "Release B, 170 m³/s, Tue 18:00 – Wed 08:00"
+  expect tab.is_disabled("Undo")
+}
+
+test "a click on a block's top edge that slips a pixel only selects it" {
+  set_time_limit(120s)
+  tab = Hand.mouse.open(two_dams(monday), each((1024, 768), (1366, 470), (1400, 900), (390, 800)))
+  pull_top_of_b(tab, :mouse, 1.0, 0.0)
+  expect described(tab, 1) == "Release B, 170 m³/s, Tue 18:00 – Wed 08:00"
+  expect tab.texts(css(".inspector h2")) == ["Release B from Heron Dam"] and tab.is_disabled("Undo")
 }

@@ -1,6 +1,6 @@
 // Helpers for the page tests.
 import json
-import test_tabs { BrowserTab, css, open_tab }
+import test_tabs { BrowserTab, css, open_blank_tab, open_tab }
 import ./rules/plan { Plan }
 import ./rules/river { PlaceId }
 
@@ -15,6 +15,38 @@ pub fn open_with(opened: Plan) -> BrowserTab {
   tab.store(:local, "plan", json.encode(opened))
   tab.reload()
   tab
+}
+
+pub type Hand = mouse | finger
+
+// A finger gets a touch screen.
+pub fn Hand.open(self, opened: Plan, window: (Int, Int)) -> BrowserTab {
+  tab = open_blank_tab()
+  if self == :finger { tab.add_touch_screen() }
+  tab.resize(window.0, window.1)
+  tab.store(:local, "plan", json.encode(opened))
+  tab.visit("/")
+  tab
+}
+
+// Here `x` and `y` are a point on the screen, which stays where it is if the page moves.
+pub fn Hand.press(self, tab: BrowserTab, x: F64, y: F64) {
+  page = tab.bounding_box(css("html"))
+  if self == :finger { return tab.finger_down(css("html"), x - page.x, y - page.y) }
+  tab.point_at(css("html"), x - page.x, y - page.y)
+  tab.pointer_down()
+}
+
+pub fn Hand.move_to(self, tab: BrowserTab, x: F64, y: F64) {
+  page = tab.bounding_box(css("html"))
+  match self {
+    :mouse => tab.point_at(css("html"), x - page.x, y - page.y)
+    :finger => tab.finger_move(css("html"), x - page.x, y - page.y)
+  }
+}
+
+pub fn Hand.lift(self, tab: BrowserTab) {
+  if self == :finger { tab.finger_up() } else { tab.pointer_up() }
 }
 
 pub fn points(tab: BrowserTab, selector: Str) -> Text {
