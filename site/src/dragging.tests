@@ -124,3 +124,53 @@ test "a click on a block's top edge that slips a pixel only selects it" {
   expect described(tab, 1) == "Release B, 170 m³/s, Tue 18:00 – Wed 08:00"
   expect tab.texts(css(".inspector h2")) == ["Release B from Heron Dam"] and tab.is_disabled("Undo")
 }
+
+// The edge or the middle of the first example's B, or an empty part of its chart, in hours and
+// m³/s. The chart goes up to 250 m³/s, and B stands on 9.
+table spot_of(grip: Grip) -> (F64, F64) {
+  :body   => (49.0, 130.0)
+  :start  => (41.5, 130.0)
+  :end    => (56.5, 130.0)
+  :top    => (49.0, 184.0)
+  :corner => (20.0, 109.0)
+}
+
+// What the pointer leaves, once it has gone 3 hours to the right and 30 m³/s down.
+table outcome_of(grip: Grip) -> Str {
+  :body   => "Release B, 170 m³/s, Tue 21:00 – Wed 11:00"
+  :start  => "Release B, 170 m³/s, Tue 21:00 – Wed 08:00"
+  :end    => "Release B, 170 m³/s, Tue 18:00 – Wed 11:00"
+  :top    => "Release B, 140 m³/s, Tue 18:00 – Wed 08:00"
+  :corner => "Release C, 100 m³/s, Mon 20:00–23:00"
+}
+
+fn expect_each_grip_to_follow(tab: BrowserTab, hand: Hand, while_held: fn()) {
+  for grip in Grip.all {
+    chart = tab.bounding_box(css("#lane-2 .gates"))
+    (time, flow) = spot_of(grip)
+    x = chart.x + chart.width * time / 168.0
+    y = chart.y + chart.height * (1.0 - flow / 250.0)
+    hand.press(tab, x, y)
+    expect tab.bounding_box(css("#lane-2 .gates")) == chart
+    while_held()
+    hand.move_to(tab, x + chart.width * 3.0 / 168.0, y + chart.height * 30.0 / 250.0)
+    hand.lift(tab)
+    expect described(tab, if grip == :corner { 2 } else { 1 }) == outcome_of(grip)
+
+    for key in ["ctrl+z", "escape"] { tab.press(key) }
+    tab.scroll_by(css(".corner"), 0.0, -2000.0)
+  }
+}
+
+test "in any window, a press leaves the chart where it is, and each grip follows the pointer" {
+  set_time_limit(180s)
+  hand = each(Hand.mouse, Hand.finger)
+  tab = hand.open(two_dams(monday), each((1024, 768), (1366, 470), (390, 800)))
+  expect_each_grip_to_follow(tab, hand, () => {})
+}
+
+test "a page that scrolls under a held block doesn't change it" {
+  set_time_limit(120s)
+  tab = Hand.mouse.open(two_dams(monday), (1400, 700))
+  expect_each_grip_to_follow(tab, :mouse, () => tab.scroll_by(css("#lane-2 .gates"), 0.0, 40.0))
+}
