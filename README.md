@@ -177,6 +177,9 @@ All of these are tried with limits and without.
   1,200, and so is 1.200 if the browser's language marks thousands with a dot.
 - An entry takes effect on Enter, or when its field is left or a chart is pressed. Escape drops it.
   The date takes effect as it's typed.
+- In any window, by mouse or finger, a block changes only by as much as the pointer moves on the
+  screen. A dragged flow snaps to a round figure, but never against the pointer. A press doesn't
+  scroll the page, and a block is brought into view when it's let go.
 - Releases that overlap at a dam add up. If water runs short, the steady outflow is served first,
   and then the older release. Water can be released in the hour that it arrives.
 - A release keeps its name past a lower dam only if it leaves in the hour that it arrives, as spill

@@ -14,16 +14,16 @@ const click_slack = 3.0
 // `scale` is the chart's as the drag began. New blocks stand on the dam's `steady` outflow.
 pub data Chart { dam: PlaceId, scale: Scale, steady: Flow }
 
-pub data Hold { chart: Chart, release: Release, grip: Grip, pointer: Int, x: F64, y: F64 }
+pub data Hold { chart: Chart, release: Release, grip: Grip, press: PointerEvent }
 
 pub var hold: Hold? = none
 pub var draft: Release? = none
 
 pub fn grab(chart: Chart, release: Release, grip: Grip, event: PointerEvent) {
-  if event.button != 0 or (@hold is some(held) and held.pointer != event.id) { return }
-  @hold = Hold { chart, release, grip, pointer: event.id, x: event.x, y: event.y }
+  if event.button != 0 or (@hold is some(held) and held.press.id != event.id) { return }
+  @hold = Hold { chart, release, grip, press: event }
   @draft = none
-  if grip != :corner { selecting.select_release(release.id) }
+  if grip != :corner { selecting.select_release_in_place(release.id) }
 }
 
 pub fn draw(chart: Chart, event: PointerEvent) {
@@ -48,19 +48,28 @@ pub fn next_id() -> ReleaseId? {
 
 pub fn move(event: PointerEvent) {
   held = @hold else return
-  is_click = (event.x - held.x).abs() < click_slack and (event.y - held.y).abs() < click_slack
-  if event.id != held.pointer or (is_click and @draft is none) { return }
+  press = held.press
 
-  from = held.chart.spot(held.x / event.width, held.y / event.height)
-  to = held.chart.spot(event.x / event.width, event.y / event.height)
+  // The chart can move under the pointer, so this goes by the screen.
+  (right, down) = (event.client_x - press.client_x, event.client_y - press.client_y)
+  is_click = right.abs() < click_slack and down.abs() < click_slack
+  if event.id != press.id or (is_click and @draft is none) { return }
+
+  from = held.chart.spot(press.x / press.width, press.y / press.height)
+  to = held.chart.spot((press.x + right) / press.width, (press.y + down) / press.height)
   @draft = dragged(held.release, held.grip, from, to, flow_step(held.chart.scale.top_flow()))
 }
 
 pub fn let_go(event: PointerEvent) {
-  if @hold?.pointer != event.id { return }
-  release = @draft else return cancel()
-  session.change(session.shown)
-  selecting.select_release(release.id)
+  held = copy @hold else return
+  if held.press.id != event.id { return }
+  is_click = @draft is none
+  if is_click { cancel() } else { session.change(session.shown) }
+  if is_click and held.grip == :corner { return }
+  selecting.select_release(held.release.id)
+
+  // The page stays still until now, though the block's panel may have opened over it.
+  Window.scroll_into_view("release-{held.release.id}")
 }
 
 pub fn cancel() {

@@ -174,3 +174,10 @@ test "a page that scrolls under a held block doesn't change it" {
   tab = Hand.mouse.open(two_dams(monday), (1400, 700))
   expect_each_grip_to_follow(tab, :mouse, () => tab.scroll_by(css("#lane-2 .gates"), 0.0, 40.0))
 }
+
+test "a block that its panel covers is scrolled into view once it's let go" {
+  hand = each(Hand.mouse, Hand.finger)
+  tab = hand.open(two_dams(monday), (390, 800))
+  pull_top_of_b(tab, hand, 0.0, each(0.0, 10.0))
+  expect not tab.bounding_box(css("#release-1")).overlaps(tab.bounding_box(css(".inspector")))
+}

@@ -1,4 +1,5 @@
 // What the forecaster is looking at.
+import browser
 import ./moment
 import ./rules/breakdown { Breakdown, break_down }
 import ./rules/plan { Release, ReleaseId }
@@ -33,10 +34,16 @@ task open_on_a_flood {
 
 pub fn clear() { @selection = :nothing }
 
-// The block takes the focus, so that the arrow keys move it.
+// The block takes the focus, so that the arrow keys move it. That can scroll the page.
 pub fn select_release(id: ReleaseId) {
   @selection = :release(id)
   Window.focus("release-{id}")
+}
+
+// This never scrolls, since a pointer may be on the block. The block has to be drawn already.
+pub fn select_release_in_place(id: ReleaseId) {
+  @selection = :release(id)
+  document.get_element_by_id("release-{id}")?.focus(prevent_scroll: true)
 }
 
 // The panel takes the focus, since tabbing to it would select each block on the way.

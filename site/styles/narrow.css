@@ -17,6 +17,9 @@
     border-radius: 14px 14px 0 0;
     box-shadow: 0 -4px 20px #0003;
   }
+
+  /* The sheet may have opened over the block that's being dragged. */
+  .app:has(.dragging) .inspector { opacity: 0.65 }
 }
 
 /* The week scrolls sideways under the places' names. */

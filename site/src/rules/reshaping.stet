@@ -43,7 +43,11 @@ pub fn dragged(release: Release, grip: Grip, from: Spot, to: Spot, flow_step: In
     :body => slid(release, moved)
     :start => with_start(release, release.start + moved)
     :end => with_end(release, release.end() + moved)
-    :top => with_flow(release, nearest(F64(release.flow) + to.flow - from.flow, flow_step))
+    :top => {
+      // Snapping a smaller move could take a flow that isn't round against the pointer.
+      if nearest(to.flow - from.flow, flow_step) == 0 { return release }
+      with_flow(release, nearest(F64(release.flow) + to.flow - from.flow, flow_step))
+    }
     :corner => {
       // The higher corner sets the flow, so a block can be drawn in any direction.
       start = nearest(min(from.time, to.time), 1).clamp(0, hours - 1)

@@ -25,7 +25,7 @@ pub view BlockShape(block: Block, scale: Scale, on.grab: Grip) {
     aria-label="Release {words.letter(release.id)}, {release.flow} m³/s, {when}"
     aria-pressed={selecting.selection == :release(release.id)}
     on.pointerdown={on.grab(:body)}
-    on.focus={selecting.select_release(release.id)}
+    on.focus={selecting.select_release_in_place(release.id)}
     on.keydown={
       if @listener.press(event, commands.on_a_block) is some(how) { commands.nudge(release, how) }
 

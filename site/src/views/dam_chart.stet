@@ -46,6 +46,7 @@ pub view DamChart(at: Station, index: Int, dam: Dam) {
   // A press on a handle would otherwise take the focus from its block, hence `on.mousedown`.
   <div
     class="plot gates"
+    class.dragging={dragging.draft?.dam == at.place.id}
     on.pointerdown={press(event)}
     on.pointermove={dragging.move(event)}
     on.pointerup={dragging.let_go(event)}
