@@ -180,6 +180,8 @@ All of these are tried with limits and without.
 - In any window, by mouse or finger, a block changes only by as much as the pointer moves on the
   screen. A dragged flow snaps to a round figure, but never against the pointer. A press doesn't
   scroll the page, and a block is brought into view when it's let go.
+- A click or a tap on a block never changes the plan. A tap on a chart doesn't press anything in the
+  panel that it opens.
 - Releases that overlap at a dam add up. If water runs short, the steady outflow is served first,
   and then the older release. Water can be released in the hour that it arrives.
 - A release keeps its name past a lower dam only if it leaves in the hour that it arrives, as spill

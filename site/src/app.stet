@@ -6,6 +6,7 @@ import ./commands
 import ./mornings
 import ./rules/plan { latest_first_day }
 import ./session
+import ./tapping
 import ./typing
 import ./views/account { WaterAccount }
 import ./views/calendar { Calendar }
@@ -19,7 +20,10 @@ view Page() {
 
   <div
     class="app"
-    on.mount={typing.end_before_charts(element)}
+    on.mount={
+      typing.end_before_charts(element)
+      tapping.end_at_charts(element)
+    }
     on.keydown={
       if @listener.press(event, commands.anywhere) is some(action) { commands.run(action) }
     }
