@@ -1,6 +1,7 @@
 import test_tabs { BrowserTab, css, open_blank_tab }
+import ../examples { blank }
 import ../pages { complaints, enter, figures, open_with, points }
-import ../rules/fixtures { fork }
+import ../rules/fixtures { fork, monday }
 
 with test_tabs
 
@@ -70,6 +71,54 @@ test "a pasted row with a gap in it doesn't bring its storm forward" {
   expect tab.texts(css(".flood-hours")) == ["Tue 07:00–09:00 (2 h)"] and tab.is_disabled("Undo")
   expect complaints(tab)
     == ["Ford's inflow wasn't changed. Figure 3 is missing. Fill it in, or close the gap."]
+}
+
+fn with_a_threshold_of_1000() -> BrowserTab {
+  tab = open_with(blank(monday))
+  tab.click("Edit Town")
+  enter(tab, "Flood threshold, m³/s", "1000")
+  tab
+}
+
+fn paste(tab: BrowserTab, list: Str) {
+  tab.type(figures, "")
+  tab.paste(figures, list)
+  tab.press("enter")
+}
+
+test "spaces in the thousands, or two columns, are refused with a reason and left in the field" {
+  set_time_limit(120s)
+  tab = with_a_threshold_of_1000()
+  before = tab.stored(:local, "plan")
+  for (list, kinds) in [
+    ("800\t1 200\t1 500\t800", "tabs and spaces"),
+    ("800\n1 200\n1 500\n800", "line breaks and spaces"),
+    ("800;1 200;1 500;800", "semicolons and spaces"),
+    ("800, 1 200, 1 500, 800", "commas and spaces"),
+    ("0\t800\n6\t1200\n12\t1500\n18\t800", "tabs and line breaks"),
+    ("0 800\n6 1200\n12 1500\n18 800", "line breaks and spaces"),
+  ] {
+    paste(tab, list)
+    expect tab.value(figures) == list and tab.stored(:local, "plan") == before
+    expect complaints(tab).last()
+      == "Town's inflow wasn't changed. It has both {kinds} between figures. Use one row or column, with one kind of divider, and write thousands with no space."
+  }
+}
+
+test "a list with any one kind of divider is taken" {
+  set_time_limit(120s)
+  tab = with_a_threshold_of_1000()
+  for divider in ["\t", "\n", ";", ", ", " ", " ; "] {
+    for ending in ["", "\n"] {
+      paste(tab, ["800", "1200", "1500", "800"].join(divider) + ending)
+      expect tab.texts(css(".flood-hours")) == ["Mon 03:00–16:00 (13 h)"]
+      tab.click("Undo")
+    }
+  }
+
+  paste(tab, "800 1 200")
+  expect (tab.stored(:local, "plan") else "").contains(`"inflow":[800,1,200]`)
+  expect complaints(tab).is_empty()
 }
 
 fn edit_a_town_in(language: Str) -> BrowserTab {
