@@ -1,6 +1,7 @@
 import ./fixtures { place }
 
-expect read_inflow("12, 14.6\n30\t0;7") == [12, 15, 30, 0, 7]
+expect read_inflow("12, 14.6, 30, 0, 7") == [12, 15, 30, 0, 7]
+expect read_inflow("12, 14.6\n30\t0;7") fails _
 expect read_inflow("  ") == [0]
 expect read_inflow("5 1,200") fails Misread.grouped("1,200")
 expect read_inflow("5 -1") fails Misread.not_a_flow("-1")
@@ -14,26 +15,52 @@ test "a stroke fills in the points that it skipped, in either direction" {
   expect stroked(stroked(spring, right, right), right, left).inflow == [5, 10, 20, 30, 40, 5]
 }
 
-type Divider = tab | line | windows_line | semicolon
+type Gap = tab | line | windows_line | semicolon | comma | space
 
-table written(divider: Divider) -> Str {
+table written(gap: Gap) -> Str {
   :tab          => "\t"
   :line         => "\n"
   :windows_line => "\r\n"
-  :semicolon    => "; "
+  :semicolon    => ";"
+  :comma        => ", "
+  :space        => " "
 }
 
 // A cell of a spreadsheet, which may be blank, and what's pasted after it.
-data Cell { flow: Flow?, divider: Divider }
+data Cell { flow: Flow?, gap: Gap, has_a_space_in_its_thousands: Bool, is_padded: Bool }
+
+fn Cell.is_split(self) -> Bool { @has_a_space_in_its_thousands and (@flow else 0) >= 1000 }
+
+fn Cell.pasted(self) -> Text {
+  digits = @flow.map(it => "{it}") else ""
+  figure = if @is_split() { "{digits[..1]} {digits[1..]}" } else { digits }
+  if @is_padded { " {figure} {written(@gap)}" } else { "{figure}{written(@gap)}" }
+}
 
 test "each pasted figure is for the hour of its own cell, or else the list is refused" (
-  cells: List<Cell>,
+  drawn: List<Cell>,
+  only_gap: Gap?,
+  has_odd_cells: Bool,
 ) {
-  text = cells.map(cell => "{cell.flow.map(it => "{it}") else ""}{written(cell.divider)}").join("")
-  filled = (cells.find_last_where(cell => cell.flow is not none) else -1) + 1
-  if filled > inflow_points or cells[..filled].any(cell => cell.flow is none) {
+  // An odd cell is blank or split. Among cells that spaces divide, nothing would show either.
+  has_spaces = drawn.any(cell => (only_gap else cell.gap) == :space)
+  cells = drawn.map(cell => {
+    gap = only_gap else cell.gap
+    if has_odd_cells and not has_spaces { return Cell { ..cell, gap } }
+    Cell { ..cell, gap, flow: cell.flow else 0, has_a_space_in_its_thousands: false }
+  })
+
+  text = cells.map(cell => cell.pasted()).join("")
+  filled = cells[..(cells.find_last_where(cell => cell.flow is not none) else return) + 1]
+  kinds = Set.of(filled[..filled.size - 1].map(cell => written(cell.gap).trim_prefix("\r")))
+
+  // One split cell is a list with spaces alone, and so two figures. README.md gives that limit.
+  if filled.size == 1 and filled[0].is_split() { return }
+  if kinds.size > 1
+      or filled.size > inflow_points
+      or filled.any(it => it.flow is none or it.is_split()) {
     expect read_inflow(text) fails _
-  } else if filled > 0 {
-    expect read_inflow(text) == cells.filter_map(cell => cell.flow)
+  } else {
+    expect read_inflow(text) == filled.filter_map(cell => cell.flow)
   }
 }
