@@ -175,6 +175,11 @@ All of these are tried with limits and without.
 - An inflow has a figure every six hours, and changes evenly between them. Decimals are rounded.
   A pasted list is refused if it has a blank cell or line before its last figure. So is
   1,200, and so is 1.200 if the browser's language marks thousands with a dot.
+- Each pasted figure is for the hour of its own cell, or else the list is refused, and stays in the
+  field. So a list has just one kind of divider between its figures: tabs, line breaks, semicolons,
+  a comma and a space, or spaces alone. Spaces beside another divider don't count, and nor does a
+  divider after the last figure. **With spaces alone, `1 200` is two figures,** even in a single
+  pasted cell, since nothing shows where a cell ends.
 - An entry takes effect on Enter, or when its field is left or a chart is pressed. Escape drops it.
   The date takes effect as it's typed.
 - In any window, by mouse or finger, a block changes only by as much as the pointer moves on the

@@ -2,7 +2,18 @@
 import ./river { Inflow, Place, inflow_points }
 import ./units { Flow, max_flow }
 
+pub table Divider | plural: Str {
+  tab             | "tabs"
+  line            | "line breaks"
+  semicolon       | "semicolons"
+  comma           | "commas"
+  space           | "spaces"
+}
+
+const divider_chars = ascii_set(" \t\r\n;,")
+
 pub type Misread =
+  | mixed(Divider, Divider)
   | not_a_flow(Text)
   | grouped(Text)
   | dotted(Text)
@@ -12,31 +23,50 @@ pub type Misread =
 // Reads figures that are typed, or pasted from a spreadsheet. Nothing at all means no inflow.
 // `dots_mark_thousands` is for a reader who writes twelve hundred as 1.200.
 pub fn read_inflow(text: Str, dots_mark_thousands: Bool = false) -> Inflow {
+  list = text.trim_end_chars(divider_chars)
+  if list.is_empty() { return [0] }
+
+  // A second kind may be a space in a figure's thousands, or the gap between two columns.
+  between = list.trim_start_chars(divider_chars)
+  if Divider.all.filter(it => it.divides(between)) is [first, second, ..] {
+    fail Misread.mixed(first, second)
+  }
+
   var flows = List<Flow>()
-  var is_after_a_blank = false
-  for cell in text.replace("\t", ";").replace("\n", ";").split(';') {
-    if cell.is_blank() { is_after_a_blank = true }
-    for word in cell.words() {
-      // Skipping a blank cell would bring all the later figures six hours forward.
-      if is_after_a_blank { fail Misread.missing(flows.size + 1) }
-      flows.push(read_figure(word, dots_mark_thousands))
-    }
+  for cell in cells_of(list) {
+    // Skipping a blank cell would bring all the later figures six hours forward.
+    if cell.is_blank() { fail Misread.missing(flows.size + 1) }
+    for figure in cell.words() { flows.push(read_figure(figure, dots_mark_thousands)) }
   }
 
   if flows.size > inflow_points { fail Misread.too_many(flows.size) }
-  if flows.is_empty() { [0] } else { flows }
+  flows
 }
 
-fn read_figure(word: Str, dots_mark_thousands: Bool) -> Flow {
-  figure = word.strip_suffix(",") else word
+// Spaces beside another divider don't count.
+fn Divider.divides(self, list: Str) -> Bool {
+  match self {
+    :tab => list.has('\t')
+    :line => list.has('\n')
+    :semicolon => list.has(';')
+    :comma => list.contains(", ")
+    :space => cells_of(list).any(cell => cell.words().list().size > 1)
+  }
+}
 
+// This cuts at every divider but spaces.
+fn cells_of(list: Str) -> List<Text> {
+  list.replace(", ", ";").replace("\t", ";").replace("\n", ";").split(';').list().map(it => "{it}")
+}
+
+fn read_figure(figure: Str, dots_mark_thousands: Bool) -> Flow {
   // "1,200" could be one figure or two, and a wrong guess could hide a flood.
   if figure.has(',') { fail Misread.grouped(figure) }
   (whole, decimals) = figure.cut('.')
   if dots_mark_thousands and whole != "0" and decimals?.size == 3 { fail Misread.dotted(figure) }
 
-  flow = figure.to_float() else fail Misread.not_a_flow(word)
-  if not (0.0 <= flow <= F64(max_flow)) { fail Misread.not_a_flow(word) }
+  flow = figure.to_float() else fail Misread.not_a_flow(figure)
+  if not (0.0 <= flow <= F64(max_flow)) { fail Misread.not_a_flow(figure) }
   flow.round().to_int_clamped(0, max_flow)
 }
 

@@ -1,7 +1,12 @@
 import ./fixtures { place }
 
 expect read_inflow("12, 14.6, 30, 0, 7") == [12, 15, 30, 0, 7]
-expect read_inflow("12, 14.6\n30\t0;7") fails _
+expect read_inflow("12, 14.6\n30\t0;7") fails Misread.mixed(:tab, :line)
+expect read_inflow("1 000, 0") fails Misread.mixed(:comma, :space)
+expect read_inflow(" 800 , 1200 , 5,\t\n") == [800, 1200, 5]
+expect read_inflow("800 1 200\n") == [800, 1, 200]
+expect read_inflow("800,\n1200") fails Misread.grouped("800,")
+expect read_inflow("\n800 1200") fails Misread.missing(1)
 expect read_inflow("  ") == [0]
 expect read_inflow("5 1,200") fails Misread.grouped("1,200")
 expect read_inflow("5 -1") fails Misread.not_a_flow("-1")

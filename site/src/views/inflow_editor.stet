@@ -85,6 +85,7 @@ fn written(inflow: Inflow) -> Text { inflow.map(flow => "{flow}").join(" ") }
 
 fn explain(misread: Misread) -> Text {
   match misread {
+    :mixed(first, second) => "It has both {first.plural} and {second.plural} between figures. Use one row or column, with one kind of divider, and write thousands with no space."
     :not_a_flow(word) => "“{word.first_bytes(20)}” isn't a flow from 0 to {max_flow}."
     :grouped(word) =>
       "“{word.first_bytes(20)}” is unclear. Put spaces between figures, and no commas in them."

@@ -100,7 +100,7 @@ test "spaces in the thousands, or two columns, are refused with a reason and lef
   ] {
     paste(tab, list)
     expect tab.value(figures) == list and tab.stored(:local, "plan") == before
-    expect complaints(tab).last()
+    expect complaints(tab).first()
       == "Town's inflow wasn't changed. It has both {kinds} between figures. Use one row or column, with one kind of divider, and write thousands with no space."
   }
 }
