@@ -15,6 +15,8 @@ const carrying = "This week carries water from earlier days."
 
 const river_is_fixed = "The river can't be changed while the week carries water from earlier days. Press “Start afresh” first."
 
+const date_is_fixed = "The date can't be changed while the week carries water from earlier days. Press “Next day” to move the week on, or “Start afresh” first."
+
 fn moved_on(from: Plan, days: Int) -> BrowserTab {
   tab = open_with(from)
   for _ in 0..days { tab.click("Next day") }
@@ -276,11 +278,19 @@ test "the week can be moved on to 24 December 9999, and no further" {
   expect tab.stored(:local, "plan") == last
 }
 
-test "the date of a week that carries water only relabels it" {
-  tab = moved_on(over_midnight(), 1)
-  enter(tab, "Week of", "2027-06-04")
-  tab.click("Sat 04:00–08:00 (4 h)")
-  expect traced(tab) == "Release A | 200.0 | Left Upper 3 Jun 23:00–24:00"
+test "a new date is refused while the week carries water, and taken after starting afresh" {
+  set_time_limit(120s)
+  tab = moved_on(two_dams(monday), 2)
+  for date in ["2027-03-04", "2027-03-02", "2027-03-04"] {
+    enter(tab, "Week of", date)
+    expect warnings(tab) == ["Wed 03:00–14:00 (11 h)"]
+    expect complaints(tab) == [date_is_fixed] and tab.value("Week of") == "2027-03-03"
+    tab.reload()
+  }
+
+  tab.click("Start afresh")
+  enter(tab, "Week of", "2027-03-04")
+  expect tab.texts(css(".day b"))[0] == "Thu 4 Mar" and complaints(tab).is_empty()
 }
 
 test "a file whose carried water doesn't fit its river is refused" {
