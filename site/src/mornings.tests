@@ -293,6 +293,27 @@ test "a new date is refused while the week carries water, and taken after starti
   expect tab.texts(css(".day b"))[0] == "Thu 4 Mar" and complaints(tab).is_empty()
 }
 
+// The field's parts are the month, the day and the year.
+test "no keys in the date's field move carried water, or leave another date showing" {
+  set_time_limit(180s)
+  keys = each("up", "right down", "right right up", "0 6 0 4", "1 2 3 1 9 9 9 9 9", "backspace")
+  tab = moved_on(over_midnight(), 1)
+  tuesday = tab.stored(:local, "plan")
+  tab.focus("Week of")
+  for key in keys.words() { tab.press(key) }
+  expect tab.stored(:local, "plan") == tuesday
+  expect complaints(tab) == [date_is_fixed] and tab.value("Week of") == "2027-03-02"
+}
+
+test "taking back a half-typed date doesn't move the water that another tab has just carried over" {
+  tab = open_with(over_midnight())
+  tab.press_in("Week of", "up")
+  tuesday = json.encode(days_later(over_midnight(), 1))
+  tab.store(:local, "plan", tuesday)
+  tab.type("Week of", "9999-12-31")
+  expect tab.stored(:local, "plan") == tuesday and complaints(tab) == [date_is_fixed]
+}
+
 test "a file whose carried water doesn't fit its river is refused" {
   tab = open_with(fork())
   text = json.encode(days_later(over_midnight(), 1)).replace(`"origin":3`, `"origin":0`)

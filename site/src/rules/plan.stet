@@ -83,6 +83,14 @@ pub fn Plan.blocks_at(self, dam: PlaceId) -> List<Release> {
   @releases_at(dam).filter(release => release.has_block())
 }
 
+// Gives the week another date. This is none if that would move water that has already left.
+pub fn Plan.relabeled(self, first_day: time.Date) -> Plan? {
+  claim (result is none) == (@carried is not none and first_day != @first_day)
+  claim if result is some(changed) { changed == Plan { ..self, first_day } }
+
+  Plan { ..self, first_day }
+}
+
 pub fn Plan.free_id(self) -> ReleaseId? {
   claim if result is some(id) {
     every release in @releases { release.id != id }

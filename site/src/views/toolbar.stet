@@ -7,7 +7,7 @@ import widgets/toasts
 import ../examples
 import ../mornings
 import ../plan_files
-import ../rules/plan { Plan, latest_first_day }
+import ../rules/plan { latest_first_day }
 import ../session
 import ../words
 import ./help { HelpButton }
@@ -54,7 +54,9 @@ view WeekField() {
   // A date changes with each part that's typed, so a refusal has to take back the earlier parts.
   var before_typing: time.Date? = none
 
-  fn set_week(first_day: time.Date) { session.change(Plan { ..session.shown, first_day }) }
+  fn set_week(first_day: time.Date) {
+    session.change(session.shown.relabeled(first_day) else return)
+  }
 
   fn refuse() {
     toasts.show(words.week_too_late, kind: :error)
