@@ -65,6 +65,8 @@ right: a new plan assumes it, and carrying it over from the day before is only t
 - **"Next day" keeps each place's settings, each inflow's and block's clock times, and each
   reservoir's exact volume.** It's refused just when the week would begin after 24 December 9999.
 - **"Start afresh" keeps the date, the river, the reservoirs' volumes and the blocks.**
+- **A new date is refused just when the week carries water,** and otherwise changes nothing else in
+  the plan. That the field goes by this rule is only tested.
 - **A release's start is rated safe exactly when** all four of these hold. Any other start is rated
   by the first that fails. Choosing the nearest of the safe starts is proved too.
   1. No town floods in any hour of the week.
@@ -134,6 +136,9 @@ All of these are tried with limits and without.
   or smoothing,** until you "Start afresh". That's one Undo step. It keeps the date, blocks, inflows
   and reservoir volumes, forgets the water on its way, and assumes a steady past as a new plan does.
   Its message names each town that loses any hour of its warning, even if it gains others.
+- **Entering a date never moves carried water.** Until you "Start afresh", any change to "Week of" is
+  refused, whether it's typed, stepped or picked. The date stays, and a message points to "Next day"
+  and "Start afresh".
 - A plan remembers what left each place only for as long as that water could take to reach the last
   gauge, so it doesn't keep growing. A file whose carried water doesn't fit its river is refused.
 
@@ -157,8 +162,9 @@ All of these are tried with limits and without.
 
 ## Other rules that you might notice
 
-- A plan is one week of 168 hours, with no daylight saving. Changing the date only relabels it.
-  It can have 12 places and 26 releases, and flows are entered in whole m³/s up to 9,999.
+- A plan is one week of 168 hours, with no daylight saving. If it carries no water, a new date only
+  relabels it. It can have 12 places and 26 releases, and flows are entered in whole m³/s up to
+  9,999.
 - A week that begins after 24 December 9999 is refused, in the field, by "Next day" or in a file. If
   the browser already keeps one, that opens, with a notice to choose an earlier date.
 - An hour's water arrives as a triangle that's centered on the travel time, and reaches the smoothing

@@ -278,13 +278,18 @@ test "the week can be moved on to 24 December 9999, and no further" {
   expect tab.stored(:local, "plan") == last
 }
 
+// There's one message, however many keys were refused. Its button's label comes after it.
+fn refuses_the_date(tab: BrowserTab) -> Bool {
+  complaints(tab) is [only] and only.starts_with("{date_is_fixed} OK")
+}
+
 test "a new date is refused while the week carries water, and taken after starting afresh" {
   set_time_limit(120s)
   tab = moved_on(two_dams(monday), 2)
   for date in ["2027-03-04", "2027-03-02", "2027-03-04"] {
     enter(tab, "Week of", date)
     expect warnings(tab) == ["Wed 03:00–14:00 (11 h)"]
-    expect complaints(tab) == [date_is_fixed] and tab.value("Week of") == "2027-03-03"
+    expect refuses_the_date(tab) and tab.value("Week of") == "2027-03-03"
     tab.reload()
   }
 
@@ -302,7 +307,7 @@ test "no keys in the date's field move carried water, or leave another date show
   tab.focus("Week of")
   for key in keys.words() { tab.press(key) }
   expect tab.stored(:local, "plan") == tuesday
-  expect complaints(tab) == [date_is_fixed] and tab.value("Week of") == "2027-03-02"
+  expect refuses_the_date(tab) and tab.value("Week of") == "2027-03-02"
 }
 
 test "taking back a half-typed date doesn't move the water that another tab has just carried over" {
@@ -311,7 +316,7 @@ test "taking back a half-typed date doesn't move the water that another tab has 
   tuesday = json.encode(days_later(over_midnight(), 1))
   tab.store(:local, "plan", tuesday)
   tab.type("Week of", "9999-12-31")
-  expect tab.stored(:local, "plan") == tuesday and complaints(tab) == [date_is_fixed]
+  expect tab.stored(:local, "plan") == tuesday and refuses_the_date(tab)
 }
 
 test "a file whose carried water doesn't fit its river is refused" {

@@ -88,6 +88,7 @@ pub fn Plan.relabeled(self, first_day: time.Date) -> Plan? {
   claim (result is none) == (@carried is not none and first_day != @first_day)
   claim if result is some(changed) { changed == Plan { ..self, first_day } }
 
+  if @carried is not none and first_day != @first_day { return none }
   Plan { ..self, first_day }
 }
 

@@ -54,7 +54,8 @@ pub view HelpButton() {
       <p>
         <b>"Next day. "</b>
         "The week moves on, and keeps each reservoir's volume and the water on its way. Places and "
-        "stretches then stay as they are, until “Start afresh” forgets the water on its way."
+        "stretches then stay as they are, and no other date can be entered, until “Start afresh” "
+        "forgets the water on its way."
       </p>
       <p class="muted">
         "This is a simple model for trying ideas. "
