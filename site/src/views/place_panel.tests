@@ -2,8 +2,9 @@ import json
 import test_tabs { BrowserTab, css }
 import ../examples { two_dams }
 import ../pages { complaints, enter, open_with, outflow_limit }
-import ../rules/fixtures { fork, largest, limited_to, monday }
+import ../rules/fixtures { ford, fork, largest, limited_to, monday, mouth, north, place, south }
 import ../rules/plan
+import ../rules/river
 
 with test_tabs
 
@@ -187,6 +188,49 @@ test "a place can be removed and brought back, unless the branches end there" {
   expect tab.texts(css(".place-name")) == ["South", "Ford"] and tab.count(css(".block")) == 1
   tab.click("Undo")
   expect tab.count(css(".block")) == 2
+}
+
+// Upper flows to the gauge Mid, and Mid to Ford. A second branch, Beck, may flow to Mid too.
+fn through_a_gauge(above: Int, below: Int, branch: Int? = none) -> plan.Plan {
+  upper = Kind.dam(Dam { capacity: 20.00, percent_full: 80, steady: 0 })
+  var places: List<Place> = [
+    place(north, "Upper", upper, to: mouth, travel: above),
+    place(mouth, "Mid", :gauge, to: ford, travel: below),
+    place(ford, "Ford", :town(180)),
+  ]
+
+  if branch is some(travel) {
+    places.insert(1, place(south, "Beck", :gauge, to: mouth, travel: travel))
+  }
+
+  plan.Plan {
+    first_day: monday,
+    river: river.River { places },
+    releases: [plan.Release { id: 0, dam: north, start: 10, length: 4, flow: 200 }],
+  }
+}
+
+test "a place isn't removed if a joined stretch would take more than 72 hours" {
+  set_time_limit(120s)
+  (opened, total, warning) = each(
+    (through_a_gauge(48, 48), 96, "Fri 10:00–14:00 (4 h)"),
+    (through_a_gauge(37, 36), 73, "Thu 11:00–15:00 (4 h)"),
+    (through_a_gauge(36, 36, branch: 37), 73, "Thu 10:00–14:00 (4 h)"),
+  )
+  tab = open_with(opened)
+  for label in ["Edit Mid", "Remove Mid"] { tab.click(label) }
+  expect tab.texts(css(".flood-hours")) == [warning] and tab.is_disabled("Undo")
+  expect complaints(tab) == [
+    "Mid can't be removed, since a joined stretch would take {total} hours, and the most is 72 hours.",
+  ]
+}
+
+test "stretches that add up to just 72 hours are joined, and the warning stays" {
+  tab = open_with(through_a_gauge(36, 36))
+  expect tab.texts(css(".flood-hours")) == ["Thu 10:00–14:00 (4 h)"]
+  for label in ["Edit Mid", "Remove Mid"] { tab.click(label) }
+  expect tab.texts(css(".onward")) == ["↓ 72 h to Ford", "The last gauge"]
+  expect tab.texts(css(".flood-hours")) == ["Thu 10:00–14:00 (4 h)"] and complaints(tab).is_empty()
 }
 
 test "a full river says so" {
