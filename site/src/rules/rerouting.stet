@@ -66,6 +66,12 @@ pub fn with_new_place(
 
 // Whatever flowed to the place now flows past it. A dam takes its releases with it.
 pub fn without_place(of: Plan, id: PlaceId) -> Plan? {
+  claim if result is some(smaller) and of.river.find(id) is some(gone) {
+    every now in smaller.river.places {
+      any then in of.river.places { keeps_its_time(now, then, gone) }
+    }
+  }
+
   removed = try of.river.find(id)
   var places = of.river.places.filter(place => place.id != id)
   for edit place in places {
@@ -75,6 +81,16 @@ pub fn without_place(of: Plan, id: PlaceId) -> Plan? {
   }
 
   rebuilt(of, places)
+}
+
+// Water from a place goes where it did, or on past the one that's `gone`, and takes just as long.
+spec fn keeps_its_time(now: Place, then: Place, gone: Place) -> Bool {
+  if then.flows_to != gone.id {
+    now == then
+  } else {
+    (now.id, now.flows_to) == (then.id, gone.flows_to)
+      and (gone.flows_to is none or now.stretch.travel == then.stretch.travel + gone.stretch.travel)
+  }
 }
 
 // How widely a smoothing spreads water. From one stretch to the next it's spreads that add up, and

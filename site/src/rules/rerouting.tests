@@ -123,3 +123,27 @@ test "adding a place changes only the stretch that it's on" (
     expect added.flows_to == if side == :below { beside.flows_to } else { beside.id }
   }
 }
+
+// The hours from each place to each one below it.
+fn travel_times(on: River) -> Map<(PlaceId, PlaceId), Int> {
+  var found = Map<(PlaceId, PlaceId), Int>()
+  for index, from in on.places {
+    var elapsed = 0
+    for passed in on.course(index) {
+      found[(from.id, on.places[passed].id)] = elapsed
+      elapsed += on.places[passed].stretch.travel
+    }
+  }
+
+  found
+}
+
+test "removing a place never changes the travel time between two others" (seed: Seed) {
+  grown = seed.plan()
+  for removed in grown.river.places {
+    smaller = without_place(grown, removed.id) else continue
+    var expected = travel_times(grown.river)
+    expected.retain((ends, _) => ends.0 != removed.id and ends.1 != removed.id)
+    expect travel_times(smaller.river) == expected
+  }
+}
