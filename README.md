@@ -76,7 +76,8 @@ right: a new plan assumes it, and carrying it over from the day before is only t
 
 It's also proved that **dividing a stretch, or joining two, keeps its smoothing as nearly as it
 can,** by the rule for *spreads* below. Joining the parts gives back the same stretch, whenever its
-smoothing was at most half its travel time.
+smoothing was at most half its travel time. And **when a place is removed, a joined stretch takes as
+long as its two parts did,** and no other stretch changes. Which removals are refused is only tested.
 
 A place's id has a type of its own, so code that takes one for a position in the river doesn't
 compile, unless it converts on purpose. The worked examples and the generated rivers have ids that
@@ -212,9 +213,11 @@ All of these are tried with limits and without.
 - A smoothing of s hours has a *spread* of s × (s + 2). A place that's added on a stretch halves its
   travel time, and any odd hour goes below. The lower part's smoothing is the upper's or an hour
   more, and their spreads add up as near to the old one as they can. Removing a place adds the
-  travel times, up to 72 hours, and takes the smoothing, up to 24, whose spread is nearest to the
-  sum of the two. A tie goes to less smoothing. Flows below can still shift, most where the
-  smoothing is near the travel time, since neither part's smoothing can exceed its own.
+  travel times, and takes the smoothing, up to 24, whose spread is nearest to the sum of the two. A
+  tie goes to less smoothing. Flows below can still shift, most where the smoothing is near the
+  travel time, since neither part's smoothing can exceed its own.
+- Removing a place never shortens the travel time between two others. So it's refused if any stretch
+  that would be joined would take more than 72 hours, and the message gives the longest's hours.
 - The map is a sketch. Between two places, it blends the flows at the ends of their stretch. Carried
   water is drawn as it will arrive.
 - A block that's too thin for its letter has it on a tag. A letter that would cover another moves

@@ -64,7 +64,15 @@ pub fn with_new_place(
   (try rebuilt(of, places), id)
 }
 
-// Whatever flowed to the place now flows past it. A dam takes its releases with it.
+// The hours that the longest joined stretch would take if a place were removed, or 0 if there'd be
+// no such stretch.
+pub fn longest_join(on: River, removed: Place) -> Int {
+  if removed.flows_to is none { return 0 }
+  on.feeders(removed.id).map(it => it.stretch.travel + removed.stretch.travel).max() else 0
+}
+
+// Whatever flowed to the place now flows past it. A dam takes its releases with it. This is also
+// none if a joined stretch would be too long.
 pub fn without_place(of: Plan, id: PlaceId) -> Plan? {
   claim if result is some(smaller) and of.river.find(id) is some(gone) {
     every now in smaller.river.places {
@@ -73,6 +81,7 @@ pub fn without_place(of: Plan, id: PlaceId) -> Plan? {
   }
 
   removed = try of.river.find(id)
+  if longest_join(of.river, removed) > max_travel { return none }
   var places = of.river.places.filter(place => place.id != id)
   for edit place in places {
     if place.flows_to != id { continue }
@@ -132,7 +141,8 @@ fn halves(whole: Stretch) -> (Stretch, Stretch) {
 }
 
 fn joined(upper: Stretch, lower: Stretch) -> Stretch {
-  claim result.travel == min(upper.travel + lower.travel, 72)
+  require upper.travel + lower.travel <= max_travel
+  claim result.travel == upper.travel + lower.travel
   claim every other: Smoothing {
     beats(
       spread(result.smoothing),
@@ -149,7 +159,7 @@ fn joined(upper: Stretch, lower: Stretch) -> Stretch {
     if sum < smoothing { prove wanted <= spreads[sum] < spreads[smoothing] }
   }
 
-  Stretch { travel: min(upper.travel + lower.travel, max_travel), smoothing }
+  Stretch { travel: upper.travel + lower.travel, smoothing }
 }
 
 // The position of the spread that's nearest to the one that's wanted. A tie goes to the first.
@@ -169,6 +179,10 @@ fn nearest(spreads: [Int], wanted: Int) -> Int {
 }
 
 fn rebuilt(of: Plan, places: [Place]) -> Plan? {
+  claim if result is some(changed) {
+    every place in changed.river.places { places.has(place) }
+  }
+
   ordered = basin(places, try places.first_where(place => place.flows_to is none))
   if ordered.size != places.size { return none }
   releases = of.releases.filter(release => places.any(place => place.id == release.dam))
@@ -179,6 +193,8 @@ fn rebuilt(of: Plan, places: [Place]) -> Plan? {
 
 // Everything that drains to `mouth`, a whole branch at a time, and then `mouth` itself.
 fn basin(places: [Place], mouth: Place) -> List<Place> {
+  claim every place in result { place == mouth or places.has(place) }
+
   var found =
     places.filter(place => place.flows_to == mouth.id).flat_map(feeder => basin(places, feeder))
   found.push(mouth)

@@ -27,7 +27,7 @@ fn stretch(travel: Int, smoothing: Int) -> Stretch { Stretch { travel, smoothing
 expect halves(stretch(9, 4)) == (stretch(4, 2), stretch(5, 3))
 expect halves(stretch(10, 10)) == (stretch(5, 5), stretch(5, 5))
 expect joined(stretch(8, 5), stretch(8, 5)) == stretch(16, 7)
-expect joined(stretch(40, 24), stretch(40, 24)) == stretch(72, 24)
+expect joined(stretch(36, 24), stretch(36, 24)) == stretch(72, 24)
 
 test "adding a gauge and removing it gives back every place" (seed: Seed) {
   grown = seed.plan()
@@ -42,12 +42,22 @@ test "a dam takes its releases with it" {
   expect without_place(fork(), north)?.releases == [fork().releases[1]]
 }
 
+test "the last gauge can be removed however far away it is, since that joins no stretches" {
+  var far = fork()
+  for edit place in far.river.places { place.stretch.travel = 72 }
+  expect sketch(without_place(far, mouth)) == "North 72h Ford, South 72h Ford, Ford"
+}
+
 test "the river can't be given a loop or a second mouth" {
   expect destinations(fork().river, ford).map(place => place.id) == [mouth]
   expect with_place(fork(), Place { ..fork().river.places[2], flows_to: north }) is none
   shorter = without_place(fork(), mouth) else panic("refused")
   expect sketch(shorter) == "North 20h Ford, South 6h Ford, Ford"
   expect without_place(shorter, ford) is none
+}
+
+fn is_too_far_to_join(on: River, middle: Place) -> Bool {
+  on.places.any(it => it.flows_to == middle.id and it.stretch.travel + middle.stretch.travel > 72)
 }
 
 type Step = add(Addition, Side) | remove | reroute(u8)
@@ -65,7 +75,12 @@ test "a change is refused only for a reason that the page gives" (steps: List<(S
       :remove => {
         smaller = without_place(current, place.id)
         expect (smaller is none)
-          == (place.flows_to is none and current.river.feeders(place.id).size != 1)
+          == if place.flows_to is none {
+            current.river.feeders(place.id).size != 1
+          } else {
+            is_too_far_to_join(current.river, place)
+          }
+
         current = smaller else continue
       }
       :reroute(choice) => {
@@ -83,6 +98,11 @@ test "a change is refused only for a reason that the page gives" (steps: List<(S
 test "removing a place changes only the stretches that led to it" (seed: Seed) {
   grown = seed.plan()
   for removed in grown.river.places.filter(it => it.flows_to is not none) {
+    if is_too_far_to_join(grown.river, removed) {
+      expect without_place(grown, removed.id) is none
+      continue
+    }
+
     smaller = without_place(grown, removed.id) else panic("refused")
     expect smaller.releases == grown.releases.filter(it => it.dam != removed.id)
     expect smaller.river.places.size == grown.river.places.size - 1

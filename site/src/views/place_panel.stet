@@ -4,10 +4,10 @@ import unicode
 import widgets/menus
 import widgets/toasts
 import ../rules/rerouting {
-  Addition, Side, destinations, with_new_place, with_place, without_place,
+  Addition, Side, destinations, longest_join, with_new_place, with_place, without_place,
 }
 import ../rules/river { Capacity, Dam, Kind, Limit, Name, Percent, Place, PlaceId, max_places }
-import ../rules/stretch { Smoothing, Stretch, Travel }
+import ../rules/stretch { Smoothing, Stretch, Travel, max_travel }
 import ../rules/units { Flow }
 import ../selecting
 import ../session
@@ -197,6 +197,15 @@ view AddMenu(place: Place, side: Side, title: Str) {
 view RemoveButton(place: Place) {
   fn remove() {
     if refuse_if_carrying() { return }
+    joined_hours = longest_join(session.shown.river, place)
+    if joined_hours > max_travel {
+      return toasts.show(
+        "{place.name} can't be removed, since a joined stretch would take {joined_hours} hours, and the most is {max_travel} hours.",
+        kind: :error,
+        duration: 10s,
+      )
+    }
+
     smaller = without_place(session.shown, place.id) else return toasts.show(
       "The river has to end at one place, so {place.name} can't be removed."
     )

@@ -50,7 +50,9 @@ pub view Toolbar() {
   </header>
 }
 
-fn week_field() -> HTMLInputElement? { document.get_element_by_id("week-of")?.as<HTMLInputElement>() }
+fn week_field() -> HTMLInputElement? {
+  document.get_element_by_id("week-of")?.as<HTMLInputElement>()
+}
 
 // Each key that's typed is refused, so this uses the kind of toast that goes when it's stopped.
 action refuse_to_move_water() {
@@ -96,7 +98,11 @@ view WeekField() {
       type="date"
       value={session.shown.first_day}
       on.change={
-        if value > latest_first_day and session.shown.carried is none { refuse() } else { set_week(value) }
+        if value > latest_first_day and session.shown.carried is none {
+          refuse()
+        } else {
+          set_week(value)
+        }
       }
       on.input={check_entry()}
       on.keydown={
