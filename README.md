@@ -21,7 +21,7 @@ is for trying ideas, and isn't calibrated against any real river. The examples a
   paste its inflow, set its stretch's travel time and smoothing, or add a place above or below it.
 - **Time.** Point at the calendar, or play the week on the map, for each hour's readings and account.
 - **Each morning.** "Next day" moves the week on, and keeps the water that's in the river. The river
-  itself then can't be changed until you "Start afresh".
+  itself then can't be changed, or another date entered, until you "Start afresh".
 - **Plans.** The browser keeps one plan, and the page says so if it can't. Changes can be undone
   until the page is reloaded, or another tab changes the plan. Save writes it to a file, or every
   hour's figures to CSV.
@@ -77,7 +77,8 @@ right: a new plan assumes it, and carrying it over from the day before is only t
 It's also proved that **dividing a stretch, or joining two, keeps its smoothing as nearly as it
 can,** by the rule for *spreads* below. Joining the parts gives back the same stretch, whenever its
 smoothing was at most half its travel time. And **when a place is removed, a joined stretch takes as
-long as its two parts did,** and no other stretch changes. Which removals are refused is only tested.
+long as its two parts did,** and a place that didn't flow to it stays as it was. Which removals are
+refused, and that the other places and releases all remain, is only tested.
 
 A place's id has a type of its own, so code that takes one for a position in the river doesn't
 compile, unless it converts on purpose. The worked examples and the generated rivers have ids that
@@ -137,9 +138,9 @@ All of these are tried with limits and without.
   or smoothing,** until you "Start afresh". That's one Undo step. It keeps the date, blocks, inflows
   and reservoir volumes, forgets the water on its way, and assumes a steady past as a new plan does.
   Its message names each town that loses any hour of its warning, even if it gains others.
-- **Entering a date never moves carried water.** Until you "Start afresh", any change to "Week of" is
-  refused, whether it's typed, stepped or picked. The date stays, and a message points to "Next day"
-  and "Start afresh".
+- **Entering a date never moves carried water.** Until you "Start afresh", any change to "Week of"
+  is refused, whether it's typed, stepped or picked, and even if the river is dry. The date stays,
+  and a message points to "Next day" and "Start afresh".
 - A plan remembers what left each place only for as long as that water could take to reach the last
   gauge, so it doesn't keep growing. A file whose carried water doesn't fit its river is refused.
 
@@ -191,9 +192,10 @@ All of these are tried with limits and without.
   The date takes effect as it's typed.
 - In any window, by mouse or finger, a block changes only by as much as the pointer moves on the
   screen. A dragged flow snaps to a round figure, but never against the pointer. A press doesn't
-  scroll the page, and a block is brought into view when it's let go.
-- A click or a tap on a block never changes the plan. A tap on a chart doesn't press anything in the
-  panel that it opens.
+  scroll the page, and a block is brought into view when it's let go. In a narrow window, the panel
+  can be seen through while a block is dragged.
+- A click or a tap on a block never changes the plan. That's any press that moves under 3 pixels. A
+  tap on a chart doesn't press anything in the panel that it opens.
 - Releases that overlap at a dam add up. If water runs short, the steady outflow is served first,
   and then the older release. Water can be released in the hour that it arrives.
 - A release keeps its name past a lower dam only if it leaves in the hour that it arrives, as spill
