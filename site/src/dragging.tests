@@ -1,7 +1,7 @@
 import json
 import test_tabs { BrowserTab, css }
 import ./examples { two_dams }
-import ./pages { Hand, described, open_with, point_in_dam, points }
+import ./pages { Hand, described, open_with, point_in_dam, points, warnings }
 import ./rules/fixtures { ford, fork, monday, north }
 import ./rules/river { Dam }
 
@@ -111,7 +111,7 @@ test "pulling a block's top edge up raises its flow, even if its foot is out of 
   tab = hand.open(two_dams(monday), window)
   pull_top_of_b(tab, hand, 0.0, 10.0)
   expect described(tab, 1) == "Release B, 195 m³/s, Tue 18:00 – Wed 08:00"
-  expect tab.texts(css(".flood-hours")) == ["Wed 02:00–14:00 (12 h)"]
+  expect warnings(tab) == ["Wed 02:00–14:00 (12 h)"]
   tab.click("Undo")
   expect described(tab, 1) == "Release B, 170 m³/s, Tue 18:00 – Wed 08:00"
   expect tab.is_disabled("Undo")

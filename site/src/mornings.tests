@@ -2,7 +2,9 @@ import json
 import test_tabs { BrowserTab, css, open_tab }
 import time
 import ./examples { two_dams }
-import ./pages { complaints, described, enter, figures, open_with, outflow_limit }
+import ./pages {
+  complaints, described, enter, figures, notices, open_with, outflow_limit, warnings,
+}
 import ./rules/fixtures {
   days_later, fork, limited_to, monday, over_midnight, through_an_empty_dam,
 }
@@ -22,8 +24,6 @@ fn moved_on(from: Plan, days: Int) -> BrowserTab {
   for _ in 0..days { tab.click("Next day") }
   tab
 }
-
-fn warnings(tab: BrowserTab) -> List<Text> { tab.texts(css(".flood-hours")) }
 
 // The figure that follows "the" in a sentence about what something begins with.
 fn beginning(tab: BrowserTab, selector: Str) -> Text {
@@ -106,16 +106,21 @@ test "the rest of a release can be slid away from the part that has left" {
   expect traced(tab) == "Release A | 200.0 | Left Upper Tue 10:00–11:00"
 }
 
+fn fords_readings(tab: BrowserTab, hours: [Int]) -> Text {
+  hours
+    .map(hour => {
+      tab.type("Hour", "{hour}")
+      tab.texts(css(".reading"))[1].replace(" m³/s", "")
+    })
+    .join(" ")
+}
+
 test "a new steady outflow applies from the week's first hour" {
   tab = moved_on(over_midnight(), 1)
   tab.click("Edit Upper")
   enter(tab, "Steady outflow, m³/s", "0")
-  readings = [0, 27, 28, 29, 30, 31, 32, 167].map(hour => {
-    tab.type("Hour", "{hour}")
-    tab.texts(css(".reading"))[1].replace(" m³/s", "")
-  })
-
-  expect readings.join(" ") == "10.0 10.0 210.0 210.0 200.0 200.0 0.0 0.0"
+  expect fords_readings(tab, [0, 27, 28, 29, 30, 31, 32, 167])
+    == "10.0 10.0 210.0 210.0 200.0 200.0 0.0 0.0"
 }
 
 test "a measured level replaces the carried volume, and a new capacity doesn't" {
@@ -138,22 +143,13 @@ fn limited_over_midnight() -> Plan {
   limited
 }
 
-fn fords_readings(tab: BrowserTab) -> Text {
-  [27, 28, 29, 30, 31, 32]
-    .map(hour => {
-      tab.type("Hour", "{hour}")
-      tab.texts(css(".reading"))[1].replace(" m³/s", "")
-    })
-    .join(" ")
-}
-
 test "a limit outlasts the next day, a reload, a file and starting afresh" {
   set_time_limit(120s)
   tab = moved_on(limited_over_midnight(), 1)
   expect carried_at(tab, "Upper") == "14,128,000"
-  expect tab.texts(css(".notices p"))
+  expect notices(tab)
     == ["Held to 150 m³/s for 2 h, first at Tue 00:00.", "Release A is 432,000 m³ short."]
-  expect fords_readings(tab) == "10.0 150.0 150.0 150.0 150.0 10.0"
+  expect fords_readings(tab, [27, 28, 29, 30, 31, 32]) == "10.0 150.0 150.0 150.0 150.0 10.0"
   tab.reload()
   tab.click("Edit Upper")
   expect tab.value(outflow_limit) == "150"
@@ -173,7 +169,7 @@ test "a new limit applies from the week's first hour, and not to water that has 
   tab = moved_on(limited_over_midnight(), 1)
   tab.click("Edit Upper")
   enter(tab, outflow_limit, "60")
-  expect fords_readings(tab) == "10.0 150.0 150.0 60.0 60.0 10.0"
+  expect fords_readings(tab, [27, 28, 29, 30, 31, 32]) == "10.0 150.0 150.0 60.0 60.0 10.0"
   expect complaints(tab).is_empty() and carried_at(tab, "Upper") == "14,128,000"
 }
 

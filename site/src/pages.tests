@@ -73,3 +73,9 @@ pub fn enter(tab: BrowserTab, field: Str, text: Str) {
 pub fn complaints(tab: BrowserTab) -> List<Text> {
   tab.texts(css("[role=alert], [data-kind=error]")).map(it => "{it.strip_suffix(" ×") else it}")
 }
+
+// Every town's spells above its threshold, such as "Tue 07:00–09:00 (2 h)".
+pub fn warnings(tab: BrowserTab) -> List<Text> { tab.texts(css(".flood-hours")) }
+
+// What's said about the dams, under the warnings.
+pub fn notices(tab: BrowserTab) -> List<Text> { tab.texts(css(".notices p")) }

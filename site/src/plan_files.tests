@@ -1,6 +1,6 @@
 import test_tabs { css, open_tab }
 import time
-import ./pages { complaints, enter, open_with }
+import ./pages { complaints, enter, open_with, warnings }
 import ./rules/fixtures { fork, limited_to }
 
 with test_tabs
@@ -43,7 +43,7 @@ test "the week can begin on any day, and a blank date changes nothing" {
   enter(tab, "Week of", "2027-12-31")
   enter(tab, "Week of", "")
   expect tab.texts(css(".day b"))[..2] == ["Fri 31 Dec", "Sat 1 Jan"]
-  expect tab.texts(css(".flood-hours")) == ["Sat 07:00–09:00 (2 h)"]
+  expect warnings(tab) == ["Sat 07:00–09:00 (2 h)"]
 }
 
 test "the last week that can be chosen begins on 24 December 9999" {

@@ -1,7 +1,7 @@
 import json
 import test_tabs { BrowserTab, css }
 import ./examples { two_dams }
-import ./pages { Hand, enter }
+import ./pages { Hand, enter, warnings }
 import ./rules/fixtures { monday }
 import ./rules/plan { Plan, Release }
 import ./rules/rerouting { with_new_place }
@@ -30,7 +30,7 @@ test "a tap on a block where Delete is about to appear only selects it, and a se
   tap_at(tab, 628.0, 740.0)
   expect tab.texts(css(".inspector h2")) == ["Release B from New dam 6"]
   expect tab.count(css(".block")) == 2
-  expect tab.texts(css(".flood-hours")) == ["Thu 22:00 – Fri 05:00 (7 h)"]
+  expect warnings(tab) == ["Thu 22:00 – Fri 05:00 (7 h)"]
   tab.tap("Delete")
   expect tab.count(css(".block")) == 1 and tab.is_visible("No town floods this week")
 }

@@ -1,6 +1,6 @@
 import json
 import test_tabs { BrowserTab, css }
-import ./pages { complaints, figures, open_with }
+import ./pages { complaints, figures, open_with, warnings }
 import ./rules/fixtures { ford, fork, north, south }
 
 with test_tabs
@@ -10,7 +10,7 @@ test "a threshold that's being typed is kept when a finger taps the town's chart
   tab.tap("Edit Ford")
   tab.type("Flood threshold, m³/s", "120")
   tab.tap(css("#lane-{ford} .flows"))
-  expect tab.texts(css(".flood-hours")) == ["Tue 06:00–10:00 (4 h)"]
+  expect warnings(tab) == ["Tue 06:00–10:00 (4 h)"]
 }
 
 // A finger goes down in a chart at the hour `from`, and is lifted at the hour `to`.

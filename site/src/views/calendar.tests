@@ -1,5 +1,5 @@
 import test_tabs { css }
-import ../pages { open_with, point_in_dam, points }
+import ../pages { notices, open_with, point_in_dam, points }
 import ../rules/fixtures { ford, fork, limited_to, north, south, through_an_empty_dam }
 import ../rules/plan { Release }
 import ../rules/river
@@ -110,5 +110,5 @@ test "a block can be picked up through the limit's line" {
   tab.pointer_down()
   point_in_dam(tab, north, 36.5, 59.7)
   tab.pointer_up()
-  expect tab.texts(css(".notices p"))[0] == "Held to 150 m³/s for 5 h, first at Tue 10:00."
+  expect notices(tab)[0] == "Held to 150 m³/s for 5 h, first at Tue 10:00."
 }

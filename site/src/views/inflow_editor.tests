@@ -1,6 +1,6 @@
 import test_tabs { BrowserTab, css, open_blank_tab }
 import ../examples { blank }
-import ../pages { complaints, enter, figures, open_with, points }
+import ../pages { complaints, enter, figures, open_with, points, warnings }
 import ../rules/fixtures { fork, monday }
 
 with test_tabs
@@ -18,7 +18,7 @@ test "a typed storm floods the town, and a mistake is explained and kept" {
   expect complaints(tab).is_empty() and tab.attribute(figures, "aria-invalid") == "false"
   expect tab.texts(css(".sketch .axis")) == ["400 m³/s"]
   expect points(tab, ".sketch .total").starts_with("0.0,95.0 0.5,95.0 1.5,85.0 2.5,75.0")
-  expect tab.texts(css(".flood-hours")) == ["Mon 04:00–08:00 (4 h)", "Tue 07:00–09:00 (2 h)"]
+  expect warnings(tab) == ["Mon 04:00–08:00 (4 h)", "Tue 07:00–09:00 (2 h)"]
 }
 
 test "the reason for a refusal doesn't cover the panel, on a laptop or a phone" {
@@ -68,7 +68,7 @@ test "a pasted row with a gap in it doesn't bring its storm forward" {
   tab.type(figures, "")
   tab.paste(figures, "10\t10\t\t\t200\t10")
   tab.press("tab")
-  expect tab.texts(css(".flood-hours")) == ["Tue 07:00–09:00 (2 h)"] and tab.is_disabled("Undo")
+  expect warnings(tab) == ["Tue 07:00–09:00 (2 h)"] and tab.is_disabled("Undo")
   expect complaints(tab)
     == ["Ford's inflow wasn't changed. Figure 3 is missing. Fill it in, or close the gap."]
 }
@@ -111,7 +111,7 @@ test "a list with any one kind of divider is taken" {
   for divider in ["\t", "\n", ";", ", ", " ", " ; "] {
     for ending in ["", "\n"] {
       paste(tab, ["800", "1200", "1500", "800"].join(divider) + ending)
-      expect tab.texts(css(".flood-hours")) == ["Mon 03:00–16:00 (13 h)"]
+      expect warnings(tab) == ["Mon 03:00–16:00 (13 h)"]
       tab.click("Undo")
     }
   }

@@ -1,5 +1,5 @@
 import test_tabs { css, open_tab }
-import ../pages { open_with }
+import ../pages { open_with, warnings }
 import ../rules/fixtures { ford, fork, mouth, through_an_empty_dam }
 import ../rules/plan { Plan }
 import ../rules/river { Dam }
@@ -44,7 +44,7 @@ test "each share is named after the place that it came from" {
 
 test "a release that goes straight through an empty dam keeps its name" {
   tab = open_with(through_an_empty_dam(300))
-  expect tab.texts(css(".flood-hours")) == ["Mon 16:00–20:00 (4 h)"]
+  expect warnings(tab) == ["Mon 16:00–20:00 (4 h)"]
   tab.type("Hour", "17")
   expect tab.texts(css(".inspector h2")) == ["Ford, Mon 17:00–18:00"]
   expect tab.texts(css(".share > span")) == ["Release A", "200.0", "100%"]

@@ -1,7 +1,7 @@
 import json
 import test_tabs { BrowserTab, css }
 import ../examples { two_dams }
-import ../pages { complaints, enter, open_with, outflow_limit }
+import ../pages { complaints, enter, notices, open_with, outflow_limit, warnings }
 import ../rules/fixtures { ford, fork, largest, limited_to, monday, mouth, north, place, south }
 import ../rules/plan
 import ../rules/river
@@ -16,7 +16,7 @@ test "a longer travel time keeps the releases apart, until the threshold is lowe
   expect tab.is_visible("No town floods this week")
   tab.click("Edit Ford")
   enter(tab, "Flood threshold, m³/s", "100")
-  expect tab.texts(css(".flood-hours")) == ["Tue 17:00–19:00 (2 h)"]
+  expect warnings(tab) == ["Tue 17:00–19:00 (2 h)"]
 }
 
 test "a dam's three settings decide when it runs dry" {
@@ -25,7 +25,7 @@ test "a dam's three settings decide when it runs dry" {
   enter(tab, "Capacity, million m³", "1.8")
   enter(tab, "Percent full at the start", "10")
   enter(tab, "Steady outflow, m³/s", "10")
-  expect tab.texts(css(".notices p")) == ["Empty by Mon 05:00.", "Release A is 1,440,000 m³ short."]
+  expect notices(tab) == ["Empty by Mon 05:00.", "Release A is 1,440,000 m³ short."]
 }
 
 fn with_carried_volume() -> plan.Plan {
@@ -62,8 +62,6 @@ test "any percent that's typed replaces a carried volume, even the old one or th
   expect tab.value("Percent full at the start") == percent
 }
 
-fn notices(tab: BrowserTab) -> List<Text> { tab.texts(css(".notices p")) }
-
 test "a limit can be set, changed and cleared, and each is one Undo step" {
   set_time_limit(120s)
   tab = open_with(limited_to(none))
@@ -75,7 +73,7 @@ test "a limit can be set, changed and cleared, and each is one Undo step" {
   expect tab.texts(css(".account dd"))[0] == "7,432,000 m³"
   enter(tab, outflow_limit, "210")
   expect notices(tab).is_empty() and tab.is_visible("Peak of 210.0 m³/s at Ford, Mon 16:00")
-  expect tab.texts(css(".flood-hours")) == ["Mon 14:00–19:00 (5 h)"]
+  expect warnings(tab) == ["Mon 14:00–19:00 (5 h)"]
   enter(tab, outflow_limit, "209")
   expect notices(tab).has("Release A is 18,000 m³ short.")
   enter(tab, outflow_limit, "")
@@ -132,7 +130,7 @@ test "a limit at Heron Dam lowers the first example's flood" {
   expect notices(tab)
     == ["Held to 160 m³/s for 14 h, first at Tue 18:00.", "Release B is 957,600 m³ short."]
   expect tab.is_visible("Peak of 383.8 m³/s at Kingsbridge, Wed 07:00")
-  expect tab.texts(css(".flood-hours")) == ["Wed 03:00–13:00 (10 h)"]
+  expect warnings(tab) == ["Wed 03:00–13:00 (10 h)"]
 }
 
 // The steady outflow takes all of the limit, and the last of the 26 blocks ends in hour 165.
@@ -219,7 +217,7 @@ test "a place isn't removed if a joined stretch would take more than 72 hours" {
   )
   tab = open_with(opened)
   for label in ["Edit Mid", "Remove Mid"] { tab.click(label) }
-  expect tab.texts(css(".flood-hours")) == [warning] and tab.is_disabled("Undo")
+  expect warnings(tab) == [warning] and tab.is_disabled("Undo")
   expect complaints(tab) == [
     "Mid can't be removed, since a joined stretch would take {total} hours, and the most is 72 hours.",
   ]
@@ -227,10 +225,10 @@ test "a place isn't removed if a joined stretch would take more than 72 hours" {
 
 test "stretches that add up to just 72 hours are joined, and the warning stays" {
   tab = open_with(through_a_gauge(36, 36))
-  expect tab.texts(css(".flood-hours")) == ["Thu 10:00–14:00 (4 h)"]
+  expect warnings(tab) == ["Thu 10:00–14:00 (4 h)"]
   for label in ["Edit Mid", "Remove Mid"] { tab.click(label) }
   expect tab.texts(css(".onward")) == ["↓ 72 h to Ford", "The last gauge"]
-  expect tab.texts(css(".flood-hours")) == ["Thu 10:00–14:00 (4 h)"] and complaints(tab).is_empty()
+  expect warnings(tab) == ["Thu 10:00–14:00 (4 h)"] and complaints(tab).is_empty()
 }
 
 test "a full river says so" {

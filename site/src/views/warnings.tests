@@ -1,5 +1,5 @@
 import test_tabs { css }
-import ../pages { open_with }
+import ../pages { notices, open_with, warnings }
 import ../rules/fixtures {
   days_later, ford, fork, held_and_then_dry, limited_to, mouth, north, over_the_limit_together,
   place, south,
@@ -30,7 +30,7 @@ test "each of a town's floods is listed and shaded" {
   apart.river.places[3].kind = :town(100)
   apart.releases[1].start = 77
   tab = open_with(apart)
-  expect tab.texts(css(".flood-hours"))
+  expect warnings(tab)
     == ["Tue 06:00–10:00 (4 h)", "Thu 12:00–14:00 (2 h)", "Tue 17:00–19:00 (2 h)"]
   expect tab.texts(css(".verdict")) == ["2 towns flood"]
   chart = tab.bounding_box(css("#lane-{ford} .flows"))
@@ -59,14 +59,14 @@ test "each of a dam's notices has its own line" {
   var dry = fork()
   dry.river.places[0].kind = :dam(Dam { capacity: 1.44, percent_full: 50, steady: 0 })
   tab = open_with(dry)
-  expect tab.texts(css(".notices p")) == ["Empty by Mon 12:00.", "Release A is 720,000 m³ short."]
+  expect notices(tab) == ["Empty by Mon 12:00.", "Release A is 720,000 m³ short."]
   lines = tab.bounding_boxes(css(".notices p"))
   expect lines[1].x == lines[0].x and lines[1].y >= lines[0].y + lines[0].height
 }
 
 test "a dam that's held to its limit gets a notice, unless it's asked for exactly that" {
   set_time_limit(120s)
-  (limited, notices) = each(
+  (limited, expected) = each(
     (
       limited_to(150),
       "Held to 150 m³/s for 5 h, first at Mon 10:00. Release A is 1,080,000 m³ short.",
@@ -85,7 +85,7 @@ test "a dam that's held to its limit gets a notice, unless it's asked for exactl
       "Held to 150 m³/s for 2 h, first at Mon 00:00. Empty by Mon 03:00. Release A is 2,200,000 m³ short.",
     ),
   )
-  expect open_with(limited).texts(css(".notices p")).join(" ") == notices
+  expect notices(open_with(limited)).join(" ") == expected
 }
 
 // Upper takes in 181,440,000 m³, and its gates let out 8,568,000.
@@ -93,7 +93,7 @@ test "a full dam spills past its limit, and the town below is warned of that" {
   var full = limited_to(150, percent_full: 100)
   full.river.places[0].inflow = [300]
   tab = open_with(full)
-  expect tab.texts(css(".notices p")) == [
+  expect notices(tab) == [
     "Held to 150 m³/s for 5 h, first at Mon 10:00.",
     "Spills 172,872,000 m³, first at Mon 00:00.",
     "Release A is 1,080,000 m³ short.",
@@ -113,7 +113,7 @@ test "a notice names the town that a release from that dam may not have passed" 
 
 // Release A ends at Mon 14:00, and Wednesday's week ends 202 hours after that.
 test "a release with no block has a notice just while its water may outlast the week" {
-  (last_stretch, notices) = each((58, 0), (59, 1))
+  (last_stretch, count) = each((58, 0), (59, 1))
   places = [
     place(north, "North", fork().river.places[0].kind, to: south, travel: 72),
     place(south, "Bend", :gauge, to: mouth, travel: 72),
@@ -121,8 +121,8 @@ test "a release with no block has a notice just while its water may outlast the 
     place(ford, "Far", :town(500)),
   ]
   long = Plan { ..fork(), river: River { places }, releases: fork().releases[..1] }
-  expect open_with(days_later(long, 2)).texts(css(".notices p"))
-    == List.filled(notices, "Release A may still be on its way to Far as the week ends.")
+  expect notices(open_with(days_later(long, 2)))
+    == List.filled(count, "Release A may still be on its way to Far as the week ends.")
 }
 
 // Reads the hours back from a warning such as "Tue 07:00–09:00 (2 h)".
