@@ -108,7 +108,7 @@ test "pulling a block's top edge up raises its flow, even if its foot is out of 
     (Hand.mouse, (1400, 900)),
     (Hand.finger, (1024, 768)),
   )
-  tab = hand.open(two_dams(monday), window)
+  tab = open_with(two_dams(monday), hand: hand, window: window)
   pull_top_of_b(tab, hand, 0.0, 10.0)
   expect described(tab, 1) == "Release B, 195 m³/s, Tue 18:00 – Wed 08:00"
   expect warnings(tab) == ["Wed 02:00–14:00 (12 h)"]
@@ -119,7 +119,7 @@ test "pulling a block's top edge up raises its flow, even if its foot is out of 
 
 test "a click on a block's top edge that slips a pixel only selects it" {
   set_time_limit(120s)
-  tab = Hand.mouse.open(two_dams(monday), each((1024, 768), (1366, 470), (1400, 900), (390, 800)))
+  tab = open_with(two_dams(monday), window: each((1024, 768), (1366, 470), (1400, 900), (390, 800)))
   pull_top_of_b(tab, :mouse, 1.0, 0.0)
   expect described(tab, 1) == "Release B, 170 m³/s, Tue 18:00 – Wed 08:00"
   expect tab.texts(css(".inspector h2")) == ["Release B from Heron Dam"] and tab.is_disabled("Undo")
@@ -165,19 +165,19 @@ fn expect_each_grip_to_follow(tab: BrowserTab, hand: Hand, while_held: fn()) {
 test "in any window, a press leaves the chart where it is, and each grip follows the pointer" {
   set_time_limit(180s)
   hand = each(Hand.mouse, Hand.finger)
-  tab = hand.open(two_dams(monday), each((1024, 768), (1366, 470), (390, 800)))
+  tab = open_with(two_dams(monday), hand: hand, window: each((1024, 768), (1366, 470), (390, 800)))
   expect_each_grip_to_follow(tab, hand, () => {})
 }
 
 test "a page that scrolls under a held block doesn't change it" {
   set_time_limit(120s)
-  tab = Hand.mouse.open(two_dams(monday), (1400, 700))
+  tab = open_with(two_dams(monday), window: (1400, 700))
   expect_each_grip_to_follow(tab, :mouse, () => tab.scroll_by(css("#lane-2 .gates"), 0.0, 40.0))
 }
 
 test "a block that its panel covers is scrolled into view once it's let go" {
   hand = each(Hand.mouse, Hand.finger)
-  tab = hand.open(two_dams(monday), (390, 800))
+  tab = open_with(two_dams(monday), hand: hand, window: (390, 800))
   pull_top_of_b(tab, hand, 0.0, each(0.0, 10.0))
   expect not tab.bounding_box(css("#release-1")).overlaps(tab.bounding_box(css(".inspector")))
 }

@@ -3,7 +3,8 @@ import test_tabs { BrowserTab, css, open_tab }
 import time
 import ./examples { two_dams }
 import ./pages {
-  complaints, described, enter, figures, notices, open_with, outflow_limit, warnings,
+  another_browser, complaints, described, download_plan, enter, figures, notices, open_with,
+  outflow_limit, upload, warnings,
 }
 import ./rules/fixtures {
   days_later, fork, limited_to, monday, over_midnight, through_an_empty_dam,
@@ -66,12 +67,8 @@ test "the first example's flood is still there on Wednesday, and after a reload 
   tab.reload()
   expect_wednesdays_example(tab)
 
-  tab.click("Save")
-  tab.click("The plan, to open later")
-  other = open_tab("/", browser: "laptop")
-  other.resize(1440, 1000)
-  other.add_file("plan.json", "application/json", tab.downloads()[0].body)
-  other.type(css("input[type=file]"), "plan.json")
+  other = another_browser()
+  upload(other, download_plan(tab))
   expect_wednesdays_example(other)
 }
 
@@ -154,11 +151,8 @@ test "a limit outlasts the next day, a reload, a file and starting afresh" {
   tab.click("Edit Upper")
   expect tab.value(outflow_limit) == "150"
 
-  tab.click("Save")
-  tab.click("The plan, to open later")
-  other = open_tab("/", browser: "laptop")
-  other.add_file("plan.json", "application/json", tab.downloads()[0].body)
-  other.type(css("input[type=file]"), "plan.json")
+  other = another_browser()
+  upload(other, download_plan(tab))
   other.click("Edit Upper")
   expect other.value(outflow_limit) == "150"
   other.click("Start afresh")
@@ -318,7 +312,6 @@ test "taking back a half-typed date doesn't move the water that another tab has 
 test "a file whose carried water doesn't fit its river is refused" {
   tab = open_with(fork())
   text = json.encode(days_later(over_midnight(), 1)).replace(`"origin":3`, `"origin":0`)
-  tab.add_file("plan.json", "application/json", text.bytes)
-  tab.type(css("input[type=file]"), "plan.json")
+  upload(tab, text)
   expect complaints(tab) == ["That file isn't a plan from this page."] and tab.is_disabled("Undo")
 }

@@ -9,24 +9,38 @@ pub const figures = "In m³/s, every 6 hours. The last figure holds."
 
 pub const outflow_limit = "Outflow limit, m³/s"
 
-pub fn open_with(opened: Plan) -> BrowserTab {
-  tab = open_tab("/")
-  tab.resize(1440, 1000)
-  tab.store(:local, "plan", json.encode(opened))
-  tab.reload()
+pub type Hand = mouse | finger
+
+// Opens the page in a browser that has kept a plan. A finger gets a touch screen.
+pub fn open_with(kept: Plan, hand: Hand = :mouse, window: (Int, Int) = (1440, 1000)) -> BrowserTab {
+  tab = open_blank_tab()
+  if hand == :finger { tab.add_touch_screen() }
+  tab.resize(window.0, window.1)
+  tab.store(:local, "plan", json.encode(kept))
+  tab.visit("/")
   tab
 }
 
-pub type Hand = mouse | finger
-
-// A finger gets a touch screen.
-pub fn Hand.open(self, opened: Plan, window: (Int, Int)) -> BrowserTab {
-  tab = open_blank_tab()
-  if self == :finger { tab.add_touch_screen() }
-  tab.resize(window.0, window.1)
-  tab.store(:local, "plan", json.encode(opened))
-  tab.visit("/")
+// A tab that shares no storage with the others.
+pub fn another_browser() -> BrowserTab {
+  tab = open_tab("/", browser: "laptop")
+  tab.resize(1440, 1000)
   tab
+}
+
+// Saves the plan, and gives the file's text.
+pub fn download_plan(tab: BrowserTab) -> Text { download(tab, "The plan, to open later") }
+
+pub fn download_figures(tab: BrowserTab) -> Text { download(tab, "Every hour's figures, as CSV") }
+
+fn download(tab: BrowserTab, choice: Str) -> Text {
+  for label in ["Save", choice] { tab.click(label) }
+  (tab.downloads().last() else panic("nothing was saved")).text()
+}
+
+pub fn upload(tab: BrowserTab, text: Str) {
+  tab.add_file("plan.json", "application/json", text.bytes)
+  tab.type(css("input[type=file]"), "plan.json")
 }
 
 // Here `x` and `y` are a point on the screen, which stays where it is if the page moves.

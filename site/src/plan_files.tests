@@ -1,6 +1,8 @@
 import test_tabs { css, open_tab }
 import time
-import ./pages { complaints, enter, open_with, warnings }
+import ./pages {
+  another_browser, complaints, download_figures, download_plan, enter, open_with, upload, warnings,
+}
 import ./rules/fixtures { fork, limited_to }
 
 with test_tabs
@@ -19,22 +21,17 @@ test "an example replaces the plan, until that's undone" {
 
 test "a saved plan opens again, and another file changes nothing" {
   tab = open_with(fork())
-  tab.click("Save")
-  tab.click("The plan, to open later")
-  other = open_tab("/", browser: "laptop")
-  other.add_file("notes.json", "application/json", `{"river": 3}`.bytes)
-  other.type(css("input[type=file]"), "notes.json")
+  other = another_browser()
+  upload(other, `{"river": 3}`)
   expect other.is_visible("That file isn't a plan from this page.") and other.is_disabled("Undo")
-  other.add_file("plan.json", "application/json", tab.downloads()[0].body)
-  other.type(css("input[type=file]"), "plan.json")
+  upload(other, download_plan(tab))
   expect other.is_visible("Ford floods for 2 hours")
 }
 
 test "a file whose limit is below its steady outflow is refused" {
   tab = open_with(fork())
   text = json.encode(limited_to(150)).replace(`"limit":150`, `"limit":9`)
-  tab.add_file("plan.json", "application/json", text.bytes)
-  tab.type(css("input[type=file]"), "plan.json")
+  upload(tab, text)
   expect complaints(tab) == ["That file isn't a plan from this page."] and tab.is_disabled("Undo")
 }
 
@@ -84,10 +81,7 @@ test "however a late date comes in, no plan is lost, and no day is mislabeled wi
     tab.click("Edit Ford")
   }
 
-  if way == :file {
-    tab.add_file("plan.json", "application/json", json.encode(late).bytes)
-    tab.type(css("input[type=file]"), "plan.json")
-  }
+  if way == :file { upload(tab, json.encode(late)) }
 
   // A plan that the browser already has is never refused, since there may be no other copy.
   kept = if day <= 24 or way == :browser { late } else { fork() }
@@ -109,9 +103,7 @@ test "a damaged plan in the browser is reported" {
 
 test "the spreadsheet has each hour's flows, levels and warnings" {
   tab = open_with(fork())
-  tab.click("Save")
-  tab.click("Every hour's figures, as CSV")
-  rows = tab.downloads()[0].body.utf8_lossy().lines().map(line => "{line}")
+  rows = download_figures(tab).lines().map(line => "{line}")
   expect rows.size == 169 and rows[0].contains("Ford flow (m3/s),Ford warning,Mouth flow (m3/s)")
   expect rows[32] == "2027-03-02 07:00,0.0,3560000,0.0,3848000,190.0,yes,10.0,2952000,1152000"
 }

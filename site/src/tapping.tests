@@ -1,7 +1,7 @@
 import json
 import test_tabs { BrowserTab, css }
 import ./examples { two_dams }
-import ./pages { Hand, enter, warnings }
+import ./pages { Hand, enter, open_with, warnings }
 import ./rules/fixtures { monday }
 import ./rules/plan { Plan, Release }
 import ./rules/rerouting { with_new_place }
@@ -15,7 +15,7 @@ fn tap_at(tab: BrowserTab, x: F64, y: F64) {
 
 test "a tap on a block where Delete is about to appear only selects it, and a second deletes it" {
   set_time_limit(120s)
-  tab = Hand.finger.open(two_dams(monday), (1024, 768))
+  tab = open_with(two_dams(monday), hand: :finger, window: (1024, 768))
   tab.press_in(css("#release-1"), "delete")
   for label in ["Edit Saltmarsh", "Branch above", "A dam", "Add a release at New dam 6"] {
     tab.click(label)
@@ -44,7 +44,7 @@ fn with_a_low_block() -> Plan {
 test "a tap on a chart only selects, whichever control of its panel appears under the finger" {
   set_time_limit(180s)
   (target, height) = each((css("#lane-4 .flows"), 450), (css("#release-2"), 700))
-  tab = Hand.finger.open(with_a_low_block(), (1024, height))
+  tab = open_with(with_a_low_block(), hand: :finger, window: (1024, height))
   tab.press("escape")
   tab.tap(target)
   for control in tab.bounding_boxes(css(".inspector :is(button, input, select)")) {
@@ -61,7 +61,7 @@ test "a tap on a chart only selects, whichever control of its panel appears unde
 }
 
 test "a tap on a peak's marker selects that peak" {
-  tab = Hand.finger.open(two_dams(monday), (1024, 768))
+  tab = open_with(two_dams(monday), hand: :finger, window: (1024, 768))
   tab.tap("Peak of 212.0 m³/s at Millbrook, Tue 13:00")
   expect tab.texts(css(".inspector h2")) == ["Millbrook, Tue 13:00–14:00"]
 }
