@@ -1,5 +1,5 @@
 import ./fixtures { days_later, fork, largest }
-import ./model
+import ./model { Modeled, Whose }
 import ./river { Place, PlaceId }
 import ./seeds { Seed }
 
@@ -78,21 +78,18 @@ fn excess(actual: [Int], expected: [F64], slack: F64) -> F64 {
 }
 
 // 72 m³ in an hour is 0.02 m³/s.
-fn expect_like_the_model(of: Plan, slack: F64 = 72.0) {
-  run = Forecast(of)
-  expect run.stations.map(it => it.place) == of.river.places
-  for index, expected in model.run(of) {
+fn expect_the_same_water(run: Forecast, modeled: [Modeled], slack: F64 = 72.0) {
+  expect run.stations.map(it => it.place) == modeled.map(it => it.place)
+  for index, expected in modeled {
     actual = run.stations[index]
     gathered = F64(rounding_gathered(run, actual.place))
     expect actual.inflow.map(volume => F64(volume)) == expected.inflow
     expect excess(actual.flow, expected.flow.during, slack) <= gathered
 
-    // Each share, under its source and the id of the place that it came from.
-    names = actual.layers.map(it => (it.source, of.river.places[it.origin].id))
-    expect names.size == expected.shares.size and Set.of(names) == Set.of(expected.shares.keys())
-    for position, layer in actual.layers {
-      share = expected.shares.get(names[position]) else panic("the names are the same")
-      expect excess(layer.volumes, share.during, slack) <= gathered
+    // The model keeps the names that a plan forgets as it moves on, and those must have no water.
+    for whose, share in expected.shares {
+      of_that_name = actual.layers.filter(it => name_of(run, it) == whose)
+      expect excess(totals(of_that_name), share.during, slack) <= gathered
     }
 
     held_back = rounding_above(run, actual.place.id) + rounding_below(actual)
@@ -102,6 +99,21 @@ fn expect_like_the_model(of: Plan, slack: F64 = 72.0) {
       expect (stored - expected.stored[elapsed]).abs() <= F64(held_back) + 0.01
       expect (in_transit - expected.in_transit(elapsed)).abs() <= F64(held_back) + 0.01
     }
+  }
+}
+
+// A share goes by its source, and the id of the place that it came from.
+fn name_of(run: Forecast, layer: Layer) -> Whose {
+  (layer.source, run.stations[layer.origin].place.id)
+}
+
+// A new plan has forgotten nothing, so it has each of the model's names once, and no others.
+fn expect_like_the_model(of: Plan, slack: F64 = 72.0) {
+  (run, modeled) = (Forecast(of), model.run(of))
+  expect_the_same_water(run, modeled, slack: slack)
+  for index, expected in modeled {
+    names = run.stations[index].layers.map(it => name_of(run, it))
+    expect names.size == expected.shares.size and Set.of(names) == Set.of(expected.shares.keys())
   }
 }
 
@@ -156,27 +168,6 @@ test "day after day, with edits between, flows, shares and levels are a plain mo
   for day in 0..5 {
     today = seed.edited(days_later(today, 1), day)
     expected = model.run(today, yesterday: expected)
-    run = Forecast(today)
-    for index, actual in run.stations {
-      modeled = expected[index]
-      gathered = F64(rounding_gathered(run, actual.place))
-      expect excess(actual.flow, modeled.flow.during, 72.0) <= gathered
-
-      // The model keeps the names that the plan has forgotten, and those must have no water.
-      for (source, origin), share in modeled.shares {
-        of_that_name = actual.layers.filter(
-          it => it.source == source and today.river.places[it.origin].id == origin
-        )
-        expect excess(totals(of_that_name), share.during, 72.0) <= gathered
-      }
-
-      held_back = rounding_above(run, actual.place.id) + rounding_below(actual)
-      for elapsed in [0, 24, hours] {
-        stored = F64(actual.operation.stored[elapsed])
-        in_transit = F64(actual.delivery.in_transit[elapsed])
-        expect (stored - modeled.stored[elapsed]).abs() <= F64(held_back) + 0.01
-        expect (in_transit - modeled.in_transit(elapsed)).abs() <= F64(held_back) + 0.01
-      }
-    }
+    expect_the_same_water(Forecast(today), expected)
   }
 }
