@@ -1,4 +1,5 @@
-import test_tabs { css, open_tab }
+import test_tabs { css, open_tab, wait }
+import ./pages { described, enter }
 
 with test_tabs
 
@@ -6,6 +7,26 @@ test "the page opens on the example river" {
   tab = open_tab("/")
   expect tab.texts(css(".place-name"))
     == ["Alder Dam", "Millbrook", "Heron Dam", "Kingsbridge", "Saltmarsh"]
+}
+
+// README.md walks through this.
+test "the first example's flood is traced to its two releases, and cleared by moving one" {
+  tab = open_tab("/")
+  for label in ["New", "Two releases that meet"] { tab.click(label) }
+  enter(tab, "Week of", "2027-03-01")
+  expect tab.texts(css(".verdict")) == ["Kingsbridge floods for 11 hours"]
+  tab.click("Peak of 402.8 m³/s at Kingsbridge, Wed 07:00")
+  expect tab.texts(css(".traced .share > span:not(.muted)"))
+    == ["Release A", "189.8", "Release B", "170.0"]
+
+  tab.click(css("#release-1"))
+  wait(1s)
+  expect tab.is_visible("The nearest safe start is 10 h later.")
+  tab.click("Move to Wed 04:00")
+  expect described(tab, 1) == "Release B, 170 m³/s, Wed 04:00–18:00"
+  expect tab.texts(css("#lane-3 .peak")).max_by(it => it.to_float() else panic("not a figure"))
+    == "312.2"
+  expect tab.texts(css(".verdict")) == ["No town floods this week"]
 }
 
 test "the guide shows once nothing is selected, and the help lists the keys" {

@@ -3,8 +3,8 @@ import test_tabs { BrowserTab, css, open_tab }
 import time
 import ./examples { two_dams }
 import ./pages {
-  another_browser, complaints, described, download_plan, enter, figures, notices, open_with,
-  outflow_limit, upload, warnings,
+  another_browser, complaints, described, download_plan, enter, figures, moved_on, notices,
+  open_with, outflow_limit, river_is_fixed, upload, warnings,
 }
 import ./rules/fixtures {
   days_later, fork, limited_to, monday, over_midnight, through_an_empty_dam,
@@ -16,15 +16,7 @@ with test_tabs
 
 const carrying = "This week carries water from earlier days."
 
-const river_is_fixed = "The river can't be changed while the week carries water from earlier days. Press “Start afresh” first."
-
 const date_is_fixed = "The date can't be changed while the week carries water from earlier days. Press “Next day” to move the week on, or “Start afresh” first."
-
-fn moved_on(from: Plan, days: Int) -> BrowserTab {
-  tab = open_with(from)
-  for _ in 0..days { tab.click("Next day") }
-  tab
-}
 
 // The figure that follows "the" in a sentence about what something begins with.
 fn beginning(tab: BrowserTab, selector: Str) -> Text {
@@ -286,6 +278,13 @@ test "a new date is refused while the week carries water, and taken after starti
   tab.click("Start afresh")
   enter(tab, "Week of", "2027-03-04")
   expect tab.texts(css(".day b"))[0] == "Thu 4 Mar" and complaints(tab).is_empty()
+}
+
+test "a week that has been moved on refuses a new date even if its river has no water at all" {
+  tab = moved_on(Plan { ..limited_to(150, percent_full: 0, steady: 0), releases: [] }, 1)
+  expect tab.texts(css(".account dd")) == ["0 m³", "0 m³", "0 m³"]
+  enter(tab, "Week of", "2027-03-05")
+  expect refuses_the_date(tab) and tab.value("Week of") == "2027-03-02"
 }
 
 // The field's parts are the month, the day and the year.

@@ -9,6 +9,8 @@ pub const figures = "In m³/s, every 6 hours. The last figure holds."
 
 pub const outflow_limit = "Outflow limit, m³/s"
 
+pub const river_is_fixed = "The river can't be changed while the week carries water from earlier days. Press “Start afresh” first."
+
 pub type Hand = mouse | finger
 
 // Opens the page in a browser that has kept a plan. A finger gets a touch screen.
@@ -18,6 +20,12 @@ pub fn open_with(kept: Plan, hand: Hand = :mouse, window: (Int, Int) = (1440, 10
   tab.resize(window.0, window.1)
   tab.store(:local, "plan", json.encode(kept))
   tab.visit("/")
+  tab
+}
+
+pub fn moved_on(from: Plan, days: Int) -> BrowserTab {
+  tab = open_with(from)
+  for _ in 0..days { tab.click("Next day") }
   tab
 }
 

@@ -1,9 +1,11 @@
 import test_tabs { css, open_tab }
 import time
+import ./examples { two_dams }
 import ./pages {
-  another_browser, complaints, download_figures, download_plan, enter, open_with, upload, warnings,
+  another_browser, complaints, download_figures, download_plan, enter, moved_on, open_with, upload,
+  warnings,
 }
-import ./rules/fixtures { fork, limited_to }
+import ./rules/fixtures { fork, limited_to, monday }
 
 with test_tabs
 
@@ -106,4 +108,26 @@ test "the spreadsheet has each hour's flows, levels and warnings" {
   rows = download_figures(tab).lines().map(line => "{line}")
   expect rows.size == 169 and rows[0].contains("Ford flow (m3/s),Ford warning,Mouth flow (m3/s)")
   expect rows[32] == "2027-03-02 07:00,0.0,3560000,0.0,3848000,190.0,yes,10.0,2952000,1152000"
+}
+
+test "the files of a week that has been moved on have its own dates and figures" {
+  tab = moved_on(two_dams(monday), 2)
+  _ = download_plan(tab)
+  sheet = download_figures(tab)
+  expect tab.downloads().map(it => it.name)
+    == ["releases-2027-03-03.json", "forecast-2027-03-03.csv"]
+
+  rows = sheet.lines().map(line => line.split(',').list())
+  expect rows.size == 169
+    and rows[1][0] == "2027-03-03 00:00"
+    and rows[168][0] == "2027-03-09 23:00"
+  expect rows[8][0] == "2027-03-03 07:00"
+  for (heading, cell) in [
+    ("Alder Dam stored (m3)", "16806000"),
+    ("Heron Dam stored (m3)", "7113600"),
+    ("Kingsbridge flow (m3/s)", "402.8"),
+    ("Kingsbridge warning", "yes"),
+  ] {
+    expect rows[8][rows[0].find(heading) else panic("there's no {heading}")] == cell
+  }
 }

@@ -1,6 +1,7 @@
 import test_tabs { css }
-import ../pages { open_with }
-import ../rules/fixtures { fork, north }
+import ../examples { two_dams }
+import ../pages { described, open_with, warnings }
+import ../rules/fixtures { fork, monday, north }
 import ../rules/plan { Plan, Release }
 
 with test_tabs
@@ -44,4 +45,18 @@ test "a letter stays on its own block if there's room along it" {
 
   expect tab.texts(css(".block-tag")) == ["A", "B", "C"]
   expect tab.texts(css(".block-label b")) == ["Z"]
+}
+
+test "the keys reshape and delete a block, and undo and redo that" {
+  reshaped = "Release B, 165 m³/s, Tue 17:00 – Wed 08:00"
+  tab = open_with(two_dams(monday))
+  tab.focus(css("#release-1"))
+  for key in ["left", "down", "shift+right"] { tab.press(key) }
+  expect described(tab, 1) == reshaped and warnings(tab) == ["Wed 02:00–14:00 (12 h)"]
+  tab.press("backspace")
+  expect tab.count(css("#release-1")) == 0 and tab.is_visible("No town floods this week")
+  tab.press("ctrl+z")
+  expect described(tab, 1) == reshaped
+  tab.press("ctrl+shift+z")
+  expect tab.count(css("#release-1")) == 0
 }

@@ -73,6 +73,18 @@ test "a pasted row with a gap in it doesn't bring its storm forward" {
     == ["Ford's inflow wasn't changed. Figure 3 is missing. Fill it in, or close the gap."]
 }
 
+test "an inflow can have 29 figures, and no more" {
+  tab = open_with(blank(monday))
+  tab.click("Edit Town")
+  enter(tab, figures, List.filled_by(29, n => "{n}").join(" "))
+  taken = tab.stored(:local, "plan") else panic("a plan is kept")
+  expect taken.contains(",27,28]") and complaints(tab).is_empty()
+  enter(tab, figures, List.filled_by(30, n => "{n}").join(" "))
+  expect tab.stored(:local, "plan") == taken
+  expect complaints(tab)
+    == ["Town's inflow wasn't changed. That's 30 figures, and a week has room for 29."]
+}
+
 fn with_a_threshold_of_1000() -> BrowserTab {
   tab = open_with(blank(monday))
   tab.click("Edit Town")

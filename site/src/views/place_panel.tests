@@ -1,7 +1,9 @@
 import json
-import test_tabs { BrowserTab, css }
+import test_tabs { BrowserTab, css, wait }
 import ../examples { two_dams }
-import ../pages { complaints, enter, notices, open_with, outflow_limit, warnings }
+import ../pages {
+  complaints, enter, moved_on, notices, open_with, outflow_limit, river_is_fixed, warnings,
+}
 import ../rules/fixtures { ford, fork, largest, limited_to, monday, mouth, north, place, south }
 import ../rules/plan
 import ../rules/river
@@ -123,6 +125,21 @@ test "a dam's other settings leave its limit as it is" {
   expect tab.value(outflow_limit) == "150" and notices(tab).has("Release A is 1,800,000 m³ short.")
 }
 
+test "a lower steady outflow leaves more of the same limit for each release" {
+  var twice = limited_to(150)
+  twice.releases = [
+    plan.Release { id: 0, dam: north, start: 10, length: 2, flow: 200 },
+    plan.Release { id: 1, dam: north, start: 40, length: 3, flow: 200 },
+  ]
+  held = "Held to 150 m³/s for 5 h, first at Mon 10:00."
+  tab = open_with(twice)
+  expect notices(tab) == [held, "Release A is 432,000 m³ short.", "Release B is 648,000 m³ short."]
+  tab.click("Edit Upper")
+  enter(tab, "Steady outflow, m³/s", "5")
+  expect tab.value(outflow_limit) == "150"
+  expect notices(tab) == [held, "Release A is 396,000 m³ short.", "Release B is 594,000 m³ short."]
+}
+
 test "a limit at Heron Dam lowers the first example's flood" {
   tab = open_with(two_dams(monday))
   tab.click("Edit Heron Dam")
@@ -237,4 +254,54 @@ test "a full river says so" {
   tab.click("Add below")
   tab.click("A town")
   expect tab.is_visible("A river can have up to 12 places.")
+}
+
+// Every message that's showing, after its kind.
+fn messages(tab: BrowserTab) -> List<Text> {
+  ["info", "warning", "error"].flat_map(kind => {
+    tab.texts(css("[data-kind={kind}]")).map(it => "{kind}: {it.trim_suffix(" ×")}")
+  })
+}
+
+fn without_saltmarsh() -> plan.Plan {
+  var shorter = two_dams(monday)
+  shorter.river = river.River {
+    places: shorter.river.places[..3] + [Place { ..shorter.river.places[3], flows_to: none }],
+  }
+
+  shorter
+}
+
+test "carried water is the only reason given for a refusal, and any other follows starting afresh" {
+  set_time_limit(120s)
+  (opened, labels, other_reason) = each(
+    (
+      through_a_gauge(48, 48),
+      "Edit Mid|Remove Mid",
+      "error: Mid can't be removed, since a joined stretch would take 96 hours, and the most is 72 hours.",
+    ),
+    (largest(), "Edit Place 0|Add below|A town", "info: A river can have up to 12 places."),
+    (
+      without_saltmarsh(),
+      "Edit Kingsbridge|Remove Kingsbridge",
+      "info: The river has to end at one place, so Kingsbridge can't be removed.",
+    ),
+  )
+  tab = moved_on(opened, 1)
+  for label in labels.split('|') { tab.click(label) }
+  expect messages(tab) == ["error: {river_is_fixed}"]
+
+  tab.click("Start afresh")
+  wait(30s)
+  for label in labels.split('|') { tab.click(label) }
+  expect messages(tab) == [other_reason]
+}
+
+test "carried water refuses a smoothing even if the travel time would hold it to what it is now" {
+  var smoothest = fork()
+  smoothest.river.places[1].stretch.smoothing = 6
+  tab = moved_on(smoothest, 1)
+  tab.click("Edit South")
+  enter(tab, "Smoothing, h", "9")
+  expect messages(tab) == ["error: {river_is_fixed}"] and tab.value("Smoothing, h") == "6"
 }

@@ -1,5 +1,5 @@
 import test_tabs { css }
-import ../pages { notices, open_with, warnings }
+import ../pages { described, notices, open_with, warnings }
 import ../rules/fixtures {
   days_later, ford, fork, held_and_then_dry, limited_to, mouth, north, over_the_limit_together,
   place, south,
@@ -41,6 +41,19 @@ test "each of a town's floods is listed and shaded" {
   expect shaded == [(30.0, 4.0), (84.0, 2.0)]
   tab.click("Thu 12:00–14:00 (2 h)")
   expect tab.texts(css(".inspector h2")) == ["Ford, Thu 12:00–13:00"]
+}
+
+test "a river with no town says so, and a new release there is 50 m³/s" {
+  places = [
+    place(north, "North", fork().river.places[0].kind, to: mouth, travel: 1),
+    place(mouth, "Mouth", :gauge),
+  ]
+  tab = open_with(Plan { ..fork(), river: River { places }, releases: [] })
+  expect tab.texts(css(".warnings p")) == ["This river has no town to warn."]
+  tab.click("Edit North")
+  expect tab.is_visible("Water takes just 1 hour to get there.")
+  tab.click("Add a release at North")
+  expect described(tab, 0) == "Release A, 50 m³/s, Mon 00:00–12:00"
 }
 
 test "a dam that runs dry or spills gets a notice" {
