@@ -27,8 +27,7 @@ fn last_peak(of: Plan) -> Text {
 
 test "a gauge below Kingsbridge hardly changes Saltmarsh's peak, and removing it undoes that" {
   example = two_dams(monday)
-  (gauged, id) =
-    with_new_place(example, :gauge, :below, example.river.places[3].id) else panic("refused")
+  (gauged, id) = with_new_place(example, :gauge, :below, example.river.places[3].id)
   expect last_peak(example) == "356.0 m³/s"
   expect last_peak(gauged) == "354.6 m³/s"
   expect gauged.river.places[3..5].all(it => it.stretch == Stretch { travel: 8, smoothing: 7 })

@@ -7,7 +7,7 @@ import ./dragging
 import ./examples
 import ./rules/forecast { Forecast }
 import ./rules/plan { Plan }
-import ./rules/rerouting { with_place }
+import ./rules/rerouting { with_settings }
 import ./sketching
 
 pub var today = locale.local_date(Clock.now()) else time.date(Clock.now())
@@ -19,7 +19,7 @@ live saved = storage.slot("plan", examples.two_dams(@today), on.outside_change: 
 pub live shown = if dragging.draft is some(release) {
   @saved.value.with_release(release)
 } else if sketching.stroke is some(stroke) {
-  with_place(@saved.value, stroke.place) else panic("a sketch doesn't reroute the river")
+  with_settings(@saved.value, stroke.place)
 } else {
   @saved.value
 }

@@ -37,7 +37,7 @@ test "a tap on a block where Delete is about to appear only selects it, and a se
 
 // Release C lasts all week, in a lane that's low enough to be scrolled to any part of the sheet.
 fn with_a_low_block() -> Plan {
-  (grown, dam) = with_new_place(two_dams(monday), :dam, :above, 4) else panic("there's room")
+  (grown, dam) = with_new_place(two_dams(monday), :dam, :above, 4) catch _ { panic("there's room") }
   grown.with_release(Release { id: 2, dam, start: 0, length: 168, flow: 200 })
 }
 

@@ -1,7 +1,7 @@
 import json
 import ./breakdown { Traced, break_down }
-import ./fixtures { days_later, heaviest, north, over_midnight }
-import ./rerouting { with_new_place, with_place, without_place }
+import ./fixtures { days_later, ford, heaviest, north, over_midnight }
+import ./rerouting { with_new_place, with_route, with_settings, without_place }
 import ./seeds { Seed }
 import ./warning { Spell, crest }
 import ./tracing
@@ -35,11 +35,12 @@ test "deleting a block frees its letter if all that it let out has arrived" {
 test "a river that carries water keeps its places and stretches" {
   tuesday = days_later(over_midnight(), 1)
   var upper = copy tuesday.river.places[0]
-  expect with_place(tuesday, Place { ..upper, name: "Top" })?.carried == tuesday.carried
+  expect with_settings(tuesday, Place { ..upper, name: "Top" }).carried == tuesday.carried
   upper.stretch.smoothing = 1
-  expect with_place(tuesday, upper) is none
-  expect with_new_place(tuesday, :gauge, :below, north) is none
-  expect without_place(tuesday, north) is none
+  expect with_settings(tuesday, upper) == tuesday
+  expect with_route(tuesday, north, ford, upper.stretch) fails :carries_water
+  expect with_new_place(tuesday, :gauge, :below, north) fails :carries_water
+  expect without_place(tuesday, north) fails :carries_water
 }
 
 fn a_day_earlier(water: Traced) -> Traced {
@@ -164,5 +165,5 @@ test "a town loses hours by starting afresh only if some hour leaves its warning
   // A steady 200 m³/s is taken to have left in every earlier hour, so the warning only grows.
   var upper = copy tuesday.river.places[0]
   if edit upper.kind is :dam(dam) { dam.steady = 200 }
-  expect towns_losing_hours(with_place(tuesday, upper) else panic("refused")).is_empty()
+  expect towns_losing_hours(with_settings(tuesday, upper)).is_empty()
 }

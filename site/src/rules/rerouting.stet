@@ -1,5 +1,4 @@
-// Changes to the river itself. Each returns none if it wouldn't leave one river with one mouth, or
-// if the week's carried water wouldn't fit it.
+// Changes to the river itself, and the reasons for refusing them.
 import ./plan { Plan }
 import ./river { Dam, Kind, Place, PlaceId, River, max_places }
 import ./stretch { Smoothing, Stretch, max_smoothing, max_travel }
@@ -10,6 +9,9 @@ pub type Addition = dam | town | gauge
 
 // A new place starts a branch above another, or goes on the stretch below it.
 pub type Side = above | below
+
+// If carried water is one of two reasons, it's the one that's given.
+pub type Refusal = carries_water | full | join_too_long(hours: Int) | not_one_mouth | has_a_loop
 
 table first_settings(addition: Addition) -> Kind {
   :dam   => :dam(Dam { capacity: 20.00, percent_full: 80, steady: 5 })
@@ -27,10 +29,28 @@ pub fn destinations(on: River, id: PlaceId) -> List<Place> {
   found
 }
 
-pub fn with_place(of: Plan, changed: Place) -> Plan? {
-  claim if result is some(edited) { edited.carried == of.carried }
+// Gives a place the name, inflow, and dam's or town's figures of `changed`, which is the same kind
+// of place. That's allowed in any week, since the place keeps its route.
+pub fn with_settings(of: Plan, changed: Place) -> Plan {
+  claim result.carried == of.carried
 
-  rebuilt(of, of.river.places.map(place => if place.id == changed.id { changed } else { place }))
+  places = of.river.places.map(place => {
+    if place.id != changed.id { return place }
+    Place { ..changed, flows_to: place.flows_to, stretch: place.stretch }
+  })
+
+  rebuilt(of, places) catch _ { panic("no route has changed") }
+}
+
+// Sets where a place flows to, and the stretch that takes its water there.
+pub fn with_route(of: Plan, id: PlaceId, flows_to: PlaceId, stretch: Stretch) -> Plan {
+  claim (fails :carries_water) == (of.carried is not none)
+  claim if succeeds { result.carried == of.carried }
+
+  refuse_if_moved_on(of)
+  places =
+    of.river.places.map(it => if it.id == id { Place { ..it, flows_to, stretch } } else { it })
+  rebuilt(of, places)
 }
 
 // This also returns the new place's id. A stretch that it divides keeps its total travel time, and
@@ -40,8 +60,12 @@ pub fn with_new_place(
   addition: Addition,
   side: Side,
   beside: PlaceId,
-) -> (Plan, PlaceId)? {
-  id = try List.filled_by(max_places, n => PlaceId(n)).first_where(n => of.river.find(n) is none)
+) -> (Plan, PlaceId) {
+  claim (fails :carries_water) == (of.carried is not none)
+
+  refuse_if_moved_on(of)
+  id = List.filled_by(max_places, n => PlaceId(n)).first_where(n => of.river.find(n) is none)
+    else fail Refusal.full
   var added = Place {
     id,
     name: "New {addition.name} {id + 1}",
@@ -51,7 +75,7 @@ pub fn with_new_place(
     stretch: Stretch { travel: 8, smoothing: 3 },
   }
 
-  index = try of.river.index_of(beside)
+  index = of.river.index_of(beside) else panic("there's no such place")
   var places = of.river.places
   if side == :below {
     edit upper = places[index]
@@ -61,27 +85,29 @@ pub fn with_new_place(
 
   // It goes next to its neighbor, so that the branches keep their order.
   places.insert(index, added)
-  (try rebuilt(of, places), id)
+  (rebuilt(of, places), id)
 }
 
 // The hours that the longest joined stretch would take if a place were removed, or 0 if there'd be
 // no such stretch.
-pub fn longest_join(on: River, removed: Place) -> Int {
+fn longest_join(on: River, removed: Place) -> Int {
   if removed.flows_to is none { return 0 }
   on.feeders(removed.id).map(it => it.stretch.travel + removed.stretch.travel).max() else 0
 }
 
-// Whatever flowed to the place now flows past it. A dam takes its releases with it. This is also
-// none if a joined stretch would be too long.
-pub fn without_place(of: Plan, id: PlaceId) -> Plan? {
-  claim if result is some(smaller) and of.river.find(id) is some(gone) {
-    every now in smaller.river.places {
+// Whatever flowed to the place now flows past it. A dam takes its releases with it.
+pub fn without_place(of: Plan, id: PlaceId) -> Plan {
+  claim (fails :carries_water) == (of.carried is not none)
+  claim if succeeds and of.river.find(id) is some(gone) {
+    every now in result.river.places {
       any then in of.river.places { keeps_its_time(now, then, gone) }
     }
   }
 
-  removed = try of.river.find(id)
-  if longest_join(of.river, removed) > max_travel { return none }
+  refuse_if_moved_on(of)
+  removed = of.river.find(id) else panic("there's no such place")
+  longest = longest_join(of.river, removed)
+  if longest > max_travel { fail Refusal.join_too_long(longest) }
   var places = of.river.places.filter(place => place.id != id)
   for edit place in places {
     if place.flows_to != id { continue }
@@ -178,17 +204,21 @@ fn nearest(spreads: [Int], wanted: Int) -> Int {
   best
 }
 
-fn rebuilt(of: Plan, places: [Place]) -> Plan? {
-  claim if result is some(changed) {
-    every place in changed.river.places { places.has(place) }
+// Carried water is due by the places and stretches that it set out on.
+fn refuse_if_moved_on(of: Plan) {
+  if of.carried is not none { fail Refusal.carries_water }
+}
+
+fn rebuilt(of: Plan, places: [Place]) -> Plan {
+  claim if succeeds {
+    every place in result.river.places { places.has(place) }
   }
 
-  ordered = basin(places, try places.first_where(place => place.flows_to is none))
-  if ordered.size != places.size { return none }
+  [mouth] = places.filter(place => place.flows_to is none) else fail Refusal.not_one_mouth
+  ordered = basin(places, mouth)
+  if ordered.size != places.size { fail Refusal.has_a_loop }
   releases = of.releases.filter(release => places.any(place => place.id == release.dam))
-  changed = River { places: ordered }
-  if of.carried is some(water) and not water.is_for(changed) { return none }
-  Plan { ..of, river: changed, releases }
+  Plan { ..of, river: River { places: ordered }, releases }
 }
 
 // Everything that drains to `mouth`, a whole branch at a time, and then `mouth` itself.

@@ -4,7 +4,7 @@ import random { Rng }
 import ./fixtures { monday }
 import ./forecast { Forecast }
 import ./plan { Plan, Release, max_releases }
-import ./rerouting { with_place }
+import ./rerouting { with_settings }
 import ./reshaping { slid }
 import ./river {
   Capacity, Dam, Inflow, Kind, Limit, Place, PlaceId, River, inflow_points, max_places,
@@ -96,7 +96,7 @@ pub fn Seed.edited(self, of: Plan, day: Int) -> Plan {
       }
     }
 
-    edited = with_place(edited, changed) else panic("that didn't reroute the river")
+    edited = with_settings(edited, changed)
   }
 
   for release in of.releases.filter(it => it.has_block()) {

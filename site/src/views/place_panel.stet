@@ -4,7 +4,7 @@ import unicode
 import widgets/menus
 import widgets/toasts
 import ../rules/rerouting {
-  Addition, Side, destinations, longest_join, with_new_place, with_place, without_place,
+  Addition, Refusal, Side, destinations, with_new_place, with_route, with_settings, without_place,
 }
 import ../rules/river { Capacity, Dam, Kind, Limit, Name, Percent, Place, PlaceId, max_places }
 import ../rules/stretch { Smoothing, Stretch, Travel, max_travel }
@@ -15,19 +15,25 @@ import ../words
 import ./inflow_editor { InflowEditor }
 import ./parts { Inspector }
 
-fn save(place: Place) {
-  session.change(with_place(session.shown, place) else panic("no loop is offered"))
-}
+fn save(place: Place) { session.change(with_settings(session.shown, place)) }
 
-// Carried water is due by the places and stretches that it set out on. This says so, if it's true.
-fn refuse_if_carrying() -> Bool {
-  if session.shown.carried is none { return false }
-  toasts.show(
-    "The river can't be changed while the week carries water from earlier days. Press “Start afresh” first.",
-    kind: :error,
-    duration: 10s,
-  )
-  true
+fn explain(refusal: Refusal, place: Place) {
+  match refusal {
+    :carries_water => toasts.show(
+      "The river can't be changed while the week carries water from earlier days. Press “Start afresh” first.",
+      kind: :error,
+      duration: 10s,
+    )
+    :full => toasts.show("A river can have up to {max_places} places.")
+    :join_too_long(hours) => toasts.show(
+      "{place.name} can't be removed, since a joined stretch would take {hours} hours, and the most is {max_travel} hours.",
+      kind: :error,
+      duration: 10s,
+    )
+    :not_one_mouth =>
+      toasts.show("The river has to end at one place, so {place.name} can't be removed.")
+    :has_a_loop => panic("no loop is offered")
+  }
 }
 
 pub view PlacePanel(place: Place) {
@@ -127,13 +133,17 @@ view DamFields(dam: Dam, on.change: Dam) {
 }
 
 view StretchFields(place: Place, next: PlaceId) {
-  fn set_stretch(travel: Travel, smoothing: Smoothing) {
-    if refuse_if_carrying() { return }
+  fn set_route(flows_to: PlaceId, travel: Travel, smoothing: Smoothing) {
+    stretch = Stretch { travel, smoothing: min(smoothing, travel) }
+    rerouted = with_route(session.shown, place.id, flows_to, stretch) catch refusal {
+      return explain(refusal, place)
+    }
+
     if smoothing > travel {
       toasts.show("Smoothing can't be more than the travel time, so it's now {travel} h.")
     }
 
-    save(Place { ..place, stretch: Stretch { travel, smoothing: min(smoothing, travel) } })
+    session.change(rerouted)
   }
 
   along = place.stretch
@@ -141,10 +151,7 @@ view StretchFields(place: Place, next: PlaceId) {
   <div class="fields wide-first">
     <label>
       "Flows to"
-      <select
-        value={next}
-        on.change={if not refuse_if_carrying() { save(Place { ..place, flows_to: value }) }}
-      >
+      <select value={next} on.change={set_route(value, along.travel, along.smoothing)}>
         for choice in destinations(session.shown.river, place.id) {
           <option value="{choice.id}">{choice.name}</option>
         }
@@ -155,7 +162,7 @@ view StretchFields(place: Place, next: PlaceId) {
       <input
         inputmode="numeric"
         value={along.travel}
-        on.change={set_stretch(value, along.smoothing)}
+        on.change={set_route(next, value, along.smoothing)}
       />
     </label>
     <label>
@@ -163,7 +170,7 @@ view StretchFields(place: Place, next: PlaceId) {
       <input
         inputmode="numeric"
         value={along.smoothing}
-        on.change={set_stretch(along.travel, value)}
+        on.change={set_route(next, along.travel, value)}
       />
     </label>
   </div>
@@ -178,9 +185,10 @@ view StretchFields(place: Place, next: PlaceId) {
 
 view AddMenu(place: Place, side: Side, title: Str) {
   fn add(addition: Addition) {
-    if refuse_if_carrying() { return }
-    (grown, id) = with_new_place(session.shown, addition, side, place.id)
-      else return toasts.show("A river can have up to {max_places} places.")
+    (grown, id) = with_new_place(session.shown, addition, side, place.id) catch refusal {
+      return explain(refusal, place)
+    }
+
     session.change(grown)
     selecting.select_place(id)
     Window.focus("place-name")
@@ -196,19 +204,10 @@ view AddMenu(place: Place, side: Side, title: Str) {
 
 view RemoveButton(place: Place) {
   fn remove() {
-    if refuse_if_carrying() { return }
-    joined_hours = longest_join(session.shown.river, place)
-    if joined_hours > max_travel {
-      return toasts.show(
-        "{place.name} can't be removed, since a joined stretch would take {joined_hours} hours, and the most is {max_travel} hours.",
-        kind: :error,
-        duration: 10s,
-      )
+    smaller = without_place(session.shown, place.id) catch refusal {
+      return explain(refusal, place)
     }
 
-    smaller = without_place(session.shown, place.id) else return toasts.show(
-      "The river has to end at one place, so {place.name} can't be removed."
-    )
     selecting.clear()
     session.change(smaller)
   }
