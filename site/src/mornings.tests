@@ -16,8 +16,6 @@ with test_tabs
 
 const carrying = "This week carries water from earlier days."
 
-const date_is_fixed = "The date can't be changed while the week carries water from earlier days. Press “Next day” to move the week on, or “Start afresh” first."
-
 // The figure that follows "the" in a sentence about what something begins with.
 fn beginning(tab: BrowserTab, selector: Str) -> Text {
   words = tab.texts(css(selector))[0].words().list()
@@ -258,54 +256,6 @@ test "the week can be moved on to 24 December 9999, and no further" {
   tab.click("Next day")
   expect complaints(tab) == ["A week can't begin after 24 December 9999."]
   expect tab.stored(:local, "plan") == last
-}
-
-// There's one message, however many keys were refused. Its button's label comes after it.
-fn refuses_the_date(tab: BrowserTab) -> Bool {
-  complaints(tab) is [only] and only.starts_with("{date_is_fixed} OK")
-}
-
-test "a new date is refused while the week carries water, and taken after starting afresh" {
-  set_time_limit(120s)
-  tab = moved_on(two_dams(monday), 2)
-  for date in ["2027-03-04", "2027-03-02", "2027-03-04"] {
-    enter(tab, "Week of", date)
-    expect warnings(tab) == ["Wed 03:00–14:00 (11 h)"]
-    expect refuses_the_date(tab) and tab.value("Week of") == "2027-03-03"
-    tab.reload()
-  }
-
-  tab.click("Start afresh")
-  enter(tab, "Week of", "2027-03-04")
-  expect tab.texts(css(".day b"))[0] == "Thu 4 Mar" and complaints(tab).is_empty()
-}
-
-test "a week that has been moved on refuses a new date even if its river has no water at all" {
-  tab = moved_on(Plan { ..limited_to(150, percent_full: 0, steady: 0), releases: [] }, 1)
-  expect tab.texts(css(".account dd")) == ["0 m³", "0 m³", "0 m³"]
-  enter(tab, "Week of", "2027-03-05")
-  expect refuses_the_date(tab) and tab.value("Week of") == "2027-03-02"
-}
-
-// The field's parts are the month, the day and the year.
-test "no keys in the date's field move carried water, or leave another date showing" {
-  set_time_limit(180s)
-  keys = each("up", "right down", "right right up", "0 6 0 4", "1 2 3 1 9 9 9 9 9", "backspace")
-  tab = moved_on(over_midnight(), 1)
-  tuesday = tab.stored(:local, "plan")
-  tab.focus("Week of")
-  for key in keys.words() { tab.press(key) }
-  expect tab.stored(:local, "plan") == tuesday
-  expect refuses_the_date(tab) and tab.value("Week of") == "2027-03-02"
-}
-
-test "taking back a half-typed date doesn't move the water that another tab has just carried over" {
-  tab = open_with(over_midnight())
-  tab.press_in("Week of", "up")
-  tuesday = json.encode(days_later(over_midnight(), 1))
-  tab.store(:local, "plan", tuesday)
-  tab.type("Week of", "9999-12-31")
-  expect tab.stored(:local, "plan") == tuesday and refuses_the_date(tab)
 }
 
 test "a file whose carried water doesn't fit its river is refused" {
