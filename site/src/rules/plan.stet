@@ -83,13 +83,31 @@ pub fn Plan.blocks_at(self, dam: PlaceId) -> List<Release> {
   @releases_at(dam).filter(release => release.has_block())
 }
 
-// Gives the week another date. This is none if that would move water that has already left.
-pub fn Plan.relabeled(self, first_day: time.Date) -> Plan? {
-  claim (result is none) == (@carried is not none and first_day != @first_day)
-  claim if result is some(changed) { changed == Plan { ..self, first_day } }
+// What's in the date's field. An `unfinished` date has a blank part.
+pub type DateEntry = date(time.Date) | unfinished | after_9999
 
-  if @carried is not none and first_day != @first_day { return none }
-  Plan { ..self, first_day }
+pub type DateRefusal = carries_water | too_late
+
+// Gives the week another date. In a week that has been moved on, that would move water that has
+// already left, so any entry but its own date is refused for that, even one that's too late.
+pub fn Plan.relabeled(self, entry: DateEntry) -> Plan {
+  spec is_late = entry is :after_9999 or (entry is :date(day) and day > latest_first_day)
+  claim (fails :carries_water) == (@carried is not none and entry != :date(@first_day))
+  claim (fails :too_late) == (@carried is none and is_late)
+  claim if succeeds {
+    result == if entry is :date(first_day) { Plan { ..self, first_day } } else { self }
+  }
+
+  if @carried is not none {
+    if entry != :date(@first_day) { fail DateRefusal.carries_water }
+    return self
+  }
+
+  match entry {
+    :date(first_day) if first_day <= latest_first_day => Plan { ..self, first_day }
+    :date(_) | :after_9999 => fail DateRefusal.too_late
+    :unfinished => self
+  }
 }
 
 pub fn Plan.free_id(self) -> ReleaseId? {

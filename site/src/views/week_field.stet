@@ -1,16 +1,63 @@
-// The field for the week's first day.
+// The field for the week's first day. `Plan.relabeled` decides which entries are refused.
 import browser
 import time
 import widgets/toasts
-import ../rules/plan { latest_first_day }
+import ../rules/plan { DateEntry, Plan }
 import ../session
 import ../words
+
+pub view WeekField() {
+  // The week's date before the first key of this entry.
+  var before_typing: time.Date? = none
+
+  // Every refusal is made here, since `on.input` hears each key. `on.change` comes after it, and
+  // only for a whole date with a year of four digits.
+  fn check_entry() {
+    _ = session.shown.relabeled(entry_in_field()) catch refusal {
+      match refusal {
+        :carries_water => refuse_to_move_water()
+        :too_late => refuse_late_date(@before_typing)
+      }
+    }
+  }
+
+  fn take_unless_refused(first_day: time.Date) {
+    session.change(session.shown.relabeled(:date(first_day)) catch _ { return })
+  }
+
+  <label>
+    "Week of"
+    <input
+      id="week-of"
+      type="date"
+      value={session.shown.first_day}
+      on.input={check_entry()}
+      on.change={take_unless_refused(value)}
+      on.keydown={
+        @before_typing = if event.key == "Enter" {
+          none
+        } else {
+          @before_typing else session.shown.first_day
+        }
+      }
+      on.pointerdown={@before_typing = none}
+      on.blur={@before_typing = none}
+    />
+  </label>
+}
 
 fn week_field() -> HTMLInputElement? {
   document.get_element_by_id("week-of")?.as<HTMLInputElement>()
 }
 
-// Each key that's typed is refused, so this uses the kind of toast that goes when it's stopped.
+fn entry_in_field() -> DateEntry {
+  text = week_field()?.value else panic("the field has just been heard from")
+  if time.Date.parse(text) is some(date) { return :date(date) }
+  if text.size > "9999-12-31".size { :after_9999 } else { :unfinished }
+}
+
+// The plan hasn't changed, so it's only the field that's put back. Each key that's typed is
+// refused, so this uses the kind of toast that goes when it's stopped.
 action refuse_to_move_water() {
   restart if running
 
@@ -24,52 +71,9 @@ action refuse_to_move_water() {
   )
 }
 
-pub view WeekField() {
-  // A date changes with each part that's typed, so a refusal has to take back the earlier parts.
-  var before_typing: time.Date? = none
-
-  fn set_week(first_day: time.Date) {
-    session.change(session.shown.relabeled(first_day) else return refuse_to_move_water())
-  }
-
-  fn refuse() {
-    toasts.show(words.week_too_late, kind: :error)
-    if @before_typing is some(first_day) { set_week(first_day) }
-  }
-
-  // `on.change` never hears of half a date, or a year of five digits, since neither reads as one.
-  fn check_entry() {
-    entry = week_field()?.value else return
-    if session.shown.carried is not none and entry != "{session.shown.first_day}" {
-      refuse_to_move_water()
-    } else if entry.size > "9999-12-31".size {
-      refuse()
-    }
-  }
-
-  <label>
-    "Week of"
-    <input
-      id="week-of"
-      type="date"
-      value={session.shown.first_day}
-      on.change={
-        if value > latest_first_day and session.shown.carried is none {
-          refuse()
-        } else {
-          set_week(value)
-        }
-      }
-      on.input={check_entry()}
-      on.keydown={
-        @before_typing = if event.key == "Enter" {
-          none
-        } else {
-          @before_typing else session.shown.first_day
-        }
-      }
-      on.pointerdown={@before_typing = none}
-      on.blur={@before_typing = none}
-    />
-  </label>
+// The plan's date has changed with each part that was typed, so it's the plan that's put back. That
+// moves no water, since only a week that carries none is told that a date is too late.
+fn refuse_late_date(before_typing: time.Date?) {
+  toasts.show(words.week_too_late, kind: :error)
+  if before_typing is some(first_day) { session.change(Plan { ..session.shown, first_day }) }
 }

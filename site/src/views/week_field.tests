@@ -42,6 +42,16 @@ test "a refused date takes back the parts of it that were typed, but not an earl
   expect tab.value("Week of") == "2028-06-05"
 }
 
+test "a refused date goes back even to a late one that the browser had kept" {
+  late = Plan { ..fork(), first_day: time.Date { year: 9999, month: 12, day: 26 } }
+  tab = open_with(late)
+  tab.focus("Week of")
+  tab.press("down")
+  expect tab.value("Week of") == "9999-11-26"
+  tab.press("up")
+  expect tab.stored(:local, "plan") == json.encode(late)
+}
+
 type WayIn = field | file | browser
 
 test "however a late date comes in, no plan is lost, and no day is mislabeled without a word" {
@@ -98,7 +108,15 @@ test "a week that has been moved on refuses a new date even if its river has no 
 // The field's parts are the month, the day and the year.
 test "no keys in the date's field move carried water, or leave another date showing" {
   set_time_limit(180s)
-  keys = each("up", "right down", "right right up", "0 6 0 4", "1 2 3 1 9 9 9 9 9", "backspace")
+  keys = each(
+    "up",
+    "right down",
+    "right right up",
+    "right right 9",
+    "0 6 0 4",
+    "1 2 3 1 9 9 9 9 9",
+    "backspace",
+  )
   tab = moved_on(over_midnight(), 1)
   tuesday = tab.stored(:local, "plan")
   tab.focus("Week of")
