@@ -45,7 +45,7 @@ view Page() {
           "{words.week_too_late} Until you choose an earlier one, its times may be labeled wrongly."
         </p>
       }
-      if session.shown.carried is not none {
+      if session.shown.is_moved_on() {
         <div class="carrying">
           <p>"This week carries water from earlier days."</p>
           <button

@@ -22,7 +22,7 @@ fn beginning(tab: BrowserTab, selector: Str) -> Text {
   words[(words.find("the") else panic("there's no such figure")) + 1]
 }
 
-fn carried_at(tab: BrowserTab, dam: Str) -> Text {
+fn midnight_volume(tab: BrowserTab, dam: Str) -> Text {
   tab.click("Edit {dam}")
   beginning(tab, ".carried-volume")
 }
@@ -34,8 +34,8 @@ fn traced(tab: BrowserTab) -> Text {
 fn expect_wednesdays_example(tab: BrowserTab) {
   days = tab.texts(css(".day b"))
   expect days[0] == "Wed 3 Mar" and days[6] == "Tue 9 Mar" and tab.is_visible(carrying)
-  expect carried_at(tab, "Alder Dam") == "16,747,200"
-    and carried_at(tab, "Heron Dam") == "11,980,800"
+  expect midnight_volume(tab, "Alder Dam") == "16,747,200"
+    and midnight_volume(tab, "Heron Dam") == "11,980,800"
   expect beginning(tab, ".account p") == "49,245,688"
   expect tab.count(css(".block")) == 1
     and described(tab, 1) == "Release B, 170 m³/s, Wed 00:00–08:00"
@@ -81,7 +81,8 @@ test "deleting a block stops only the water that hasn't left, and its letter sta
 
 test "the rest of a release can be slid away from the part that has left" {
   tab = moved_on(over_midnight(), 1)
-  expect carried_at(tab, "Upper") == "2,696,000" and beginning(tab, ".account p") == "5,216,000"
+  expect midnight_volume(tab, "Upper") == "2,696,000"
+    and beginning(tab, ".account p") == "5,216,000"
   expect described(tab, 0) == "Release A, 200 m³/s, Tue 00:00–02:00"
   expect warnings(tab) == ["Wed 04:00–08:00 (4 h)"]
   tab.focus(css("#release-0"))
@@ -110,7 +111,7 @@ test "a new steady outflow applies from the week's first hour" {
     == "10.0 10.0 210.0 210.0 200.0 200.0 0.0 0.0"
 }
 
-test "a measured level replaces the carried volume, and a new capacity doesn't" {
+test "a measured level replaces the midnight volume, and a new capacity doesn't" {
   tab = moved_on(over_midnight(), 1)
   tab.click("Edit Upper")
   enter(tab, "Percent full at the start", "40")
@@ -119,7 +120,7 @@ test "a measured level replaces the carried volume, and a new capacity doesn't" 
   enter(tab, "Capacity, million m³", "2.5")
   expect complaints(tab).size == 1 and tab.value("Capacity, million m³") == "10.00"
   enter(tab, "Capacity, million m³", "3")
-  expect carried_at(tab, "Upper") == "2,696,000"
+  expect midnight_volume(tab, "Upper") == "2,696,000"
     and tab.has_text(css(".carried-volume"), "90% full")
 }
 
@@ -133,7 +134,7 @@ fn limited_over_midnight() -> Plan {
 test "a limit outlasts the next day, a reload, a file and starting afresh" {
   set_time_limit(120s)
   tab = moved_on(limited_over_midnight(), 1)
-  expect carried_at(tab, "Upper") == "14,128,000"
+  expect midnight_volume(tab, "Upper") == "14,128,000"
   expect notices(tab)
     == ["Held to 150 m³/s for 2 h, first at Tue 00:00.", "Release A is 432,000 m³ short."]
   expect fords_readings(tab, [27, 28, 29, 30, 31, 32]) == "10.0 150.0 150.0 150.0 150.0 10.0"
@@ -154,7 +155,7 @@ test "a new limit applies from the week's first hour, and not to water that has 
   tab.click("Edit Upper")
   enter(tab, outflow_limit, "60")
   expect fords_readings(tab, [27, 28, 29, 30, 31, 32]) == "10.0 150.0 150.0 60.0 60.0 10.0"
-  expect complaints(tab).is_empty() and carried_at(tab, "Upper") == "14,128,000"
+  expect complaints(tab).is_empty() and midnight_volume(tab, "Upper") == "14,128,000"
 }
 
 type Alteration = travel | smoothing | reroute | branch | divide | remove
@@ -186,7 +187,8 @@ test "starting afresh names the town that loses hours, frees the river, and can 
   expect complaints(tab).has(river_is_fixed) and tab.count(css(".lane")) == 2
 
   tab.click("Start afresh")
-  expect carried_at(tab, "Upper") == "2,696,000" and beginning(tab, ".account p") == "3,776,000"
+  expect midnight_volume(tab, "Upper") == "2,696,000"
+    and beginning(tab, ".account p") == "3,776,000"
   expect warnings(tab) == ["Wed 06:00–08:00 (2 h)"] and not tab.is_visible(carrying)
   expect tab.is_visible(
     "Started afresh, with a steady past. Warning hours were lost at Ford. Undo brings them back."

@@ -40,7 +40,7 @@ pub data Channel {
   entering: List<Stratum>,
   arriving: List<Stratum>,
   widest: Int,
-  is_carrying: Bool,
+  is_moved_on: Bool,
 }
 
 // The outline of one stratum's stripe along the channel, whose whole width grows with its flow.
@@ -67,7 +67,7 @@ pub fn Channel.bed(self) -> Text {
 // the week, and needn't be like the first hour's, so it's drawn as it will arrive.
 fn Channel.flow_at(self, part: F64, hour: Int, entering: [Int], arriving: [Int]) -> F64 {
   entered = F64(hour) - part * F64(@travel)
-  if @is_carrying and entered < 0.0 { return between_hours(arriving, entered + F64(@travel)) }
+  if @is_moved_on and entered < 0.0 { return between_hours(arriving, entered + F64(@travel)) }
   (1.0 - part) * between_hours(entering, entered)
     + part * between_hours(arriving, entered + F64(@travel))
 }

@@ -92,7 +92,7 @@ test "any file that's read can be forecast and traced, with all its water in the
   water = damaged.carried else panic("it carries water")
   on_the_way = water.trails.sum(trail => {
     along = damaged.river.stretch_below(damaged.river.index_of(trail.place) else panic("it fits"))
-    along.carry(List.filled(168, 0), trail.past).in_transit[0]
+    along.convey(List.filled(168, 0), trail.past).in_transit[0]
   })
 
   expect run.stations.sum(at => at.delivery.in_transit[0]) == on_the_way

@@ -28,7 +28,7 @@ spec fn are_joined(stations: [Station]) -> Bool {
 }
 
 // Each station does what the plan says with the water that's sent to it.
-spec fn carry_out(stations: [Station], of: Plan) -> Bool {
+spec fn follow_the_plan(stations: [Station], of: Plan) -> Bool {
   every index, at in stations {
     at.follows(of, index, sent_to(stations, at.place.id))
       and at.keeps_to_blocks(of)
@@ -50,7 +50,7 @@ spec fn carried_over(stations: [Station], release: Release) -> Int {
 pub fn Forecast.new(of: Plan) -> Forecast {
   claim result.stations.size == of.river.places.size
   claim every index, at in result.stations { at.place == of.river.places[index] }
-  claim carry_out(result.stations, of)
+  claim follow_the_plan(result.stations, of)
 
   // At no place does more water bear a release's name than that release let out.
   claim every release in of.releases {
@@ -70,7 +70,7 @@ pub fn Forecast.new(of: Plan) -> Forecast {
   // The layers that have been delivered to each place, and last, those that have left the river.
   var waiting = List.filled(count + 1, List<Layer>())
   for index in 0..count {
-    invariant are_joined(stations) and carry_out(stations, of)
+    invariant are_joined(stations) and follow_the_plan(stations, of)
     invariant every later in index..count {
       waiting[later] == sent_to(stations, of.river.places[later].id)
         and every layer in waiting[later] { is_well_named(layer, of, index - 1) }

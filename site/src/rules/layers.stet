@@ -61,7 +61,7 @@ pub fn totals(layers: [Layer]) -> Hourly {
 pub data Delivery { layers: List<Layer>, in_transit: Levels }
 
 // It's the same water, delayed and spread out by the stretch.
-pub spec fn is_carried(arriving: Layer, entering: Layer, past: Past, along: Stretch) -> Bool {
+pub spec fn is_conveyed(arriving: Layer, entering: Layer, past: Past, along: Stretch) -> Bool {
   (arriving.source, arriving.origin, arriving.before)
       == (entering.source, entering.origin, entering.before)
     and every hour in 0..hours {
@@ -69,7 +69,7 @@ pub spec fn is_carried(arriving: Layer, entering: Layer, past: Past, along: Stre
     }
 }
 
-// Every layer is carried, and what's in transit is all that has entered and not yet come out.
+// Every layer is conveyed, and what's in transit is all that has entered and not yet come out.
 pub spec fn is_delivery(
   delivery: Delivery,
   entering: [Layer],
@@ -78,7 +78,7 @@ pub spec fn is_delivery(
 ) -> Bool {
   delivery.layers.size == entering.size == pasts.size
     and every index, layer in entering {
-      is_carried(delivery.layers[index], layer, pasts[index], along)
+      is_conveyed(delivery.layers[index], layer, pasts[index], along)
     }
     and every elapsed in 0..=hours {
       delivery.in_transit[elapsed] == range_list(0, entering.size)
@@ -104,7 +104,7 @@ pub fn deliver(entering: [Layer], pasts: [Past], along: Stretch) -> Delivery {
   var layers = List<Layer>()
   var in_transit: Levels = List.filled(hours + 1, 0)
   for index, layer in entering {
-    // The layers that have been carried so far lose no water.
+    // The layers that have been conveyed so far lose no water.
     invariant every hour in 0..hours {
       in_transit[hour + 1] - in_transit[hour]
         == total_at(entering[..index], hour) - total_at(layers, hour)
@@ -116,7 +116,7 @@ pub fn deliver(entering: [Layer], pasts: [Past], along: Stretch) -> Delivery {
           + named_on_its_way(entering[..index], pasts[..index], along, id)
     }
 
-    passage = along.carry(layer.volumes, pasts[index])
+    passage = along.convey(layer.volumes, pasts[index])
     in_transit = List.filled_by(hours + 1, hour => in_transit[hour] + passage.in_transit[hour])
     layers.push(Layer { ..layer, volumes: passage.arriving })
   }

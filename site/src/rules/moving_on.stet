@@ -4,7 +4,7 @@ import ./forecast { Forecast }
 import ./outlets { block_asks }
 import ./past { Past }
 import ./plan { Plan, Release, latest_first_day }
-import ./river { Dam, Inflow, Place, River, hours_between_points }
+import ./river { Inflow, Place, River, hours_between_points }
 import ./station { Station }
 import ./units { hours }
 
@@ -70,7 +70,7 @@ fn place_next_day(at: Station) -> Place {
   inflow: Inflow = place.inflow[min(24 / hours_between_points, place.inflow.size - 1)..]
   place.inflow = inflow
   if place.kind is :dam(dam) {
-    place.kind = :dam(Dam { ..dam, carried: at.operation.stored[24] })
+    place.kind = :dam(dam.with_midnight_volume(at.operation.stored[24]))
   }
 
   place

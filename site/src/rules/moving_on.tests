@@ -101,7 +101,7 @@ fn already_due(of: Plan) -> Map<(river.PlaceId, layers.Source, river.PlaceId), L
   var due = Map<(river.PlaceId, layers.Source, river.PlaceId), List<Int>>()
   for index, at in Forecast(of).stations {
     for n, layer in at.layers {
-      of_the_week = of.river.stretch_below(index).carry(layer.volumes, Past {}).arriving
+      of_the_week = of.river.stretch_below(index).convey(layer.volumes, Past {}).arriving
       volumes =
         List.filled_by(hours, hour => at.delivery.layers[n].volumes[hour] - of_the_week[hour])
       name = (at.place.id, layer.source, of.river.places[layer.origin].id)

@@ -37,8 +37,8 @@ pub fn Release.asks(self, hour: Int) -> Volume {
 
 pub fn Release.volume(self) -> Volume { hour_of(@flow) * @length }
 
-// `carried` is none until the week has been moved on. It's frozen so that copies of a plan share
-// it.
+// `carried` is the water on its way from earlier days. "Next day" sets it, and "Start afresh"
+// forgets it. It's frozen so that copies of a plan share it.
 pub data Plan is Json {
   first_day: time.Date,
   river: River,
@@ -71,6 +71,9 @@ fn are_at_dams(releases: [Release], on: River) -> Bool {
   })
 }
 
+// "Next day" has been pressed since the plan was made or started afresh, even if the river was dry.
+pub fn Plan.is_moved_on(self) -> Bool { @carried is not none }
+
 pub fn Plan.find(self, id: ReleaseId) -> Release? {
   @releases.first_where(release => release.id == id and release.has_block())
 }
@@ -98,7 +101,7 @@ pub fn Plan.relabeled(self, entry: DateEntry) -> Plan {
     result == if entry is :date(first_day) { Plan { ..self, first_day } } else { self }
   }
 
-  if @carried is not none {
+  if @is_moved_on() {
     if entry != :date(@first_day) { fail DateRefusal.carries_water }
     return self
   }

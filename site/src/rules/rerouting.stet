@@ -206,7 +206,7 @@ fn nearest(spreads: [Int], wanted: Int) -> Int {
 
 // Carried water is due by the places and stretches that it set out on.
 fn refuse_if_moved_on(of: Plan) {
-  if of.carried is not none { fail Refusal.carries_water }
+  if of.is_moved_on() { fail Refusal.carries_water }
 }
 
 fn rebuilt(of: Plan, places: [Place]) -> Plan {

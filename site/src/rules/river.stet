@@ -21,8 +21,8 @@ pub type Limit = Int where 1 <= it <= max_flow, "Enter a whole number from 1 to 
 // The flow that's expected every six hours. The last point holds for the rest of the week.
 pub type Inflow = List<Flow> where 1 <= it.size <= inflow_points
 
-// `steady` is let out in every hour, besides any releases. `carried` is what the reservoir held as
-// the week was moved on, and takes the place of `percent_full`.
+// `steady` is let out in every hour, besides any releases. `carried` is the midnight volume, under
+// the name that saved plans have for it. The page goes by `Dam.midnight_volume`.
 pub data Dam is Json {
   capacity: Capacity,
   percent_full: Percent,
@@ -34,6 +34,17 @@ pub data Dam is Json {
     steady <= (limit else max_flow), "can't have a steady outflow above its limit"
 
 pub fn Dam.full_volume(self) -> Volume { @capacity.units * 10_000 }
+
+// What the reservoir held as the week was moved on, which takes the place of `percent_full`. Unlike
+// the plan's carried water, it outlasts "Start afresh".
+pub fn Dam.midnight_volume(self) -> Volume? { @carried }
+
+pub fn Dam.with_midnight_volume(self, volume: Volume) -> Dam { Dam { ..self, carried: volume } }
+
+// This replaces any midnight volume.
+pub fn Dam.with_percent_full(self, percent_full: Percent) -> Dam {
+  Dam { ..self, percent_full, carried: none }
+}
 
 pub fn Dam.first_volume(self) -> Volume {
   claim if @carried is some(volume) {
@@ -47,7 +58,7 @@ pub fn Dam.first_volume(self) -> Volume {
   @carried else (@capacity.units * 100 * @percent_full)
 }
 
-// A carried volume stays as it is, so this is none if there wouldn't be room for it.
+// A midnight volume stays as it is, so this is none if there wouldn't be room for it.
 pub fn Dam.with_capacity(self, capacity: Capacity) -> Dam? {
   claim (result is none) == (@carried is some(volume) and volume > capacity.units * 10_000)
   claim if result is some(resized) { resized.capacity == capacity and resized.carried == @carried }

@@ -91,9 +91,7 @@ pub fn Seed.edited(self, of: Plan, day: Int) -> Plan {
         dam.limit = grow_limit(edit rng, dam, of.releases_at(place.id))
       }
 
-      if rng.chance(0.3) {
-        dam = Dam { ..dam, percent_full: up_to(edit rng, 100), carried: none }
-      }
+      if rng.chance(0.3) { dam = dam.with_percent_full(up_to(edit rng, 100)) }
     }
 
     edited = with_settings(edited, changed)

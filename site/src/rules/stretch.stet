@@ -126,7 +126,7 @@ pub fn Stretch.could_bring(self, entered: Past, went_on: Past, kept: Size) -> Bo
 pub data Passage { arriving: Hourly, in_transit: Levels }
 
 // `past` has entered before the week, so the stretch doesn't start dry.
-pub fn Stretch.carry(self, entering: Hourly, past: Past) -> Passage {
+pub fn Stretch.convey(self, entering: Hourly, past: Past) -> Passage {
   claim every hour in 0..hours {
     result.in_transit[hour + 1] == result.in_transit[hour] + entering[hour] - result.arriving[hour]
   }

@@ -93,13 +93,14 @@ fn divide(volume: Volume, weights: [Volume]) -> List<Volume> {
   claim result.sum() == volume
 
   whole = weights.sum()
-  var parts = List<Volume>(), carry = 0
+  var parts = List<Volume>(), remainder = 0
   for n, weight in weights {
-    invariant 0 <= carry < whole and parts.sum() * whole + carry == volume * weights[..n].sum()
+    invariant 0 <= remainder < whole
+      and parts.sum() * whole + remainder == volume * weights[..n].sum()
 
-    due = volume * weight + carry
+    due = volume * weight + remainder
     parts.push(due / whole)
-    carry = due % whole
+    remainder = due % whole
   }
 
   parts

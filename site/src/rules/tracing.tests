@@ -58,7 +58,7 @@ test "two dams' spills that pass the same town are traced apart" {
 
 test "even one cubic meter is traced to the hour that it left" (along: Stretch) {
   trickle: Hourly = List.filled_by(168, hour => Int(hour == 5))
-  arrival = along.carry(trickle, Past {}).arriving.find(1) else panic("it never arrived")
+  arrival = along.convey(trickle, Past {}).arriving.find(1) else panic("it never arrived")
   expect step_back(Timing { first: arrival, volumes: [1] }, trickle, Past {}, along).by_hour()
     == [(5, 1)]
 }

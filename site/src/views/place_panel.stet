@@ -91,7 +91,7 @@ view DamFields(dam: Dam, on.change: Dam) {
   }
 
   // With a rounded percent in the field, typing that same percent wouldn't be heard as a change.
-  percent: Percent? = if dam.carried is none { dam.percent_full } else { none }
+  percent: Percent? = if dam.midnight_volume() is none { dam.percent_full } else { none }
 
   <div class="fields">
     <label>
@@ -104,12 +104,12 @@ view DamFields(dam: Dam, on.change: Dam) {
         inputmode="numeric"
         value={percent}
         on.change={
-          if value is some(percent_full) { on.change(Dam { ..dam, percent_full, carried: none }) }
+          if value is some(percent_full) { on.change(dam.with_percent_full(percent_full)) }
         }
       />
     </label>
   </div>
-  if dam.carried is some(volume) {
+  if dam.midnight_volume() is some(volume) {
     <p class="muted carried-volume">
       "It begins with the {words.volume(volume)} that's carried over, which is "
       "{words.percent(volume, dam.full_volume())} full. Type a percent to replace that."

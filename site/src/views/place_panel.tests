@@ -30,15 +30,15 @@ test "a dam's three settings decide when it runs dry" {
   expect notices(tab) == ["Empty by Mon 05:00.", "Release A is 1,440,000 m³ short."]
 }
 
-fn with_carried_volume() -> plan.Plan {
-  var carrying = fork()
-  carrying.river.places[0].kind =
+fn with_a_midnight_volume() -> plan.Plan {
+  var filled = fork()
+  filled.river.places[0].kind =
     :dam(Dam { capacity: 10.00, percent_full: 50, steady: 0, carried: 2_696_000 })
-  carrying
+  filled
 }
 
-test "a carried volume outlasts a change of capacity, and one that's too small is refused" {
-  tab = open_with(with_carried_volume())
+test "a midnight volume outlasts a change of capacity, and one that's too small is refused" {
+  tab = open_with(with_a_midnight_volume())
   tab.click("Edit North")
   enter(tab, "Capacity, million m³", "2.69")
   expect complaints(tab) == [
@@ -51,9 +51,9 @@ test "a carried volume outlasts a change of capacity, and one that's too small i
   ]
 }
 
-test "any percent that's typed replaces a carried volume, even the old one or the nearest" {
+test "any percent that's typed replaces a midnight volume, even the old one or the nearest" {
   (percent, stored) = each(("50", "10,000,000 m³"), ("27", "7,700,000 m³"), ("0", "5,000,000 m³"))
-  tab = open_with(with_carried_volume())
+  tab = open_with(with_a_midnight_volume())
   tab.click("Edit North")
   tab.type("Hour", "0")
   expect tab.value("Percent full at the start") == ""

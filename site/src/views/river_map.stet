@@ -58,7 +58,7 @@ view Reach(at: Station, from: Spot, to: Spot, widest: Int) {
     entering: strata(at.layers),
     arriving: strata(at.delivery.layers),
     widest,
-    is_carrying: session.shown.carried is not none,
+    is_moved_on: session.shown.is_moved_on(),
   }
 
   <g id="stretch-{at.place.id}">
