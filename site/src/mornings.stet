@@ -2,6 +2,7 @@
 import widgets/toasts
 import ./moment
 import ./rules/moving_on { afresh, next_day, towns_losing_hours }
+import ./rules/units { hours_per_day }
 import ./session
 import ./words
 
@@ -10,7 +11,7 @@ pub fn move_on() {
   session.change(moved)
 
   // The peak that's selected stays selected.
-  moment.choose(max(0, moment.chosen - 24))
+  moment.choose(max(0, moment.chosen - hours_per_day))
 }
 
 pub fn start_afresh() {

@@ -14,7 +14,11 @@ pub type Selection = nothing | release(ReleaseId) | place(PlaceId) | flow(PlaceI
 pub var selection = Selection.nothing
 
 // These are none once what was selected has been removed.
-pub live release: Release? = if @selection is :release(id) { session.shown.find(id) } else { none }
+pub live release: Release? = if @selection is :release(id) {
+  session.shown.find_with_block(id)
+} else {
+  none
+}
 
 pub live place: Place? = if @selection is :place(id) { session.shown.river.find(id) } else { none }
 

@@ -2,7 +2,7 @@
 import time
 import zone
 import ./rules/plan { ReleaseId }
-import ./rules/units { hours, tenths }
+import ./rules/units { hours, hours_per_day, tenths }
 
 pub const week_too_late = "A week can't begin after 24 December 9999."
 
@@ -41,10 +41,12 @@ fn formatted(pattern: Str, first_day: time.Date, elapsed: Int) -> Text {
 }
 
 pub fn day(first_day: time.Date, index: Int) -> Text {
-  formatted("%a %-d %b", first_day, index * 24)
+  formatted("%a %-d %b", first_day, index * hours_per_day)
 }
 
-pub fn weekday(first_day: time.Date, index: Int) -> Text { formatted("%a", first_day, index * 24) }
+pub fn weekday(first_day: time.Date, index: Int) -> Text {
+  formatted("%a", first_day, index * hours_per_day)
+}
 
 // A weekday names just one day of the week, so a time outside it has to be told apart.
 pub fn clock(first_day: time.Date, elapsed: Int) -> Text {
@@ -53,8 +55,8 @@ pub fn clock(first_day: time.Date, elapsed: Int) -> Text {
 }
 
 pub fn span(first_day: time.Date, start: Int, end: Int) -> Text {
-  if start.floor_div(24) == (end - 1).floor_div(24) {
-    "{clock(first_day, start)}–{((end - 1).floor_mod(24) + 1).zero_pad(2)}:00"
+  if start.floor_div(hours_per_day) == (end - 1).floor_div(hours_per_day) {
+    "{clock(first_day, start)}–{((end - 1).floor_mod(hours_per_day) + 1).zero_pad(2)}:00"
   } else {
     "{clock(first_day, start)} – {clock(first_day, end)}"
   }

@@ -8,7 +8,7 @@ import ./shapes { Band }
 // `given` is the part of `asked` that the dam let out.
 pub data Block { release: Release, asked: Band, given: Band, shortfall: Int, runs_dry: Bool }
 
-pub fn blocks_at(at: Station, dam: Dam, releases: [Release]) -> List<Block> {
+pub fn stacked_blocks(at: Station, dam: Dam, releases: [Release]) -> List<Block> {
   var base = List<Int>.filled(hours, hour_of(dam.steady))
   var stack = List<Block>()
   for release in releases {

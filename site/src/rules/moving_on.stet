@@ -1,4 +1,5 @@
-// Moves a plan's week on a day, and keeps the water that's in the river.
+// Moves a plan's week on a day, and keeps the water that's in the river. The claims have their own
+// 24 for a day, to keep them apart from the code's `hours_per_day`.
 import ./carried { Carried, Trail }
 import ./forecast { Forecast }
 import ./outlets { block_asks }
@@ -6,7 +7,7 @@ import ./past { Past }
 import ./plan { Plan, Release, latest_first_day }
 import ./river { Inflow, Place, River, hours_between_points }
 import ./station { Station }
-import ./units { hours }
+import ./units { hours, hours_per_day }
 
 // A place keeps its settings and its inflow's clock times, and begins with what it held at
 // midnight.
@@ -67,10 +68,10 @@ fn place_next_day(at: Station) -> Place {
   claim goes_on_from(result, at)
 
   var place = at.place
-  inflow: Inflow = place.inflow[min(24 / hours_between_points, place.inflow.size - 1)..]
+  inflow: Inflow = place.inflow[min(hours_per_day / hours_between_points, place.inflow.size - 1)..]
   place.inflow = inflow
   if place.kind is :dam(dam) {
-    place.kind = :dam(dam.with_midnight_volume(at.operation.stored[24]))
+    place.kind = :dam(dam.with_midnight_volume(at.operation.stored[hours_per_day]))
   }
 
   place
@@ -80,8 +81,8 @@ fn release_next_day(release: Release) -> Release {
   claim is_the_rest_of(result, release)
   claim result.has_block() == (release.has_block() and release.end() > 24)
 
-  start = max(0, release.start - 24)
-  Release { ..release, start, length: max(0, release.end() - 24) - start }
+  start = max(0, release.start - hours_per_day)
+  Release { ..release, start, length: max(0, release.end() - hours_per_day) - start }
 }
 
 // A place remembers its water for as long as that could take to reach the last gauge. A release

@@ -19,10 +19,10 @@ test "a release that's running at midnight leaves a block, and its water arrives
 
 test "a letter is taken while it has a block, or the week begins with its water in transit" {
   expect [0, 1, 2, 3].map(days => days_later(over_midnight(), days).free_id()) == [1, 1, 1, 0]
-  expect days_later(over_midnight(), 2).blocks_at(north).is_empty()
+  expect days_later(over_midnight(), 2).releases_with_blocks_at(north).is_empty()
 
   deleted = days_later(over_midnight(), 1).without_release(0)
-  expect deleted.find(0) is none and deleted.free_id() == 1
+  expect deleted.find_with_block(0) is none and deleted.free_id() == 1
   expect Forecast(deleted).stations[1].warning() == [Spell { start: 28, end: 30 }]
 }
 

@@ -1,6 +1,6 @@
 // What left a place before the week began.
 import json { Json }
-import ./units { Hourly, Volume }
+import ./units { Hourly, Volume, hours_per_day }
 
 // `recent` ends with the last hour before the week, and `before` left in every hour before those.
 pub data Past is Json { before: Volume = 0, recent: List<Volume> = [] }
@@ -31,7 +31,7 @@ pub fn Past.a_day_later(self, week: Hourly, kept: Size) -> Past {
   claim every hour in -kept..0 { result.at(hour) == @or_later(week, hour + 24) }
   claim result.recent.size <= kept
 
-  volumes = List.filled_by(kept, n => @or_later(week, n - kept + 24))
+  volumes = List.filled_by(kept, n => @or_later(week, n - kept + hours_per_day))
   before = volumes.first() else 0
   Past { before, recent: volumes[volumes.find_where(it => it != before) else kept..] }
 }

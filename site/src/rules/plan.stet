@@ -74,7 +74,8 @@ fn are_at_dams(releases: [Release], on: River) -> Bool {
 // "Next day" has been pressed since the plan was made or started afresh, even if the river was dry.
 pub fn Plan.is_moved_on(self) -> Bool { @carried is not none }
 
-pub fn Plan.find(self, id: ReleaseId) -> Release? {
+// This skips a release that has no block, and is in the plan only for its water in transit.
+pub fn Plan.find_with_block(self, id: ReleaseId) -> Release? {
   @releases.first_where(release => release.id == id and release.has_block())
 }
 
@@ -82,7 +83,7 @@ pub fn Plan.releases_at(self, dam: PlaceId) -> List<Release> {
   @releases.filter(release => release.dam == dam)
 }
 
-pub fn Plan.blocks_at(self, dam: PlaceId) -> List<Release> {
+pub fn Plan.releases_with_blocks_at(self, dam: PlaceId) -> List<Release> {
   @releases_at(dam).filter(release => release.has_block())
 }
 
@@ -153,7 +154,7 @@ pub fn Plan.without_release(self, id: ReleaseId) -> Plan {
     }
   }
 
-  if @carried is some(water) and water.has_water_of(id) and @find(id) is some(release) {
+  if @carried is some(water) and water.has_water_of(id) and @find_with_block(id) is some(release) {
     return @with_release(Release { ..release, start: 0, length: 0 })
   }
 

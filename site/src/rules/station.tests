@@ -33,9 +33,9 @@ test "a dam isn't held once it has less to give than its limit" {
 
 // Three hours at the limit are 1,620,000 m³.
 test "a dam that has exactly its limit left isn't held, but one with a cubic meter more is" {
-  (carried, held) = each((1_620_000, 2), (1_620_001, 3))
+  (volume, held) = each((1_620_000, 2), (1_620_001, 3))
   var low = held_and_then_dry()
-  if edit low.river.places[0].kind is :dam(dam) { dam.carried = carried }
+  if edit low.river.places[0].kind is :dam(dam) { dam = dam.with_midnight_volume(volume) }
   expect Forecast(low).stations[0].held_hours(low).size == held
 }
 

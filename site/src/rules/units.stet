@@ -4,6 +4,9 @@ pub const days = 7
 pub const hours = days * 24
 pub const max_flow = 9999
 
+// Claims and spec functions write a day as 24, so that a slip here can't change them too.
+pub const hours_per_day = hours / days
+
 // An hour of the week. Hour 0 runs from midnight to 01:00 on the first day.
 pub type Hour = Int where 0 <= it < hours
 

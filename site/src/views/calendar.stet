@@ -55,8 +55,7 @@ view Lane(at: Station, index: Int) {
     >
       match at.place.kind {
         :dam(dam) => <DamChart at={at} index={index} dam={dam}/>
-        :town(threshold) => <FlowChart at={at} threshold={threshold}/>
-        :gauge => <FlowChart at={at} threshold={none}/>
+        :town(_) | :gauge => <FlowChart at={at}/>
       }
     </div>
   </div>

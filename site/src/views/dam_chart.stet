@@ -1,6 +1,6 @@
 // What leaves a dam, with a block for each release, and under that the reservoir's level.
 import ../dragging { Chart }
-import ../drawing/blocks { blocks_at }
+import ../drawing/blocks { stacked_blocks }
 import ../drawing/labels { labels_for }
 import ../drawing/lanes { level_height }
 import ../drawing/shapes { Band, Scale, flow_scale, middle_of }
@@ -20,7 +20,7 @@ pub view DamChart(at: Station, index: Int, dam: Dam) {
   // A block says what was pressed, and then the press bubbles to the chart, which knows where.
   var pressed: (Release, Grip)? = none
 
-  live stack = blocks_at(at, dam, session.shown.blocks_at(at.place.id))
+  live stack = stacked_blocks(at, dam, session.shown.releases_with_blocks_at(at.place.id))
   live room = hour_of(blocks.likely_flow(session.shown.river, at.place.id))
   live fitted = flow_scale(max(blocks.highest(at, @stack), @room))
 

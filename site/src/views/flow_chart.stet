@@ -6,13 +6,13 @@ import ../drawing/shapes { Scale, across, middle_of }
 import ../drawing/stacks { strata }
 import ../moment
 import ../rules/station { Station }
-import ../rules/units { Flow, Hour, hour_of, hours, tenths }
+import ../rules/units { Hour, hour_of, hours, tenths }
 import ../rules/warning { peaks, spells_above }
 import ../selecting
 import ../session
 import ../words
 
-pub view FlowChart(at: Station, threshold: Flow?) {
+pub view FlowChart(at: Station) {
   var is_pressed = false
   var listener = shortcuts.Listener()
   live scale = chart_scale(at)
@@ -43,8 +43,8 @@ pub view FlowChart(at: Station, threshold: Flow?) {
     }
     on.pointercancel={@is_pressed = false}
   >
-    if threshold is some(limit) {
-      for spell in spells_above(at.flow, limit) {
+    if at.place.kind is :town(threshold) {
+      for spell in spells_above(at.flow, threshold) {
         <div
           class="spell"
           style.left="{across(spell.start)}%"
@@ -59,9 +59,9 @@ pub view FlowChart(at: Station, threshold: Flow?) {
       <polyline class="total" points={@scale.line(:curve, at.flow)}/>
     </svg>
     <span class="axis">"{@scale.top_flow().with_commas()} m³/s"</span>
-    if threshold is some(limit) {
-      <div class="threshold" style.top="{@scale.y(hour_of(limit))}%">
-        <span>"Threshold {limit.with_commas()}"</span>
+    if at.place.kind is :town(threshold) {
+      <div class="threshold" style.top="{@scale.y(hour_of(threshold))}%">
+        <span>"Threshold {threshold.with_commas()}"</span>
       </div>
     }
     for hour in peaks(at.flow) { <PeakMarker at={at} hour={hour} scale={@scale}/> }
