@@ -2,12 +2,11 @@ import browser
 import widgets/shortcuts
 import widgets/toasts
 import widgets/tooltips
+import ./chart_presses
 import ./commands
 import ./mornings
 import ./rules/plan { latest_first_day }
 import ./session
-import ./tapping
-import ./typing
 import ./views/account { WaterAccount }
 import ./views/calendar { Calendar }
 import ./views/sidebar { Sidebar }
@@ -20,10 +19,7 @@ view Page() {
 
   <div
     class="app"
-    on.mount={
-      typing.end_before_charts(element)
-      tapping.end_at_charts(element)
-    }
+    on.mount={chart_presses.listen(element)}
     on.keydown={
       if @listener.press(event, commands.anywhere) is some(action) { commands.run(action) }
     }

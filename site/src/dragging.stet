@@ -17,6 +17,8 @@ pub data Chart { dam: PlaceId, scale: Scale, steady: Flow }
 pub data Hold { chart: Chart, release: Release, grip: Grip, press: PointerEvent }
 
 pub var hold: Hold? = none
+
+// The held block as the pointer has reshaped it. Until there is one, the press is only a click.
 pub var draft: Release? = none
 
 pub fn grab(chart: Chart, release: Release, grip: Grip, event: PointerEvent) {
@@ -49,11 +51,12 @@ pub fn next_id() -> ReleaseId? {
 pub fn move(event: PointerEvent) {
   held = @hold else return
   press = held.press
+  if press.id != event.id { return }
 
   // The chart can move under the pointer, so this goes by the screen.
   (right, down) = (event.client_x - press.client_x, event.client_y - press.client_y)
-  is_click = right.abs() < click_slack and down.abs() < click_slack
-  if event.id != press.id or (is_click and @draft is none) { return }
+  is_near_the_press = right.abs() < click_slack and down.abs() < click_slack
+  if is_near_the_press and @draft is none { return }
 
   from = held.chart.spot(press.x / press.width, press.y / press.height)
   to = held.chart.spot((press.x + right) / press.width, (press.y + down) / press.height)
@@ -63,13 +66,24 @@ pub fn move(event: PointerEvent) {
 pub fn let_go(event: PointerEvent) {
   held = copy @hold else return
   if held.press.id != event.id { return }
-  is_click = @draft is none
-  if is_click { cancel() } else { session.change(session.shown) }
-  if is_click and held.grip == :corner { return }
-  selecting.select_release(held.release.id)
+  if @draft is none { end_click(held) } else { end_drag(held) }
+}
 
-  // The page stays still until now, though the block's panel may have opened over it.
-  Window.scroll_into_view("release-{held.release.id}")
+// A click on an empty part of the chart has drawn no block to select.
+fn end_click(held: Hold) {
+  cancel()
+  if held.grip != :corner { bring_into_view(held.release.id) }
+}
+
+fn end_drag(held: Hold) {
+  session.change(session.shown)
+  bring_into_view(held.release.id)
+}
+
+// The page stays still until now, though the block's panel may have opened over it.
+fn bring_into_view(id: ReleaseId) {
+  selecting.select_release(id)
+  Window.scroll_into_view("release-{id}")
 }
 
 pub fn cancel() {
