@@ -21,14 +21,37 @@ pub var hold: Hold? = none
 // The held block as the pointer has reshaped it. Until there is one, the press is only a click.
 pub var draft: Release? = none
 
-pub fn grab(chart: Chart, release: Release, grip: Grip, event: PointerEvent) {
+// A block says which of its parts was pressed, and then the press bubbles to the chart, which knows
+// where.
+var pressed: (Release, Grip)? = none
+
+pub fn press_block(release: Release, grip: Grip) { @pressed = (release, grip) }
+
+pub fn press_chart(chart: Chart, event: PointerEvent) {
+  if @pressed.take() is some((release, grip)) {
+    grab(chart, release, grip, event)
+  } else {
+    draw(chart, event)
+  }
+}
+
+// A chart may grow during a drag, but doesn't shrink from under the pointer.
+pub fn scale_for(dam: PlaceId, fitted: Scale) -> Scale {
+  if @hold is some(held) and held.chart.dam == dam {
+    Scale { top: max(held.chart.scale.top, fitted.top) }
+  } else {
+    fitted
+  }
+}
+
+fn grab(chart: Chart, release: Release, grip: Grip, event: PointerEvent) {
   if event.button != 0 or (@hold is some(held) and held.press.id != event.id) { return }
   @hold = Hold { chart, release, grip, press: event }
   @draft = none
   if grip != :corner { selecting.select_release_in_place(release.id) }
 }
 
-pub fn draw(chart: Chart, event: PointerEvent) {
+fn draw(chart: Chart, event: PointerEvent) {
   id = next_id() else return
   grab(chart, Release { id, dam: chart.dam, start: 0, length: 1, flow: 1 }, :corner, event)
 }

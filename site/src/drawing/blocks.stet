@@ -3,7 +3,7 @@ import ../rules/plan { Release }
 import ../rules/river { Dam, PlaceId, River }
 import ../rules/station { Station }
 import ../rules/units { Flow, hour_of, hours }
-import ./shapes { Band }
+import ./shapes { Band, Scale, flow_scale }
 
 // `given` is the part of `asked` that the dam let out.
 pub data Block { release: Release, asked: Band, given: Band, shortfall: Int, runs_dry: Bool }
@@ -28,9 +28,10 @@ pub fn stacked_blocks(at: Station, dam: Dam, releases: [Release]) -> List<Block>
   stack
 }
 
-// The most that's asked for or that leaves in any hour, which the chart needs room for.
-pub fn highest(at: Station, stack: [Block]) -> Int {
-  max(at.flow.max() else 0, stack.flat_map(block => block.asked.top).max() else 0)
+// The chart has room for all that's asked for or that leaves, and for a block of the `likely` flow.
+pub fn fitted_scale(at: Station, stack: [Block], likely: Flow) -> Scale {
+  highest = max(at.flow.max() else 0, stack.flat_map(block => block.asked.top).max() else 0)
+  flow_scale(max(highest, hour_of(likely)))
 }
 
 // A guess at the size of a dam's releases, which is half the threshold of the first town below it.

@@ -1,17 +1,17 @@
 // A release in its dam's chart. The outline is what's asked for, and the fill is what it gets.
 import widgets/shortcuts
 import ../commands
+import ../dragging
 import ../drawing/blocks { Block }
 import ../drawing/labels { Label, is_tall }
 import ../drawing/shapes { Scale, across }
 import ../drawing/stacks { tint }
-import ../rules/reshaping { Grip }
 import ../rules/units { hours }
 import ../selecting
 import ../session
 import ../words
 
-pub view BlockShape(block: Block, scale: Scale, on.grab: Grip) {
+pub view BlockShape(block: Block, scale: Scale) {
   var listener = shortcuts.Listener()
 
   release = block.release
@@ -24,7 +24,7 @@ pub view BlockShape(block: Block, scale: Scale, on.grab: Grip) {
     tabindex="0"
     aria-label="Release {words.letter(release.id)}, {release.flow} m³/s, {when}"
     aria-pressed={selecting.selection == :release(release.id)}
-    on.pointerdown={on.grab(:body)}
+    on.pointerdown={dragging.press_block(release, :body)}
     on.focus={selecting.select_release_in_place(release.id)}
     on.keydown={
       if @listener.press(event, commands.on_a_block) is some(how) { commands.nudge(release, how) }
@@ -43,7 +43,7 @@ pub view BlockShape(block: Block, scale: Scale, on.grab: Grip) {
 }
 
 // The label and the handles would be stretched in the chart's SVG, so they lie over it.
-pub view BlockFrame(block: Block, label: Label, scale: Scale, on.grab: Grip) {
+pub view BlockFrame(block: Block, label: Label, scale: Scale) {
   release = block.release
   middle = release.start + release.length / 2
 
@@ -62,21 +62,21 @@ pub view BlockFrame(block: Block, label: Label, scale: Scale, on.grab: Grip) {
           if block.runs_dry { "runs dry" } else { "{release.flow.with_commas()} m³/s" }
         </span>
       }
-      <div class="handle upper" on.pointerdown={on.grab(:top)}></div>
+      <div class="handle upper" on.pointerdown={dragging.press_block(release, :top)}></div>
     </Upright>
     <Upright
       block={block}
       scale={scale}
       hour={release.start}
       class="handle left"
-      on.pointerdown={on.grab(:start)}
+      on.pointerdown={dragging.press_block(release, :start)}
     />
     <Upright
       block={block}
       scale={scale}
       hour={release.end() - 1}
       class="handle right"
-      on.pointerdown={on.grab(:end)}
+      on.pointerdown={dragging.press_block(release, :end)}
     />
   </div>
   if label.is_tag {
