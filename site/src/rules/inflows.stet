@@ -2,15 +2,17 @@
 import ./river { Inflow, Place, inflow_points }
 import ./units { Flow, max_flow }
 
-pub table Divider | plural: Str {
-  tab             | "tabs"
-  line            | "line breaks"
-  semicolon       | "semicolons"
-  comma           | "commas"
-  space           | "spaces"
+// `mark` is how it's written. A comma needs its space, since "1,200" may be one figure.
+pub table Divider | mark: Str | plural: Str {
+  tab             | "\t"      | "tabs"
+  line            | "\n"      | "line breaks"
+  semicolon       | ";"       | "semicolons"
+  comma           | ", "      | "commas"
+  space           | " "       | "spaces"
 }
 
-const divider_chars = ascii_set(" \t\r\n;,")
+// A line from Windows also has a carriage return before its line break.
+const divider_chars = ascii_set_where(c => c == '\r' or Divider.all.any(it => it.mark.has(c)))
 
 pub type Misread =
   | mixed(Divider, Divider)
@@ -23,14 +25,13 @@ pub type Misread =
 // Reads figures that are typed, or pasted from a spreadsheet. Nothing at all means no inflow.
 // `dots_mark_thousands` is for a reader who writes twelve hundred as 1.200.
 pub fn read_inflow(text: Str, dots_mark_thousands: Bool = false) -> Inflow {
+  // Dividers after the last figure mean nothing. Those before the first are kept, since they may
+  // end a blank cell.
   list = text.trim_end_chars(divider_chars)
   if list.is_empty() { return [0] }
 
   // A second kind may be a space in a figure's thousands, or the gap between two columns.
-  between = list.trim_start_chars(divider_chars)
-  if Divider.all.filter(it => it.divides(between)) is [first, second, ..] {
-    fail Misread.mixed(first, second)
-  }
+  if dividers_between_figures(list) is [first, second, ..] { fail Misread.mixed(first, second) }
 
   var flows = List<Flow>()
   for cell in cells_of(list) {
@@ -43,20 +44,24 @@ pub fn read_inflow(text: Str, dots_mark_thousands: Bool = false) -> Inflow {
   flows
 }
 
+// A divider before the first figure isn't between two, and is reported as a missing figure instead.
 // Spaces beside another divider don't count.
-fn Divider.divides(self, list: Str) -> Bool {
-  match self {
-    :tab => list.has('\t')
-    :line => list.has('\n')
-    :semicolon => list.has(';')
-    :comma => list.contains(", ")
-    :space => cells_of(list).any(cell => cell.words().list().size > 1)
-  }
+fn dividers_between_figures(list: Str) -> List<Divider> {
+  from_first_figure = list.trim_start_chars(divider_chars)
+  Divider.all.filter(divider => {
+    if divider != :space { return from_first_figure.contains(divider.mark) }
+    cells_of(from_first_figure).any(cell => cell.words().list().size > 1)
+  })
 }
 
 // This cuts at every divider but spaces.
 fn cells_of(list: Str) -> List<Text> {
-  list.replace(", ", ";").replace("\t", ";").replace("\n", ";").split(';').list().map(it => "{it}")
+  var cells: List<Text> = [list]
+  for divider in Divider.all.filter(it => it != :space) {
+    cells = cells.flat_map(cell => cell.split_text(divider.mark).list().map(it => "{it}"))
+  }
+
+  cells
 }
 
 fn read_figure(figure: Str, dots_mark_thousands: Bool) -> Flow {
